@@ -1,0 +1,36 @@
+# Notes
+
+## Open questions
+The brief leaves these open. Until the owner says otherwise, the app does what follows each.
+
+- **Does a missing reading cost a whole wait?** Yes. It might have been over the closing limit, so it counts as a closure. Each evening therefore begins with a wait, from the first reading below the reopening limit.
+- **How old may a reading be?** 30 minutes. After that, the next one is missing.
+- **Does a reading exactly at a limit count?** One at the closing limit closes the dome, and one at the reopening limit isn't below it.
+- **Does reopening need one more reading when the wait ends?** No, as long as the last one is still good.
+- **What does a revised limit do to a closure that's under way?** It applies at once, to the readings already taken too. So its engineer can begin or end a closure by revising it.
+
+## Rules that must always hold
+Closing and reopening:
+- A reading at or above a closing limit closes the dome.
+- A reopening limit is lower than its closing limit.
+- After a closure, the wait begins at the first reading below the reopening limit, and starts over after any reading that isn't.
+- A missing reading is never treated as safe, whether it was left blank, is overdue or was never taken.
+- The dome may open only when every limit of every piece of equipment in use allows it.
+
+Who may do what:
+- Nobody sees anything without an invitation. Everyone who has one can read the whole book, and try a limit against past readings.
+- Only an equipment's own engineer can change its limits, rename it or retire it. An admin is no exception.
+- Only its engineer or an admin can hand equipment over, and nobody can hand it to themselves.
+- Only engineers add equipment. Only night operators tick equipment, and log or correct readings. An admin may do both jobs, and an observer neither.
+- Only admins invite people, give roles, and see email addresses.
+
+The record:
+- No reading, correction, tick or revision of a limit is ever changed or erased, or put in someone else's name.
+- No reading is dated in the future.
+- Trying a limit changes nothing.
+
+## Other rules
+- Times are mainland Chile's, and readings are timed to the minute. A night runs from noon to noon, and has its evening's date.
+- There's one dome, so everyone shares the ticks. They stay as they are from one night to the next.
+- When no limit applies, the app gives no verdict. It doesn't say that the dome may open.
+- Equipment has at most one limit for wind and one for humidity, and each needs a reason.
