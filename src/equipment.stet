@@ -1,0 +1,42 @@
+// The equipment in the book, and who looks after each piece.
+import calls
+import fields
+import unicode
+import server/backend { Tx, User }
+import ./access
+import ./account
+import ./state { Equipment, EquipmentName, Remark, State }
+
+pub data Details { name: EquipmentName, description: Remark }
+
+pub data Entry { key id: Text, details: Details, engineer: Text, is_mine: Bool }
+
+pub Details is fields.Fields
+pub Entry is fields.Fields
+
+// In order of name.
+export query list(user: User, db: State) -> List<Entry> {
+  db.equipment.all_by(it => it.name).to_list().map(((id, saved)) => Entry {
+    id,
+    details: Details { name: saved.name, description: saved.description },
+    engineer: account.name_of(db, saved.engineer_id),
+    is_mine: saved.engineer_id == user.id,
+  })
+}
+
+// Returns the new equipment's id.
+export mutation add(edit db: State, edit tx: Tx, details: Details) -> Text {
+  access.writer(tx).check_is_engineer()
+  id = tx.new_id()
+  check_name_is_free(db, details.name, id)
+  Details { name, description } = details
+  db.equipment.insert(id, Equipment { name, description, engineer_id: tx.user_id })
+  id
+}
+
+// Operators tick equipment by its name, so no two names may look alike.
+fn check_name_is_free(db: State, name: Str, own_id: Str) {
+  if db.equipment.find(it => it.name, unicode.name_key(name)) is some((id, _)) and id != own_id {
+    fail calls.invalid("The book already has equipment with that name.", field: "name")
+  }
+}
