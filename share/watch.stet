@@ -1,0 +1,74 @@
+// The rule at the heart of the book: what one limit allows, given the readings so far.
+part watch_proofs
+
+import ./weather { Level, Limit, Sample, shelf_life }
+
+pub type Status =
+  | clear
+  | waiting(until: Moment)
+  | too_high  // The wait can't begin until a reading is below the reopening limit.
+  | missing   // The reading is blank or overdue, or there has never been one.
+
+// What closed the dome, or made its wait start over.
+pub type Cause = no_readings | gap(since: Moment) | reading(Sample)
+
+// Follows one limit through the readings. It begins closed, since nothing is known yet.
+pub type Watch {
+  pub readonly limit: Limit,
+  pub readonly latest: Sample? = none,
+
+  // When the wait began. This stays once the wait is over, until the next closure.
+  pub readonly wait_began: Moment? = none,
+
+  // These two only explain the last closure, and decide nothing.
+  pub readonly closed_by: Cause = :no_readings,
+  pub readonly restarted_by: Sample? = none,
+}
+
+pub fn Watch.new(limit: Limit) -> Watch { Watch { limit } }
+
+// Takes in the next reading.
+pub fn Watch.observe(edit self, sample: Sample) {
+  if @latest is some(previous) and sample.at - previous.at > shelf_life {
+    @close(:gap(previous.at))
+  }
+
+  is_calm = sample.level is some(level) and level < @limit.reopen_below
+  is_bearable = sample.level is some(level) and level < @limit.close_at
+  match @wait_began {
+    none => if is_calm { @wait_began = sample.at }
+
+    // A reading in the very minute that the wait ends still has to be calm.
+    some(began) if sample.at - began <= @limit.wait() => if not is_calm { @restart(sample) }
+    some(_) => if not is_bearable { @close(:reading(sample)) }
+  }
+
+  @latest = sample
+}
+
+fn Watch.close(edit self, cause: Cause) {
+  (@wait_began, @closed_by, @restarted_by) = (none, cause, none)
+}
+
+fn Watch.restart(edit self, sample: Sample) { (@wait_began, @restarted_by) = (none, sample) }
+
+pub fn Watch.status(self, now: Moment) -> Status {
+  sample = @latest else return :missing
+  if sample.level is none or now - sample.at > shelf_life { return :missing }
+  began = @wait_began else return :too_high
+  if now - began >= @limit.wait() { :clear } else { :waiting(began + @limit.wait()) }
+}
+
+// `samples` go from oldest to newest.
+pub fn follow(limit: Limit, samples: [Sample]) -> Watch {
+  claim result.limit == limit and result.has_followed(samples, samples.size)
+
+  var watch = Watch(limit)
+  for seen, sample in samples {
+    invariant watch.limit == limit and watch.has_followed(samples, seen)
+
+    watch.observe(sample)
+  }
+
+  watch
+}

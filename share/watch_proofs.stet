@@ -1,0 +1,95 @@
+// The brief's rules, said of a whole list of readings, and proved of `follow` and `Watch.status`.
+part of watch
+
+spec fn is_below(sample: Sample, bound: Level) -> Bool {
+  sample.level is some(level) and level < bound
+}
+
+spec fn are_in_order(samples: [Sample]) -> Bool {
+  every later in 0..samples.size {
+    every earlier in 0..later { samples[earlier].at <= samples[later].at }
+  }
+}
+
+// Whether a wait that began at reading `first` still stands after `seen` readings. None since has
+// been late, those during the wait were below the reopening limit, and the rest below the closing
+// one.
+spec fn wait_stands(limit: Limit, samples: [Sample], first: Int, seen: Int) -> Bool {
+  0 <= first < seen <= samples.size and every i in first..seen {
+    is_during_wait = samples[i].at - samples[first].at <= limit.wait()
+    is_on_time = i == first or samples[i].at - samples[i - 1].at <= 30m
+    is_on_time
+      and is_below(samples[i], if is_during_wait { limit.reopen_below } else { limit.close_at })
+  }
+}
+
+// The watch has the earliest wait that still stands, or none if none does.
+spec fn Watch.has_followed(self, samples: [Sample], seen: Int) -> Bool {
+  0 <= seen <= samples.size
+    and @latest == (if seen == 0 { none } else { some(samples[seen - 1]) })
+    and (@wait_began is none or any first in 0..seen {
+      @wait_began == samples[first].at and wait_stands(@limit, samples, first, seen)
+    })
+    and (not are_in_order(samples) or every first in 0..seen {
+      if wait_stands(@limit, samples, first, seen) {
+        @wait_began is some(began) and began <= samples[first].at
+      }
+    })
+}
+
+spec fn is_fresh(samples: [Sample], now: Moment) -> Bool {
+  samples.last() is some(latest) and now - latest.at <= 30m
+}
+
+pub proof fn clear_exactly_after_a_whole_wait(limit: Limit, samples: [Sample], now: Moment) {
+  require are_in_order(samples)
+  claim (follow(limit, samples).status(now) is :clear)
+    == (is_fresh(samples, now) and any first in 0..samples.size {
+      wait_stands(limit, samples, first, samples.size) and now - samples[first].at >= limit.wait()
+    })
+}
+
+pub proof fn the_wait_runs_from_the_first_reading_that_counts(
+  limit: Limit,
+  samples: [Sample],
+  now: Moment,
+) {
+  require are_in_order(samples)
+  claim if follow(limit, samples).status(now) is :waiting(until) {
+    any first in 0..samples.size {
+      wait_stands(limit, samples, first, samples.size) and until == samples[first].at + limit.wait()
+    }
+  }
+
+  claim if follow(limit, samples).status(now) is :waiting(until) {
+    every first in 0..samples.size {
+      if wait_stands(limit, samples, first, samples.size) {
+        until <= samples[first].at + limit.wait()
+      }
+    }
+  }
+}
+
+// ## The harm that must never happen
+
+pub proof fn never_open_on_a_dangerous_or_missing_reading(
+  limit: Limit,
+  samples: [Sample],
+  now: Moment,
+) {
+  claim if follow(limit, samples).status(now) is :clear | :waiting(_) {
+    is_fresh(samples, now) and is_below(samples[samples.size - 1], limit.close_at)
+  }
+}
+
+// If the dome may open with some readings blank, it could have opened whatever they really were.
+pub proof fn a_blank_never_helps(limit: Limit, logged: [Sample], actual: [Sample], now: Moment) {
+  require are_in_order(actual) and logged.size == actual.size
+  require every i in 0..logged.size {
+    logged[i].at == actual[i].at and (logged[i].level is none or logged[i].level == actual[i].level)
+  }
+
+  claim if follow(limit, logged).status(now) is :clear {
+    follow(limit, actual).status(now) is :clear
+  }
+}

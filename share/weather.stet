@@ -1,0 +1,29 @@
+// What's measured, and what a limit says about it.
+
+pub table Measure | title: Str | unit: Str {
+  wind            | "Wind"     | "m/s"
+  humidity        | "Humidity" | "%"
+}
+
+pub type Tenths = Decimal(1)
+
+// A wind speed or a relative humidity. A form shows the message that follows each `where`.
+pub type Level = Tenths where 0 <= it <= 100, "Enter a number from 0 to 100."
+
+pub type WaitMinutes = Int where 0 <= it <= 720, "Enter a wait of 0 to 720 minutes."
+
+pub data Limit { close_at: Level, reopen_below: Level, wait_minutes: WaitMinutes }
+  where 0 < reopen_below < close_at,
+    "The reopening limit has to be above zero, and lower than the closing limit."
+
+pub fn Limit.wait(self) -> Duration {
+  claim result.micros() == @wait_minutes * 60_000_000
+
+  1m * @wait_minutes
+}
+
+// One measure of one reading. `level` is none if it was left blank.
+pub data Sample { at: Moment, level: Level? }
+
+// How long a reading speaks for the weather. After that, the next one is missing.
+pub const shelf_life = 30m
