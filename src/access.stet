@@ -2,6 +2,7 @@
 import calls
 import server/backend { Tx, User }
 import ../share/roles { Role }
+import ./state { Equipment, State }
 
 // Whoever is making a call.
 pub type Actor { pub readonly id: Text, pub readonly role: Role }
@@ -15,4 +16,22 @@ pub fn Actor.is_engineer(self) -> Bool { @role is :engineer | :admin }
 
 pub fn Actor.check_is_engineer(self) {
   if not @is_engineer() { fail calls.forbidden("Only an engineer can add equipment.") }
+}
+
+pub fn equipment(db: State, id: Str) -> Equipment {
+  db.equipment.get(id) else fail calls.not_found("The book has no such equipment.")
+}
+
+// Someone who is no longer an engineer keeps their equipment, but can't change it.
+pub fn Actor.looks_after(self, saved: Equipment) -> Bool {
+  @is_engineer() and saved.engineer_id == @id
+}
+
+pub fn Actor.own_equipment(self, db: State, id: Str) -> Equipment {
+  saved = equipment(db, id)
+  if not @looks_after(saved) {
+    fail calls.forbidden("Only this equipment's own engineer can change it.")
+  }
+
+  saved
 }

@@ -2,6 +2,8 @@ import server/access_test { Customer }
 import server/scenarios { anonymous }
 import server/two_worlds
 import ./account { signed_in }
+import ./equipment { add_equipment }
+import ./limits { set_limit, withdraw_limit, worded }
 import ./main { play }
 import ./people { invited }
 
@@ -30,7 +32,7 @@ test "only an admin can tell what a member's email address is" with scenarios {
 // A route that's added later has to be refused too, unless it's listed.
 const all_but_reading = """
   /_calls/* except /_calls/session /_calls/sign_out /_calls/account/* /_calls/reset/*
-  /_calls/equipment/list
+  /_calls/equipment/list /_calls/equipment/one /_calls/limits/history
   """
 
 // This is called twice, on one server.
@@ -41,6 +43,10 @@ fn set_up_users(name: Str) -> Customer {
   (engineer, _) = invited("engineer-{name}", :engineer)
   (leaver, leaver_id) = invited("left-{name}", :engineer)
   admin.send(Server.people.set_disabled(leaver_id, true))
+  dome = add_equipment(engineer, "Dome of {name}")
+  set_limit(engineer, dome, :wind, worded(15, 12, 20))
+  set_limit(engineer, dome, :humidity, worded(85, 80, 30))
+  withdraw_limit(engineer, dome, :humidity)
   Customer {
     people: [copy engineer, copy operator, copy observer],
     staff: [admin],

@@ -1,27 +1,40 @@
 // The equipment in the book, and who looks after each piece.
 import calls
-import fields
 import unicode
 import server/backend { Tx, User }
-import ./access
+import ./access { Actor }
 import ./account
+import ./limits { InForce }
 import ./state { Equipment, EquipmentName, Remark, State }
 
 pub data Details { name: EquipmentName, description: Remark }
 
-pub data Entry { key id: Text, details: Details, engineer: Text, is_mine: Bool }
+pub data Entry {
+  key id: Text,
+  details: Details,
+  engineer: Text,
+  is_mine: Bool,
+  limits: List<InForce>,
+}
 
-pub Details is fields.Fields
-pub Entry is fields.Fields
-
-// In order of name.
-export query list(user: User, db: State) -> List<Entry> {
-  db.equipment.all_by(it => it.name).to_list().map(((id, saved)) => Entry {
+fn Entry.new(db: State, actor: Actor, id: Str, saved: Equipment) -> Entry {
+  Entry {
     id,
     details: Details { name: saved.name, description: saved.description },
     engineer: account.name_of(db, saved.engineer_id),
-    is_mine: saved.engineer_id == user.id,
-  })
+    is_mine: actor.looks_after(saved),
+    limits: limits.all_in_force(db, id),
+  }
+}
+
+// In order of name.
+export query list(user: User, db: State) -> List<Entry> {
+  actor = access.reader(user)
+  db.equipment.all_by(it => it.name).to_list().map(((id, saved)) => Entry(db, actor, id, saved))
+}
+
+export query one(user: User, db: State, id: Text) -> Entry {
+  Entry(db, access.reader(user), id, access.equipment(db, id))
 }
 
 // Returns the new equipment's id.

@@ -5,6 +5,7 @@ import server/members
 import server/saved_state
 import server/store
 import ../share/roles { Role }
+import ../share/weather { Limit, Measure }
 
 // A form shows the message that follows each `where`.
 pub type UserName = Text
@@ -14,6 +15,18 @@ pub type EquipmentName = Text
   where not it.is_blank() and it.char_count() <= 60, "Enter a name of up to 60 characters."
 
 pub type Remark = Text where it.char_count() <= 200, "Keep this to 200 characters."
+
+pub type Reason = Text
+  where not it.is_blank() and it.char_count() <= 600, "Give a reason, in up to 600 characters."
+
+// Who wrote something in the book, and when.
+pub data Signature { user_id: Text, at: Moment }
+
+pub fn signature(tx: saved_state.Tx) -> Signature {
+  claim result.user_id == tx.user_id and result.at == tx.now
+
+  Signature { user_id: tx.user_id, at: tx.now }
+}
 
 pub data Equipment { name: EquipmentName, description: Remark, engineer_id: Text }
 
@@ -25,12 +38,20 @@ pub EquipmentIndexes is store.Indexes<Text, Equipment> {
   }
 }
 
+// `limit` is none if this revision withdraws it.
+pub data Revision { measure: Measure, limit: Limit?, reason: Reason, signed: Signature }
+
 // Everyone who is signed in may see all of these rows, so none is private.
 pub type State {
   // By user id. Show these to others, and not email addresses.
   pub names: store.Table<Text, UserName> = store.Table(),
   // by id
+
+  // By id.
   pub equipment: store.Table<Text, Equipment, store.InMemory, EquipmentIndexes> = store.Table(),
+
+  // By equipment id, and then oldest first.
+  pub revisions: store.Table<(Text, Text), Revision> = store.Table(),
 }
 
 pub State is store.Tables
@@ -55,7 +76,7 @@ pub State is saved_state.Stored {
   // This runs after every change, whichever mutation, job or sign-up made it. If a rule is broken,
   // nothing is saved.
   fn rules(before: State, after: State, edit tx: saved_state.Tx) {
-    State { names, equipment } = after
+    State { names, equipment, revisions } = after
 
     only_own_name = names.all_changes(before.names, (member_id, _, _) => member_id == tx.user_id)
     tx.guard_rule(
@@ -70,5 +91,22 @@ pub State is saved_state.Stored {
 
     kept_adds_own = tx.keeps_rule("only an engineer adds equipment, and it's their own", adds_own)
     proved require kept_adds_own
+
+    revises_own = revisions.all_changes(before.revisions, (key, _, _) => {
+      before.equipment.get(key.0) is some(it) and it.engineer_id == tx.user_id and is_engineer
+    })
+
+    kept_revises_own =
+      tx.keeps_rule("only an equipment's own engineer changes its limits", revises_own)
+    proved require kept_revises_own
+
+    only_grows = revisions.all_old_rows(before.revisions, _ => false)
+    kept_only_grows = tx.keeps_rule("nothing in the record is changed or erased", only_grows)
+    proved require kept_only_grows
+
+    own = signature(tx)
+    is_signed = revisions.all_new_values(before.revisions, it => it.signed, it => it == own)
+    kept_is_signed = tx.keeps_rule("the record says truly who wrote in it, and when", is_signed)
+    proved require kept_is_signed
   }
 }

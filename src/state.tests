@@ -11,10 +11,17 @@ table role_of(user_id: Str) -> Role {
 const now = Moment.from_seconds(1_800_000_000)
 const dome = Equipment { name: "Dome", description: "", engineer_id: "ines" }
 
+fn signed_by(user_id: Str, at: Moment = now) -> Signature { Signature { user_id, at } }
+
+fn withdrawal(signed: Signature) -> Revision {
+  Revision { measure: :wind, limit: none, reason: "Braced.", signed }
+}
+
 // Returns whether the rules let `user_id` make this edit, to a book that has Ines's dome.
 fn is_allowed(user_id: Str, make_edit: fn(edit State)) -> Bool {
   var before = State {}
   before.equipment.insert("dome", dome)
+  before.revisions.insert(("dome", "1"), withdrawal(signed_by("ines", now - 1h)))
   var after = copy before, tx = saved_state.fake_tx(user_id, now, role_of(user_id).rank)
   make_edit(edit after)
   saved_state.run_rules(before, after, edit tx)
@@ -30,4 +37,20 @@ test "only an engineer adds equipment, and it's their own" {
   expect is_allowed("ines", db => db.equipment.put("new", Equipment { ..dome, name: "Laser" }))
   laser = Equipment { ..dome, name: "Laser", engineer_id: "marta" }
   expect not is_allowed(each("ines", "marta"), db => db.equipment.put("new", laser))
+}
+
+test "only an equipment's own engineer changes its limits" {
+  user_id: Str = each("ines", "tomas", "marta", "admin")
+  revision = withdrawal(signed_by(user_id))
+  expect is_allowed(user_id, db => db.revisions.put(("dome", "2"), revision)) == (user_id == "ines")
+}
+
+test "a revision can't be changed, erased, forged or backdated" {
+  expect not is_allowed(
+    "ines",
+    db => db.revisions.put(("dome", "1"), withdrawal(signed_by("ines"))),
+  )
+  expect not is_allowed("ines", db => db.revisions.remove(("dome", "1")))
+  forged = withdrawal(each(signed_by("tomas"), signed_by("ines", now - 1m)))
+  expect not is_allowed("ines", db => db.revisions.put(("dome", "2"), forged))
 }

@@ -1,4 +1,5 @@
 // The book: every piece of equipment, with its engineer.
+import fields
 import icons { Icon }
 import extra/data_table
 import widgets/dialog
@@ -37,19 +38,29 @@ view BookScreen() at "/book" in Shell {
   if @is_adding { <NewEquipment on.close={@is_adding = false}/> }
 }
 
+data Row { id: Text, name: Text, description: Text, engineer: Text }
+Row is fields.Fields
+
+fn Row.new(entry: Entry) -> Row {
+  Row {
+    id: entry.id,
+    name: entry.details.name,
+    description: entry.details.description,
+    engineer: entry.engineer,
+  }
+}
+
 view EntryTable(entries: List<Entry>) {
   live columns = [
-    data_table.column("details.name", "Equipment", cell_class: "wrap", also_shows: [
-      "details.description",
-    ]),
+    data_table.column("name", "Equipment", cell_class: "wrap", also_shows: ["description"]),
     data_table.column("engineer", "Engineer", filter: true),
   ]
-  live table = data_table.table(entries, entry => entry.id, @columns)
+  live table = data_table.table(entries.map(Row.new), row => row.id, @columns)
 
   <data_table.DataTable table={@table} label="Equipment">
     view cell(entry, field) {
       match field {
-        "details.name" => <span class="name">{entry.details.name}</span>
+        "name" => <span class="name">{entry.name}</span>
         else => "{entry.engineer}"
       }
     }
