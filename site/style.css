@@ -13,3 +13,20 @@ fieldset[name=code] { display: contents }
 
 .me { display: flex; align-items: center; gap: .6rem; color: inherit; text-decoration: none; line-height: 1.2 }
 .me small { display: block; color: var(--muted-foreground) }
+
+.two-lines { padding-block: .35rem }
+.two-lines small { display: block; color: var(--muted-foreground); font-weight: 400 }
+.two-lines .badge { margin-inline-start: .5rem }
+
+.figures { display: flex; flex-wrap: wrap; gap: .75rem 2rem; margin: 0 }
+.figures dt { color: var(--muted-foreground); font-size: .8125rem; font-weight: 400 }
+.figures dd { margin: 0; font-size: 1.5rem; font-weight: 600; font-variant-numeric: tabular-nums }
+
+.quote { margin: 0; padding-inline-start: .85rem; border-inline-start: 2px solid var(--border); overflow-wrap: anywhere }
+.quote blockquote { margin: 0; padding: 0; border: 0; color: inherit; font-family: ui-serif, Georgia, serif; white-space: pre-line }
+.quote figcaption { margin-top: .15rem; color: var(--muted-foreground); font-size: .8125rem }
+
+.limit-card { display: flex; flex-direction: column; gap: 1.1rem; align-self: stretch }
+.limit-card > footer { margin-top: auto }
+.revisions > li { align-items: start; overflow-wrap: anywhere }
+.revisions > li > svg { margin-top: .2rem }

@@ -1,4 +1,5 @@
 import tasks
+import test_tabs { BrowserTab, css }
 import server/scenarios { TestClient, anonymous }
 import ../share/weather { Level, WaitMinutes }
 import ./equipment { add_equipment }
@@ -85,5 +86,69 @@ test "publishing a limit as it stands adds no revision" with scenarios {
     (ines, dome) = dome_with_wind_limit()
     set_limit(ines, dome, :wind, worded(15, 12, 20))
     expect ines.send(Server.limits.history(dome)).size == 1
+  })
+}
+
+// ## Through the page
+
+pub fn type_limit(tab: BrowserTab, close_at: Str, reopen_below: Str, wait_minutes: Str) {
+  tab.type("Close at", close_at)
+  tab.type("Reopen below", reopen_below)
+  tab.type("After a wait of", wait_minutes)
+}
+
+test "an engineer sets, revises and withdraws a limit" with scenarios, test_tabs {
+  play(() => {
+    (ines, dome) = dome_with_wind_limit()
+    tab = ines.open_tab("/book/{dome}")
+    tab.click("Set a humidity limit")
+    type_limit(tab, "85", "80", "90")
+    tab.type("Reason", "Dew ruins the coating.")
+    tab.click("Publish")
+    expect tab.texts(css(".humidity dd")) == ["85%", "80%", "1 h 30 min"]
+    expect tab.texts(css(".humidity .quote > *"))
+      == ["Dew ruins the coating.", "Ines, 1 Mar 2027, 06:00"]
+
+    tab.click("Revise the wind limit")
+    tab.type("Close at", "16.5")
+    tab.click("Publish")
+    tab.click("Withdraw the humidity limit")
+    tab.type("Why it's no longer needed", "It has a heater now.")
+    tab.click("Withdraw it")
+    expect tab.is_visible("There's no humidity limit.")
+    expect tab.texts(css(".revisions strong, .revisions strong + small")) == [
+      "Humidity: Withdrawn",
+      "Before: Close at 85%, reopen after 1 h 30 min below 80%",
+      "Wind: Close at 16.5 m/s, reopen after 20 min below 12 m/s",
+      "Before: Close at 15 m/s, reopen after 20 min below 12 m/s",
+      "Humidity: Close at 85%, reopen after 1 h 30 min below 80%",
+      "Wind: Close at 15 m/s, reopen after 20 min below 12 m/s",
+    ]
+
+    tab.click("The book")
+    expect tab.texts(css("td .wind > *"))
+      == ["Close at 16.5 m/s", "Reopen after 20 min below 12 m/s"]
+    expect tab.texts(css("td .humidity > *")) == ["No limit"]
+  })
+}
+
+test "a reopening limit has to be lower than the closing one" with scenarios, test_tabs {
+  play(() => {
+    (ines, dome) = dome_with_wind_limit()
+    tab = ines.open_tab("/book/{dome}/wind")
+    tab.type("Reopen below", each("15", "16", "0"))
+    tab.click("Publish")
+    expect tab.has_text(css("form"), "lower than the closing limit")
+    expect ines.send(Server.limits.history(dome)).size == 1
+  })
+}
+
+test "another engineer is offered no way to change a limit" with scenarios, test_tabs {
+  play(() => {
+    (_, dome) = dome_with_wind_limit()
+    tab = engineer("Tomas").open_tab("/book/{dome}")
+    expect tab.is_visible("Only Ines can change these limits.") and not tab.is_visible("Withdraw")
+    tab.visit("/book/{dome}/wind")
+    expect tab.is_visible("Only Ines can publish this limit.") and not tab.is_visible("Publish")
   })
 }

@@ -4,6 +4,8 @@ import site
 import ./layout { Layout }
 import ./account_screen
 import ./book_screen
+import ./equipment_screen
+import ./limit_screen
 import ./people_screen
 import ./reset_screens
 import ./sign_in { SignInForm }

@@ -1,0 +1,26 @@
+// How the page writes levels, lengths of time and limits.
+import ../../share/weather { Limit, Measure, Tenths }
+
+pub fn number(level: Tenths) -> Text { level.text().without_trailing_zeros() }
+
+pub fn amount(measure: Measure, level: Tenths) -> Text {
+  if measure is :humidity { "{number(level)}%" } else { "{number(level)} {measure.unit}" }
+}
+
+pub fn length(time: Duration) -> Text {
+  (hours, minutes) = (time / 1h, time / 1m % 60)
+  if hours == 0 { return "{minutes} min" }
+  if minutes == 0 { "{hours} h" } else { "{hours} h {minutes} min" }
+}
+
+pub fn reopening(measure: Measure, limit: Limit) -> Text {
+  below = "below {amount(measure, limit.reopen_below)}"
+  if limit.wait_minutes == 0 { below } else { "after {length(limit.wait())} {below}" }
+}
+
+pub fn rule(measure: Measure, limit: Limit) -> Text {
+  "Close at {amount(measure, limit.close_at)}, reopen {reopening(measure, limit)}"
+}
+
+expect amount(:wind, 10) == "10 m/s" and amount(:humidity, 80.5) == "80.5%"
+expect length(0m) == "0 min" and length(2h) == "2 h" and length(65m) == "1 h 5 min"
