@@ -22,7 +22,17 @@ pub fn Limit.wait(self) -> Duration {
   1m * @wait_minutes
 }
 
-// One measure of one reading. `level` is none if it was left blank.
+// What an operator reads off the weather mast. A level is none if it was left blank.
+pub data Conditions { wind: Level?, humidity: Level? }
+
+pub fn Conditions.level(self, measure: Measure) -> Level? {
+  match measure {
+    :wind => @wind
+    :humidity => @humidity
+  }
+}
+
+// One measure of one reading.
 pub data Sample { at: Moment, level: Level? }
 
 // How long a reading speaks for the weather. After that, the next one is missing.

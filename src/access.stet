@@ -14,6 +14,12 @@ pub fn writer(tx: Tx) -> Actor { Actor { id: tx.user_id, role: roles.with_rank(t
 
 pub fn Actor.is_engineer(self) -> Bool { @role is :engineer | :admin }
 
+pub fn Actor.is_operator(self) -> Bool { @role is :operator | :admin }
+
+pub fn Actor.check_is_operator(self) {
+  if not @is_operator() { fail calls.forbidden("Only a night operator can do that.") }
+}
+
 pub fn Actor.check_is_engineer(self) {
   if not @is_engineer() { fail calls.forbidden("Only an engineer can add equipment.") }
 }

@@ -6,6 +6,7 @@ import ./equipment { add_equipment }
 import ./limits { set_limit, withdraw_limit, worded }
 import ./main { play }
 import ./people { invited }
+import ./readings { log_reading }
 
 // The book is shared, so this tests that each role is refused whatever isn't listed for it below.
 // It finds each export by itself.
@@ -47,6 +48,7 @@ fn set_up_users(name: Str) -> Customer {
   set_limit(engineer, dome, :wind, worded(15, 12, 20))
   set_limit(engineer, dome, :humidity, worded(85, 80, 30))
   withdraw_limit(engineer, dome, :humidity)
+  log_reading(operator, 5, at: "05:50")
   Customer {
     people: [copy engineer, copy operator, copy observer],
     staff: [admin],
@@ -54,7 +56,8 @@ fn set_up_users(name: Str) -> Customer {
     refused: [
       (leaver, "/_calls/account/me /_calls/equipment/*"),
       (observer, all_but_reading),
-      (operator, all_but_reading),
+      (operator, "{all_but_reading} /_calls/readings/*"),
+      (engineer, "{all_but_reading} /_calls/equipment/* /_calls/limits/*"),
     ],
   }
 }

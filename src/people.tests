@@ -14,6 +14,7 @@ pub fn invited(name: Str, role: Role = :observer) -> (TestClient, Text) {
   (signed_in(name), id_of(admin, name))
 }
 
+pub fn operator(name: Str) -> TestClient { invited(name, :operator).0 }
 pub fn engineer(name: Str) -> TestClient { invited(name, :engineer).0 }
 
 fn id_of(staff: TestClient, name: Str) -> Text {

@@ -5,7 +5,7 @@ import server/members
 import server/saved_state
 import server/store
 import ../share/roles { Role }
-import ../share/weather { Limit, Measure }
+import ../share/weather { Conditions, Limit, Measure }
 
 // A form shows the message that follows each `where`.
 pub type UserName = Text
@@ -41,6 +41,8 @@ pub EquipmentIndexes is store.Indexes<Text, Equipment> {
 // `limit` is none if this revision withdraws it.
 pub data Revision { measure: Measure, limit: Limit?, reason: Reason, signed: Signature }
 
+pub data Reading { conditions: Conditions, note: Remark, signed: Signature }
+
 // Everyone who is signed in may see all of these rows, so none is private.
 pub type State {
   // By user id. Show these to others, and not email addresses.
@@ -52,6 +54,9 @@ pub type State {
 
   // By equipment id, and then oldest first.
   pub revisions: store.Table<(Text, Text), Revision> = store.Table(),
+
+  // By the minute that it was taken, and then in the order that they were typed in.
+  pub readings: store.Table<(Moment, Text), Reading> = store.Table(),
 }
 
 pub State is store.Tables
@@ -76,7 +81,7 @@ pub State is saved_state.Stored {
   // This runs after every change, whichever mutation, job or sign-up made it. If a rule is broken,
   // nothing is saved.
   fn rules(before: State, after: State, edit tx: saved_state.Tx) {
-    State { names, equipment, revisions } = after
+    State { names, equipment, revisions, readings } = after
 
     only_own_name = names.all_changes(before.names, (member_id, _, _) => member_id == tx.user_id)
     tx.guard_rule(
@@ -100,12 +105,23 @@ pub State is saved_state.Stored {
       tx.keeps_rule("only an equipment's own engineer changes its limits", revises_own)
     proved require kept_revises_own
 
+    is_operator = tx.role == Role.operator.rank or tx.role == Role.admin.rank
+    operator_logs = readings.all_changes(before.readings, (_, _, _) => is_operator)
+    kept_operator_logs = tx.keeps_rule("only an operator keeps the log", operator_logs)
+    proved require kept_operator_logs
+
+    is_past = readings.all_changes(before.readings, (key, _, _) => key.0 <= tx.now)
+    kept_is_past = tx.keeps_rule("no reading is dated in the future", is_past)
+    proved require kept_is_past
+
     only_grows = revisions.all_old_rows(before.revisions, _ => false)
+      and readings.all_old_rows(before.readings, _ => false)
     kept_only_grows = tx.keeps_rule("nothing in the record is changed or erased", only_grows)
     proved require kept_only_grows
 
     own = signature(tx)
     is_signed = revisions.all_new_values(before.revisions, it => it.signed, it => it == own)
+      and readings.all_new_values(before.readings, it => it.signed, it => it == own)
     kept_is_signed = tx.keeps_rule("the record says truly who wrote in it, and when", is_signed)
     proved require kept_is_signed
   }

@@ -17,11 +17,16 @@ fn withdrawal(signed: Signature) -> Revision {
   Revision { measure: :wind, limit: none, reason: "Braced.", signed }
 }
 
+fn calm(signed: Signature) -> Reading {
+  Reading { conditions: Conditions { wind: 5, humidity: 40 }, note: "", signed }
+}
+
 // Returns whether the rules let `user_id` make this edit, to a book that has Ines's dome.
 fn is_allowed(user_id: Str, make_edit: fn(edit State)) -> Bool {
   var before = State {}
   before.equipment.insert("dome", dome)
   before.revisions.insert(("dome", "1"), withdrawal(signed_by("ines", now - 1h)))
+  before.readings.insert((now - 1h, "1"), calm(signed_by("marta", now - 1h)))
   var after = copy before, tx = saved_state.fake_tx(user_id, now, role_of(user_id).rank)
   make_edit(edit after)
   saved_state.run_rules(before, after, edit tx)
@@ -53,4 +58,16 @@ test "a revision can't be changed, erased, forged or backdated" {
   expect not is_allowed("ines", db => db.revisions.remove(("dome", "1")))
   forged = withdrawal(each(signed_by("tomas"), signed_by("ines", now - 1m)))
   expect not is_allowed("ines", db => db.revisions.put(("dome", "2"), forged))
+}
+
+test "only an operator logs a reading, and not for the future" {
+  expect is_allowed("marta", db => db.readings.put((now, "2"), calm(signed_by("marta"))))
+  expect not is_allowed("ines", db => db.readings.put((now, "2"), calm(signed_by("ines"))))
+  expect not is_allowed("marta", db => db.readings.put((now + 1m, "2"), calm(signed_by("marta"))))
+}
+
+test "a reading can't be changed, erased or forged" {
+  expect not is_allowed("marta", db => db.readings.put((now - 1h, "1"), calm(signed_by("marta"))))
+  expect not is_allowed("marta", db => db.readings.remove((now - 1h, "1")))
+  expect not is_allowed("marta", db => db.readings.put((now, "2"), calm(signed_by("admin"))))
 }

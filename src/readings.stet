@@ -1,0 +1,76 @@
+// The log of wind and humidity readings.
+import calls
+import time { TimeOfDay }
+import server/backend { Tx }
+import ../share/site_time
+import ../share/weather { Conditions, shelf_life }
+import ./access
+import ./account
+import ./state { Reading, Remark, State }
+
+pub data Logged { key id: Text, at: Moment, conditions: Conditions, note: Text, operator: Text }
+
+fn Logged.new(db: State, key: (Moment, Text), saved: Reading) -> Logged {
+  Logged {
+    id: key.1,
+    at: key.0,
+    conditions: saved.conditions,
+    note: saved.note,
+    operator: account.name_of(db, saved.signed.user_id),
+  }
+}
+
+// The readings that bear on the time from `start` through `end`, oldest first. A gap closes the
+// dome whatever came before, so these reach back only to the reading before the last gap.
+pub fn bearing_on(db: State, start: Moment, end: Moment) -> List<Logged> {
+  var found = List<Logged>()
+  for row in db.readings.all().through(end).reversed() {
+    at = row.key().0
+    is_before_gap = found.last() is some(next) and next.at - at > shelf_life
+    found.push(Logged(db, row.key(), row.value()))
+    if is_before_gap and at < start { break }
+  }
+
+  found.reversed()
+}
+
+// `taken_at` is for a reading that's typed in late. Without it, the reading is this minute's.
+export mutation log(
+  edit db: State,
+  edit tx: Tx,
+  conditions: Conditions,
+  note: Remark,
+  taken_at: TimeOfDay?,
+) {
+  access.writer(tx).check_is_operator()
+
+  // A blank reading closes the dome, so a stray Enter mustn't log one.
+  if conditions.wind is none and conditions.humidity is none and note.is_blank() {
+    fail calls.invalid("Enter a reading, or a note that says why there isn't one.")
+  }
+
+  at = if taken_at is some(clock_time) {
+    last_time_it_was(clock_time, tx.now)
+  } else {
+    site_time.minute_of(tx.now)
+  }
+
+  db.readings.insert((at, tx.new_id()), Reading { conditions, note, signed: state.signature(tx) })
+}
+
+// Searching back a minute at a time copes with midnight, and with the nights when the clocks
+// change.
+fn last_time_it_was(clock_time: TimeOfDay, now: Moment) -> Moment {
+  claim if succeeds { result <= now }
+
+  for minutes_ago in 0..=12 * 60 {
+    at = site_time.minute_of(now) - 1m * minutes_ago
+    shown = site_time.time_of_day(at)
+    if shown.hour == clock_time.hour and shown.minute == clock_time.minute { return at }
+  }
+
+  fail calls.invalid(
+    "Enter a time in the last 12 hours. It's {site_time.clock(now)} at the observatory.",
+    field: "taken_at",
+  )
+}
