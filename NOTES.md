@@ -36,3 +36,6 @@ The record:
 - Equipment has at most one limit for wind and one for humidity, and each needs a reason.
 - A reading can be typed in up to 12 hours late, and counts from when it was taken. In the hour that repeats when the clocks go back, a typed time means the later one that has passed.
 - A reading with both levels blank needs a note.
+- Equipment that's ticked during the night is judged by the earlier readings too.
+- A blank level closes the dome only if some limit that applies is about that measure.
+- A reading in the very minute that a wait ends is part of that wait.

@@ -33,7 +33,7 @@ test "only an admin can tell what a member's email address is" with scenarios {
 // A route that's added later has to be refused too, unless it's listed.
 const all_but_reading = """
   /_calls/* except /_calls/session /_calls/sign_out /_calls/account/* /_calls/reset/*
-  /_calls/equipment/list /_calls/equipment/one /_calls/limits/history
+  /_calls/equipment/list /_calls/equipment/one /_calls/limits/history /_calls/board/current
   """
 
 // This is called twice, on one server.
@@ -56,7 +56,7 @@ fn set_up_users(name: Str) -> Customer {
     refused: [
       (leaver, "/_calls/account/me /_calls/equipment/*"),
       (observer, all_but_reading),
-      (operator, "{all_but_reading} /_calls/readings/*"),
+      (operator, "{all_but_reading} /_calls/readings/* /_calls/ticks/*"),
       (engineer, "{all_but_reading} /_calls/equipment/* /_calls/limits/*"),
     ],
   }

@@ -3,7 +3,7 @@ import calls
 import time { TimeOfDay }
 import server/backend { Tx }
 import ../share/site_time
-import ../share/weather { Conditions, shelf_life }
+import ../share/weather { Conditions, Measure, Sample, shelf_life }
 import ./access
 import ./account
 import ./state { Reading, Remark, State }
@@ -18,6 +18,10 @@ fn Logged.new(db: State, key: (Moment, Text), saved: Reading) -> Logged {
     note: saved.note,
     operator: account.name_of(db, saved.signed.user_id),
   }
+}
+
+pub fn Logged.sample(self, measure: Measure) -> Sample {
+  Sample { at: @at, level: @conditions.level(measure) }
 }
 
 // The readings that bear on the time from `start` through `end`, oldest first. A gap closes the

@@ -27,6 +27,7 @@ fn is_allowed(user_id: Str, make_edit: fn(edit State)) -> Bool {
   before.equipment.insert("dome", dome)
   before.revisions.insert(("dome", "1"), withdrawal(signed_by("ines", now - 1h)))
   before.readings.insert((now - 1h, "1"), calm(signed_by("marta", now - 1h)))
+  before.ticks.insert(("dome", "1"), Tick { is_in_use: true, signed: signed_by("marta", now - 1h) })
   var after = copy before, tx = saved_state.fake_tx(user_id, now, role_of(user_id).rank)
   make_edit(edit after)
   saved_state.run_rules(before, after, edit tx)
@@ -70,4 +71,12 @@ test "a reading can't be changed, erased or forged" {
   expect not is_allowed("marta", db => db.readings.put((now - 1h, "1"), calm(signed_by("marta"))))
   expect not is_allowed("marta", db => db.readings.remove((now - 1h, "1")))
   expect not is_allowed("marta", db => db.readings.put((now, "2"), calm(signed_by("admin"))))
+}
+
+test "only an operator ticks equipment, in their own name and for good" {
+  (user_id, signer): (Str, Str) = (each("marta", "ines"), each("marta", "ines"))
+  untick = Tick { is_in_use: false, signed: signed_by(signer) }
+  expect is_allowed(user_id, db => db.ticks.put(("dome", "2"), untick))
+    == (user_id == "marta" and signer == "marta")
+  expect not is_allowed(user_id, db => db.ticks.remove(("dome", "1")))
 }
