@@ -1,6 +1,7 @@
 // The observatory's clock. Every time is shown by it, wherever the reader is.
-import time { TimeOfDay }
+import time { Date, TimeOfDay }
 import tzdata
+import zone
 
 const chile = tzdata.load("America/Santiago") else panic("the database has Chile")
 
@@ -11,3 +12,12 @@ pub fn time_of_day(at: Moment) -> TimeOfDay { chile.to_local(at).time }
 
 pub fn clock(at: Moment) -> Text { chile.format("%H:%M", at) }
 pub fn day_and_clock(at: Moment) -> Text { chile.format("%-d %b %Y, %H:%M", at) }
+
+// A night runs from noon to noon, and has its evening's date.
+pub fn night_of(at: Moment) -> Date {
+  local = chile.to_local(at)
+  if local.time.hour >= 12 { return local.date }
+  local.date.plus_days(-1) else panic("nobody observed in the year 0")
+}
+
+pub fn night_name(night: Date) -> Text { zone.format("%A %-d %B %Y", night.start_of_day()) }

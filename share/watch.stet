@@ -29,10 +29,7 @@ pub fn Watch.new(limit: Limit) -> Watch { Watch { limit } }
 
 // Takes in the next reading.
 pub fn Watch.observe(edit self, sample: Sample) {
-  if @latest is some(previous) and sample.at - previous.at > shelf_life {
-    @close(:gap(previous.at))
-  }
-
+  @catch_up(sample.at)
   is_calm = sample.level is some(level) and level < @limit.reopen_below
   is_bearable = sample.level is some(level) and level < @limit.close_at
   match @wait_began {
@@ -57,6 +54,13 @@ pub fn Watch.status(self, now: Moment) -> Status {
   if sample.level is none or now - sample.at > shelf_life { return :missing }
   began = @wait_began else return :too_high
   if now - began >= @limit.wait() { :clear } else { :waiting(began + @limit.wait()) }
+}
+
+// Lets time pass with no new reading, so that an overdue one is named as the cause.
+pub fn Watch.catch_up(edit self, now: Moment) {
+  claim @status(now) == (old self).status(now)
+
+  if @latest is some(previous) and now - previous.at > shelf_life { @close(:gap(previous.at)) }
 }
 
 // `samples` go from oldest to newest.

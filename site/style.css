@@ -30,3 +30,8 @@ fieldset[name=code] { display: contents }
 .limit-card > footer { margin-top: auto }
 .revisions > li { align-items: start; overflow-wrap: anywhere }
 .revisions > li > svg { margin-top: .2rem }
+
+.tone-open { --tone: var(--success) }
+.tone-waiting { --tone: var(--warning) }
+.tone-closed { --tone: var(--destructive) }
+.tone-idle { --tone: var(--muted-foreground) }

@@ -68,7 +68,8 @@ fn all_choices(db: State) -> List<Choice> {
 }
 
 fn apply(choice: Choice, in_force: InForce, log: [Logged], now: Moment) -> Applied {
-  followed = watch.follow(in_force.wording.limit, log.map(it => it.sample(in_force.measure)))
+  var followed = watch.follow(in_force.wording.limit, log.map(it => it.sample(in_force.measure)))
+  followed.catch_up(now)
   Applied {
     equipment_id: choice.id,
     equipment: choice.name,

@@ -1,5 +1,6 @@
 import tasks
-import server/scenarios { TestClient, anonymous, kill, start, wait }
+import test_tabs { BrowserTab, css }
+import server/scenarios { TestClient, anonymous, becomes_true, kill, start, wait }
 import ./equipment { add_equipment }
 import ./limits { dome_with_wind_limit, set_limit, withdraw_limit, worded }
 import ./main { play }
@@ -107,5 +108,73 @@ test "when two operators act at once, nothing that either does is lost" with sce
     })
 
     expect said_to(marta) == "wait until 06:10"
+  })
+}
+
+// ## Through the page
+
+pub fn banner(tab: BrowserTab) -> List<Text> { tab.texts(css(".verdict h2, .verdict p")) }
+
+test "the screen names each limit that holds the dome, with its reason" with scenarios, test_tabs {
+  play(() => {
+    Observatory { marta, ines, mirror, .. } = observatory()
+    tick(marta, mirror)
+    for at in ["04:30", "05:00", "05:30"] { log_reading(marta, 5, 60, at: at) }
+    log_reading(marta, 14, 86, at: "05:40")
+    log_reading(marta, 8, 79, at: "05:45")
+    log_reading(marta, 9, 79, at: "05:50")
+
+    tab = ines.open_tab("/")
+    expect tab.is_visible("The night of Sunday 28 February 2027") and tab.is_visible("06:00")
+    expect banner(tab) == [
+      "Closed by the weather",
+      "It needs a reading with wind below 9 m/s and humidity below 80%.",
+      "If that came now and conditions held, it could open at 06:30.",
+    ]
+    expect tab.texts(css("#holding h3")) == ["Mirror: humidity", "Mirror: wind"]
+    expect tab.texts(css("#holding .badge")) == ["30 min to go", "Too high"]
+    expect tab.texts(css("#holding .quote > *"))
+      == ["Dew ruins the coating.", "Tomas", "Dust gets in.", "Tomas"]
+    expect tab.texts(css("#holding p")) == [
+      "Humidity must stay below 80% until 06:30.",
+      "Closed at 05:40 by a reading of 86%. This wait began at 05:45.",
+      "Wind must read below 9 m/s, and stay there for 10 min.",
+      "Closed at 05:40 by a reading of 14 m/s. A wait was cut short at 05:50 by a reading of 9 m/s.",
+    ]
+    expect tab.texts(css("#met h3")) == ["Dome: wind"]
+  })
+}
+
+test "left alone, the screen counts down, opens, and closes when the reading runs out"
+    with scenarios, test_tabs {
+  play(() => {
+    marta = observatory().marta
+    log_reading(marta, 5, at: "05:42")
+    tab = marta.open_tab("/")
+    expect banner(tab)[..2]
+      == ["Closed until 06:02", "That's in 2 min, if wind stays below 12 m/s."]
+    wait(2m)
+    expect banner(tab) == ["The dome may be open", "Close it if wind reaches 15 m/s."]
+    wait(10m)
+    expect banner(tab)[0] == "The dome may be open"
+    wait(1m)
+    expect banner(tab)[0] == "Closed: a reading is missing"
+    expect banner(tab)[2] == "If that came now and conditions held, it could open at 06:33."
+    expect tab.is_visible("Closed when no reading came within 30 min of the one at 05:42.")
+  })
+}
+
+test "a screen that loses the server stops saying that the dome may be open"
+    with scenarios, test_tabs {
+  play(() => {
+    marta = observatory().marta
+    log_reading(marta, 5, at: "05:39")
+    tab = marta.open_tab("/")
+    expect tab.is_visible("The dome may be open")
+    tab.set_network(:offline)
+    wait(1m)
+    expect banner(tab)[0] == "No verdict: the server is out of reach" and not tab.is_visible("Met")
+    tab.set_network(:ok)
+    expect becomes_true(1m, () => tab.is_visible("The dome may be open"))
   })
 }

@@ -11,8 +11,6 @@ import ./layout { Field, Shell }
 import ./parts { FormButtons }
 import ./words
 
-view Home() at "/" in Shell { <a href="/book">"Open the book"</a> }
-
 view BookScreen() at "/book" in Shell {
   live me = await Server.account.me()
   live entries = await Server.equipment.list()

@@ -1,0 +1,35 @@
+// The operator's screen: what the dome may do, and the limits that say so.
+import notices
+import ../../share/site_time
+import ../../src/board
+import ./applied_limits { AppliedLimits }
+import ./layout { Shell }
+import ./verdict_banner { OutOfTouchBanner, VerdictBanner }
+
+view TonightScreen() at "/" in Shell {
+  live current = await Server.board.current()
+
+  // A page that has lost the server mustn't go on saying that the dome may be open.
+  live is_out_of_touch = notices.all.any(it => it.kind is :out_of_date | :saved_but_out_of_date)
+
+  <title>"Tonight"</title>
+  <header>
+    <hgroup>
+      <h1>"Tonight"</h1>
+      <p>"The night of {site_time.night_name(site_time.night_of(@current.now))}"</p>
+    </hgroup>
+    <p class="site-clock">
+      <strong>{site_time.clock(@current.now)}</strong><small>"Chile time"</small>
+    </p>
+  </header>
+  <div class="tonight">
+    if @is_out_of_touch {
+      <OutOfTouchBanner since={@current.now}/>
+    } else {
+      <VerdictBanner current={@current}/>
+    }
+    <div class="details">
+      if not @is_out_of_touch { <AppliedLimits current={@current}/> }
+    </div>
+  </div>
+}

@@ -1,0 +1,12 @@
+.verdict {
+  display: flex;
+  align-items: center;
+  gap: clamp(1rem, 3vw, 2rem);
+  padding: clamp(1rem, 3vw, 1.75rem);
+  border: 1px solid color-mix(in oklab, var(--tone) 45%, transparent);
+  border-radius: calc(var(--radius) * 1.5);
+  background: linear-gradient(110deg, color-mix(in oklab, var(--tone) 20%, var(--background)), var(--card));
+}
+
+h2 { margin-bottom: .5rem; color: var(--tone); font-size: clamp(1.4rem, 3.4vw, 2.4rem); line-height: 1.1 }
+p { font-size: clamp(.9rem, 1.5vw, 1.05rem) }

@@ -1,0 +1,73 @@
+// The verdict, large enough to read from across the control room.
+import ../../share/site_time { clock }
+import ../../share/verdict { Verdict }
+import ../../src/board { Board, Ceiling }
+import ./dome_picture { DomePicture }
+import ./words
+
+pub view VerdictBanner(current: Board) {
+  <Banner
+    tone={tone(current.verdict)}
+    headline={headline(current.verdict)}
+    is_open={current.verdict is :open}
+  >
+    match current.verdict {
+      :open => <p>"Close it if {spell(current.ceilings, "reaches").join(" or ")}."</p>
+      :waiting(until) => {
+        <p>
+          "That's in {words.length(until - current.now)}, if {spell(current.ceilings, "stays below").join(" and ")}."
+        </p>
+        <p>"Keep logging, since a missing reading starts the wait over."</p>
+      }
+      :too_high | :missing => {
+        <p>"It needs a reading with {spell(current.ceilings, "below").join(" and ")}."</p>
+        <p>
+          "If that came now and conditions held, it could open at "
+          <strong>{clock(current.soonest)}</strong> "."
+        </p>
+      }
+      :no_limits if current.choices.is_empty() => {
+        <p>"Engineers have yet to add their equipment to " <a href="/book">"the book"</a> "."</p>
+      }
+      :no_limits => <p>"No equipment with limits is ticked, so the book can't say what's safe."</p>
+    }
+  </Banner>
+}
+
+pub view OutOfTouchBanner(since: Moment) {
+  <Banner tone="closed" headline="No verdict: the server is out of reach" is_open={false}>
+    <p>"This screen last heard from it at {clock(since)}. Don't take the weather to be safe."</p>
+  </Banner>
+}
+
+view Banner(tone: Literal, headline: Str, is_open: Bool, children: view()) {
+  <div class="verdict tone-{tone}">
+    <DomePicture is_open={is_open}/>
+    <div>
+      <h2 aria-live="assertive">{headline}</h2>
+      children()
+    </div>
+  </div>
+}
+
+fn headline(said: Verdict) -> Text {
+  match said {
+    :open => "The dome may be open"
+    :waiting(until) => "Closed until {clock(until)}"
+    :too_high => "Closed by the weather"
+    :missing => "Closed: a reading is missing"
+    :no_limits => "No verdict yet"
+  }
+}
+
+table tone(said: Verdict) -> Literal {
+  :open                 => "open"
+  :waiting(_)           => "waiting"
+  :too_high or :missing => "closed"
+  :no_limits            => "idle"
+}
+
+// Gives phrases such as "wind stays below 12 m/s".
+fn spell(ceilings: [Ceiling], verb: Str) -> List<Text> {
+  ceilings.map(it => "{it.measure.name} {verb} {words.amount(it.measure, it.level)}")
+}
