@@ -35,3 +35,7 @@ fieldset[name=code] { display: contents }
 .tone-waiting { --tone: var(--warning) }
 .tone-closed { --tone: var(--destructive) }
 .tone-idle { --tone: var(--muted-foreground) }
+
+.pair { display: grid; grid-template-columns: repeat(2, minmax(0, 1fr)); gap: .75rem }
+.tick .two-lines { padding: 0; color: var(--foreground) }
+.tick .warning { color: var(--warning) }

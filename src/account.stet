@@ -11,11 +11,16 @@ pub type UserName = state.UserName
 
 pub fn name_of(db: State, user_id: Str) -> Text { db.names.get(user_id) else "" }
 
-pub data Me { name: Text, role: Role, is_engineer: Bool }
+pub data Me { name: Text, role: Role, is_engineer: Bool, is_operator: Bool }
 
 export query me(user: User, db: State) -> Me {
   actor = access.reader(user)
-  Me { name: name_of(db, user.id), role: actor.role, is_engineer: actor.is_engineer() }
+  Me {
+    name: name_of(db, user.id),
+    role: actor.role,
+    is_engineer: actor.is_engineer(),
+    is_operator: actor.is_operator(),
+  }
 }
 
 // The page calls this twice: the first call mails a code, and the second brings it. Without that, a

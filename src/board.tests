@@ -1,6 +1,7 @@
 import tasks
-import test_tabs { BrowserTab, css }
+import test_tabs { BrowserTab, css, open_blank_tab }
 import server/scenarios { TestClient, anonymous, becomes_true, kill, start, wait }
+import ./account { sign_in_by_form }
 import ./equipment { add_equipment }
 import ./limits { dome_with_wind_limit, set_limit, withdraw_limit, worded }
 import ./main { play }
@@ -176,5 +177,64 @@ test "a screen that loses the server stops saying that the dome may be open"
     expect banner(tab)[0] == "No verdict: the server is out of reach" and not tab.is_visible("Met")
     tab.set_network(:ok)
     expect becomes_true(1m, () => tab.is_visible("The dome may be open"))
+  })
+}
+
+fn type_reading(tab: BrowserTab, wind: Str, humidity: Str) {
+  tab.type("Wind", wind)
+  tab.type("Humidity", humidity)
+  tab.click("Log reading")
+}
+
+test "an operator's ticks and readings reach everyone's screen" with scenarios, test_tabs {
+  play(() => {
+    Observatory { marta, ines, .. } = observatory()
+    (desk, office) = (marta.open_tab("/"), ines.open_tab("/"))
+    expect desk.is_visible("No current reading") and desk.is_visible("Each night begins closed.")
+    expect desk.texts(css(".tick small")) == ["Closes at 15 m/s", "Closes at 13 m/s or 85%"]
+    expect office.is_disabled("Mirror") and not office.is_visible("Log reading")
+
+    desk.click("Mirror")
+    desk.type("Time, if not now", "05:56")
+    type_reading(desk, "8.5", "41")
+    expect desk.texts(css("#reading dd, .due"))
+      == ["8.5 m/s", "41%", "Next due by 06:26, in 26 min"]
+    expect desk.value("Wind") == "" and desk.value("Time, if not now") == ""
+    expect becomes_true(5s, () => office.is_visible("Closed until 06:41"))
+    expect office.is_checked("Mirror")
+  })
+}
+
+test "an impossible reading is refused, and stays in its field" with scenarios, test_tabs {
+  play(() => {
+    tab = observatory().marta.open_tab("/")
+    typed: Str = each("-1", "150")
+    type_reading(tab, "5", typed)
+    expect tab.is_visible("Enter a number from 0 to 100.") and tab.value("Humidity") == typed
+    expect tab.is_visible("No current reading")
+  })
+}
+
+test "a Chilean keyboard's decimal comma is understood" with scenarios, test_tabs {
+  play(() => {
+    (_, tab) = (observatory(), open_blank_tab())
+    tab.set_language("es-CL")
+    tab.visit("/")
+    sign_in_by_form(tab, "marta", "a-password")
+    type_reading(tab, "1,5", "")
+    expect tab.texts(css("#reading dd")) == ["1.5 m/s", "Blank"]
+  })
+}
+
+test "unticking equipment that's holding the dome asks first" with scenarios, test_tabs {
+  play(() => {
+    tab = observatory().marta.open_tab("/")
+    type_reading(tab, "20", "40")
+    tab.click("Dome")
+    tab.click("Cancel")
+    expect tab.is_checked("Dome") and tab.is_visible("Closed by the weather")
+    tab.click("Dome")
+    tab.click("It's out of use")
+    expect not tab.is_checked("Dome") and tab.is_visible("No verdict yet")
   })
 }

@@ -1,6 +1,6 @@
 section { --gap: .75rem }
 .applied { display: grid; gap: .35rem 1.5rem; padding: 1rem 1.15rem; overflow-wrap: anywhere }
-.applied > * { margin: 0 }
+.applied > *, p { margin: 0 }
 h3 a { color: inherit; text-decoration: none }
 h3 a:hover { text-decoration: underline }
 .story { margin-top: .2rem; font-size: .8125rem }

@@ -11,7 +11,7 @@ pub view NumberField(label: Str, unit: Str, ...input) {
     <label>
       {label}
       <span class="input">
-        <input inputmode="decimal" autocomplete="off" aria-label={label} .../>{unit}
+        <input inputmode="decimal" autocomplete="off" aria-label={label} .../><span>{unit}</span>
       </span>
     </label>
   </div>

@@ -1,12 +1,16 @@
 // The operator's screen: what the dome may do, and the limits that say so.
 import notices
 import ../../share/site_time
+import ../../src/account
 import ../../src/board
 import ./applied_limits { AppliedLimits }
+import ./equipment_panel { EquipmentPanel }
 import ./layout { Shell }
+import ./reading_panel { ReadingPanel }
 import ./verdict_banner { OutOfTouchBanner, VerdictBanner }
 
 view TonightScreen() at "/" in Shell {
+  live me = await Server.account.me()
   live current = await Server.board.current()
 
   // A page that has lost the server mustn't go on saying that the dome may be open.
@@ -28,6 +32,14 @@ view TonightScreen() at "/" in Shell {
     } else {
       <VerdictBanner current={@current}/>
     }
+    <aside>
+      <ReadingPanel
+        latest={if @is_out_of_touch { none } else { @current.latest }}
+        now={@current.now}
+        may_log={@me.is_operator}
+      />
+      <EquipmentPanel current={@current} may_tick={@me.is_operator}/>
+    </aside>
     <div class="details">
       if not @is_out_of_touch { <AppliedLimits current={@current}/> }
     </div>

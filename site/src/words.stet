@@ -1,10 +1,14 @@
 // How the page writes levels, lengths of time and limits.
-import ../../share/weather { Limit, Measure, Tenths }
+import ../../share/weather { Conditions, Limit, Measure, Tenths }
 
 pub fn number(level: Tenths) -> Text { level.text().without_trailing_zeros() }
 
 pub fn amount(measure: Measure, level: Tenths) -> Text {
   if measure is :humidity { "{number(level)}%" } else { "{number(level)} {measure.unit}" }
+}
+
+pub fn reading(measure: Measure, conditions: Conditions) -> Text {
+  if conditions.level(measure) is some(level) { amount(measure, level) } else { "Blank" }
 }
 
 pub fn length(time: Duration) -> Text {
