@@ -39,3 +39,4 @@ The record:
 - Equipment that's ticked during the night is judged by the earlier readings too.
 - A blank level closes the dome only if some limit that applies is about that measure.
 - A reading in the very minute that a wait ends is part of that wait.
+- A night's record runs from its first reading to its last, and goes by the ticks and limits of each minute. The evening's first wait counts as closed time, but not as a closure.

@@ -20,4 +20,12 @@ pub fn night_of(at: Moment) -> Date {
   local.date.plus_days(-1) else panic("nobody observed in the year 0")
 }
 
+pub fn start_of_night(night: Date) -> Moment {
+  noon = zone.LocalTime { date: night, time: TimeOfDay { hour: 12, minute: 0, second: 0, ms: 0 } }
+  match chile.to_moment(noon) {
+    :unique(at) | :ambiguous(at, _) | :skipped(_, at) => at
+  }
+}
+
+pub fn short_night_name(night: Date) -> Text { zone.format("%a %-d %b %Y", night.start_of_day()) }
 pub fn night_name(night: Date) -> Text { zone.format("%A %-d %B %Y", night.start_of_day()) }

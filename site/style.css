@@ -39,3 +39,7 @@ fieldset[name=code] { display: contents }
 .pair { display: grid; grid-template-columns: repeat(2, minmax(0, 1fr)); gap: .75rem }
 .tick .two-lines { padding: 0; color: var(--foreground) }
 .tick .warning { color: var(--warning) }
+
+@media (min-width: 62rem) {
+  td.strip-cell { width: 36% }
+}

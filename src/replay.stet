@@ -14,12 +14,11 @@ pub data Shift { night: Date, first: Moment, last: Moment }
 pub type Phase = open | waiting | too_high | missing | no_limits
 pub data Span { phase: Phase, start: Moment, end: Moment }
 
-// How a night went. `closed` is the time lost to the weather and to waits.
+// How a night went. `closed` is the time lost to the weather, to waits and to missing readings.
 pub data Outcome {
   spans: List<Span> = [],
-  open: Duration = 0s,
-  closed: Duration = 0s,
-  missing: Duration = 0s,
+  open: time.Seconds = 0s,
+  closed: time.Seconds = 0s,
   closures: Int = 0,
 }
 
@@ -59,8 +58,7 @@ fn Outcome.add(edit self, said: Verdict, start: Moment, end: Moment) {
   phase = phase_of(said)
   match phase {
     :open => @open += end - start
-    :waiting | :too_high => @closed += end - start
-    :missing => @missing += end - start
+    :waiting | :too_high | :missing => @closed += end - start
     :no_limits => {}
   }
 

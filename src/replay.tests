@@ -35,7 +35,7 @@ test "a night with a gust, a gap, and a closure at its last reading" {
     "waiting 0-20", "open 20-30", "too_high 30-37", "waiting 37-57", "open 57-68",
     "missing 68-75", "waiting 75-95", "open 95-100", "too_high 100-100",
   ]
-  expect (outcome.open, outcome.closed, outcome.missing, outcome.closures) == (26m, 67m, 7m, 3)
+  expect (outcome.open, outcome.closed, outcome.closures) == (26m, 74m, 3)
 }
 
 test "each minute is judged by the limits that applied then" {

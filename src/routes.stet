@@ -6,6 +6,7 @@ import ./account_mail
 import ./board
 import ./equipment
 import ./limits
+import ./nights
 import ./people
 import ./readings
 import ./reset
@@ -25,6 +26,7 @@ pub fn add(edit router: backend.Router) {
   board.add_routes(edit router)
   equipment.add_routes(edit router)
   limits.add_routes(edit router)
+  nights.add_routes(edit router)
   people.add_routes(edit router)
   readings.add_routes(edit router)
   reset.add_routes(edit router)

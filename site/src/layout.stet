@@ -4,6 +4,7 @@ import icons { Icon }
 import router
 import widgets/dialog
 import widgets/toasts
+import widgets/tooltips
 import ../../src/account
 import ./sign_in { SignInAgain }
 
@@ -34,6 +35,7 @@ pub view Shell(children: view()) in Layout {
       <nav>
         <NavLink section=""><Icon name={icons.moon_star}/>"Tonight"</NavLink>
         <NavLink section="book"><Icon name={icons.book_open}/>"The book"</NavLink>
+        <NavLink section="nights"><Icon name={icons.calendar_days}/>"Nights"</NavLink>
         if @me.role is :admin {
           <NavLink section="people"><Icon name={icons.users}/>"People"</NavLink>
         }
@@ -57,6 +59,7 @@ pub view Shell(children: view()) in Layout {
   </div>
   <dialog.ConfirmDialog/>
   <toasts.ToastList/>
+  <tooltips.Tooltips/>
 }
 
 view NavLink(section: Str, children: view()) {

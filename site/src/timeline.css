@@ -1,0 +1,14 @@
+.strip { position: relative; min-width: 11rem; height: .85rem; overflow: hidden; border-radius: 3px; background: var(--muted) }
+.strip > span { position: absolute; inset-block: 0; min-width: 2px }
+
+.legend { display: flex; flex-wrap: wrap; gap: .25rem 1rem; padding: 0; list-style: none; color: var(--muted-foreground); font-size: .8125rem }
+.legend li { display: flex; align-items: center; gap: .4rem; margin: 0 }
+.legend span { width: .85rem; height: .85rem; border-radius: 3px }
+
+/* The phases differ in brightness and pattern too, for those who can't tell red from green. */
+span { print-color-adjust: exact }
+.phase-open { background: #23744f }
+.phase-waiting { background: #f3c265 }
+.phase-too_high { background: #ee6a5f }
+.phase-missing { background: repeating-linear-gradient(135deg, #ee6a5f 0 2px, #3a1e1e 2px 5px) }
+.phase-no_limits { background: var(--input) }

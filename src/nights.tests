@@ -1,0 +1,95 @@
+import test_tabs { css }
+import server/scenarios { wait }
+import ./board { Observatory, observatory }
+import ./limits { set_limit, worded }
+import ./main { play }
+import ./readings { log_reading }
+import ./state { Reading, Signature }
+import ./ticks { tick }
+
+// Logs the end of Sunday's night, with one gust, and a calm hour of Monday's.
+pub fn two_nights() -> Observatory {
+  site = observatory()
+  wait(2h)
+  for (at, wind) in [
+    ("06:00", 5), ("06:30", 16), ("06:45", 13), ("07:00", 11), ("07:30", 8), ("07:55", 7),
+  ] {
+    log_reading(site.marta, whole(wind), whole(60 - wind), at: at)
+  }
+
+  wait(14h)
+  for (at, wind) in [("21:00", 4), ("21:30", 10), ("22:00", 6)] {
+    log_reading(site.marta, whole(wind), at: at)
+  }
+
+  site
+}
+
+fn whole(number: Int) -> weather.Level { weather.Tenths.units(number * 10) }
+
+const sunday_strip = "Waiting 06:00–06:20, May be open 06:20–06:30, Too high 06:30–07:00, "
+  + "Waiting 07:00–07:20, May be open 07:20–07:55"
+
+test "the list sums up each night, and later changes don't rewrite it" with scenarios, test_tabs {
+  play(() => {
+    Observatory { marta, ines, dome, mirror, .. } = two_nights()
+    wait(1m)
+    set_limit(ines, dome, :wind, worded(3, 2, 60))
+    tick(marta, dome, false)
+    tick(marta, mirror)
+    tab = marta.open_tab("/nights")
+    expect tab.texts(css("tbody td"))
+        .filter(it => not it.is_empty())
+        .chunks(6)
+        .map(it => it.join(" | "))
+      == [
+        "Mon 1 Mar 2027 | 40 min | 20 min | 0 | 10 m/s | 40%",
+        "Sun 28 Feb 2027 | 45 min | 1 h 10 min | 1 | 16 m/s | 55%",
+      ]
+    expect tab.count(css(".strip[aria-label='{sunday_strip}']")) == 1
+  })
+}
+
+test "a tick or a revision counts from the minute that it was made" with scenarios {
+  play(() => {
+    Observatory { marta, ines, dome, mirror, .. } = observatory()
+    log_reading(marta, 10)
+    wait(22m)
+    tick(marta, mirror)
+    wait(1m)
+    tick(marta, mirror, false)
+    wait(4m)
+    set_limit(ines, dome, :wind, worded(10, 8, 20))
+    wait(3m)
+    log_reading(marta, 10)
+    outcome = marta.send(Server.nights.list(none)).nights[0].outcome
+    expect (outcome.open, outcome.closed, outcome.closures) == (6m, 24m, 2)
+  })
+}
+
+test "there are no nights before the first reading" with scenarios, test_tabs {
+  play(() => {
+    expect observatory().marta.open_tab("/nights").is_visible("No nights yet")
+  })
+}
+
+test "nights change at noon in Chile, and come in pages with none left out" {
+  var db = State {}
+  noon = time.parse("2027-03-20T15:00:00Z") else panic("that's a time")
+  reading = Reading {
+    conditions: Conditions { wind: 5, humidity: 40 },
+    note: "",
+    signed: Signature { user_id: "", at: noon },
+  }
+
+  db.readings.insert((noon - 1m, ""), reading)
+  db.readings.insert((noon, ""), reading)
+  for day in 1..=25 { db.readings.insert((noon + 24h * day + 12h, ""), reading) }
+
+  latest = list(db, none)
+  expect latest.has_earlier
+    and "{latest.nights[0].night} {latest.nights[24].night}" == "2027-04-14 2027-03-21"
+  earlier = list(db, latest.nights[24].night)
+  expect not earlier.has_earlier
+    and earlier.nights.map(it => "{it.night}") == ["2027-03-20", "2027-03-19"]
+}
