@@ -1,12 +1,13 @@
 // What the dome may do right now, and why. The page asks again every few seconds, so the verdict
 // goes by the server's clock alone.
 import server/backend { Now }
+import ../share/logged { Logged }
 import ../share/site_time
 import ../share/verdict { Verdict }
 import ../share/watch { Cause, Status }
 import ../share/weather { Level, Measure, Sample }
 import ./limits { InForce }
-import ./readings { Logged }
+import ./readings
 import ./state { State }
 import ./ticks
 

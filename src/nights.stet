@@ -1,28 +1,36 @@
 // The record of past nights.
 import time { Date }
+import server/backend { Now }
+import ../share/logged { Logged }
 import ../share/site_time
 import ../share/weather { Conditions }
-import ./readings { Logged }
-import ./replay { Outcome, Shift }
+import ./readings
+import ./replay { Outcome, Shift, Stint }
 import ./state { State }
 import ./stints
 
 pub data Summary { key night: Date, outcome: Outcome, peaks: Conditions }
 pub data NightPage { nights: List<Summary>, has_earlier: Bool }
 
+pub data Night { log: List<Logged> = [], stints: List<Stint> = [], outcome: Outcome = Outcome {} }
+
 const page_size = 25  // That's one page of the screen's table.
+
+// Returns none if the night has no readings.
+fn shift_of(db: State, night: Date) -> Shift? {
+  (start, end) = (site_time.start_of_night(night), site_time.start_of_night(try night.plus_days(1)))
+  keys = db.readings.all().from(start).before(end).keys()
+  Shift { night, first: (try keys.first()).0, last: (try keys.last()).0 }
+}
 
 // The last `count` nights that have readings, oldest first.
 pub fn last_shifts(db: State, count: Int, before: Date? = none) -> List<Shift> {
   var shifts = List<Shift>(), end = before.map(site_time.start_of_night)
   while shifts.size < count {
     (last, _) = db.readings.all().before(end).reversed().limit(1).keys().first() else break
-    night = site_time.night_of(last)
-    start = site_time.start_of_night(night)
-    (first, _) =
-      db.readings.all().from(start).limit(1).keys().first() else panic("`last` is in this night")
-    shifts.push(Shift { night, first, last })
-    end = start
+    shift = shift_of(db, site_time.night_of(last)) else panic("that night has a reading")
+    shifts.push(shift)
+    end = shift.first
   }
 
   shifts.reversed()
@@ -54,3 +62,16 @@ export query list(db: State, before: Date?) -> NightPage {
   has_earlier = shifts.first() is some(oldest) and not last_shifts(db, 1, oldest.night).is_empty()
   NightPage { nights: summarize(db, shifts).reversed(), has_earlier }
 }
+
+export query one(db: State, date: Date) -> Night {
+  shift = shift_of(db, date) else return Night {}
+  log = readings.bearing_on(db, shift.first, shift.last)
+  applied = stints.between(db, shift.first, shift.last + 1m)
+  Night {
+    log: log.filter(it => it.at >= shift.first),
+    stints: applied,
+    outcome: replay.play_back(applied, log, [shift])[0],
+  }
+}
+
+export query tonight(db: State, now: Now) -> Night { one(db, site_time.night_of(now)) }

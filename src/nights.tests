@@ -1,4 +1,4 @@
-import test_tabs { css }
+import test_tabs { BrowserTab, css }
 import server/scenarios { wait }
 import ./board { Observatory, observatory }
 import ./limits { set_limit, worded }
@@ -92,4 +92,48 @@ test "nights change at noon in Chile, and come in pages with none left out" {
   earlier = list(db, latest.nights[24].night)
   expect not earlier.has_earlier
     and earlier.nights.map(it => "{it.night}") == ["2027-03-20", "2027-03-19"]
+}
+
+fn percent(tab: BrowserTab, selector: Str, attribute: Str) -> Text {
+  text = tab.attribute(css(selector), attribute) else panic("it has no such attribute")
+  (text.replace("%", "").to_float() else panic("that isn't a number")).to_fixed(1)
+}
+
+test "a night's screen draws each reading where it belongs" with scenarios, test_tabs {
+  play(() => {
+    tab = two_nights().ines.open_tab("/nights")
+    tab.click("Sun 28 Feb 2027")
+    expect tab.texts(css(".stats dd")) == ["45 min", "1 h 10 min", "1", "6"]
+    expect tab.texts(css(".chart .muted")) == ["5 to 16 m/s", "44 to 55%"]
+    expect tab.texts(css(".chart text")) == ["Close at 15 m/s", "Reopen below 12 m/s"]
+    expect tab.texts(css(".hours span")) == ["06:00", "07:00", "08:00", "09:00", "10:00"]
+
+    // The chart is four hours wide, and runs from 17.8 m/s at its top down to 3.2.
+    gust = ".wind circle[data-tip='06:30: 16 m/s']"
+    expect percent(tab, gust, "cx") == "12.5" and percent(tab, gust, "cy") == "12.3"
+    expect percent(tab, ".close line", "y1") == "19.2"
+      and percent(tab, ".reopen line", "y1") == "39.7"
+    expect tab.attribute(css(".strip .phase-too_high"), "style") == "left: 12.5%; width: 12.5%;"
+  })
+}
+
+test "tonight's chart has the strictest limits, and no line across a missing reading"
+    with scenarios, test_tabs {
+  play(() => {
+    Observatory { marta, mirror, .. } = observatory()
+    tick(marta, mirror)
+    for at in ["04:00", "04:31", "05:00", "05:20"] { log_reading(marta, 5, at: at) }
+    log_reading(marta, none, at: "05:10")
+    tab = marta.open_tab("/")
+    expect tab.texts(css(".wind text")) == ["Close at 13 m/s", "Reopen below 9 m/s"]
+    expect tab.count(css(".wind .trace")) == 1 and tab.count(css(".wind .blank")) == 1
+    expect tab.count(css(".humidity .trace")) == 3
+  })
+}
+
+test "any date has a screen, even with no readings" with scenarios, test_tabs {
+  play(() => {
+    tab = observatory().marta.open_tab("/nights/{each("0000-01-01", "2027-02-28", "9999-12-31")}")
+    expect tab.is_visible("This night has no readings.")
+  })
 }

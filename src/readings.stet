@@ -2,15 +2,14 @@
 import calls
 import time { TimeOfDay }
 import server/backend { Tx }
+import ../share/logged { Logged }
 import ../share/site_time
-import ../share/weather { Conditions, Measure, Sample, shelf_life }
+import ../share/weather { Conditions, shelf_life }
 import ./access
 import ./account
 import ./state { Reading, Remark, State }
 
-pub data Logged { key id: Text, at: Moment, conditions: Conditions, note: Text, operator: Text }
-
-fn Logged.new(db: State, key: (Moment, Text), saved: Reading) -> Logged {
+fn as_logged(db: State, key: (Moment, Text), saved: Reading) -> Logged {
   Logged {
     id: key.1,
     at: key.0,
@@ -20,10 +19,6 @@ fn Logged.new(db: State, key: (Moment, Text), saved: Reading) -> Logged {
   }
 }
 
-pub fn Logged.sample(self, measure: Measure) -> Sample {
-  Sample { at: @at, level: @conditions.level(measure) }
-}
-
 // The readings that bear on the time from `start` through `end`, oldest first. A gap closes the
 // dome whatever came before, so these reach back only to the reading before the last gap.
 pub fn bearing_on(db: State, start: Moment, end: Moment) -> List<Logged> {
@@ -31,7 +26,7 @@ pub fn bearing_on(db: State, start: Moment, end: Moment) -> List<Logged> {
   for row in db.readings.all().through(end).reversed() {
     at = row.key().0
     is_before_gap = found.last() is some(next) and next.at - at > shelf_life
-    found.push(Logged(db, row.key(), row.value()))
+    found.push(as_logged(db, row.key(), row.value()))
     if is_before_gap and at < start { break }
   }
 

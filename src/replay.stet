@@ -1,9 +1,9 @@
 // Plays past readings back a minute at a time, through the same rules that give the live verdict.
 import time { Date }
+import ../share/logged { Logged }
 import ../share/verdict { Verdict }
 import ../share/watch { Watch }
 import ../share/weather { Limit, Measure }
-import ./readings { Logged }
 
 // A limit that applied from one minute, up to but not including another.
 pub data Stint { measure: Measure, limit: Limit, start: Moment, end: Moment }

@@ -6,6 +6,7 @@ import ./account_screen
 import ./book_screen
 import ./equipment_screen
 import ./limit_screen
+import ./night_screen
 import ./nights_screen
 import ./people_screen
 import ./reset_screens

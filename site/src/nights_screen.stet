@@ -79,7 +79,9 @@ view NightTable(summaries: List<Summary>) {
       Summary { outcome, peaks, .. } =
         summaries.first_where(it => it.night == row.night) else return
       match field {
-        "night" => "{site_time.short_night_name(row.night)}"
+        "night" => <a class="row-link" href="/nights/{row.night}">
+          {site_time.short_night_name(row.night)}
+        </a>
         "strip" => <Strip spans={outcome.spans} axis={Axis.of_night(row.night, outcome.spans)}/>
         "open" => "{words.length(row.open)}"
         "closed" => "{words.length(row.closed)}"

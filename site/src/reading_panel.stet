@@ -1,8 +1,9 @@
 // The latest reading, when the next is due, and the form that logs it.
 import widgets/toasts
+import ../../share/logged { Logged }
 import ../../share/site_time { clock }
 import ../../share/weather { Measure, shelf_life }
-import ../../src/readings { Logged }
+import ../../src/readings
 import ./layout { Field }
 import ./parts { NumberField }
 import ./words

@@ -1,6 +1,9 @@
 .strip { position: relative; min-width: 11rem; height: .85rem; overflow: hidden; border-radius: 3px; background: var(--muted) }
 .strip > span { position: absolute; inset-block: 0; min-width: 2px }
 
+.hours { position: relative; height: 1.4rem; color: var(--muted-foreground); font-size: .75rem }
+.hours span { position: absolute; bottom: 0; translate: -50% }
+
 .legend { display: flex; flex-wrap: wrap; gap: .25rem 1rem; padding: 0; list-style: none; color: var(--muted-foreground); font-size: .8125rem }
 .legend li { display: flex; align-items: center; gap: .4rem; margin: 0 }
 .legend span { width: .85rem; height: .85rem; border-radius: 3px }

@@ -27,6 +27,13 @@ pub fn Axis.place(self, at: Moment) -> F64 {
   100.0 * (at - @start).float_seconds() / (@end - @start).float_seconds()
 }
 
+// The hours to mark. A long night has fewer, so that their labels fit on a phone.
+pub fn Axis.hours(self) -> List<Moment> {
+  length = (@end - @start) / 1h
+  step = max(1, length.ceil_div(6))
+  List.filled_by(length / step + 1, i => @start + 1h * (i * step))
+}
+
 table phase_title(phase: Phase) -> Str {
   :open      => "May be open"
   :waiting   => "Waiting"
@@ -48,6 +55,14 @@ pub view Strip(spans: List<Span>, axis: Axis) {
         style.width="{axis.place(span.end) - axis.place(span.start)}%"
         data-tip={describe(span)}
       ></span>
+    }
+  </div>
+}
+
+pub view Hours(axis: Axis) {
+  <div class="hours" aria-hidden="true">
+    for hour in axis.hours() key hour {
+      <span style.left="{axis.place(hour)}%">{clock(hour)}</span>
     }
   </div>
 }

@@ -3,15 +3,19 @@ import notices
 import ../../share/site_time
 import ../../src/account
 import ../../src/board
+import ../../src/nights
 import ./applied_limits { AppliedLimits }
 import ./equipment_panel { EquipmentPanel }
 import ./layout { Shell }
+import ./night_charts { NightCharts }
 import ./reading_panel { ReadingPanel }
 import ./verdict_banner { OutOfTouchBanner, VerdictBanner }
 
 view TonightScreen() at "/" in Shell {
   live me = await Server.account.me()
   live current = await Server.board.current()
+  live night = await Server.nights.tonight()
+  live date = site_time.night_of(@current.now)
 
   // A page that has lost the server mustn't go on saying that the dome may be open.
   live is_out_of_touch = notices.all.any(it => it.kind is :out_of_date | :saved_but_out_of_date)
@@ -20,7 +24,7 @@ view TonightScreen() at "/" in Shell {
   <header>
     <hgroup>
       <h1>"Tonight"</h1>
-      <p>"The night of {site_time.night_name(site_time.night_of(@current.now))}"</p>
+      <p>"The night of {site_time.night_name(@date)}"</p>
     </hgroup>
     <p class="site-clock">
       <strong>{site_time.clock(@current.now)}</strong><small>"Chile time"</small>
@@ -42,6 +46,18 @@ view TonightScreen() at "/" in Shell {
     </aside>
     <div class="details">
       if not @is_out_of_touch { <AppliedLimits current={@current}/> }
+      if not @night.log.is_empty() {
+        <section class="stack">
+          <header class="row">
+            <h2>"The night so far"</h2>
+            <a class="end" href="/nights/{@date}">"Tonight's log"</a>
+          </header>
+          <NightCharts
+            night={@night}
+            limits={@current.applied.map(it => (it.in_force.measure, it.in_force.wording.limit))}
+          />
+        </section>
+      }
     </div>
   </div>
 }

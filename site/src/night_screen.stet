@@ -1,0 +1,25 @@
+// The record of one night.
+import time { Date }
+import ../../share/site_time
+import ../../src/nights
+import ./layout { Shell }
+import ./night_charts { NightCharts }
+import ./words
+
+view NightScreen(date: Date) at "/nights/{date}" in Shell {
+  live night = await Server.nights.one(date)
+
+  <title>"The night of {site_time.short_night_name(date)}"</title>
+  <h1>"The night of {site_time.night_name(date)}"</h1>
+  if @night.log.is_empty() {
+    <p class="empty">"This night has no readings."</p>
+  } else {
+    <dl class="stats">
+      <div><dt>"May be open"</dt><dd>{words.length(@night.outcome.open)}</dd></div>
+      <div><dt>"Closed"</dt><dd>{words.length(@night.outcome.closed)}</dd></div>
+      <div><dt>"Closures"</dt><dd>"{@night.outcome.closures}"</dd></div>
+      <div><dt>"Readings"</dt><dd>"{@night.log.size}"</dd></div>
+    </dl>
+    <NightCharts night={@night} limits={@night.stints.map(it => (it.measure, it.limit))}/>
+  }
+}
