@@ -1,8 +1,11 @@
 // A reading as the rules and the screens get it.
 import ./weather { Conditions, Measure, Sample }
 
-pub data Logged { key id: Text, at: Moment, conditions: Conditions, note: Text, operator: Text }
+pub data Version { conditions: Conditions, note: Text, operator: Text, entered_at: Moment }
+
+// `replaced` has what it said before each correction, oldest first.
+pub data Logged { key id: Text, at: Moment, current: Version, replaced: List<Version> = [] }
 
 pub fn Logged.sample(self, measure: Measure) -> Sample {
-  Sample { at: @at, level: @conditions.level(measure) }
+  Sample { at: @at, level: @current.conditions.level(measure) }
 }

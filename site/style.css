@@ -43,3 +43,4 @@ fieldset[name=code] { display: contents }
 @media (min-width: 62rem) {
   td.strip-cell { width: 36% }
 }
+.provenance { padding-block: 0; overflow-wrap: anywhere }

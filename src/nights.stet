@@ -51,8 +51,8 @@ fn summarize(db: State, shifts: [Shift]) -> List<Summary> {
 fn peaks(log: [Logged], shift: Shift) -> Conditions {
   during = log.filter(it => shift.first <= it.at <= shift.last)
   Conditions {
-    wind: during.filter_map(it => it.conditions.wind).max(),
-    humidity: during.filter_map(it => it.conditions.humidity).max(),
+    wind: during.filter_map(it => it.current.conditions.wind).max(),
+    humidity: during.filter_map(it => it.current.conditions.humidity).max(),
   }
 }
 

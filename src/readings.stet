@@ -1,8 +1,8 @@
 // The log of wind and humidity readings.
-import calls
+import calls { Seen }
 import time { TimeOfDay }
 import server/backend { Tx }
-import ../share/logged { Logged }
+import ../share/logged { Logged, Version }
 import ../share/site_time
 import ../share/weather { Conditions, shelf_life }
 import ./access
@@ -10,13 +10,16 @@ import ./account
 import ./state { Reading, Remark, State }
 
 fn as_logged(db: State, key: (Moment, Text), saved: Reading) -> Logged {
-  Logged {
-    id: key.1,
-    at: key.0,
-    conditions: saved.conditions,
-    note: saved.note,
-    operator: account.name_of(db, saved.signed.user_id),
-  }
+  entries = [saved] + db.corrections.all().under(key.1).values()
+  var versions = entries.map(entry => Version {
+    conditions: entry.conditions,
+    note: entry.note,
+    operator: account.name_of(db, entry.signed.user_id),
+    entered_at: entry.signed.at,
+  })
+
+  current = versions.pop() else never
+  Logged { id: key.1, at: key.0, current, replaced: versions }
 }
 
 // The readings that bear on the time from `start` through `end`, oldest first. A gap closes the
@@ -55,6 +58,35 @@ export mutation log(
   }
 
   db.readings.insert((at, tx.new_id()), Reading { conditions, note, signed: state.signature(tx) })
+}
+
+// A reading keeps its time, and can't be removed. One that should never have been logged is made
+// blank.
+export mutation correct(
+  edit db: State,
+  edit tx: Tx,
+  seen: Seen<Logged>,
+  conditions: Conditions,
+  note: Remark,
+) {
+  access.writer(tx).check_is_operator()
+  key = (seen.value.at, seen.value.id)
+  reading = as_logged(
+    db,
+    key,
+    db.readings.get(key) else fail calls.not_found("The log has no such reading."),
+  )
+  seen.check_unchanged(reading)
+  if conditions == reading.current.conditions {
+    fail calls.invalid("That's what the reading already says.")
+  }
+
+  if note.is_blank() { fail calls.invalid("Say what was wrong.", field: "note") }
+  db.corrections.insert((reading.id, tx.new_id()), Reading {
+    conditions,
+    note,
+    signed: state.signature(tx),
+  })
 }
 
 // Searching back a minute at a time copes with midnight, and with the nights when the clocks

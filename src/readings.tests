@@ -1,5 +1,9 @@
+import tasks
+import test_tabs { css }
 import server/scenarios { TestClient, wait }
 import ../share/weather { Level }
+import ./board { observatory }
+import ./nights
 import ./main { play }
 import ./people { invited, operator }
 
@@ -63,4 +67,80 @@ test "the readings that bear on a time reach back across the last gap, and no fu
 
   found = bearing_on(db, Moment.epoch() + 80m, Moment.epoch() + 200m)
   expect found.map(it => it.id) == ["10", "41", "71", "80", "200"]
+}
+
+fn tonights_log(reader: TestClient) -> List<Logged> { reader.send(Server.nights.tonight()).log }
+
+pub fn correction(reading: Logged, wind: Level?) -> calls.ExportCall<()> {
+  Server.readings.correct(Seen.of(reading), Conditions { wind, humidity: 40 }, "A slip.")
+}
+
+test "correcting a slip ends its closure, and the log keeps both" with scenarios, test_tabs {
+  play(() => {
+    marta = observatory().marta
+    log_reading(marta, 5, at: "05:35")
+    log_reading(marta, 51)
+    tab = operator("Pablo").open_tab("/")
+    expect tab.is_visible("Closed by the weather")
+    tab.click("Log and corrections")
+    tab.click("Correct the 06:00 reading")
+    tab.type("Correct wind", "5.1")
+    tab.type("What was wrong", "No decimal point")
+    tab.click("Save correction")
+    expect tab.texts(css("td:nth-child(2)")) == ["5.1 m/s", "5 m/s"]
+    expect tab.texts(css("td:nth-child(3)")) == ["40%", "40%"]
+    expect tab.texts(css(".provenance > *")) == [
+      "Pablo: No decimal point",
+      "Corrected 1 Mar 2027, 06:00",
+      "Was 51 m/s and 40% (Marta)",
+      "Marta",
+      "Typed in at 06:00",
+    ]
+    tab.click("Tonight")
+    expect tab.is_visible("The dome may be open")
+  })
+}
+
+test "only an operator can correct a reading" with scenarios, test_tabs {
+  play(() => {
+    site = observatory()
+    log_reading(site.marta, 20)
+    expect not site.ines.open_tab("/nights/2027-02-28").is_visible("Correct the 06:00 reading")
+    expect site.ines.send(correction(tonights_log(site.ines)[0], 2)) fails e
+      and e.kind is :forbidden
+  })
+}
+
+test "of two corrections at once, the second is refused as out of date" with scenarios {
+  play(() => {
+    on_duty = [operator("Marta"), operator("Pablo")]
+    log_reading(on_duty[0], 51)
+    seen = tonights_log(on_duty[0])[0]
+    replies = tasks.map(on_duty, client => client.post_call(correction(seen, 5)))
+    expect replies.count(it => it.contains("changed_elsewhere")) == 1
+    expect tonights_log(on_duty[0])[0].replaced.size == 1
+  })
+}
+
+test "a reading is logged once, whatever the network does" with scenarios, test_tabs {
+  play(() => {
+    marta = operator("Marta")
+    tab = marta.open_tab("/")
+    tab.type("Wind", "7")
+    tab.set_network(each(:lost_request(1), :lost_reply(1), :repeat(5s)))
+    tab.click("Log reading")
+    wait(45s)
+    expect tonights_log(marta).size == 1 and tab.value("Wind") == ""
+  })
+}
+
+test "a reading is logged once, even if the server crashes or its disk fails" with scenarios {
+  play(() => {
+    marta = operator("Marta")
+    same_call = marta.with_header("idempotency-key", "gust")
+    gust = Server.readings.log(Conditions { wind: 20, humidity: 40 }, "", none)
+    _ = simulate(() => same_call.post_call(gust))
+    same_call.send(gust)
+    expect tonights_log(marta).size == 1
+  })
 }

@@ -1,16 +1,19 @@
+import ../share/logged { Version }
 import ../share/watch { minute }
 import ../share/weather { Conditions, Level }
 
 const usual = Limit { close_at: 15, reopen_below: 12, wait_minutes: 20 }
 
 fn wind_at(number: Int, wind: Level?) -> Logged {
-  Logged {
-    id: "",
-    at: minute(number),
+  at = minute(number)
+  current = Version {
     conditions: Conditions { wind, humidity: 40 },
     note: "",
     operator: "",
+    entered_at: at,
   }
+
+  Logged { id: "", at, current }
 }
 
 fn stint(limit: Limit, start: Int, end: Int) -> Stint {

@@ -59,6 +59,9 @@ pub type State {
 
   // By the minute that it was taken, and then in the order that they were typed in.
   pub readings: store.Table<(Moment, Text), Reading> = store.Table(),
+
+  // By reading id, and then oldest first.
+  pub corrections: store.Table<(Text, Text), Reading> = store.Table(),
 }
 
 pub State is store.Tables
@@ -83,7 +86,7 @@ pub State is saved_state.Stored {
   // This runs after every change, whichever mutation, job or sign-up made it. If a rule is broken,
   // nothing is saved.
   fn rules(before: State, after: State, edit tx: saved_state.Tx) {
-    State { names, equipment, revisions, ticks, readings } = after
+    State { names, equipment, revisions, ticks, readings, corrections } = after
 
     only_own_name = names.all_changes(before.names, (member_id, _, _) => member_id == tx.user_id)
     tx.guard_rule(
@@ -109,6 +112,7 @@ pub State is saved_state.Stored {
 
     is_operator = tx.role == Role.operator.rank or tx.role == Role.admin.rank
     operator_logs = readings.all_changes(before.readings, (_, _, _) => is_operator)
+      and corrections.all_changes(before.corrections, (_, _, _) => is_operator)
       and ticks.all_changes(before.ticks, (_, _, _) => is_operator)
     kept_operator_logs = tx.keeps_rule("only an operator keeps the log", operator_logs)
     proved require kept_operator_logs
@@ -120,6 +124,7 @@ pub State is saved_state.Stored {
     only_grows = revisions.all_old_rows(before.revisions, _ => false)
       and ticks.all_old_rows(before.ticks, _ => false)
       and readings.all_old_rows(before.readings, _ => false)
+      and corrections.all_old_rows(before.corrections, _ => false)
     kept_only_grows = tx.keeps_rule("nothing in the record is changed or erased", only_grows)
     proved require kept_only_grows
 
@@ -127,6 +132,7 @@ pub State is saved_state.Stored {
     is_signed = revisions.all_new_values(before.revisions, it => it.signed, it => it == own)
       and ticks.all_new_values(before.ticks, it => it.signed, it => it == own)
       and readings.all_new_values(before.readings, it => it.signed, it => it == own)
+      and corrections.all_new_values(before.corrections, it => it.signed, it => it == own)
     kept_is_signed = tx.keeps_rule("the record says truly who wrote in it, and when", is_signed)
     proved require kept_is_signed
   }

@@ -28,6 +28,7 @@ fn is_allowed(user_id: Str, make_edit: fn(edit State)) -> Bool {
   before.revisions.insert(("dome", "1"), withdrawal(signed_by("ines", now - 1h)))
   before.readings.insert((now - 1h, "1"), calm(signed_by("marta", now - 1h)))
   before.ticks.insert(("dome", "1"), Tick { is_in_use: true, signed: signed_by("marta", now - 1h) })
+  before.corrections.insert(("1", "1"), calm(signed_by("marta", now - 1h)))
   var after = copy before, tx = saved_state.fake_tx(user_id, now, role_of(user_id).rank)
   make_edit(edit after)
   saved_state.run_rules(before, after, edit tx)
@@ -79,4 +80,11 @@ test "only an operator ticks equipment, in their own name and for good" {
   expect is_allowed(user_id, db => db.ticks.put(("dome", "2"), untick))
     == (user_id == "marta" and signer == "marta")
   expect not is_allowed(user_id, db => db.ticks.remove(("dome", "1")))
+}
+
+test "only an operator corrects a reading, in their own name and for good" {
+  (user_id, signer): (Str, Str) = (each("marta", "ines"), each("marta", "ines"))
+  expect is_allowed(user_id, db => db.corrections.put(("1", "2"), calm(signed_by(signer))))
+    == (user_id == "marta" and signer == "marta")
+  expect not is_allowed(user_id, db => db.corrections.remove(("1", "1")))
 }

@@ -1,12 +1,15 @@
 // The record of one night.
 import time { Date }
 import ../../share/site_time
+import ../../src/account
 import ../../src/nights
 import ./layout { Shell }
 import ./night_charts { NightCharts }
+import ./reading_log { ReadingLog }
 import ./words
 
 view NightScreen(date: Date) at "/nights/{date}" in Shell {
+  live me = await Server.account.me()
   live night = await Server.nights.one(date)
 
   <title>"The night of {site_time.short_night_name(date)}"</title>
@@ -21,5 +24,9 @@ view NightScreen(date: Date) at "/nights/{date}" in Shell {
       <div><dt>"Readings"</dt><dd>"{@night.log.size}"</dd></div>
     </dl>
     <NightCharts night={@night} limits={@night.stints.map(it => (it.measure, it.limit))}/>
+    <section>
+      <h2>"Readings"</h2>
+      <ReadingLog log={@night.log} may_correct={@me.is_operator}/>
+    </section>
   }
 }

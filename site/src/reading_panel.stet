@@ -31,7 +31,7 @@ view Latest(reading: Logged, now: Moment) {
     for measure in Measure.all {
       <div>
         <dt>"{measure.title} at {clock(reading.at)}"</dt>
-        <dd>{words.reading(measure, reading.conditions)}</dd>
+        <dd>{words.reading(measure, reading.current.conditions)}</dd>
       </div>
     }
   </dl>

@@ -50,7 +50,7 @@ view TonightScreen() at "/" in Shell {
         <section class="stack">
           <header class="row">
             <h2>"The night so far"</h2>
-            <a class="end" href="/nights/{@date}">"Tonight's log"</a>
+            <a class="end" href="/nights/{@date}">"Log and corrections"</a>
           </header>
           <NightCharts
             night={@night}
