@@ -109,7 +109,7 @@ test "an engineer sets, revises and withdraws a limit" with scenarios, test_tabs
     expect tab.texts(css(".humidity .quote > *"))
       == ["Dew ruins the coating.", "Ines, 1 Mar 2027, 06:00"]
 
-    tab.click("Revise the wind limit")
+    tab.click("Try or revise the wind limit")
     tab.type("Close at", "16.5")
     tab.click("Publish")
     tab.click("Withdraw the humidity limit")

@@ -56,15 +56,15 @@ view LimitCard(entry: Entry, measure: Measure) {
       <p class="muted">"There's no {measure.name} limit."</p>
     }
     <footer class="row">
-      if entry.is_mine {
-        <a class="button" href="/book/{entry.id}/{measure.name}">
-          if @in_force is none {
-            "Set a {measure.name} limit"
-          } else {
-            "Revise the {measure.name} limit"
-          }
-        </a>
-      }
+      <a class="button" href="/book/{entry.id}/{measure.name}">
+        if not entry.is_mine {
+          "Try a {measure.name} limit"
+        } else if @in_force is none {
+          "Set a {measure.name} limit"
+        } else {
+          "Try or revise the {measure.name} limit"
+        }
+      </a>
       if entry.is_mine and @in_force is not none {
         <button
           class="ghost"

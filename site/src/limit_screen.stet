@@ -1,18 +1,22 @@
-// Where an engineer writes a limit, and publishes it.
+// Where a limit is written, tried against past readings as it's typed, and published.
 import editing { Draft }
 import router
 import widgets/toasts
-import ../../share/weather { Measure }
+import ../../share/site_time
+import ../../share/weather { Limit, Measure }
 import ../../src/equipment
-import ../../src/limits
+import ../../src/limits { Wording }
+import ../../src/trial { NightCount }
 import ./layout { Shell }
 import ./parts { NumberField }
+import ./trial_results { TrialResults }
 import ./words
 
 view LimitScreen(id: Text, measure: Measure) at "/book/{id}/{measure}" in Shell {
   live entry = await Server.equipment.one(id)
   live published = @entry.limits.first_where(it => it.measure == measure)?.wording
   var draft = Draft.of(@published)
+  live tried = @draft.limit.value()
 
   <title>"{@entry.details.name}: {measure.name} limit"</title>
   <header>
@@ -20,50 +24,96 @@ view LimitScreen(id: Text, measure: Measure) at "/book/{id}/{measure}" in Shell 
       <h1>"{@entry.details.name}: {measure.name} limit"</h1>
       <p>
         if @published is some(wording) {
-          "In the book: {words.rule(measure, wording.limit)}."
+          "As published: {words.rule(measure, wording.limit)}."
         } else {
-          "The book has none yet."
+          "None is published."
         }
       </p>
     </hgroup>
   </header>
-  <form
-    class="card"
-    edits={edit @draft}
-    key={id}
-    on.submit={
-      await Server.limits.publish(id, measure, form)
-      toasts.show("Published. It applies from now on.", kind: :success)
-      router.push("/book/{id}")
-    }
-  >
-    <NumberField label="Close at" unit={measure.unit} value={edit @draft.limit.close_at} required/>
+  <div class="bench">
+    <form
+      class="card"
+      edits={edit @draft}
+      key={id}
+      on.submit={
+        await Server.limits.publish(id, measure, form)
+        toasts.show("Published. It applies from now on.", kind: :success)
+        router.push("/book/{id}")
+      }
+    >
+      <LimitFields measure={measure} limit={edit @draft.limit}/>
+      if @entry.is_mine {
+        <div>
+          <label>
+            "Reason"
+            <textarea aria-label="Reason" value={edit @draft.reason} required></textarea>
+            <small>"Operators read this when your limit closes the dome."</small>
+          </label>
+        </div>
+      } else {
+        <p class="muted">"Only {@entry.engineer} can publish this limit."</p>
+      }
+      <div class="right-now">
+        if @tried is some(limit) { <RightNow measure={measure} tried={limit}/> }
+      </div>
+      <footer>
+        <button type="button" on.click={router.push("/book/{id}")}>"Back"</button>
+        if @entry.is_mine { <button class="primary">"Publish"</button> }
+      </footer>
+    </form>
+    <TrialPanel equipment_id={id} measure={measure} tried={@tried}/>
+  </div>
+}
+
+view LimitFields(measure: Measure, edit limit: Draft<Limit>) {
+  <div class="pair">
+    <NumberField label="Close at" unit={measure.unit} value={edit @limit.close_at} required/>
     <NumberField
       label="Reopen below"
       unit={measure.unit}
-      value={edit @draft.limit.reopen_below}
+      value={edit @limit.reopen_below}
       required
     />
-    <NumberField
-      label="After a wait of"
-      unit="min"
-      value={edit @draft.limit.wait_minutes}
-      required
-    />
-    if @entry.is_mine {
-      <div>
-        <label>
-          "Reason"
-          <textarea aria-label="Reason" value={edit @draft.reason} required></textarea>
-          <small>"Operators read this when your limit closes the dome."</small>
-        </label>
-      </div>
+  </div>
+  <NumberField label="After a wait of" unit="min" value={edit @limit.wait_minutes} required/>
+}
+
+view RightNow(measure: Measure, tried: Limit) {
+  live status = Server.trial.right_now(measure, tried)
+
+  match @status {
+    some(:clear) => <span class="status success">"Right now it would be met."</span>
+    some(:waiting(until)) => <span class="status warning">
+      "Right now it would wait until {site_time.clock(until)}."
+    </span>
+    some(:too_high) => <span class="status danger">"Right now it would close the dome."</span>
+    some(:missing) => <span class="status">"Right now there's no reading."</span>
+    none => {}
+  }
+}
+
+view TrialPanel(equipment_id: Text, measure: Measure, tried: Limit?) {
+  var count: NightCount = 30
+
+  <section class="stack">
+    <header class="row">
+      <h2>"Against past readings"</h2>
+      <select class="end" aria-label="Nights to try" value={edit @count}>
+        for choice in [1, 7, 30, 90, 365] {
+          <option value="{choice}">"Last {choice.with_noun("night", "nights")}"</option>
+        }
+      </select>
+    </header>
+    <p class="muted">
+      "This limit alone, as though its equipment had always been in use. Trying it changes nothing."
+    </p>
+    if tried is some(limit) {
+      <TrialResults equipment_id={equipment_id} measure={measure} tried={limit} count={@count}/>
     } else {
-      <p class="muted">"Only {@entry.engineer} can publish this limit."</p>
+      <p class="empty">
+        "Enter a closing limit, a lower reopening limit and a wait, to see what they'd have done."
+      </p>
     }
-    <footer>
-      <button type="button" on.click={router.push("/book/{id}")}>"Back"</button>
-      if @entry.is_mine { <button class="primary">"Publish"</button> }
-    </footer>
-  </form>
+  </section>
 }

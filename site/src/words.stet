@@ -17,6 +17,11 @@ pub fn length(time: Duration) -> Text {
   if minutes == 0 { "{hours} h" } else { "{hours} h {minutes} min" }
 }
 
+pub fn gain(time: Duration) -> Text {
+  if time == 0s { return "No change" }
+  "{length(time.abs())} {if time > 0s { "more" } else { "less" }}"
+}
+
 pub fn reopening(measure: Measure, limit: Limit) -> Text {
   below = "below {amount(measure, limit.reopen_below)}"
   if limit.wait_minutes == 0 { below } else { "after {length(limit.wait())} {below}" }

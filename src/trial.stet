@@ -1,0 +1,66 @@
+// Trying a limit against past readings. These are queries, so a trial can't change anything.
+import time { Date }
+import server/backend { Now }
+import ../share/logged { Logged }
+import ../share/site_time
+import ../share/watch { Status }
+import ../share/weather { Limit, Measure }
+import ./access
+import ./limits
+import ./nights
+import ./readings
+import ./replay { Outcome, Shift, Stint }
+import ./state { State }
+
+pub type NightCount = Int where 1 <= it <= 365
+
+pub data Comparison { key night: Date, published: Outcome, tried: Outcome }
+
+// `nights` has the newest first.
+pub data Trial { tried: Limit, nights: List<Comparison> = [] }
+
+// Plays back the last nights with the published limit and with the tried one. Each is taken alone,
+// as though its equipment had always been in use.
+export query run(
+  db: State,
+  equipment_id: Text,
+  measure: Measure,
+  tried: Limit,
+  count: NightCount,
+) -> Trial {
+  _ = access.equipment(db, equipment_id)
+  shifts = nights.last_shifts(db, count)
+  if shifts.is_empty() { return Trial { tried } }
+  log = readings.bearing_on(db, shifts[0].first, shifts[shifts.size - 1].last)
+  published = limits.in_force(db, equipment_id, measure)?.wording.limit
+  (before, after) = (alone(measure, published, log, shifts), alone(measure, tried, log, shifts))
+  Trial {
+    tried,
+    nights: List
+      .filled_by(shifts.size, i => Comparison {
+        night: shifts[i].night,
+        published: before[i],
+        tried: after[i],
+      })
+      .reversed(),
+  }
+}
+
+fn alone(measure: Measure, limit: Limit?, log: [Logged], shifts: [Shift]) -> List<Outcome> {
+  require shifts.size > 0
+
+  (start, end) = (shifts[0].first, shifts[shifts.size - 1].last + 1m)
+  stints: List<Stint> = if limit is some(only) {
+    [Stint { measure, limit: only, start, end }]
+  } else {
+    []
+  }
+
+  replay.play_back(stints, log, shifts)
+}
+
+// What the limit would say this minute, since publishing it could begin or end a closure.
+export query right_now(db: State, exact_time: Now, measure: Measure, tried: Limit) -> Status {
+  now = site_time.minute_of(exact_time)
+  watch.follow(tried, readings.bearing_on(db, now, now).map(it => it.sample(measure))).status(now)
+}

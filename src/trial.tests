@@ -1,0 +1,72 @@
+import test_tabs { BrowserTab, css }
+import server/scenarios
+import ./board { observatory }
+import ./limits { type_limit }
+import ./main { play }
+import ./nights { two_nights }
+
+fn totals(tab: BrowserTab) -> Text { tab.texts(css(".stats dd")).join(", ") }
+
+test "an engineer sees what a stricter limit would have cost" with scenarios, test_tabs {
+  play(() => {
+    site = two_nights()
+    tab = site.ines.open_tab("/book/{site.dome}/wind")
+    expect totals(tab)
+      == "1 h 30 min, 1 h 30 min as published, 1, 1 as published, No change, over 2 nights"
+    expect tab.is_visible("Right now it would be met.")
+
+    // Sunday is closed for 06:00-06:10 and 06:30-07:40, and Monday for 21:00-21:10 and 21:30-22:00.
+    type_limit(tab, "10", "9", "10")
+    expect totals(tab)
+      == "2 h, 1 h 30 min as published, 2, 1 as published, 30 min less, over 2 nights"
+    expect tab.texts(css("tbody td")).chunks(4).map(it => it.join(", ")) == [
+      "Mon 1 Mar 2027, 40 min, 20 min, 20 min less",
+      "Sun 28 Feb 2027, 1 h 20 min, 1 h 10 min, 10 min less",
+    ]
+    expect tab.is_visible("Right now it would wait until 22:10.")
+    expect tab.texts(css("#charted h3, #charted text"))
+      == ["The night of Monday 1 March 2027", "Close at 10 m/s", "Reopen below 9 m/s"]
+    expect tab.attribute(css("#charted .strip:nth-child(2)"), "aria-label")
+      == "Waiting 21:00–21:10, May be open 21:10–21:30, Too high 21:30–22:00, Waiting 22:00–22:00"
+
+    tab.click("Sun 28 Feb 2027")
+    expect tab.is_visible("5 to 16 m/s")
+    tab.type("Nights to try", "1")
+    expect totals(tab)
+      == "40 min, 20 min as published, 1, 0 as published, 20 min less, over 1 night"
+  })
+}
+
+test "anyone can try a looser limit, and nothing changes" with scenarios, test_tabs {
+  play(() => {
+    site = two_nights()
+    tab = site.tomas.open_tab("/book/{site.dome}")
+    tab.click("Try a wind limit")
+    type_limit(tab, "17", "12", "5")
+    expect totals(tab)
+      == "10 min, 1 h 30 min as published, 0, 1 as published, 1 h 20 min more, over 2 nights"
+    expect site.ines.send(Server.limits.history(site.dome)).size == 1
+  })
+}
+
+test "a first limit is compared with having none" with scenarios, test_tabs {
+  play(() => {
+    site = two_nights()
+    tab = site.ines.open_tab("/book/{site.dome}/humidity")
+    expect totals(tab) == ""
+
+    // Sunday is closed for 06:00-06:35 and 07:30-07:55, and Monday for 21:00-21:05.
+    type_limit(tab, "50", "45", "5")
+    expect totals(tab)
+      == "1 h 5 min, 0 min as published, 1, 0 as published, 1 h 5 min less, over 2 nights"
+  })
+}
+
+test "with no readings there's nothing to try it against" with scenarios, test_tabs {
+  play(() => {
+    site = observatory()
+    tab = site.ines.open_tab("/book/{site.dome}/wind")
+    expect tab.is_visible("There are no past readings to try it against yet.")
+    expect tab.is_visible("Right now there's no reading.")
+  })
+}
