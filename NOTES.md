@@ -41,3 +41,6 @@ The record:
 - A reading in the very minute that a wait ends is part of that wait.
 - A night's record runs from its first reading to its last, and goes by the ticks and limits of each minute. The evening's first wait counts as closed time, but not as a closure.
 - Any operator can correct any reading, however old, by saying what was wrong. The verdict and the record then go by the correction. A reading's time can't be corrected, so one with the wrong time is made blank and logged again.
+- Equipment is retired and never deleted. It can't be retired while it's ticked, or ticked while it's retired. No two pieces have names that look alike.
+- Someone who stops being an engineer can't change their equipment. Its limits still apply, and an admin can hand it over.
+- A screen that loses the server withdraws its verdict, within about a minute.

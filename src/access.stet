@@ -1,6 +1,7 @@
 // Who may do what. Everyone who is signed in may read the whole book, so this is about changing it.
 import calls
 import server/backend { Tx, User }
+import server/members { Member }
 import ../share/roles { Role }
 import ./state { Equipment, State }
 
@@ -40,4 +41,23 @@ pub fn Actor.own_equipment(self, db: State, id: Str) -> Equipment {
   }
 
   saved
+}
+
+pub fn Actor.may_hand_over(self, saved: Equipment) -> Bool {
+  @role is :admin or @looks_after(saved)
+}
+
+pub fn Actor.equipment_to_hand_over(self, db: State, id: Str) -> Equipment {
+  saved = equipment(db, id)
+  if not @may_hand_over(saved) {
+    fail calls.forbidden("Only its engineer or an admin can hand equipment over.")
+  }
+
+  saved
+}
+
+// An admin who could take equipment could change anyone's limits.
+pub fn Actor.may_hand_to(self, member: Member) -> Bool {
+  successor = Actor { id: member.id, role: roles.with_rank(member.role) }
+  successor.is_engineer() and successor.id != @id and not member.disabled and not member.invited
 }

@@ -1,3 +1,4 @@
+import calls { Seen }
 import server/access_test { Customer }
 import server/scenarios { anonymous }
 import server/two_worlds
@@ -7,6 +8,7 @@ import ./limits { set_limit, withdraw_limit, worded }
 import ./main { play }
 import ./people { invited }
 import ./readings { log_reading }
+import ./handover
 
 // The book is shared, so this tests that each role is refused whatever isn't listed for it below.
 // It finds each export by itself.
@@ -45,6 +47,8 @@ fn set_up_users(name: Str) -> Customer {
   (operator, _) = invited("operator-{name}", :operator)
   (engineer, _) = invited("engineer-{name}", :engineer)
   (leaver, leaver_id) = invited("left-{name}", :engineer)
+  laser = add_equipment(engineer, "Laser of {name}")
+  engineer.send(Server.handover.hand_over(laser, Seen.of("engineer-{name}"), leaver_id))
   admin.send(Server.people.set_disabled(leaver_id, true))
   dome = add_equipment(engineer, "Dome of {name}")
   set_limit(engineer, dome, :wind, worded(15, 12, 20))
@@ -59,7 +63,7 @@ fn set_up_users(name: Str) -> Customer {
       (leaver, "/_calls/account/me /_calls/equipment/*"),
       (observer, all_but_reading),
       (operator, "{all_but_reading} /_calls/readings/* /_calls/ticks/*"),
-      (engineer, "{all_but_reading} /_calls/equipment/* /_calls/limits/*"),
+      (engineer, "{all_but_reading} /_calls/equipment/* /_calls/limits/* /_calls/handover/*"),
     ],
   }
 }

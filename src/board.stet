@@ -60,7 +60,8 @@ export query current(db: State, exact_time: Now) -> Board {
 }
 
 fn all_choices(db: State) -> List<Choice> {
-  db.equipment.all_by(it => it.name).to_list().map(((id, saved)) => Choice {
+  in_service = db.equipment.all_by(it => it.name).to_list().filter(((_, it)) => not it.is_retired)
+  in_service.map(((id, saved)) => Choice {
     id,
     name: saved.name,
     is_in_use: ticks.is_ticked(db, id),

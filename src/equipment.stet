@@ -1,11 +1,12 @@
 // The equipment in the book, and who looks after each piece.
-import calls
+import calls { Edit }
 import unicode
 import server/backend { Tx, User }
 import ./access { Actor }
 import ./account
 import ./limits { InForce }
 import ./state { Equipment, EquipmentName, Remark, State }
+import ./ticks
 
 pub data Details { name: EquipmentName, description: Remark }
 
@@ -13,7 +14,9 @@ pub data Entry {
   key id: Text,
   details: Details,
   engineer: Text,
+  is_retired: Bool,
   is_mine: Bool,
+  may_hand_over: Bool,
   limits: List<InForce>,
 }
 
@@ -22,7 +25,9 @@ fn Entry.new(db: State, actor: Actor, id: Str, saved: Equipment) -> Entry {
     id,
     details: Details { name: saved.name, description: saved.description },
     engineer: account.name_of(db, saved.engineer_id),
+    is_retired: saved.is_retired,
     is_mine: actor.looks_after(saved),
+    may_hand_over: actor.may_hand_over(saved),
     limits: limits.all_in_force(db, id),
   }
 }
@@ -45,6 +50,24 @@ export mutation add(edit db: State, edit tx: Tx, details: Details) -> Text {
   Details { name, description } = details
   db.equipment.insert(id, Equipment { name, description, engineer_id: tx.user_id })
   id
+}
+
+export mutation describe(edit db: State, edit tx: Tx, id: Text, change: Edit<Details>) -> Details {
+  saved = access.writer(tx).own_equipment(db, id)
+  details = change.over(Details { name: saved.name, description: saved.description })
+  check_name_is_free(db, details.name, id)
+  db.equipment.put(id, Equipment { ..saved, name: details.name, description: details.description })
+  details
+}
+
+// Retired equipment stays in the book, but operators aren't offered it.
+export mutation set_retired(edit db: State, edit tx: Tx, id: Text, is_retired: Bool) {
+  saved = access.writer(tx).own_equipment(db, id)
+  if is_retired and ticks.is_ticked(db, id) {
+    fail calls.invalid("It's ticked as in use. Ask a night operator to untick it first.")
+  }
+
+  db.equipment.put(id, Equipment { ..saved, is_retired })
 }
 
 // Operators tick equipment by its name, so no two names may look alike.

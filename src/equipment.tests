@@ -1,7 +1,9 @@
 import test_tabs { css }
 import server/scenarios { TestClient }
+import ./board { Observatory, observatory }
 import ./main { play }
 import ./people { engineer, invited }
+import ./ticks { tick }
 
 pub fn add_equipment(owner: TestClient, name: EquipmentName) -> Text {
   owner.send(Server.equipment.add(Details { name, description: "" }))
@@ -34,5 +36,41 @@ test "only an engineer can add equipment" with scenarios, test_tabs {
     (other, _) = invited("Marta", each(:observer, :operator))
     expect not other.open_tab("/book").is_visible("Add equipment")
     expect add_equipment(other, "Dome") fails e and e.kind is :forbidden
+  })
+}
+
+test "only its engineer can rename or retire equipment" with scenarios, test_tabs {
+  play(() => {
+    Observatory { ines, tomas, mirror, .. } = observatory()
+    renaming = Edit.of(
+      Details { name: "Mirror", description: "" },
+      Details { name: "Mine", description: "" },
+    )
+    expect ines.send(Server.equipment.describe(mirror, renaming)) fails e and e.kind is :forbidden
+    expect ines.send(Server.equipment.set_retired(mirror, true)) fails e and e.kind is :forbidden
+
+    tab = tomas.open_tab("/book/{mirror}")
+    tab.click("Edit details")
+    tab.type("Name", "dome")
+    tab.click("Save")
+    expect tab.has_text(css("dialog"), "The book already has equipment with that name.")
+    tab.type("Name", "Primary mirror")
+    tab.click("Save")
+    expect tab.texts(css("h1")) == ["Primary mirror"]
+  })
+}
+
+test "equipment is never both retired and in use" with scenarios, test_tabs {
+  play(() => {
+    Observatory { marta, ines, dome, .. } = observatory()
+    tab = ines.open_tab("/book/{dome}")
+    tab.click("Retire")
+    expect tab.has_text(css("body"), "Ask a night operator to untick it first.")
+    tick(marta, dome, false)
+    tab.click("Retire")
+    expect marta.send(Server.board.current()).choices.map(it => it.name) == ["Mirror"]
+    expect tick(marta, dome) fails e and e.message == "Its engineer has retired that equipment."
+    tab.click("Return to service")
+    tick(marta, dome)
   })
 }

@@ -5,6 +5,7 @@ import ./account
 import ./account_mail
 import ./board
 import ./equipment
+import ./handover
 import ./limits
 import ./nights
 import ./people
@@ -26,6 +27,7 @@ pub fn add(edit router: backend.Router) {
   account.add_routes(edit router)
   board.add_routes(edit router)
   equipment.add_routes(edit router)
+  handover.add_routes(edit router)
   limits.add_routes(edit router)
   nights.add_routes(edit router)
   people.add_routes(edit router)

@@ -28,7 +28,12 @@ pub fn signature(tx: saved_state.Tx) -> Signature {
   Signature { user_id: tx.user_id, at: tx.now }
 }
 
-pub data Equipment { name: EquipmentName, description: Remark, engineer_id: Text }
+pub data Equipment {
+  name: EquipmentName,
+  description: Remark,
+  engineer_id: Text,
+  is_retired: Bool = false,
+}
 
 pub data EquipmentIndexes { name: store.Index<Text> }
 
@@ -101,6 +106,20 @@ pub State is saved_state.Stored {
 
     kept_adds_own = tx.keeps_rule("only an engineer adds equipment, and it's their own", adds_own)
     proved require kept_adds_own
+
+    // All that an admin can do to someone else's equipment is hand it to a third person.
+    edits_own = equipment.all_changes(before.equipment, (_, was, saved) => {
+      previous = was else return true
+      edited = saved else return false
+      is_handover = edited.engineer_id != tx.user_id
+        and edited == Equipment { ..previous, engineer_id: edited.engineer_id }
+      (is_engineer and previous.engineer_id == tx.user_id)
+        or (tx.role == Role.admin.rank and is_handover)
+    })
+
+    kept_edits_own =
+      tx.keeps_rule("equipment is never removed, taken or edited by another", edits_own)
+    proved require kept_edits_own
 
     revises_own = revisions.all_changes(before.revisions, (key, _, _) => {
       before.equipment.get(key.0) is some(it) and it.engineer_id == tx.user_id and is_engineer

@@ -88,3 +88,18 @@ test "only an operator corrects a reading, in their own name and for good" {
     == (user_id == "marta" and signer == "marta")
   expect not is_allowed(user_id, db => db.corrections.remove(("1", "1")))
 }
+
+test "equipment is never removed, taken or edited by another" {
+  user_id: Str = each("ines", "tomas", "marta", "admin")
+  for edited in [
+    Equipment { ..dome, is_retired: true },
+    Equipment { ..dome, engineer_id: "admin" },
+  ] {
+    expect is_allowed(user_id, db => db.equipment.put("dome", edited)) == (user_id == "ines")
+  }
+
+  handed_over = Equipment { ..dome, engineer_id: "tomas" }
+  expect is_allowed(user_id, db => db.equipment.put("dome", handed_over))
+    == (user_id is "ines" | "admin")
+  expect not is_allowed(user_id, db => db.equipment.remove("dome"))
+}

@@ -86,6 +86,7 @@ view NameCell(entry: Entry) {
   <div class="two-lines">
     <a class="row-link name" href="/book/{entry.id}">{entry.details.name}</a>
     if entry.is_mine { <span class="badge">"Yours"</span> }
+    if entry.is_retired { <span class="badge warning">"Retired"</span> }
     <small>{entry.details.description}</small>
   </div>
 }

@@ -6,6 +6,7 @@ import ../../share/site_time
 import ../../share/weather { Measure }
 import ../../src/equipment { Entry }
 import ../../src/limits { Change, InForce }
+import ./equipment_actions { EquipmentActions }
 import ./layout { Shell }
 import ./parts { FormButtons, MeasureIcon, Quote }
 import ./words
@@ -20,8 +21,12 @@ view EquipmentScreen(id: Text) at "/book/{id}" in Shell {
       <h1>{@entry.details.name}</h1>
       <p>{@entry.details.description}</p>
     </hgroup>
+    <EquipmentActions entry={@entry}/>
   </header>
-  <p class="row muted keeper">
+  if @entry.is_retired {
+    <p class="alert warning">"This equipment is retired, so operators can't tick it."</p>
+  }
+  <p class="row muted">
     <Icon name={if @entry.is_mine { icons.wrench } else { icons.lock }}/>
     if @entry.is_mine {
       "You look after this equipment."

@@ -5,8 +5,8 @@ import ./chart { Chart }
 import ./timeline { Axis, Hours, Legend, Strip }
 
 pub view NightCharts(night: Night, limits: List<(Measure, Limit)>) {
-  (some(first), some(last)) = (night.log.first(), night.log.last()) else return
-  axis = Axis.around(first.at, last.at)
+  (some(first), some(last)) = (night.log.first()?.at, night.log.last()?.at) else return
+  axis = Axis.around(first, last)
 
   <div class="card stack">
     for measure in Measure.all {
