@@ -4,6 +4,8 @@
 @palette { color: #8ea2ff }
 
 .sign-in { width: 100%; max-width: 24rem; margin-inline: auto }
+.welcome { display: grid; justify-items: center; gap: .5rem; text-align: center }
+.account { max-width: 24rem }
 .signed-out { visibility: hidden }
 .sign-in-again { width: 26rem; border: 0; background: none; box-shadow: none }
 .sign-in-again[open] { display: grid; gap: 1rem }
