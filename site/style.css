@@ -5,6 +5,7 @@
 
 .sign-in { width: 100%; max-width: 24rem; margin-inline: auto }
 .welcome { display: grid; justify-items: center; gap: .5rem; text-align: center }
+.welcome > * { margin: 0 }
 .account { max-width: 24rem }
 .signed-out { visibility: hidden }
 .sign-in-again { width: 26rem; border: 0; background: none; box-shadow: none }
@@ -38,6 +39,7 @@ fieldset[name=code] { display: contents }
 .tone-closed { --tone: var(--destructive) }
 .tone-idle { --tone: var(--muted-foreground) }
 
+.stats + .card { margin-top: 1.5rem }
 .pair { display: grid; grid-template-columns: repeat(2, minmax(0, 1fr)); gap: .75rem }
 .tick .two-lines { padding: 0; color: var(--foreground) }
 .tick .warning { color: var(--warning) }

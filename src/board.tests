@@ -155,9 +155,9 @@ test "left alone, the screen counts down, opens, and closes when the reading run
     expect banner(tab)[..2]
       == ["Closed until 06:02", "That's in 2 min, if wind stays below 12 m/s."]
     wait(2m)
-    expect banner(tab) == ["The dome may be open", "Close it if wind reaches 15 m/s."]
+    expect banner(tab) == ["Clear to open", "Close it if wind reaches 15 m/s."]
     wait(10m)
-    expect banner(tab)[0] == "The dome may be open"
+    expect banner(tab)[0] == "Clear to open"
     wait(1m)
     expect banner(tab)[0] == "Closed: a reading is missing"
     expect banner(tab)[2] == "If that came now and conditions held, it could open at 06:33."
@@ -171,12 +171,12 @@ test "a screen that loses the server stops saying that the dome may be open"
     marta = observatory().marta
     log_reading(marta, 5, at: "05:39")
     tab = marta.open_tab("/")
-    expect tab.is_visible("The dome may be open")
+    expect tab.is_visible("Clear to open")
     tab.set_network(:offline)
     wait(1m)
     expect banner(tab)[0] == "No verdict: the server is out of reach" and not tab.is_visible("Met")
     tab.set_network(:ok)
-    expect becomes_true(1m, () => tab.is_visible("The dome may be open"))
+    expect becomes_true(1m, () => tab.is_visible("Clear to open"))
   })
 }
 

@@ -27,8 +27,8 @@ pub fn two_nights() -> Observatory {
 
 fn whole(number: Int) -> weather.Level { weather.Tenths.units(number * 10) }
 
-const sunday_strip = "Waiting 06:00–06:20, May be open 06:20–06:30, Too high 06:30–07:00, "
-  + "Waiting 07:00–07:20, May be open 07:20–07:55"
+const sunday_strip = "Waiting 06:00–06:20, Clear 06:20–06:30, Too high 06:30–07:00, "
+  + "Waiting 07:00–07:20, Clear 07:20–07:55"
 
 test "the list sums up each night, and later changes don't rewrite it" with scenarios, test_tabs {
   play(() => {
@@ -105,14 +105,14 @@ test "a night's screen draws each reading where it belongs" with scenarios, test
     tab.click("Sun 28 Feb 2027")
     expect tab.texts(css(".stats dd")) == ["45 min", "1 h 10 min", "1", "6"]
     expect tab.texts(css(".chart .muted")) == ["5 to 16 m/s", "44 to 55%"]
-    expect tab.texts(css(".chart text")) == ["Close at 15 m/s", "Reopen below 12 m/s"]
+    expect tab.texts(css(".chart .key")) == ["Close at 15 m/s", "Reopen below 12 m/s"]
     expect tab.texts(css(".hours span")) == ["06:00", "07:00", "08:00", "09:00", "10:00"]
 
     // The chart is four hours wide, and runs from 17.8 m/s at its top down to 3.2.
     gust = ".wind circle[data-tip='06:30: 16 m/s']"
     expect percent(tab, gust, "cx") == "12.5" and percent(tab, gust, "cy") == "12.3"
-    expect percent(tab, ".close line", "y1") == "19.2"
-      and percent(tab, ".reopen line", "y1") == "39.7"
+    expect percent(tab, "line.close", "y1") == "19.2"
+      and percent(tab, "line.reopen", "y1") == "39.7"
     expect tab.attribute(css(".strip .phase-too_high"), "style") == "left: 12.5%; width: 12.5%;"
   })
 }
@@ -125,7 +125,7 @@ test "tonight's chart has the strictest limits, and no line across a missing rea
     for at in ["04:00", "04:31", "05:00", "05:20"] { log_reading(marta, 5, at: at) }
     log_reading(marta, none, at: "05:10")
     tab = marta.open_tab("/")
-    expect tab.texts(css(".wind text")) == ["Close at 13 m/s", "Reopen below 9 m/s"]
+    expect tab.texts(css(".wind .key")) == ["Close at 13 m/s", "Reopen below 9 m/s"]
     expect tab.count(css(".wind .trace")) == 1 and tab.count(css(".wind .blank")) == 1
     expect tab.count(css(".humidity .trace")) == 3
   })

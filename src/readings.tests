@@ -97,7 +97,7 @@ test "correcting a slip ends its closure, and the log keeps both" with scenarios
       "Typed in at 06:00",
     ]
     tab.click("Tonight")
-    expect tab.is_visible("The dome may be open")
+    expect tab.is_visible("Clear to open")
   })
 }
 

@@ -24,10 +24,10 @@ test "an engineer sees what a stricter limit would have cost" with scenarios, te
       "Sun 28 Feb 2027, 1 h 20 min, 1 h 10 min, 10 min less",
     ]
     expect tab.is_visible("Right now it would wait until 22:10.")
-    expect tab.texts(css("#charted h3, #charted text"))
+    expect tab.texts(css("#charted h3, #charted .key"))
       == ["The night of Monday 1 March 2027", "Close at 10 m/s", "Reopen below 9 m/s"]
     expect tab.attribute(css("#charted .strip:nth-child(2)"), "aria-label")
-      == "Waiting 21:00–21:10, May be open 21:10–21:30, Too high 21:30–22:00, Waiting 22:00–22:00"
+      == "Waiting 21:00–21:10, Clear 21:10–21:30, Too high 21:30–22:00, Waiting 22:00–22:00"
 
     tab.click("Sun 28 Feb 2027")
     expect tab.is_visible("5 to 16 m/s")

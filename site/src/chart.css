@@ -6,10 +6,8 @@ svg { display: block; width: 100%; height: 9rem; overflow: visible }
 .danger-zone { fill: var(--destructive); opacity: .08 }
 .close { color: var(--destructive) }
 .reopen { color: var(--success) }
-g line { stroke: currentColor; stroke-dasharray: 5 4 }
-text { fill: currentColor; font-size: .75rem; text-anchor: end; stroke: var(--card); stroke-width: 3px; paint-order: stroke }
-.close text { translate: 0 -5px }
-.reopen text { translate: 0 14px }
+line:is(.close, .reopen) { stroke: currentColor; stroke-dasharray: 5 4 }
+.key::before { content: ""; display: inline-block; width: 1rem; margin-inline: .35rem; border-top: 1px dashed; vertical-align: middle }
 
 .trace { stroke: var(--primary-text); stroke-width: 1.5 }
 /* The invisible stroke makes a dot easier to point at. */

@@ -29,6 +29,12 @@ pub view Chart(measure: Measure, samples: List<Sample>, limits: List<Limit>, axi
       <MeasureIcon measure={measure}/>
       <strong>{measure.title}</strong>
       <span class="muted">{extent(measure, @levels)}</span>
+      if @close_at is some(high) and @reopen_below is some(low) {
+        <span class="row end">
+          <small class="key close">"Close at {words.amount(measure, high)}"</small>
+          <small class="key reopen">"Reopen below {words.amount(measure, low)}"</small>
+        </span>
+      }
     </figcaption>
     <svg role="img" aria-label="{measure.title} through the night">
       for hour in axis.hours() key hour {
@@ -36,19 +42,9 @@ pub view Chart(measure: Measure, samples: List<Sample>, limits: List<Limit>, axi
       }
       if @close_at is some(level) {
         <rect class="danger-zone" width="100%" height="{@scale.place(level)}%"/>
-        <LimitLine
-          class="close"
-          y={@scale.place(level)}
-          label="Close at {words.amount(measure, level)}"
-        />
+        <LimitLine class="close" y={@scale.place(level)}/>
       }
-      if @reopen_below is some(level) {
-        <LimitLine
-          class="reopen"
-          y={@scale.place(level)}
-          label="Reopen below {words.amount(measure, level)}"
-        />
-      }
+      if @reopen_below is some(level) { <LimitLine class="reopen" y={@scale.place(level)}/> }
       <Trace measure={measure} samples={samples} axis={axis} scale={@scale}/>
     </svg>
   </figure>
@@ -59,9 +55,7 @@ fn extent(measure: Measure, levels: [Level]) -> Text {
   "{words.number(low)} to {words.amount(measure, high)}"
 }
 
-view LimitLine(y: F64, label: Str, ...g) {
-  <g ...><line x1="0" x2="100%" y1="{y}%" y2="{y}%"/><text x="99.5%" y="{y}%">{label}</text></g>
-}
+view LimitLine(y: F64, ...line) {<line x1="0" x2="100%" y1="{y}%" y2="{y}%" .../>}
 
 // The line breaks wherever a reading is missing, so that it never suggests weather that nobody saw.
 view Trace(measure: Measure, samples: List<Sample>, axis: Axis, scale: Scale) {

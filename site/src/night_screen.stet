@@ -18,7 +18,7 @@ view NightScreen(date: Date) at "/nights/{date}" in Shell {
     <p class="empty">"This night has no readings."</p>
   } else {
     <dl class="stats">
-      <div><dt>"May be open"</dt><dd>{words.length(@night.outcome.open)}</dd></div>
+      <div><dt>"Clear"</dt><dd>{words.length(@night.outcome.open)}</dd></div>
       <div><dt>"Closed"</dt><dd>{words.length(@night.outcome.closed)}</dd></div>
       <div><dt>"Closures"</dt><dd>"{@night.outcome.closures}"</dd></div>
       <div><dt>"Readings"</dt><dd>"{@night.log.size}"</dd></div>

@@ -66,7 +66,7 @@ view NightTable(summaries: List<Summary>) {
   live columns = [
     data_table.column("night", "Night of"),
     data_table.column("strip", "Dusk to dawn", cell_class: "strip-cell", has_data: false),
-    data_table.column("open", "May be open", numeric: true),
+    data_table.column("open", "Clear", numeric: true),
     data_table.column("closed", "Closed", numeric: true),
     data_table.column("closures", "Closures"),
     data_table.column("wind", "Top wind"),

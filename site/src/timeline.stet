@@ -35,7 +35,7 @@ pub fn Axis.hours(self) -> List<Moment> {
 }
 
 table phase_title(phase: Phase) -> Str {
-  :open      => "May be open"
+  :open      => "Clear"
   :waiting   => "Waiting"
   :too_high  => "Too high"
   :missing   => "No reading"

@@ -1,3 +1,3 @@
 .trial { display: grid; grid-template-columns: minmax(0, 1fr); gap: 1.25rem; transition: opacity .15s }
 .trial[aria-busy=true] { opacity: .55 }
-#charted { scroll-margin-top: 4.5rem }
+#charted { margin: 0; scroll-margin-top: 4.5rem }

@@ -52,7 +52,7 @@ view Banner(tone: Literal, headline: Str, is_open: Bool, children: view()) {
 
 fn headline(said: Verdict) -> Text {
   match said {
-    :open => "The dome may be open"
+    :open => "Clear to open"
     :waiting(until) => "Closed until {clock(until)}"
     :too_high => "Closed by the weather"
     :missing => "Closed: a reading is missing"
