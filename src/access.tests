@@ -37,7 +37,7 @@ const all_but_reading = """
   /_calls/* except /_calls/session /_calls/sign_out /_calls/account/* /_calls/reset/*
   /_calls/equipment/list /_calls/equipment/one /_calls/limits/history /_calls/board/current
   /_calls/nights/list /_calls/nights/one /_calls/nights/tonight /_calls/trial/run
-  /_calls/trial/right_now
+  /_calls/trial/right_now /_calls/ticks/during
   """
 
 // This is called twice, on one server.

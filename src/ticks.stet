@@ -1,11 +1,30 @@
 // Which equipment is in use. The newest tick decides, and the older ones are kept for the record.
 import calls
+import time { Date }
 import server/backend { Tx }
+import ../share/site_time
 import ./access
+import ./account
 import ./state { State, Tick }
 
 pub fn is_ticked(db: State, equipment_id: Str) -> Bool {
   db.ticks.all().under(equipment_id).reversed().limit(1).values().any(tick => tick.is_in_use)
+}
+
+pub data Ticked { key id: Text, at: Moment, operator: Text, equipment: Text, is_in_use: Bool }
+
+// Oldest first.
+export query during(db: State, night: Date) -> List<Ticked> {
+  var found = List<Ticked>()
+  for row in db.ticks.all() {
+    ((equipment_id, id), Tick { is_in_use, signed }) = (row.key(), row.value())
+    if site_time.night_of(signed.at) != night { continue }
+    (operator, equipment) =
+      (account.name_of(db, signed.user_id), access.equipment(db, equipment_id).name)
+    found.push(Ticked { id, at: signed.at, operator, equipment, is_in_use })
+  }
+
+  found.sorted_by(it => it.id)
 }
 
 // This takes the new value and isn't a toggle, so two operators who both tick a box agree.

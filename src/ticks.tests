@@ -1,4 +1,6 @@
-import server/scenarios { TestClient }
+import test_tabs { css }
+import server/scenarios { TestClient, wait }
+import ./board { Observatory, observatory }
 import ./limits { dome_with_wind_limit }
 import ./main { play }
 import ./people { invited, operator }
@@ -14,5 +16,20 @@ test "only an operator can tick equipment, and only if it exists" with scenarios
     expect tick(invited("Vera").0, dome) fails e and e.kind is :forbidden
     expect tick(operator("Marta"), "nothing") fails e
       and e.message == "The book has no such equipment."
+  })
+}
+
+test "a night lists who ticked what, without repeats or other nights' ticks"
+    with scenarios, test_tabs {
+  play(() => {
+    Observatory { marta, dome, mirror, .. } = observatory()
+    pablo = operator("Pablo")
+    wait(15h)
+    tick(marta, mirror)
+    tick(pablo, mirror)
+    wait(5h)
+    tick(pablo, dome, false)
+    expect marta.open_tab("/nights/2027-03-01").texts(css("#changes div > *"))
+      == ["Mirror put in use", "Marta, 21:00", "Dome taken out of use", "Pablo, 02:00"]
   })
 }

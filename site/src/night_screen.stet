@@ -3,6 +3,7 @@ import time { Date }
 import ../../share/site_time
 import ../../src/account
 import ../../src/nights
+import ../../src/ticks { Ticked }
 import ./layout { Shell }
 import ./night_charts { NightCharts }
 import ./reading_log { ReadingLog }
@@ -11,6 +12,7 @@ import ./words
 view NightScreen(date: Date) at "/nights/{date}" in Shell {
   live me = await Server.account.me()
   live night = await Server.nights.one(date)
+  live changes = await Server.ticks.during(date)
 
   <title>"The night of {site_time.short_night_name(date)}"</title>
   <h1>"The night of {site_time.night_name(date)}"</h1>
@@ -29,4 +31,22 @@ view NightScreen(date: Date) at "/nights/{date}" in Shell {
       <ReadingLog log={@night.log} may_correct={@me.is_operator}/>
     </section>
   }
+  if not @changes.is_empty() { <EquipmentChanges changes={@changes}/> }
+}
+
+view EquipmentChanges(changes: List<Ticked>) {
+  <section>
+    <h2>"Equipment changes"</h2>
+    <ol id="changes" class="list">
+      for change in changes {
+        verb = if change.is_in_use { "put in use" } else { "taken out of use" }
+        <li>
+          <div>
+            <span>"{change.equipment} {verb}"</span>
+            <small>"{change.operator}, {site_time.clock(change.at)}"</small>
+          </div>
+        </li>
+      }
+    </ol>
+  </section>
 }
