@@ -1,9 +1,11 @@
 import test_tabs { BrowserTab, css }
 import server/scenarios
+import ../share/weather { Conditions }
 import ./board { observatory }
 import ./limits { type_limit }
 import ./main { play }
 import ./nights { two_nights }
+import ./state { Equipment, Reading, Signature }
 
 fn totals(tab: BrowserTab) -> Text { tab.texts(css(".stats dd")).join(", ") }
 
@@ -69,4 +71,25 @@ test "with no readings there's nothing to try it against" with scenarios, test_t
     expect tab.is_visible("There are no past readings to try it against yet.")
     expect tab.is_visible("Right now there's no reading.")
   })
+}
+
+test "a trial covers a whole year of readings, through both changes of the clocks" {
+  var db = State {}
+  db.equipment.insert("dome", Equipment { name: "Dome", description: "", engineer_id: "ines" })
+  first_dusk = time.parse("2026-01-01T00:00:00Z") else panic("that's a time")
+  for night in 0..365 {
+    for step in 0..60 {
+      at = first_dusk + 24h * night + 10m * step
+      conditions = Conditions { wind: if step == 17 { 16 } else { 5 }, humidity: 40 }
+      db.readings.insert((at, "{night} {step}"), Reading {
+        conditions,
+        note: "",
+        signed: Signature { user_id: "marta", at },
+      })
+    }
+  }
+
+  // Each night has its first wait, ten minutes of gust, and a second wait.
+  year = run(db, "dome", :wind, Limit { close_at: 15, reopen_below: 12, wait_minutes: 20 }, 365)
+  expect year.nights.count(it => it.tried.closed == 50m and it.tried.closures == 1) == 365
 }
