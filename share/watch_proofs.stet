@@ -52,7 +52,8 @@ pub proof fn clear_exactly_after_a_whole_wait(limit: Limit, samples: [Sample], n
 pub proof fn a_standing_wait_is_never_ignored(limit: Limit, samples: [Sample], now: Moment) {
   require are_in_order(samples)
   claim (follow(limit, samples).status(now) is :clear | :waiting(_))
-    == (is_fresh(samples, now) and any first in 0..samples.size { wait_stands(limit, samples, first, samples.size) })
+    == (is_fresh(samples, now)
+      and any first in 0..samples.size { wait_stands(limit, samples, first, samples.size) })
 }
 
 pub proof fn the_wait_runs_from_the_first_reading_that_counts(
@@ -91,7 +92,9 @@ pub proof fn never_open_on_a_dangerous_or_missing_reading(
 pub proof fn never_open_within_a_wait_of_one(limit: Limit, samples: [Sample], now: Moment) {
   require are_in_order(samples)
   claim if follow(limit, samples).status(now) is :clear {
-    every sample in samples { is_below(sample, limit.close_at) or now - sample.at >= limit.wait() }
+    every sample in samples {
+      is_below(sample, limit.close_at) or now - sample.at >= limit.wait()
+    }
   }
 }
 

@@ -143,6 +143,9 @@ test "the screen names each limit that holds the dome, with its reason" with sce
       "Closed at 05:40 by a reading of 14 m/s. A wait was cut short at 05:50 by a reading of 9 m/s.",
     ]
     expect tab.texts(css("#met h3")) == ["Dome: wind"]
+    expect tab.count(css("progress[value='15'][max='45']")) == 1
+    expect tab.texts(css("#reading dt, #reading dd"))
+      == ["Wind at 05:50", "9 m/s", "Humidity at 05:50", "79%"]
   })
 }
 
@@ -156,10 +159,12 @@ test "left alone, the screen counts down, opens, and closes when the reading run
       == ["Closed until 06:02", "That's in 2 min, if wind stays below 12 m/s."]
     wait(2m)
     expect banner(tab) == ["Clear to open", "Close it if wind reaches 15 m/s."]
+    expect tab.count(css(".due.warning")) == 0
     wait(10m)
+    expect tab.texts(css(".due.warning")) == ["Next due by 06:12, in 0 min"]
     expect banner(tab)[0] == "Clear to open"
     wait(1m)
-    expect banner(tab)[0] == "Closed: a reading is missing"
+    expect banner(tab)[0] == "Closed: a reading is missing" and tab.is_visible("No current reading")
     expect banner(tab)[2] == "If that came now and conditions held, it could open at 06:33."
     expect tab.is_visible("Closed when no reading came within 30 min of the one at 05:42.")
   })

@@ -89,6 +89,21 @@ test "publishing a limit as it stands adds no revision" with scenarios {
   })
 }
 
+test "the server refuses a backwards limit that comes without the page" with scenarios {
+  play(() => {
+    (ines, dome) = dome_with_wind_limit()
+    reopen_below: Str = each("84", "85")
+    wording =
+      `{"limit": {"close_at": 85, "reopen_below": N, "wait_minutes": 5}, "reason": "Dew."}`.replace(
+        "N",
+        reopen_below,
+      )
+    body =
+      `{"equipment_id": "` + dome + `", "measure": "humidity", "change": {"now": ` + wording + "}}"
+    expect (ines.post("/_calls/limits/publish", body).status() == 200) == (reopen_below == "84")
+  })
+}
+
 // ## Through the page
 
 pub fn type_limit(tab: BrowserTab, close_at: Str, reopen_below: Str, wait_minutes: Str) {

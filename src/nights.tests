@@ -114,6 +114,9 @@ test "a night's screen draws each reading where it belongs" with scenarios, test
     expect percent(tab, "line.close", "y1") == "19.2"
       and percent(tab, "line.reopen", "y1") == "39.7"
     expect tab.attribute(css(".strip .phase-too_high"), "style") == "left: 12.5%; width: 12.5%;"
+
+    tab.visit("/nights/2027-03-01")
+    expect tab.texts(css(".stats dd")) == ["40 min", "20 min", "0", "3"]
   })
 }
 

@@ -30,6 +30,8 @@ test "an engineer sees what a stricter limit would have cost" with scenarios, te
       == ["The night of Monday 1 March 2027", "Close at 10 m/s", "Reopen below 9 m/s"]
     expect tab.attribute(css("#charted .strip:nth-child(2)"), "aria-label")
       == "Waiting 21:00–21:10, Clear 21:10–21:30, Too high 21:30–22:00, Waiting 22:00–22:00"
+    expect tab.attribute(css("#charted .strip:nth-child(4)"), "aria-label")
+      == "Waiting 21:00–21:20, Clear 21:20–22:00"
 
     tab.click("Sun 28 Feb 2027")
     expect tab.is_visible("5 to 16 m/s")
