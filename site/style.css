@@ -33,6 +33,7 @@ fieldset[name=code] { display: contents }
 .limit-card > footer { margin-top: auto }
 .revisions > li { align-items: start; overflow-wrap: anywhere }
 .revisions > li > svg { margin-top: .2rem }
+.revisions small { white-space: normal }
 
 .tone-open { --tone: var(--success) }
 .tone-waiting { --tone: var(--warning) }
