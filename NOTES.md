@@ -33,6 +33,7 @@ The record:
 - Times are mainland Chile's, and readings are timed to the minute. A night runs from noon to noon, and has its evening's date.
 - There's one dome, so everyone shares the ticks. They stay as they are from one night to the next.
 - When no limit applies, the app gives no verdict. It doesn't say that the dome may open.
+- Ticked equipment with no limits is flagged, but doesn't hold the dome.
 - Equipment has at most one limit for wind and one for humidity, and each needs a reason.
 - A reading can be typed in up to 12 hours late, and counts from when it was taken. In the hour that repeats when the clocks go back, a typed time means the later one that has passed.
 - A reading with both levels blank needs a note.
