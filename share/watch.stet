@@ -69,6 +69,7 @@ pub fn follow(limit: Limit, samples: [Sample]) -> Watch {
 
   var watch = Watch(limit)
   for seen, sample in samples {
+    // After each reading, the watch has the earliest wait that still stands.
     invariant watch.limit == limit and watch.has_followed(samples, seen)
 
     watch.observe(sample)
