@@ -6,7 +6,9 @@ import ./equipment { add_equipment }
 import ./limits { dome_with_wind_limit, set_limit, withdraw_limit, worded }
 import ./main { play }
 import ./people { engineer, operator }
+import ./plain_book { plain_verdict }
 import ./readings { log_reading }
+import ./story { Story }
 import ./ticks { tick }
 
 pub data Observatory {
@@ -110,6 +112,29 @@ test "when two operators act at once, nothing that either does is lost" with sce
 
     expect said_to(marta) == "wait until 06:10"
   })
+}
+
+// ## On generated stories
+
+test "after every act, the board agrees with a plain model" (seed: Int) {
+  var told = Story(seed)
+  for _ in 0..40 {
+    told.go_on()
+    Story { model, minute, .. } = told
+    expected = model.limits_at(minute).map(it => {
+      status = model.statuses(it.measure, it.limit, minute)[minute]
+      (Text(it.piece.name), it.measure, it.limit, it.reason, status)
+    })
+
+    board = current(told.db, told.now())
+    shown = board.applied.map(it => {
+      InForce { measure, wording, .. } = it.in_force
+      (it.equipment, measure, wording.limit, Text(wording.reason), it.status)
+    })
+
+    expect shown.sorted_by(it => it.3) == expected.sorted_by(it => it.3)
+    expect board.verdict == plain_verdict(expected.map(it => it.4))
+  }
 }
 
 // ## Through the page

@@ -1,0 +1,140 @@
+// Generated stories. Each act goes through the real mutations and into the plain model, so that a
+// test can compare the two.
+import calls { CallError, Edit, Seen }
+import random { Rng }
+import time { TimeOfDay }
+import server/saved_state { Tx }
+import ../share/roles { Role }
+import ../share/weather { Conditions, Level, Limit, Measure }
+import ./equipment { Details }
+import ./limits { Wording }
+import ./plain_book { moment, Piece, PlainBook, PlainReading, PlainRevision, PlainTick }
+import ./readings
+import ./state { State }
+import ./ticks
+
+// There are few of each, so that readings often fall right on a limit, on the end of a wait, or on
+// the last good minute of the one before. Calm levels are common, so that waits often end.
+const pauses = [0, 0, 0, 1, 1, 4, 5, 5, 5, 5, 10, 20]
+const delays = [1, 5, 10, 30, 31]
+const levels: [Level?] = [5, 5, 5, 5, 5, 5, 5, 8.9, 9, 11.9, 12, 14.9, 15, none]
+
+pub const drafts = [
+  Limit { close_at: 15, reopen_below: 12, wait_minutes: 10 },
+  Limit { close_at: 15, reopen_below: 9, wait_minutes: 5 },
+  Limit { close_at: 12, reopen_below: 9, wait_minutes: 0 },
+  Limit { close_at: 20, reopen_below: 15, wait_minutes: 40 },
+]
+
+pub data Story {
+  rng: Rng,
+  db: State = State {},
+  model: PlainBook = PlainBook {},
+  minute: Int = 60,
+  changes: Int = 0,
+  equipment_ids: List<Text> = [],
+}
+
+// It begins with each piece in use, and with a limit.
+pub fn Story.new(seed: Int) -> Story {
+  var story = Story { rng: random.new(seed) }
+  for piece in Piece.all {
+    var tx = story.next_tx(:engineer)
+    id = equipment.add(edit story.db, edit tx, Details { name: piece.name, description: "" })
+    story.equipment_ids.push(id)
+    story.publish(piece, story.pick(Measure.all), story.pick(drafts))
+    story.tick(piece, true)
+  }
+
+  story
+}
+
+pub fn Story.pick<T: Copy>(edit self, items: [T]) -> T { items[@rng.below(items.size)] }
+
+// Each change comes a little later in its minute, so that its id sorts after the last one's.
+pub fn Story.now(self) -> Moment { moment(@minute) + 100ms * @changes }
+
+fn Story.next_tx(edit self, role: Role) -> Tx {
+  @changes += 1
+  saved_state.fake_tx(role.name, @now(), role.rank)
+}
+
+// Some time passes, and then somebody does something.
+pub fn Story.go_on(edit self) {
+  @minute += @pick(pauses)
+  (piece, measure) = (@pick(Piece.all), @pick(Measure.all))
+  conditions = Conditions { wind: @pick(levels), humidity: @pick(levels) }
+  match @rng.below(20) {
+    0 | 1 => @log(conditions, minutes_ago: @pick(delays))
+    2 | 3 => @correct_a_recent_reading(conditions)
+    4 | 5 => @tick(piece, @rng.chance(0.5))
+    6 | 7 => @publish(piece, measure, @pick(drafts))
+    8 => @withdraw(piece, measure)
+    9 => @retire(piece, @rng.chance(0.7))
+    else => @log(conditions)
+  }
+}
+
+pub fn Story.log(edit self, conditions: Conditions, minutes_ago: Int = 0) {
+  minute = @minute - minutes_ago
+  shown = TimeOfDay { hour: (10 + minute / 60) % 24, minute: minute % 60, second: 0, ms: 0 }
+  taken_at = if minutes_ago > 0 { some(shown) } else { none }
+  var tx = @next_tx(:operator)
+  readings.log(edit @db, edit tx, conditions, "As read.", taken_at)
+  @model.readings.push(PlainReading { minute, conditions })
+}
+
+fn Story.correct_a_recent_reading(edit self, conditions: Conditions) {
+  number = @model.readings.size - 1 - @rng.below(3)
+  wrong = @model.readings.get(number) else return
+  if wrong.conditions == conditions { return }
+  (at, id) = @db.readings.all().keys().sorted_by(key => key.1)[number]
+  seen = readings.bearing_on(@db, at, at).first_where(it => it.id == id) else panic("it was logged")
+  var tx = @next_tx(:operator)
+  readings.correct(edit @db, edit tx, Seen.of(seen), conditions, "A slip.")
+  @model.readings[number].conditions = conditions
+}
+
+fn Story.tick(edit self, piece: Piece, is_in_use: Bool) {
+  id = @equipment_ids[Int(piece)]
+  var tx = @next_tx(:operator)
+  if is_in_use and @model.retired.has(piece) {
+    expect ticks.set(edit @db, edit tx, id, is_in_use) fails CallError { kind: :invalid, .. }
+    return
+  }
+
+  ticks.set(edit @db, edit tx, id, is_in_use)
+  @model.ticks.push(PlainTick { minute: @minute, piece, is_in_use })
+}
+
+fn Story.retire(edit self, piece: Piece, is_retired: Bool) {
+  id = @equipment_ids[Int(piece)]
+  var tx = @next_tx(:engineer)
+  if is_retired and @model.is_in_use(piece, @minute) {
+    expect equipment.set_retired(edit @db, edit tx, id, is_retired) fails CallError {
+      kind: :invalid,
+      ..,
+    }
+
+    return
+  }
+
+  equipment.set_retired(edit @db, edit tx, id, is_retired)
+  if is_retired { @model.retired.add(piece) } else { @model.retired.swap_remove(piece) }
+}
+
+fn Story.publish(edit self, piece: Piece, measure: Measure, limit: Limit) {
+  (id, reason) = (@equipment_ids[Int(piece)], "Reason {@changes}")
+  change = Edit.of(limits.in_force(@db, id, measure)?.wording, some(Wording { limit, reason }))
+  var tx = @next_tx(:engineer)
+  _ = limits.publish(edit @db, edit tx, id, measure, change)
+  @model.revisions.push(PlainRevision { minute: @minute, piece, measure, limit, reason })
+}
+
+fn Story.withdraw(edit self, piece: Piece, measure: Measure) {
+  (id, reason) = (@equipment_ids[Int(piece)], "Braced.")
+  seen = limits.in_force(@db, id, measure) else return
+  var tx = @next_tx(:engineer)
+  limits.withdraw(edit @db, edit tx, id, Seen.of(seen), reason)
+  @model.revisions.push(PlainRevision { minute: @minute, piece, measure, limit: none, reason })
+}
