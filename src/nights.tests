@@ -1,10 +1,13 @@
 import test_tabs { BrowserTab, css }
 import server/scenarios { wait }
+import ../share/verdict { Verdict }
 import ./board { Observatory, observatory }
 import ./limits { set_limit, worded }
 import ./main { play }
+import ./plain_book { moment }
 import ./readings { log_reading }
 import ./state { Reading, Signature }
+import ./story { Story }
 import ./ticks { tick }
 
 // Logs the end of Sunday's night, with one gust, and a calm hour of Monday's.
@@ -65,6 +68,37 @@ test "a tick or a revision counts from the minute that it was made" with scenari
     outcome = marta.send(Server.nights.list(none)).nights[0].outcome
     expect (outcome.open, outcome.closed, outcome.closures) == (6m, 24m, 2)
   })
+}
+
+// A story runs on through noon, so a wait can begin in one night and end in the next.
+test "each night's record agrees with a plain model" (seed: Int, skips_a_day: Bool) {
+  var told = Story(seed)
+  for turn in 0..50 {
+    if skips_a_day and turn == 30 { told.minute += 24 * 60 }
+    told.go_on()
+  }
+
+  summaries = list(told.db, none).nights
+  expect summaries.map(it => it.outcome) == told.model.outcomes(told.model.verdicts(told.minute))
+  for summary in summaries {
+    expect one(told.db, summary.night).outcome == summary.outcome
+  }
+}
+
+test "unless a reading came late or was corrected, each minute replays as the board showed it" (
+  seed: Int,
+) {
+  var told = Story(seed), shown = List<Verdict>()
+  for _ in 0..40 {
+    db = copy told.db
+    told.go_on(hindsight: false)
+    while shown.size < told.minute {
+      shown.push(board.current(db, moment(shown.size) + 59s).verdict)
+    }
+  }
+
+  shown.push(board.current(told.db, told.now()).verdict)
+  expect list(told.db, none).nights.map(it => it.outcome) == told.model.outcomes(shown)
 }
 
 test "there are no nights before the first reading" with scenarios, test_tabs {

@@ -3,6 +3,7 @@
 import ../share/verdict { Verdict }
 import ../share/watch { Status }
 import ../share/weather { Conditions, Limit, Measure }
+import ./replay { Outcome, Phase, Span }
 
 // The model counts minutes from 10:00 in Chile on 1 March 2027, so a new night begins at 120.
 pub fn moment(minute: Int) -> Moment { Moment.from_seconds(1_803_906_000) + 1m * minute }
@@ -91,4 +92,55 @@ pub fn plain_verdict(statuses: [Status]) -> Verdict {
     some(:missing) => :missing
     some(:too_high) => :too_high
   }
+}
+
+// The verdict in each minute through `last`, by the ticks and limits of that minute.
+pub fn PlainBook.verdicts(self, last: Int) -> List<Verdict> {
+  var statuses = Map<(Measure, Limit), List<Status>>()
+  for PlainRevision { measure, limit: revised, .. } in @revisions {
+    if revised is some(limit) { statuses[(measure, limit)] = @statuses(measure, limit, last) }
+  }
+
+  List.filled_by(last + 1, minute => {
+    plain_verdict(@limits_at(minute).map(it => statuses[(it.measure, it.limit)][minute]))
+  })
+}
+
+// How each night that has readings went, newest first, given the verdict in every minute.
+pub fn PlainBook.outcomes(self, verdicts: [Verdict]) -> List<Outcome> {
+  var found = List<Outcome>()
+  for noon in (120 - 1440)..verdicts.size by 1440 {
+    minutes = @readings.map(it => it.minute).filter(it => noon <= it < noon + 1440)
+    (some(first), some(last)) = (minutes.min(), minutes.max()) else continue
+    found.insert(0, plain_outcome(verdicts, first, last))
+  }
+
+  found
+}
+
+fn plain_outcome(verdicts: [Verdict], first: Int, last: Int) -> Outcome {
+  phases = verdicts[first..last + 1].map(plain_phase)
+  var spans = List<Span>(), began = 0
+  for i, phase in phases {
+    if phases.get(i + 1) == phase { continue }
+    spans.push(Span { phase, start: moment(first + began), end: moment(min(first + i + 1, last)) })
+    began = i + 1
+  }
+
+  var outcome = Outcome { spans }
+  for i in 0..last - first {
+    if phases[i] is :open { outcome.open += 1m }
+    if phases[i] is not :open | :no_limits { outcome.closed += 1m }
+    if phases[i] is :open and phases[i + 1] is not :open | :no_limits { outcome.closures += 1 }
+  }
+
+  outcome
+}
+
+table plain_phase(said: Verdict) -> Phase {
+  :open       => :open
+  :waiting(_) => :waiting
+  :too_high   => :too_high
+  :missing    => :missing
+  :no_limits  => :no_limits
 }

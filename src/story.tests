@@ -59,14 +59,15 @@ fn Story.next_tx(edit self, role: Role) -> Tx {
   saved_state.fake_tx(role.name, @now(), role.rank)
 }
 
-// Some time passes, and then somebody does something.
-pub fn Story.go_on(edit self) {
+// Some time passes, and then somebody does something. Only with `hindsight` may that be about an
+// earlier minute.
+pub fn Story.go_on(edit self, hindsight: Bool = true) {
   @minute += @pick(pauses)
   (piece, measure) = (@pick(Piece.all), @pick(Measure.all))
   conditions = Conditions { wind: @pick(levels), humidity: @pick(levels) }
   match @rng.below(20) {
-    0 | 1 => @log(conditions, minutes_ago: @pick(delays))
-    2 | 3 => @correct_a_recent_reading(conditions)
+    0 | 1 if hindsight => @log(conditions, minutes_ago: @pick(delays))
+    2 | 3 if hindsight => @correct_a_recent_reading(conditions)
     4 | 5 => @tick(piece, @rng.chance(0.5))
     6 | 7 => @publish(piece, measure, @pick(drafts))
     8 => @withdraw(piece, measure)

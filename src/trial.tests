@@ -5,7 +5,9 @@ import ./board { observatory }
 import ./limits { type_limit }
 import ./main { play }
 import ./nights { two_nights }
+import ./plain_book { plain_verdict }
 import ./state { Equipment, Reading, Signature }
+import ./story { drafts, Story }
 
 fn totals(tab: BrowserTab) -> Text { tab.texts(css(".stats dd")).join(", ") }
 
@@ -73,6 +75,22 @@ test "with no readings there's nothing to try it against" with scenarios, test_t
     expect tab.is_visible("There are no past readings to try it against yet.")
     expect tab.is_visible("Right now there's no reading.")
   })
+}
+
+test "a trial agrees with a plain model, whatever was ticked or revised" (seed: Int) {
+  var told = Story(seed)
+  for _ in 0..40 { told.go_on() }
+  (measure, tried) = (told.pick(Measure.all), told.pick(drafts))
+  Story { db, model, minute, equipment_ids, .. } = told
+  statuses = model.statuses(measure, tried, minute)
+  expect right_now(db, told.now(), measure, tried) == statuses[minute]
+
+  compared = run(db, equipment_ids[0], measure, tried, 365).nights
+  expect compared.map(it => it.tried) == model.outcomes(statuses.map(it => plain_verdict([it])))
+  if model.limit_of(:dome, measure, minute) is some(published) {
+    verdicts = model.statuses(measure, published.limit, minute).map(it => plain_verdict([it]))
+    expect compared.map(it => it.published) == model.outcomes(verdicts)
+  }
 }
 
 test "a trial covers a whole year of readings, through both changes of the clocks" {
