@@ -39,7 +39,7 @@ The record:
 - A reading with both levels blank needs a note.
 - Equipment that's ticked during the night is judged by the earlier readings too.
 - A blank level closes the dome only if some limit that applies is about that measure.
-- A reading in the very minute that a wait ends is part of that wait.
+- A reading in the very minute that a wait ends is part of that wait. So for that minute the banner still names the reopening limit, even if the dome is clear to open.
 - A night's record runs from its first reading to its last, and goes by the ticks and limits of each minute. The evening's first wait counts as closed time, but not as a closure.
 - Any operator can correct any reading, however old, by saying what was wrong. The verdict and the record then go by the correction. A reading's time can't be corrected, so one with the wrong time is made blank and logged again.
 - Equipment is retired and never deleted. It can't be retired while it's ticked, or ticked while it's retired. No two pieces have names that look alike.

@@ -56,6 +56,22 @@ pub fn Watch.status(self, now: Moment) -> Status {
   if now - began >= @limit.wait() { :clear } else { :waiting(began + @limit.wait()) }
 }
 
+// When the limit would be met, if readings kept coming below `ceiling(now)`.
+pub fn Watch.soonest(self, now: Moment) -> Moment {
+  match @status(now) {
+    :clear => now
+    :waiting(until) => until
+    :too_high | :missing => now + @limit.wait()
+  }
+}
+
+// What readings have to stay below, from this minute on. In the minute that a wait ends the limit
+// is met, but a reading is still part of that wait.
+pub fn Watch.ceiling(self, now: Moment) -> Level {
+  is_past_wait = @wait_began is some(began) and now - began > @limit.wait()
+  if @status(now) is :clear and is_past_wait { @limit.close_at } else { @limit.reopen_below }
+}
+
 // Lets time pass with no new reading, so that an overdue one is named as the cause.
 pub fn Watch.catch_up(edit self, now: Moment) {
   claim @status(now) == (old self).status(now)

@@ -20,6 +20,8 @@ pub data Applied {
   equipment: Text,
   in_force: InForce,
   status: Status,
+  soonest: Moment,
+  ceiling: Level,
   closed_by: Cause,
   restarted_by: Sample?,
   wait_began: Moment?,
@@ -47,11 +49,11 @@ export query current(db: State, exact_time: Now) -> Board {
     for in_force in choice.limits { applied.push(apply(choice, in_force, log, now)) }
   }
 
-  applied.sort_by(it => (it.status is :clear, now - it.soonest(now)))
+  applied.sort_by(it => (it.status is :clear, now - it.soonest))
   Board {
     now,
     verdict: verdict.combine(applied.map(it => it.status)),
-    soonest: applied.map(it => it.soonest(now)).max() else now,
+    soonest: applied.map(it => it.soonest).max() else now,
     ceilings: Measure.all.filter_map(measure => lowest_ceiling(applied, measure)),
     applied,
     choices,
@@ -77,26 +79,15 @@ fn apply(choice: Choice, in_force: InForce, log: [Logged], now: Moment) -> Appli
     equipment: choice.name,
     in_force,
     status: followed.status(now),
+    soonest: followed.soonest(now),
+    ceiling: followed.ceiling(now),
     closed_by: followed.closed_by,
     restarted_by: followed.restarted_by,
     wait_began: followed.wait_began,
   }
 }
 
-fn Applied.soonest(self, now: Moment) -> Moment {
-  match @status {
-    :clear => now
-    :waiting(until) => until
-    :too_high | :missing => now + @in_force.wording.limit.wait()
-  }
-}
-
-fn Applied.ceiling(self) -> Level {
-  limit = @in_force.wording.limit
-  if @status is :clear { limit.close_at } else { limit.reopen_below }
-}
-
 fn lowest_ceiling(applied: [Applied], measure: Measure) -> Ceiling? {
-  level = try applied.filter(it => it.in_force.measure == measure).map(it => it.ceiling()).min()
+  level = try applied.filter(it => it.in_force.measure == measure).map(it => it.ceiling).min()
   Ceiling { measure, level }
 }

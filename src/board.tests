@@ -1,12 +1,13 @@
 import tasks
 import test_tabs { BrowserTab, css, open_blank_tab }
 import server/scenarios { TestClient, anonymous, becomes_true, kill, start, wait }
+import ../share/weather { Conditions }
 import ./account { sign_in_by_form }
 import ./equipment { add_equipment }
 import ./limits { dome_with_wind_limit, set_limit, withdraw_limit, worded }
 import ./main { play }
 import ./people { engineer, operator }
-import ./plain_book { plain_verdict }
+import ./plain_book { moment, plain_verdict }
 import ./readings { log_reading }
 import ./story { Story }
 import ./ticks { tick }
@@ -137,6 +138,45 @@ test "after every act, the board agrees with a plain model" (seed: Int) {
   }
 }
 
+// The worst reading that the banner allows. A measure that it doesn't name is left blank.
+fn just_below(ceilings: [Ceiling]) -> Conditions {
+  var worst = Conditions { wind: none, humidity: none }
+  for Ceiling { measure, level } in ceilings {
+    if measure is :wind { worst.wind = level - 0.1 } else { worst.humidity = level - 0.1 }
+  }
+
+  worst
+}
+
+test "if readings keep coming below the banner's levels, it opens at the banner's time and no sooner" (
+  seed: Int,
+) {
+  var told = Story(seed)
+  for _ in 0..20 {
+    told.go_on()
+    promised = current(told.db, told.now())
+    if promised.verdict is :no_limits { continue }
+    if promised.verdict is :waiting(until) { expect until == promised.soonest }
+
+    var sequel = copy told, due = told.minute
+    if promised.verdict is :open | :waiting(_) {
+      last = told.model.readings.map(it => it.minute).max() else panic("a wait needs a reading")
+      due = sequel.pick([told.minute, last + 30])
+    }
+
+    while moment(sequel.minute) <= promised.soonest + 2m {
+      if sequel.minute == due {
+        sequel.log(just_below(promised.ceilings))
+        due += sequel.pick([1, 5, 30])
+      }
+
+      is_open = current(sequel.db, sequel.now()).verdict is :open
+      expect is_open == (moment(sequel.minute) >= promised.soonest)
+      sequel.minute += 1
+    }
+  }
+}
+
 // ## Through the page
 
 pub fn banner(tab: BrowserTab) -> List<Text> { tab.texts(css(".verdict h2, .verdict p")) }
@@ -183,15 +223,32 @@ test "left alone, the screen counts down, opens, and closes when the reading run
     expect banner(tab)[..2]
       == ["Closed until 06:02", "That's in 2 min, if wind stays below 12 m/s."]
     wait(2m)
+    expect banner(tab) == ["Clear to open", "Close it if wind reaches 12 m/s."]
+    wait(1m)
     expect banner(tab) == ["Clear to open", "Close it if wind reaches 15 m/s."]
     expect tab.count(css(".due.warning")) == 0
-    wait(10m)
+    wait(9m)
     expect tab.texts(css(".due.warning")) == ["Next due by 06:12, in 0 min"]
     expect banner(tab)[0] == "Clear to open"
     wait(1m)
     expect banner(tab)[0] == "Closed: a reading is missing" and tab.is_visible("No current reading")
     expect banner(tab)[2] == "If that came now and conditions held, it could open at 06:33."
     expect tab.is_visible("Closed when no reading came within 30 min of the one at 05:42.")
+  })
+}
+
+test "in the minute that a wait ends, the banner still names its reopening limit"
+    with scenarios, test_tabs {
+  play(() => {
+    Observatory { marta, mirror, .. } = observatory()
+    tick(marta, mirror)
+    log_reading(marta, 5, at: "05:50")
+    tab = marta.open_tab("/")
+    expect banner(tab)[1]
+      == "That's in 35 min, if wind stays below 9 m/s and humidity stays below 80%."
+    wait(1m)
+    expect banner(tab)[1]
+      == "That's in 34 min, if wind stays below 12 m/s and humidity stays below 80%."
   })
 }
 
