@@ -1,3 +1,4 @@
+import tasks
 import test_tabs { css }
 import server/scenarios { TestClient }
 import ./board { Observatory, observatory }
@@ -72,5 +73,20 @@ test "equipment is never both retired and in use" with scenarios, test_tabs {
     expect tick(marta, dome) fails e and e.message == "Its engineer has retired that equipment."
     tab.click("Return to service")
     tick(marta, dome)
+  })
+}
+
+test "if it's ticked and retired at once, exactly one of the two is refused" with scenarios {
+  play(() => {
+    Observatory { marta, tomas, mirror, .. } = observatory()
+    replies = simulate(only: [], () => tasks.map_index(2, i => {
+      if i == 0 { return marta.post_call(Server.ticks.set(mirror, true)) }
+      tomas.post_call(Server.equipment.set_retired(mirror, true))
+    }))
+
+    (was_ticked, was_retired) = (replies[0].status() == 200, replies[1].status() == 200)
+    expect was_ticked != was_retired
+    expect marta.send(Server.board.current()).applied.size == if was_ticked { 3 } else { 1 }
+    expect marta.send(Server.equipment.one(mirror)).is_retired == was_retired
   })
 }

@@ -6,6 +6,7 @@ import server/saved_state
 import server/store
 import ../share/roles { Role }
 import ../share/weather { Conditions, Limit, Measure }
+import ./ticks { is_ticked, was_last_ticked }
 
 // A form shows the message that follows each `where`.
 pub type UserName = Text
@@ -155,4 +156,47 @@ pub State is saved_state.Stored {
     kept_is_signed = tx.keeps_rule("the record says truly who wrote in it, and when", is_signed)
     proved require kept_is_signed
   }
+
+  // This also runs on the rows that a new release finds.
+  fn invariants(before: State, after: State, edit checks: saved_state.Checks) {
+    retires_unticked = after.equipment.all_changes(before.equipment, (id, was, saved) => {
+      is_newly_retired = saved?.is_retired == true and was?.is_retired != true
+      not (is_newly_retired and is_ticked(after, id))
+    })
+
+    kept_retires_unticked = checks.keeps_rule("ticked equipment isn't retired", retires_unticked)
+    proved require kept_retires_unticked
+
+    ticks_in_service = after.ticks.all_changes(before.ticks, (key, _, _) => {
+      is_newly_ticked = is_ticked(after, key.0) and not is_ticked(before, key.0)
+      not (is_newly_ticked and after.equipment.get(key.0)?.is_retired == true)
+    })
+
+    kept_ticks_in_service = checks.keeps_rule("retired equipment isn't ticked", ticks_in_service)
+    proved require kept_ticks_in_service
+
+    // At a start `before` is empty. The prover can't get from the rules above to all the rows.
+    starts_valid = before.equipment.size() > 0 or after.has_no_retired_in_use()
+    checks.guard_rule("no saved equipment is both retired and ticked", starts_valid)
+    proved require if before.is_valid() and checks.have_passed() { after.is_valid() }
+  }
+}
+
+// The board leaves retired equipment out, so a ticked piece's limits would be lost.
+pub spec fn State.is_valid(self) -> Bool {
+  every id: Text {
+    if @equipment.row(id)?.is_retired == true { not was_last_ticked(self, id) }
+  }
+}
+
+pub proof fn a_new_book_is_valid() { claim State {}.is_valid() }
+
+fn State.has_no_retired_in_use(self) -> Bool {
+  claim result == @is_valid()
+
+  for (id, saved) in @equipment.all().to_list() {
+    if saved.is_retired and is_ticked(self, id) { return false }
+  }
+
+  true
 }

@@ -21,13 +21,19 @@ fn calm(signed: Signature) -> Reading {
   Reading { conditions: Conditions { wind: 5, humidity: 40 }, note: "", signed }
 }
 
-// Returns whether the rules let `user_id` make this edit, to a book that has Ines's dome.
+// Returns whether the rules let `user_id` make this edit, to a book that has Ines's dome, which was
+// ticked and unticked, her mirror, which is ticked, and her retired camera.
 fn is_allowed(user_id: Str, make_edit: fn(edit State)) -> Bool {
   var before = State {}
   before.equipment.insert("dome", dome)
+  before.equipment.insert("mirror", Equipment { ..dome, name: "Mirror" })
+  before.equipment.insert("camera", Equipment { ..dome, name: "Camera", is_retired: true })
   before.revisions.insert(("dome", "1"), withdrawal(signed_by("ines", now - 1h)))
   before.readings.insert((now - 1h, "1"), calm(signed_by("marta", now - 1h)))
-  before.ticks.insert(("dome", "1"), Tick { is_in_use: true, signed: signed_by("marta", now - 1h) })
+  for (key, is_in_use) in [(("dome", "0"), true), (("dome", "1"), false), (("mirror", "1"), true)] {
+    before.ticks.insert(key, Tick { is_in_use, signed: signed_by("marta", now - 1h) })
+  }
+
   before.corrections.insert(("1", "1"), calm(signed_by("marta", now - 1h)))
   var after = copy before, tx = saved_state.fake_tx(user_id, now, role_of(user_id).rank)
   make_edit(edit after)
@@ -102,4 +108,13 @@ test "equipment is never removed, taken or edited by another" {
   expect is_allowed(user_id, db => db.equipment.put("dome", handed_over))
     == (user_id is "ines" | "admin")
   expect not is_allowed(user_id, db => db.equipment.remove("dome"))
+}
+
+test "equipment is never both retired and ticked" {
+  id: Str = each("dome", "mirror", "camera")
+  tick = Tick { is_in_use: true, signed: signed_by("marta") }
+  expect is_allowed("marta", db => db.ticks.put((id, "2"), tick)) == (id != "camera")
+  expect is_allowed("ines", db => {
+    _ = db.equipment.update(id, it => { it.is_retired = true })
+  }) == (id != "mirror")
 }

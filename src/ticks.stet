@@ -7,8 +7,24 @@ import ./access
 import ./account
 import ./state { State, Tick }
 
+// Whether the equipment's newest tick says that it's in use.
+pub spec fn was_last_ticked(db: State, equipment_id: Str) -> Bool {
+  any key: (Text, Text) {
+    key.0 == equipment_id and db.ticks.row(key)?.is_in_use == true and is_newest(db, key)
+  }
+}
+
+spec fn is_newest(db: State, key: (Text, Text)) -> Bool {
+  every later: (Text, Text) {
+    if later.0 == key.0 and key < later { db.ticks.row(later) is none }
+  }
+}
+
 pub fn is_ticked(db: State, equipment_id: Str) -> Bool {
-  db.ticks.all().under(equipment_id).reversed().limit(1).values().any(tick => tick.is_in_use)
+  claim result == was_last_ticked(db, equipment_id)
+
+  for newest in db.ticks.all().under(equipment_id).reversed() { return newest.value().is_in_use }
+  false
 }
 
 pub data Ticked { key id: Text, at: Moment, operator: Text, equipment: Text, is_in_use: Bool }
