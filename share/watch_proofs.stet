@@ -109,3 +109,43 @@ pub proof fn a_blank_never_helps(limit: Limit, logged: [Sample], actual: [Sample
     follow(limit, actual).status(now) is :clear
   }
 }
+
+// ## The banner's promise
+
+// Whether `samples` are the first `seen`, which were in by `now`, and then others that kept coming
+// on time and below `level` until `later`.
+pub spec fn kept_below(
+  samples: [Sample],
+  seen: Int,
+  level: Level,
+  now: Moment,
+  later: Moment,
+) -> Bool {
+  0 <= seen <= samples.size
+    and now <= later
+    and are_in_order(samples)
+    and is_fresh(samples, later)
+    and every i in 0..seen { samples[i].at <= now }
+    and every i in seen..samples.size {
+      is_on_time = samples[i].at == now or (i > 0 and samples[i].at - samples[i - 1].at <= 30m)
+      now <= samples[i].at <= later and is_on_time and is_below(samples[i], level)
+    }
+}
+
+// A limit whose wait has yet to begin needs the first of those readings at once.
+pub proof fn clear_at_the_promised_time_and_no_sooner(
+  limit: Limit,
+  samples: [Sample],
+  seen: Int,
+  now: Moment,
+  later: Moment,
+) {
+  require 0 <= seen <= samples.size and now.micros() <= 1 << 58  // as any server's time is
+
+  spec promising = follow(limit, samples[..seen])
+
+  require kept_below(samples, seen, promising.ceiling(now), now, later)
+  require promising.status(now) is :clear | :waiting(_) or samples.get(seen)?.at == now
+
+  claim (follow(limit, samples).status(later) is :clear) == (later >= promising.soonest(now))
+}
