@@ -5,7 +5,7 @@ spec fn is_below(sample: Sample, bound: Level) -> Bool {
   sample.level is some(level) and level < bound
 }
 
-spec fn are_in_order(samples: [Sample]) -> Bool {
+pub spec fn are_in_order(samples: [Sample]) -> Bool {
   every later in 0..samples.size {
     every earlier in 0..later { samples[earlier].at <= samples[later].at }
   }
@@ -75,6 +75,16 @@ pub proof fn the_wait_runs_from_the_first_reading_that_counts(
       }
     }
   }
+}
+
+pub spec fn Watch.decides_as(self, other: Watch) -> Bool {
+  @limit == other.limit and @latest == other.latest and @wait_began == other.wait_began
+}
+
+pub proof fn what_came_before_a_gap_is_forgotten(limit: Limit, samples: [Sample], first: Int) {
+  require are_in_order(samples)
+  require 0 <= first < samples.size - 1 and samples[first + 1].at - samples[first].at > 30m
+  claim follow(limit, samples[first..]).decides_as(follow(limit, samples))
 }
 
 // ## The harm that must never happen

@@ -1,4 +1,6 @@
 // The log of wind and humidity readings.
+part readings_proofs
+
 import calls { Seen }
 import time { TimeOfDay }
 import server/backend { Tx }
@@ -10,7 +12,12 @@ import ./account
 import ./state { Reading, Remark, State }
 
 fn as_logged(db: State, key: (Moment, Text), saved: Reading) -> Logged {
-  entries = [saved] + db.corrections.all().under(key.1).values()
+  claim shows(db, result, (key, saved))
+
+  corrections = db.corrections.all().under(key.1).to_list()
+  prove corrected(db, key.1, saved)
+    == if corrections.last() is some(newest) { newest.1.conditions } else { saved.conditions }
+  entries = [saved] + corrections.map(it => it.1)
   var versions = entries.map(entry => Version {
     conditions: entry.conditions,
     note: entry.note,
@@ -23,14 +30,26 @@ fn as_logged(db: State, key: (Moment, Text), saved: Reading) -> Logged {
 }
 
 // The readings that bear on the time from `start` through `end`, oldest first. A gap closes the
-// dome whatever came before, so these reach back only to the reading before the last gap.
+// dome whatever came before, so these reach back only across the last gap that was over by `start`.
 pub fn bearing_on(db: State, start: Moment, end: Moment) -> List<Logged> {
+  claim is_enough(db, result, start, end)
+
+  spec rows = taken_by(db, end)
   var found = List<Logged>()
   for row in db.readings.all().through(end).reversed() {
+    invariant found.size <= rows.size
+    invariant every i in 0..found.size { shows(db, found[i], rows[rows.size - 1 - i]) }
+    invariant every i in 0..rows.size {
+      _rest.rows_left().has(rows[i].0) == (i < rows.size - found.size)
+    }
+
+    prove any i in 0..rows.size { rows[i].0 == row.key() }
+    prove found.size < rows.size
+    prove row.key() == rows[rows.size - 1 - found.size].0
     at = row.key().0
-    is_before_gap = found.last() is some(next) and next.at - at > shelf_life
+    is_before_gap = found.last() is some(next) and next.at <= start and next.at - at > shelf_life
     found.push(as_logged(db, row.key(), row.value()))
-    if is_before_gap and at < start { break }
+    if is_before_gap { break }
   }
 
   found.reversed()

@@ -65,7 +65,8 @@ test "the readings that bear on a time reach back across the last gap, and no fu
     db.readings.insert((Moment.epoch() + 1m * minute, "{minute}"), reading)
   }
 
-  found = bearing_on(db, Moment.epoch() + 80m, Moment.epoch() + 200m)
+  // At 85 the next gap has begun, but the wait that began at 41 still decides.
+  found = bearing_on(db, Moment.epoch() + each(80m, 85m), Moment.epoch() + 200m)
   expect found.map(it => it.id) == ["10", "41", "71", "80", "200"]
 }
 

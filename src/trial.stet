@@ -61,6 +61,13 @@ fn alone(measure: Measure, limit: Limit?, log: [Logged], shifts: [Shift]) -> Lis
 
 // What the limit would say this minute, since publishing it could begin or end a closure.
 export query right_now(db: State, exact_time: Now, measure: Measure, tried: Limit) -> Status {
+  spec minute = site_time.minute_of(exact_time)
+  claim if readings.fits_in_a_list(db) {
+    succeeds and result == readings.whole_watch(db, measure, tried, minute).status(minute)
+  }
+
   now = site_time.minute_of(exact_time)
-  watch.follow(tried, readings.bearing_on(db, now, now).map(it => it.sample(measure))).status(now)
+  log = readings.bearing_on(db, now, now)
+  proof readings.dropped_readings_change_nothing(db, log, measure, tried, now)
+  watch.follow(tried, log.map(it => it.sample(measure))).status(now)
 }

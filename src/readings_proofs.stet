@@ -1,0 +1,94 @@
+// What the log says, in terms of the saved rows, and why the part that `bearing_on` finds is
+// enough.
+part of readings
+
+import ../share/watch { Watch }
+import ../share/weather { Limit, Measure, Sample }
+
+// Every reading that was ever taken by `end`, oldest first.
+spec fn taken_by(db: State, end: Moment) -> [((Moment, Text), Reading)] {
+  claim every later in 0..result.size {
+    every earlier in 0..later { result[earlier].0 < result[later].0 }
+  }
+
+  claim every (key, saved) in result {
+    key.0 <= end and identical(db.readings.row(key), some(saved))
+  }
+
+  claim every key: (Moment, Text) {
+    if key.0 <= end and db.readings.row(key) is not none {
+      any row in result { row.0 == key }
+    }
+  }
+
+  db.readings.entries().filter(row => row.0.0 <= end)
+}
+
+// What a reading says after its newest correction, if it has any.
+spec fn corrected(db: State, id: Str, saved: Reading) -> Conditions {
+  newest = db.corrections.entries().last_where(row => row.0.0 == id) else return saved.conditions
+  newest.1.conditions
+}
+
+spec fn shows(db: State, shown: Logged, row: ((Moment, Text), Reading)) -> Bool {
+  shown.at == row.0.0 and shown.current.conditions == corrected(db, row.0.1, row.1)
+}
+
+// One measure of the whole log through `end`, as corrected.
+pub spec fn all_samples(db: State, measure: Measure, end: Moment) -> [Sample] {
+  taken_by(db, end).map(row => {
+    Conditions { wind, humidity } = corrected(db, row.0.1, row.1)
+    Sample { at: row.0.0, level: if measure is :wind { wind } else { humidity } }
+  })
+}
+
+pub proof fn the_log_is_in_order(db: State, measure: Measure, end: Moment) {
+  claim watch.are_in_order(all_samples(db, measure, end))
+}
+
+// A list has room for 2^48 items, which is more than any server's memory does.
+pub spec fn fits_in_a_list(db: State) -> Bool { db.readings.entries().size <= Size.max_items() }
+
+// A watch that has followed the whole log, which is what share/watch_proofs.stet speaks of.
+pub spec fn whole_watch(db: State, measure: Measure, limit: Limit, end: Moment) -> Watch {
+  require fits_in_a_list(db)
+
+  watch.follow(limit, all_samples(db, measure, end))
+}
+
+// Whether `found` is all of the log through `end`, or else goes back across a gap that was over by
+// `start`.
+pub spec fn is_enough(db: State, found: [Logged], start: Moment, end: Moment) -> Bool {
+  rows = taken_by(db, end)
+  dropped = rows.size - found.size
+  dropped >= 0
+    and every i in 0..found.size { shows(db, found[i], rows[dropped + i]) }
+    and (dropped == 0
+      or (found.size > 1 and found[1].at - found[0].at > 30m and found[1].at <= start))
+}
+
+pub proof fn dropped_readings_change_nothing(
+  db: State,
+  found: [Logged],
+  measure: Measure,
+  limit: Limit,
+  now: Moment,
+) {
+  require is_enough(db, found, now, now)
+
+  spec samples = found.map(it => it.sample(measure))
+  claim if fits_in_a_list(db) {
+    watch.follow(limit, samples).decides_as(whole_watch(db, measure, limit, now))
+  }
+
+  if fits_in_a_list(db) {
+    all = all_samples(db, measure, now)
+    dropped = all.size - found.size
+    the_log_is_in_order(db, measure, now)
+    prove every i in 0..found.size { samples[i] == all[dropped + i] }
+    prove samples == all[dropped..]
+    if dropped > 0 {
+      watch.what_came_before_a_gap_is_forgotten(limit, all, dropped)
+    }
+  }
+}
