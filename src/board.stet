@@ -1,5 +1,7 @@
 // What the dome may do right now, and why. The page asks again every few seconds, so the verdict
 // goes by the server's clock alone.
+part board_proofs
+
 import server/backend { Now }
 import ../share/logged { Logged }
 import ../share/site_time
@@ -41,15 +43,25 @@ pub data Board {
 }
 
 export query current(db: State, exact_time: Now) -> Board {
+  claim succeeds and result.now == site_time.minute_of(exact_time)
+  claim if succeeds and db.is_valid() { has_every_limit(db, result.applied) }
+  claim succeeds and every row in result.applied {
+    row.applies(db) and row.follows_the_whole_log(db, result.now)
+  }
+
+  claim succeeds and result.verdict == verdict.combine(result.applied.map(it => it.status))
+
   now = site_time.minute_of(exact_time)
   log = readings.bearing_on(db, now, now)
   choices = all_choices(db)
-  var applied = List<Applied>()
-  for choice in choices.filter(it => it.is_in_use) {
-    for in_force in choice.limits { applied.push(apply(choice, in_force, log, now)) }
+  var applied = apply_all(choices, log, now)
+  applied.sort_by(it => (it.status is :clear, now - it.soonest))
+  prove every row in applied { row.follows_the_whole_log(db, now) } by {
+    readings.dropped_readings_change_nothing(
+      db, log, row.in_force.measure, row.in_force.wording.limit, now,
+    )
   }
 
-  applied.sort_by(it => (it.status is :clear, now - it.soonest))
   Board {
     now,
     verdict: verdict.combine(applied.map(it => it.status)),
@@ -62,6 +74,13 @@ export query current(db: State, exact_time: Now) -> Board {
 }
 
 fn all_choices(db: State) -> List<Choice> {
+  claim every choice in result { choice.is_right(db) }
+  claim every id: Text {
+    if db.equipment.row(id)?.is_retired == false {
+      any choice in result { choice.id == id }
+    }
+  }
+
   in_service = db.equipment.all_by(it => it.name).to_list().filter(((_, it)) => not it.is_retired)
   in_service.map(((id, saved)) => Choice {
     id,
@@ -71,7 +90,29 @@ fn all_choices(db: State) -> List<Choice> {
   })
 }
 
+fn apply_all(choices: [Choice], log: [Logged], now: Moment) -> List<Applied> {
+  claim every choice in choices {
+    if choice.is_in_use {
+      every in_force in choice.limits { names(result, choice.id, in_force.measure) }
+    }
+  }
+
+  claim every row in result { row.is_from(choices) and row.follows(log, now) }
+
+  var applied = List<Applied>()
+  for choice in choices {
+    if not choice.is_in_use { continue }
+    for in_force in choice.limits { applied.push(apply(choice, in_force, log, now)) }
+  }
+
+  applied
+}
+
 fn apply(choice: Choice, in_force: InForce, log: [Logged], now: Moment) -> Applied {
+  claim result.equipment_id == choice.id
+    and result.in_force == in_force
+    and result.follows(log, now)
+
   var followed = watch.follow(in_force.wording.limit, log.map(it => it.sample(in_force.measure)))
   followed.catch_up(now)
   Applied {

@@ -22,9 +22,46 @@ pub data Change {
 
 pub data InForce { measure: Measure, wording: Wording, author: Text, since: Moment }
 
+spec fn newest_revision(
+  db: State,
+  equipment_id: Str,
+  measure: Measure,
+) -> ((Text, Text), Revision)? {
+  db.revisions.entries().last_where(it => it.0.0 == equipment_id and it.1.measure == measure)
+}
+
+// This is none if the limit was never set, or has been withdrawn.
+pub spec fn newest_wording(db: State, equipment_id: Str, measure: Measure) -> Wording? {
+  (_, newest) = try newest_revision(db, equipment_id, measure)
+  Wording { limit: try newest.limit, reason: newest.reason }
+}
+
+pub spec fn are_all_in_force(db: State, equipment_id: Str, found: [InForce]) -> Bool {
+  every it in found { newest_wording(db, equipment_id, it.measure) == it.wording }
+    and every measure: Measure {
+      newest_wording(db, equipment_id, measure) is none or any it in found { it.measure == measure }
+    }
+}
+
 pub fn in_force(db: State, equipment_id: Str, measure: Measure) -> InForce? {
-  newest =
-    try db.revisions.all().under(equipment_id).values().last_where(it => it.measure == measure)
+  claim result?.wording == newest_wording(db, equipment_id, measure)
+  claim result is none or result?.measure == measure
+
+  revisions = db.revisions.all().under(equipment_id).to_list()
+  found = revisions.last_where(it => it.1.measure == measure)
+  spec expected = newest_revision(db, equipment_id, measure)
+  prove if expected is some((key, _)) {
+    any it in revisions { it.0 == key and it.1.measure == measure }
+  }
+
+  prove if expected is some((key, _)) { found is some((other, _)) and not (other < key) }
+  prove if found is some((key, _)) {
+    any it in db.revisions.entries() { it.0 == key and it.1.measure == measure }
+  }
+
+  prove if found is some((key, _)) { expected is some((other, _)) and not (other < key) }
+  prove found?.0 == expected?.0
+  (_, newest) = try found
   InForce {
     measure,
     wording: Wording { limit: try newest.limit, reason: newest.reason },
@@ -34,6 +71,8 @@ pub fn in_force(db: State, equipment_id: Str, measure: Measure) -> InForce? {
 }
 
 pub fn all_in_force(db: State, equipment_id: Str) -> List<InForce> {
+  claim are_all_in_force(db, equipment_id, result)
+
   Measure.all.filter_map(measure => in_force(db, equipment_id, measure))
 }
 
