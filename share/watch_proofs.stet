@@ -159,3 +159,15 @@ pub proof fn clear_at_the_promised_time_and_no_sooner(
 
   claim (follow(limit, samples).status(later) is :clear) == (later >= promising.soonest(now))
 }
+
+// So the level is no lower than it has to be.
+pub proof fn a_reading_at_the_ceiling_closes_it(limit: Limit, samples: [Sample]) {
+  require samples.size > 0
+
+  spec latest = samples[samples.size - 1]
+  spec ceiling = follow(limit, samples[..samples.size - 1]).ceiling(latest.at)
+
+  require are_in_order(samples) and latest.level is some(level) and level >= ceiling
+
+  claim follow(limit, samples).status(latest.at) is :too_high
+}

@@ -50,6 +50,7 @@ export query current(db: State, exact_time: Now) -> Board {
   }
 
   claim succeeds and result.verdict == verdict.combine(result.applied.map(it => it.status))
+  claim succeeds and result.names_the_latest_time() and result.names_the_lowest_levels()
 
   now = site_time.minute_of(exact_time)
   log = readings.bearing_on(db, now, now)
@@ -129,6 +130,14 @@ fn apply(choice: Choice, in_force: InForce, log: [Logged], now: Moment) -> Appli
 }
 
 fn lowest_ceiling(applied: [Applied], measure: Measure) -> Ceiling? {
+  claim every row in applied {
+    if row.in_force.measure == measure { result is some(lowest) and lowest.is_within(row) }
+  }
+
+  claim if result is some(lowest) {
+    any row in applied { lowest.is_set_by(row) }
+  }
+
   level = try applied.filter(it => it.in_force.measure == measure).map(it => it.ceiling).min()
   Ceiling { measure, level }
 }

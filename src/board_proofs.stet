@@ -57,7 +57,34 @@ spec fn has_every_limit(db: State, applied: [Applied]) -> Bool {
   }
 }
 
-// `State.invariants` has every saved book valid.
+spec fn Board.names_the_latest_time(self) -> Bool {
+  every row in @applied { row.soonest <= @soonest }
+    and (@applied.is_empty() or any row in @applied { row.soonest == @soonest })
+}
+
+spec fn Ceiling.is_within(self, row: Applied) -> Bool {
+  @measure == row.in_force.measure and @level <= row.ceiling
+}
+
+spec fn Ceiling.is_set_by(self, row: Applied) -> Bool {
+  @measure == row.in_force.measure and @level == row.ceiling
+}
+
+spec fn Board.names_the_lowest_levels(self) -> Bool {
+  are_low_enough = every row in @applied {
+    any ceiling in @ceilings { ceiling.is_within(row) }
+  }
+
+  are_needed = every ceiling in @ceilings {
+    any row in @applied { ceiling.is_set_by(row) }
+  }
+
+  are_low_enough and are_needed
+}
+
+// ## The verdict
+
+// Every saved book is valid, by `State.invariants`.
 pub proof fn open_exactly_when_every_limit_in_use_is_met(db: State, exact_time: Now) {
   require db.is_valid() and fits_in_a_list(db)
 
@@ -111,4 +138,94 @@ pub proof fn equipment_in_use_is_never_exposed(
   watch.never_open_on_a_dangerous_or_missing_reading(limit, samples, now)
   watch.never_open_within_a_wait_of_one(limit, samples, now)
   open_exactly_when_every_limit_in_use_is_met(db, exact_time)
+}
+
+// ## The banner's promise
+
+// Whether all that has happened between `db` and `sequel` is that readings kept coming below the
+// levels that `promised` names. If it asked for a reading, the first came at once.
+spec fn conditions_held(promised: Board, db: State, sequel: State, later: Moment) -> Bool {
+  every id: Text {
+    every measure: Measure { applying(sequel, id, measure) == applying(db, id, measure) }
+  } and every ceiling in promised.ceilings { ceiling.held(promised, db, sequel, later) }
+}
+
+spec fn Ceiling.held(self, promised: Board, db: State, sequel: State, later: Moment) -> Bool {
+  (so_far, samples) =
+    (all_samples(db, @measure, promised.now), all_samples(sequel, @measure, later))
+  watch.kept_below(samples, so_far.size, @level, promised.now, later)
+    and samples[..so_far.size] == so_far
+    and (promised.verdict is :open | :waiting(_) or samples.get(so_far.size)?.at == promised.now)
+}
+
+pub proof fn a_wait_ends_at_the_promised_time(db: State, now: Now) {
+  require fits_in_a_list(db)
+  claim if current(db, now).verdict is :waiting(until) { until == current(db, now).soonest }
+}
+
+pub proof fn open_at_the_promised_time_and_no_sooner(
+  db: State,
+  now: Now,
+  sequel: State,
+  later: Now,
+) {
+  require db.is_valid() and fits_in_a_list(db) and sequel.is_valid() and fits_in_a_list(sequel)
+
+  spec promised = current(db, now)
+  spec outcome = current(sequel, later)
+
+  require promised.verdict is not :no_limits and conditions_held(promised, db, sequel, outcome.now)
+
+  claim (outcome.verdict is :open) == (outcome.now >= promised.soonest)
+
+  prove every row in promised.applied { row.keeps_its_promise(sequel, outcome.now) } by {
+    each_limit_keeps_its_promise(promised, row, db, sequel, outcome.now)
+  }
+
+  prove every row in promised.applied {
+    names(outcome.applied, row.equipment_id, row.in_force.measure)
+  }
+
+  prove every row in outcome.applied {
+    names(promised.applied, row.equipment_id, row.in_force.measure)
+  }
+
+  prove every row in promised.applied {
+    outcome.verdict is not :open or outcome.now >= row.soonest
+  } by {
+    open_exactly_when_every_limit_in_use_is_met(sequel, later)
+    prove applying(sequel, row.equipment_id, row.in_force.measure) == row.in_force.wording
+  }
+}
+
+spec fn Applied.keeps_its_promise(self, sequel: State, later: Moment) -> Bool {
+  require fits_in_a_list(sequel)
+
+  followed = whole_watch(sequel, @in_force.measure, @in_force.wording.limit, later)
+  (followed.status(later) is :clear) == (later >= @soonest)
+}
+
+proof fn each_limit_keeps_its_promise(
+  promised: Board,
+  row: Applied,
+  db: State,
+  sequel: State,
+  later: Moment,
+) {
+  require fits_in_a_list(db) and fits_in_a_list(sequel) and promised.now.micros() <= 1 << 58
+  require conditions_held(promised, db, sequel, later)
+  require row.follows_the_whole_log(db, promised.now)
+  require any ceiling in promised.ceilings { ceiling.is_within(row) }
+  require row.status is :clear | :waiting(_) or promised.verdict is :too_high | :missing
+  claim row.keeps_its_promise(sequel, later)
+
+  measure = row.in_force.measure
+  seen = all_samples(db, measure, promised.now).size
+  watch.clear_at_the_promised_time_and_no_sooner(
+    row.in_force.wording.limit,
+    all_samples(sequel, measure, later),
+    seen,
+    promised.now,
+    later,
+  )
 }
