@@ -6,7 +6,11 @@ import zone
 const chile = tzdata.load("America/Santiago") else panic("the database has Chile")
 
 // The book keeps time to the minute.
-pub fn minute_of(at: Moment) -> Moment { at.round_down(1m) }
+pub fn minute_of(at: Moment) -> Moment {
+  claim if at >= Moment.epoch() { result.micros() % 60_000_000 == 0 and 0s <= at - result < 1m }
+
+  at.round_down(1m)
+}
 
 pub fn time_of_day(at: Moment) -> TimeOfDay { chile.to_local(at).time }
 

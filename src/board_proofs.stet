@@ -102,6 +102,16 @@ pub proof fn open_exactly_when_every_limit_in_use_is_met(db: State, exact_time: 
         }
       }
     })
+
+  // The prover takes far longer without these, which tie the verdict to each row.
+  board = current(db, exact_time)
+  prove (board.verdict is :open)
+    == (board.applied.size > 0 and every row in board.applied { row.status is :clear })
+  prove every row in board.applied {
+    applying(db, row.equipment_id, row.in_force.measure) == row.in_force.wording
+      and row.status
+        == whole_watch(db, row.in_force.measure, row.in_force.wording.limit, now).status(now)
+  }
 }
 
 // ## The harm that must never happen

@@ -111,7 +111,7 @@ export mutation correct(
 // Searching back a minute at a time copes with midnight, and with the nights when the clocks
 // change.
 fn last_time_it_was(clock_time: TimeOfDay, now: Moment) -> Moment {
-  claim if succeeds { result <= now }
+  claim if succeeds { result <= now and result == site_time.minute_of(result) }
 
   for minutes_ago in 0..=12 * 60 {
     at = site_time.minute_of(now) - 1m * minutes_ago

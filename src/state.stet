@@ -5,6 +5,7 @@ import server/members
 import server/saved_state
 import server/store
 import ../share/roles { Role }
+import ../share/site_time { minute_of }
 import ../share/weather { Conditions, Limit, Measure }
 import ./ticks { is_ticked, was_last_ticked }
 
@@ -54,7 +55,6 @@ pub data Reading { conditions: Conditions, note: Remark, signed: Signature }
 pub type State {
   // By user id. Show these to others, and not email addresses.
   pub names: store.Table<Text, UserName> = store.Table(),
-  // by id
 
   // By id.
   pub equipment: store.Table<Text, Equipment, store.InMemory, EquipmentIndexes> = store.Table(),
@@ -140,6 +140,11 @@ pub State is saved_state.Stored {
     is_past = readings.all_changes(before.readings, (key, _, _) => key.0 <= tx.now)
     kept_is_past = tx.keeps_rule("no reading is dated in the future", is_past)
     proved require kept_is_past
+
+    // The board reads the log through the start of this minute, so it would miss a later reading.
+    is_on_minute = readings.all_changes(before.readings, (key, _, _) => key.0 == minute_of(key.0))
+    kept_is_on_minute = tx.keeps_rule("a reading is timed to the minute", is_on_minute)
+    proved require kept_is_on_minute
 
     only_grows = revisions.all_old_rows(before.revisions, _ => false)
       and ticks.all_old_rows(before.ticks, _ => false)

@@ -74,6 +74,11 @@ test "only an operator logs a reading, and not for the future" {
   expect not is_allowed("marta", db => db.readings.put((now + 1m, "2"), calm(signed_by("marta"))))
 }
 
+test "a reading is timed to the minute" {
+  expect is_allowed("marta", db => db.readings.put((now - 60s, "2"), calm(signed_by("marta"))))
+  expect not is_allowed("marta", db => db.readings.put((now - 59s, "2"), calm(signed_by("marta"))))
+}
+
 test "a reading can't be changed, erased or forged" {
   expect not is_allowed("marta", db => db.readings.put((now - 1h, "1"), calm(signed_by("marta"))))
   expect not is_allowed("marta", db => db.readings.remove((now - 1h, "1")))
