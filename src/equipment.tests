@@ -1,6 +1,7 @@
 import tasks
 import test_tabs { css }
 import server/scenarios { TestClient }
+import ./account { signed_in }
 import ./board { Observatory, observatory }
 import ./main { play }
 import ./people { engineer, invited }
@@ -76,17 +77,19 @@ test "equipment is never both retired and in use" with scenarios, test_tabs {
   })
 }
 
+// An admin does both jobs, since a short scene is tried in more orders.
 test "if it's ticked and retired at once, exactly one of the two is refused" with scenarios {
   play(() => {
-    Observatory { marta, tomas, mirror, .. } = observatory()
+    admin = signed_in("admin")
+    mirror = add_equipment(admin, "Mirror")
     replies = simulate(only: [], () => tasks.map_index(2, i => {
-      if i == 0 { return marta.post_call(Server.ticks.set(mirror, true)) }
-      tomas.post_call(Server.equipment.set_retired(mirror, true))
+      if i == 0 { return admin.post_call(Server.ticks.set(mirror, true)) }
+      admin.post_call(Server.equipment.set_retired(mirror, true))
     }))
 
     (was_ticked, was_retired) = (replies[0].status() == 200, replies[1].status() == 200)
     expect was_ticked != was_retired
-    expect marta.send(Server.board.current()).applied.size == if was_ticked { 3 } else { 1 }
-    expect marta.send(Server.equipment.one(mirror)).is_retired == was_retired
+    expect admin.send(Server.board.current()).choices.any(it => it.is_in_use) == was_ticked
+    expect admin.send(Server.equipment.one(mirror)).is_retired == was_retired
   })
 }
