@@ -135,6 +135,10 @@ test "after every act, the board agrees with a plain model" (seed: Int) {
 
     expect shown.sorted_by(it => it.3) == expected.sorted_by(it => it.3)
     expect board.verdict == plain_verdict(expected.map(it => it.4))
+
+    latest = model.readings.sorted_by(it => it.minute).last()
+    expect board.latest.map(it => (it.at, it.current.conditions))
+      == latest.map(it => (moment(it.minute), it.conditions))
   }
 }
 

@@ -3,6 +3,7 @@ import server/scenarios
 import ./limits { dome_with_wind_limit, set_limit, worded }
 import ./main { play }
 import ./people { invited }
+import ./equipment
 
 test "after a handover, only the new engineer can change the limits" with scenarios, test_tabs {
   play(() => {
@@ -24,7 +25,9 @@ test "after a handover, only the new engineer can change the limits" with scenar
     refusal = "Only this equipment's own engineer can change it."
     scenarios.wait(15s)
     expect left_open.has_text(css("body"), refusal)
+    expect tomas.send(Server.equipment.one(dome)).limits.map(it => it.author) == ["Ines"]
     set_limit(tomas, dome, :wind, worded(14, 12, 20))
+    expect tomas.send(Server.equipment.one(dome)).limits.map(it => it.author) == ["Tomas"]
     expect tomas.send(Server.limits.history(dome)).map(it => it.author) == ["Tomas", "Ines"]
   })
 }

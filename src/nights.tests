@@ -80,8 +80,15 @@ test "each night's record agrees with a plain model" (seed: Int, skips_a_day: Bo
 
   summaries = list(told.db, none).nights
   expect summaries.map(it => it.outcome) == told.model.outcomes(told.model.verdicts(told.minute))
-  for summary in summaries {
-    expect one(told.db, summary.night).outcome == summary.outcome
+  for i, taken in told.model.nights() {
+    Summary { night, outcome, peaks: highest } = summaries[i]
+    expect highest.wind == taken.filter_map(it => it.conditions.wind).max()
+    expect highest.humidity == taken.filter_map(it => it.conditions.humidity).max()
+
+    shown = one(told.db, night)
+    expect shown.outcome == outcome
+    expect shown.log.map(it => (it.at, it.current.conditions))
+      == taken.map(it => (moment(it.minute), it.conditions))
   }
 }
 

@@ -106,16 +106,22 @@ pub fn PlainBook.verdicts(self, last: Int) -> List<Verdict> {
   })
 }
 
-// How each night that has readings went, newest first, given the verdict in every minute.
-pub fn PlainBook.outcomes(self, verdicts: [Verdict]) -> List<Outcome> {
-  var found = List<Outcome>()
-  for noon in (120 - 1440)..verdicts.size by 1440 {
-    minutes = @readings.map(it => it.minute).filter(it => noon <= it < noon + 1440)
-    (some(first), some(last)) = (minutes.min(), minutes.max()) else continue
-    found.insert(0, plain_outcome(verdicts, first, last))
+// The readings of each night that has any, in the order taken. The newest night comes first.
+pub fn PlainBook.nights(self) -> List<List<PlainReading>> {
+  var found = List<List<PlainReading>>()
+  for number in reverse 0..=(@readings.map(it => night_number(it.minute)).max() else 0) {
+    taken = @readings.filter(it => night_number(it.minute) == number)
+    if not taken.is_empty() { found.push(taken.sorted_by(it => it.minute)) }
   }
 
   found
+}
+
+fn night_number(minute: Int) -> Int { (minute + 22 * 60) / (24 * 60) }
+
+// How each of those nights went, given the verdict in every minute.
+pub fn PlainBook.outcomes(self, verdicts: [Verdict]) -> List<Outcome> {
+  @nights().map(taken => plain_outcome(verdicts, taken[0].minute, taken[taken.size - 1].minute))
 }
 
 fn plain_outcome(verdicts: [Verdict], first: Int, last: Int) -> Outcome {
