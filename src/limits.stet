@@ -49,6 +49,8 @@ pub fn in_force(db: State, equipment_id: Str, measure: Measure) -> InForce? {
 
   revisions = db.revisions.all().under(equipment_id).to_list()
   found = revisions.last_where(it => it.1.measure == measure)
+
+  // Each of the two is in the other's list, so neither is the newer.
   spec expected = newest_revision(db, equipment_id, measure)
   prove if expected is some((key, _)) {
     any it in revisions { it.0 == key and it.1.measure == measure }
@@ -61,6 +63,7 @@ pub fn in_force(db: State, equipment_id: Str, measure: Measure) -> InForce? {
 
   prove if found is some((key, _)) { expected is some((other, _)) and not (other < key) }
   prove found?.0 == expected?.0
+
   (_, newest) = try found
   InForce {
     measure,

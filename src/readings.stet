@@ -15,8 +15,19 @@ fn as_logged(db: State, key: (Moment, Text), saved: Reading) -> Logged {
   claim shows(db, result, (key, saved))
 
   corrections = db.corrections.all().under(key.1).to_list()
-  prove corrected(db, key.1, saved)
-    == if corrections.last() is some(newest) { newest.1.conditions } else { saved.conditions }
+
+  // Each of the two is in the other's list, so neither is the newer.
+  spec newest = db.corrections.entries().last_where(row => row.0.0 == key.1)
+  prove if newest is some((id, _)) {
+    any row in corrections { row.0 == id }
+  }
+
+  prove if corrections.last() is some((id, _)) {
+    any row in db.corrections.entries() { row.0 == id }
+  }
+
+  prove corrections.last()?.0 == newest?.0
+
   entries = [saved] + corrections.map(it => it.1)
   var versions = entries.map(entry => Version {
     conditions: entry.conditions,
@@ -46,6 +57,7 @@ pub fn bearing_on(db: State, start: Moment, end: Moment) -> List<Logged> {
     prove any i in 0..rows.size { rows[i].0 == row.key() }
     prove found.size < rows.size
     prove row.key() == rows[rows.size - 1 - found.size].0
+
     at = row.key().0
     is_before_gap = found.last() is some(next) and next.at <= start and next.at - at > shelf_life
     found.push(as_logged(db, row.key(), row.value()))
