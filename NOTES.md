@@ -8,6 +8,7 @@ The brief leaves these open. Until the owner says otherwise, the app does what f
 - **Does a reading exactly at a limit count?** One at the closing limit closes the dome, and one at the reopening limit isn't below it.
 - **Does reopening need one more reading when the wait ends?** No, as long as the last one is still good.
 - **What does a revised limit do to a closure that's under way?** It applies at once, to the readings already taken too. So its engineer can begin or end a closure by revising it.
+- **What if the server's clock is set back?** Readings dated after its new time don't count until it catches up, so a gust that was just logged could be overlooked. Closing instead would let one reading from a fast clock hold the dome for as long as that clock was wrong.
 
 ## Rules that must always hold
 Closing and reopening:
@@ -16,6 +17,8 @@ Closing and reopening:
 - After a closure, the wait begins at the first reading below the reopening limit, and starts over after any reading that isn't.
 - A missing reading is never treated as safe, whether it was left blank, is overdue or was never taken.
 - The dome may open only when every limit of every piece of equipment in use allows it.
+- If readings keep coming below the levels that the banner names, the dome may open at the time that it names, and no sooner.
+- Equipment is never both retired and ticked.
 
 Who may do what:
 - Nobody sees anything without an invitation. Everyone who has one can read the whole book, and try a limit against past readings.
@@ -42,6 +45,6 @@ The record:
 - A reading in the very minute that a wait ends is part of that wait. So for that minute the banner still names the reopening limit, even if the dome is clear to open.
 - A night's record runs from its first reading to its last, and goes by the ticks and limits of each minute. The evening's first wait counts as closed time, but not as a closure.
 - Any operator can correct any reading, however old, by saying what was wrong. The verdict and the record then go by the correction. A reading's time can't be corrected, so one with the wrong time is made blank and logged again.
-- Equipment is retired and never deleted. It can't be retired while it's ticked, or ticked while it's retired. No two pieces have names that look alike.
+- Equipment is retired and never deleted. No two pieces have names that look alike.
 - Someone who stops being an engineer can't change their equipment. Its limits still apply, and an admin can hand it over.
 - A screen that loses the server withdraws its verdict, within about a minute.

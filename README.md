@@ -26,19 +26,40 @@ For one limit, given any readings in order of time (share/watch_proofs.stet):
 
 For several limits, given what each allows (share/verdict.stet): the dome is clear exactly when there's at least one and all are met. A reopening time is given just when only waits are left, and it's the end of the last.
 
+For the verdict that the server gives, from the saved rows (src/board.stet and src/board_proofs.stet):
+- It takes every limit of every ticked piece of equipment, and no others. Each is the newest revision, with that revision's reason.
+- Each is judged as above, by its own measure of the whole log, in order of time and as last corrected. The older readings that the server skips can't change the answer (src/readings_proofs.stet). That also holds for what a trial says "right now".
+- It never says "Clear to open" while a ticked piece's latest reading is dangerous, blank, overdue or absent, or sooner than its wait after a dangerous or blank one.
+- The banner keeps its promise. If readings keep coming on time and below its levels, and no tick, limit or earlier reading changes, the dome is clear at its time and no sooner. Where it asks for a reading, the first has to come in that minute.
+- Each of those levels is one at which a reading would close the dome, or keep it closed.
+
+These start from the rows and the server's clock, and stop at the query's result. They leave out a reading that's dated after that clock's minute, as when it has been set back. "Newest" means last by id, and that later ids sort later is the store's word. They're for a log of up to 2^48 readings, and don't say that a query never panics.
+
 For every change that the server can make (src/state.stet):
 - Only an equipment's own engineer changes its limits or its details. An admin can only hand it to someone else.
 - Only engineers and admins add equipment. Only operators and admins tick it, and log or correct readings.
-- No revision, tick, reading or correction is changed or erased, and each has its true author and time of entry. No reading is dated in the future.
+- No revision, tick, reading or correction is changed or erased, and each has its true author and time of entry. No reading is dated in the future, and each is timed to the minute.
+- Equipment is never both retired and ticked.
+
+All of it takes Stet's store to work as its authors say.
+
+## What's checked as it runs
+
+- A reopening limit is below its closing limit, and each level and wait is in range.
+- No two pieces of equipment have names that look alike.
+- Only an admin sets someone else's name.
+- A new release doesn't start on saved rows in which equipment is both retired and ticked. The other rules about changes aren't checked on older rows.
 
 ## What's only tested
 
-- Finding the limits and readings to give those rules: what's ticked, which revision is in force, and what's been corrected.
-- The levels that the verdict says to stay below, and its "if that came now" time.
-- The nights' totals, the trials and Chile's clock. A replay's open time is also compared with a plain model, on generated weather.
+- That a reading, correction, tick or revision is saved as it was typed in.
+- The nights' record and the trials' replays: each minute's verdict, open and closed time, closures and peaks.
+- The stories of what closed the dome, the order of the limits, their authors' names, and Chile's clock.
 - Everything on the screens, including the loss of the verdict when the server is out of reach.
-- Who may read what, who may receive equipment, retirement, and accounts.
-- That people's proper changes are accepted, and what happens after lost replies, races and crashes.
+- Who may read what, who may receive equipment, and accounts.
+- That people's proper changes are accepted, and what happens after lost replies, races and crashes. Each race is tried in only a few orders.
+
+The first two of those are compared with a plain model of the whole book (src/plain_book.tests), on generated stories (src/story.tests). Those have several limits, late, blank and corrected readings, and ticks, revisions and retirements during the night. Where no reading is late or corrected, each replayed minute is also compared with what the live verdict said in it.
 
 An admin is trusted. One could invite a second account of their own and hand equipment to it, and admins can demote or disable each other.
 
