@@ -31,7 +31,7 @@ For the verdict that the server gives, from the saved rows (src/board.stet and s
 - Each is judged as above, by its own measure of the whole log, in order of time and as last corrected. The older readings that the server skips can't change the answer (src/readings_proofs.stet). That also holds for what a trial says "right now".
 - It never says "Clear to open" while a ticked piece's latest reading is dangerous, blank, overdue or absent, or sooner than its wait after a dangerous or blank one.
 - The banner keeps its promise. If readings keep coming on time and below its levels, and no tick, limit or earlier reading changes, the dome is clear at its time and no sooner. Where it asks for a reading, the first has to come in that minute.
-- Each of those levels is one at which a reading would close the dome, or keep it closed.
+- Those levels are no lower than they have to be. A reading at one of them, in that minute, would be too high for some limit.
 
 These start from the rows and the server's clock, and stop at the query's result. They leave out a reading that's dated after that clock's minute, as when it has been set back. "Newest" means last by id, and that later ids sort later is the store's word. They're for a log of up to 2^48 readings, and don't say that a query never panics.
 

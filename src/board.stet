@@ -56,7 +56,11 @@ export query current(db: State, exact_time: Now) -> Board {
   log = readings.bearing_on(db, now, now)
   choices = all_choices(db)
   var applied = apply_all(choices, log, now)
+  spec unsorted = applied
   applied.sort_by(it => (it.status is :clear, now - it.soonest))
+
+  prove if db.is_valid() { has_every_limit(db, unsorted) }
+  prove every row in unsorted { names(applied, row.equipment_id, row.in_force.measure) }
   prove every row in applied { row.follows_the_whole_log(db, now) } by {
     readings.dropped_readings_change_nothing(
       db, log, row.in_force.measure, row.in_force.wording.limit, now,
