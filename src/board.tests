@@ -271,6 +271,34 @@ test "a screen that loses the server stops saying that the dome may be open"
   })
 }
 
+test "dismissing the notice of an outage doesn't bring the old verdict back"
+    with scenarios, test_tabs {
+  play(() => {
+    marta = observatory().marta
+    log_reading(marta, 5, at: "05:39")
+    tab = marta.open_tab("/")
+    tab.set_network(:offline)
+    wait(10s)
+    tab.click("Dismiss")
+    expect banner(tab)[0] == "No verdict: the server is out of reach"
+  })
+}
+
+test "a gust whose reply is lost in an outage doesn't leave the dome clear to open"
+    with scenarios, test_tabs {
+  play(() => {
+    marta = observatory().marta
+    log_reading(marta, 5, at: "05:39")
+    tab = marta.open_tab("/")
+    tab.set_network(:lost_reply(1))
+    type_reading(tab, "20", "40")
+    tab.set_network(:offline)
+    wait(1m)
+    expect said_to(marta) == "too high"
+    expect banner(tab)[0] == "No verdict: the server is out of reach"
+  })
+}
+
 fn type_reading(tab: BrowserTab, wind: Str, humidity: Str) {
   tab.type("Wind", wind)
   tab.type("Humidity", humidity)
