@@ -299,7 +299,7 @@ test "a gust whose reply is lost in an outage doesn't leave the dome clear to op
   })
 }
 
-fn type_reading(tab: BrowserTab, wind: Str, humidity: Str) {
+pub fn type_reading(tab: BrowserTab, wind: Str, humidity: Str) {
   tab.type("Wind", wind)
   tab.type("Humidity", humidity)
   tab.click("Log reading")
