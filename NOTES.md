@@ -47,4 +47,4 @@ The record:
 - Any operator can correct any reading, however old, by saying what was wrong. The verdict and the record then go by the correction. A reading's time can't be corrected, so one with the wrong time is made blank and logged again.
 - Equipment is retired and never deleted. No two pieces have names that look alike.
 - Someone who stops being an engineer can't change their equipment. Its limits still apply, and an admin can hand it over.
-- A screen that loses the server withdraws its verdict, within about a minute.
+- A screen that has heard nothing new from the server for 20 seconds withdraws its verdict, until it does. So does what a trial says "right now".

@@ -12,6 +12,12 @@ pub fn minute_of(at: Moment) -> Moment {
   at.round_down(1m)
 }
 
+// An answer about the present says which beat it's from, so that a screen can tell that they're
+// still coming. With the exact time, every answer would differ and have to be sent.
+pub const beat = 5s
+
+pub fn beat_of(at: Moment) -> Moment { at.round_down(beat) }
+
 pub fn time_of_day(at: Moment) -> TimeOfDay { chile.to_local(at).time }
 
 pub fn clock(at: Moment) -> Text { chile.format("%H:%M", at) }

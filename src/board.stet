@@ -34,6 +34,7 @@ pub data Ceiling { measure: Measure, level: Level }
 
 pub data Board {
   now: Moment,
+  as_of: Moment,  // the beat, where `now` is the minute
   verdict: Verdict,
   soonest: Moment,  // when the dome could open, if every reading from now on were good
   ceilings: List<Ceiling>,
@@ -69,6 +70,7 @@ export query current(db: State, exact_time: Now) -> Board {
 
   Board {
     now,
+    as_of: site_time.beat_of(exact_time),
     verdict: verdict.combine(applied.map(it => it.status)),
     soonest: applied.map(it => it.soonest).max() else now,
     ceilings: Measure.all.filter_map(measure => lowest_ceiling(applied, measure)),

@@ -78,6 +78,25 @@ test "whatever the outage, a trial stops saying what its limit would do right no
   })
 }
 
+test "going Back in an outage doesn't bring an old verdict with it" with scenarios, test_tabs {
+  set_time_limit(2m)
+  play(() => {
+    marta = observatory().marta
+    log_reading(marta, 5, at: "05:39")
+    tab = marta.open_tab("/")
+    tab.click("The book")
+    outage: Outage = each(:unanswered, :offline, :frozen, :crashed)
+    outage.begin(tab)
+    wait(1m)
+    dismiss_a_lone_notice(tab)
+    tab.back()
+    expect consistently(5s, () => not tab.is_visible("Clear to open"))
+
+    outage.end(tab)
+    expect becomes_true(1m, () => tab.is_visible("Clear to open"))
+  })
+}
+
 test "with no outage, the verdict stays" with scenarios, test_tabs {
   play(() => {
     marta = observatory().marta

@@ -59,15 +59,18 @@ fn alone(measure: Measure, limit: Limit?, log: [Logged], shifts: [Shift]) -> Lis
   replay.play_back(stints, log, shifts)
 }
 
+pub data Outlook { status: Status, as_of: Moment }
+
 // What the limit would say this minute, since publishing it could begin or end a closure.
-export query right_now(db: State, exact_time: Now, measure: Measure, tried: Limit) -> Status {
+export query right_now(db: State, exact_time: Now, measure: Measure, tried: Limit) -> Outlook {
   spec minute = site_time.minute_of(exact_time)
   claim if readings.fits_in_a_list(db) {
-    succeeds and result == readings.whole_watch(db, measure, tried, minute).status(minute)
+    succeeds and result.status == readings.whole_watch(db, measure, tried, minute).status(minute)
   }
 
   now = site_time.minute_of(exact_time)
   log = readings.bearing_on(db, now, now)
   proof readings.dropped_readings_change_nothing(db, log, measure, tried, now)
-  watch.follow(tried, log.map(it => it.sample(measure))).status(now)
+  status = watch.follow(tried, log.map(it => it.sample(measure))).status(now)
+  Outlook { status, as_of: site_time.beat_of(exact_time) }
 }

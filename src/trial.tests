@@ -83,7 +83,7 @@ test "a trial agrees with a plain model, whatever was ticked or revised" (seed: 
   (measure, tried) = (told.pick(Measure.all), told.pick(drafts))
   Story { db, model, minute, equipment_ids, .. } = told
   statuses = model.statuses(measure, tried, minute)
-  expect right_now(db, told.now(), measure, tried) == statuses[minute]
+  expect right_now(db, told.now(), measure, tried).status == statuses[minute]
 
   compared = run(db, equipment_ids[0], measure, tried, 365).nights
   expect compared.map(it => it.tried) == model.outcomes(statuses.map(it => plain_verdict([it])))

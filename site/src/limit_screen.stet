@@ -7,6 +7,7 @@ import ../../share/weather { Limit, Measure }
 import ../../src/equipment
 import ../../src/limits { Wording }
 import ../../src/trial { NightCount }
+import ./contact { keeping_contact }
 import ./layout { Shell }
 import ./parts { NumberField }
 import ./trial_results { TrialResults }
@@ -80,9 +81,11 @@ view LimitFields(measure: Measure, edit limit: Draft<Limit>) {
 }
 
 view RightNow(measure: Measure, tried: Limit) {
-  live status = Server.trial.right_now(measure, tried)
+  live outlook = Server.trial.right_now(measure, tried)
+  live link = keeping_contact(@outlook?.as_of)
 
-  match @status {
+  match @outlook?.status {
+    _ if @link.is_lost => <span class="status">"Right now the server is out of reach."</span>
     some(:clear) => <span class="status success">"Right now it would be met."</span>
     some(:waiting(until)) => <span class="status warning">
       "Right now it would wait until {site_time.clock(until)}."

@@ -1,10 +1,10 @@
 // The operator's screen: what the dome may do, and the limits that say so.
-import notices
 import ../../share/site_time
 import ../../src/account
 import ../../src/board
 import ../../src/nights
 import ./applied_limits { AppliedLimits }
+import ./contact { keeping_contact }
 import ./equipment_panel { EquipmentPanel }
 import ./layout { Shell }
 import ./night_charts { NightCharts }
@@ -16,9 +16,8 @@ view TonightScreen() at "/" in Shell {
   live current = await Server.board.current()
   live night = await Server.nights.tonight()
   live date = site_time.night_of(@current.now)
-
-  // A page that has lost the server mustn't go on saying that the dome may be open.
-  live is_out_of_touch = notices.all.any(it => it.kind is :out_of_date | :saved_but_out_of_date)
+  live link = keeping_contact(@current.as_of)
+  live is_out_of_touch = @link.is_lost
 
   <title>"Tonight"</title>
   <header>
