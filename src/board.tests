@@ -1,6 +1,6 @@
 import tasks
 import test_tabs { BrowserTab, css, open_blank_tab }
-import server/scenarios { TestClient, anonymous, becomes_true, kill, start, wait }
+import server/scenarios { TestClient, anonymous, becomes_true, kill, move_clock, start, wait }
 import ../share/weather { Conditions }
 import ./account { sign_in_by_form }
 import ./equipment { add_equipment }
@@ -97,6 +97,28 @@ test "a wait carries on through a restart, and a stranger can't see it" with sce
     start([])
     expect said_to(marta) == "wait until 06:20"
     expect said_to(anonymous()) fails e and e.kind is :signed_out
+  })
+}
+
+test "setting the server's clock back doesn't hide a gust or a blank" with scenarios {
+  play(() => {
+    marta = observatory().marta
+    log_reading(marta, 5, at: "05:30")
+    log_reading(marta, each(some(20), none))
+    move_clock(each(-10s, -5m))
+    expect said_to(marta) == "missing"
+  })
+}
+
+test "a calm reading from before the clock went back doesn't end a later gust's closure"
+    with scenarios {
+  play(() => {
+    marta = observatory().marta
+    log_reading(marta, 5)
+    move_clock(-5m)
+    log_reading(marta, 20)
+    wait(25m)
+    expect said_to(marta) == "missing"
   })
 }
 
