@@ -9,8 +9,9 @@ import ./main { play }
 import ./people { engineer, operator }
 import ./plain_book { moment, plain_verdict }
 import ./readings { log_reading }
-import ./story { Story }
+import ./story { levels, Story }
 import ./ticks { tick }
+import ./trial
 
 pub data Observatory {
   marta: TestClient,
@@ -161,6 +162,24 @@ test "after every act, the board agrees with a plain model" (seed: Int) {
     latest = model.readings.sorted_by(it => it.minute).last()
     expect board.latest.map(it => (it.at, it.current.conditions))
       == latest.map(it => (moment(it.minute), it.conditions))
+  }
+}
+
+test "however the clock is set back, nothing is met while the last reading taken is unsafe" (
+  seed: Int,
+) {
+  var told = Story(seed)
+  told.minute += 400  // so that it never goes back to before the story
+  for _ in 0..12 {
+    taken = Conditions { wind: told.pick(levels), humidity: told.pick(levels) }
+    told.log_by_hand(taken)
+    told.minute += told.pick([-31, -5, -1, 0, 1, 5, 10, 10, 20, 20, 30, 30])
+    for row in current(told.db, told.now()).applied {
+      (measure, limit) = (row.in_force.measure, row.in_force.wording.limit)
+      if taken.level(measure) is some(level) and level < limit.close_at { continue }
+      expect row.status is :too_high | :missing
+      expect trial.right_now(told.db, told.now(), measure, limit).status == row.status
+    }
   }
 }
 

@@ -150,6 +150,13 @@ pub proof fn equipment_in_use_is_never_exposed(
   open_exactly_when_every_limit_in_use_is_met(db, exact_time)
 }
 
+// Those claims are about the log up to the clock's minute, so nothing may be hiding beyond it.
+pub proof fn no_reading_is_overlooked(db: State, exact_time: Now) {
+  claim if current(db, exact_time) returns board {
+    board.verdict is not :open | :waiting(_) or readings.has_none_after(db, board.now)
+  }
+}
+
 // ## The banner's promise
 
 // Whether all that has happened between `db` and `sequel` is that readings kept coming below the

@@ -30,6 +30,18 @@ spec fn corrected(db: State, id: Str, saved: Reading) -> Conditions {
   newest.1.conditions
 }
 
+// A reading with the wrong time is struck out by correcting it to a blank.
+spec fn was_struck_out(db: State, id: Str) -> Bool {
+  db.corrections.entries().last_where(row => row.0.0 == id) is some((_, newest))
+    and newest.conditions == Conditions { wind: none, humidity: none }
+}
+
+pub spec fn has_none_after(db: State, now: Moment) -> Bool {
+  every key: (Moment, Text) {
+    db.readings.row(key) is none or key.0 <= now or was_struck_out(db, key.1)
+  }
+}
+
 spec fn shows(db: State, shown: Logged, row: ((Moment, Text), Reading)) -> Bool {
   shown.at == row.0.0 and shown.current.conditions == corrected(db, row.0.1, row.1)
 }

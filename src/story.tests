@@ -10,14 +10,14 @@ import ./equipment { Details }
 import ./limits { Wording }
 import ./plain_book { moment, Piece, PlainBook, PlainReading, PlainRevision, PlainTick }
 import ./readings
-import ./state { State }
+import ./state { Reading, Signature, State }
 import ./ticks
 
 // There are few of each, so that readings often fall right on a limit, on the end of a wait, or on
 // the last good minute of the one before. Calm levels are common, so that waits often end.
 const pauses = [0, 0, 0, 1, 1, 4, 5, 5, 5, 5, 10, 20]
 const delays = [1, 5, 10, 30, 31]
-const levels: [Level?] = [5, 5, 5, 5, 5, 5, 5, 8.9, 9, 11.9, 12, 14.9, 15, none]
+pub const levels: [Level?] = [5, 5, 5, 5, 5, 5, 5, 8.9, 9, 11.9, 12, 14.9, 15, none]
 
 pub const drafts = [
   Limit { close_at: 15, reopen_below: 12, wait_minutes: 10 },
@@ -83,6 +83,16 @@ pub fn Story.log(edit self, conditions: Conditions, minutes_ago: Int = 0) {
   var tx = @next_tx(:operator)
   readings.log(edit @db, edit tx, conditions, "As read.", taken_at)
   @model.readings.push(PlainReading { minute, conditions })
+}
+
+// A fake transaction's ids go back with its clock, which the store's don't. So once the clock has
+// been set back, a reading is saved by hand.
+pub fn Story.log_by_hand(edit self, conditions: Conditions) {
+  @changes += 1
+  signed = Signature { user_id: "operator", at: @now() }
+  key = (moment(@minute), "z{@changes.zero_pad(3)}")
+  @db.readings.insert(key, Reading { conditions, note: "As read.", signed })
+  @model.readings.push(PlainReading { minute: @minute, conditions })
 }
 
 fn Story.correct_a_recent_reading(edit self, conditions: Conditions) {
