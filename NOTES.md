@@ -8,7 +8,7 @@ The brief leaves these open. Until the owner says otherwise, the app does what f
 - **Does a reading exactly at a limit count?** One at the closing limit closes the dome, and one at the reopening limit isn't below it.
 - **Does reopening need one more reading when the wait ends?** No, as long as the last one is still good.
 - **What does a revised limit do to a closure that's under way?** It applies at once, to the readings already taken too. So its engineer can begin or end a closure by revising it.
-- **What if the server's clock is set back?** Readings dated after its new time don't count until it catches up, so a gust that was just logged could be overlooked. Closing instead would let one reading from a fast clock hold the dome for as long as that clock was wrong.
+- **What if the server's clock is set back?** If it goes back past a reading, the dome is closed, as "Other rules" says. The app can't tell how far it went, though. So if nothing is logged while the clock catches up, or it never passed a reading, the last one is taken to be newer than it is, by the size of the step.
 
 ## Rules that must always hold
 Closing and reopening:
@@ -16,6 +16,7 @@ Closing and reopening:
 - A reopening limit is lower than its closing limit.
 - After a closure, the wait begins at the first reading below the reopening limit, and starts over after any reading that isn't.
 - A missing reading is never treated as safe, whether it was left blank, is overdue or was never taken.
+- The dome never opens while a reading is dated after the server's clock, unless that reading has been struck out.
 - The dome may open only when every limit of every piece of equipment in use allows it.
 - If readings keep coming below the levels that the banner names, the dome may open at the time that it names, and no sooner.
 - Equipment is never both retired and ticked.
@@ -44,7 +45,8 @@ The record:
 - A blank level closes the dome only if some limit that applies is about that measure.
 - A reading in the very minute that a wait ends is part of that wait. So for that minute the banner still names the reopening limit, even if the dome is clear to open.
 - A night's record runs from its first reading to its last, and goes by the ticks and limits of each minute. The evening's first wait counts as closed time, but not as a closure.
-- Any operator can correct any reading, however old, by saying what was wrong. The verdict and the record then go by the correction. A reading's time can't be corrected, so one with the wrong time is made blank and logged again.
+- Any operator can correct any reading, however old, by saying what was wrong. The verdict and the record then go by the correction. A reading's time can't be corrected, so one with the wrong time is logged again and *struck out*, which is correcting it to a blank. A blank one can be struck out too.
+- A reading that the server's clock has been set back past closes the dome, and the banner names it. That lasts until it's struck out, or until the clock catches up with nothing logged meanwhile, or after that until a gap in the readings. The nights' record doesn't show such a closure.
 - Equipment is retired and never deleted. No two pieces have names that look alike.
 - Someone who stops being an engineer can't change their equipment. Its limits still apply, and an admin can hand it over.
 - A screen that has heard nothing new from the server for 20 seconds withdraws its verdict, until it does. So does what a trial says "right now".

@@ -28,12 +28,13 @@ For several limits, given what each allows (share/verdict.stet): the dome is cle
 
 For the verdict that the server gives, from the saved rows (src/board.stet and src/board_proofs.stet):
 - It takes every limit of every ticked piece of equipment, and no others. Each is the newest revision, with that revision's reason.
-- Each is judged as above, by its own measure of the whole log, in order of time and as last corrected. The older readings that the server skips can't change the answer (src/readings_proofs.stet). That also holds for what a trial says "right now".
+- Each is judged as above, by its own measure of the whole log, in order of time and as last corrected. The one exception is when the log shows that the server's clock was set back, and each may then count as having no reading. The older readings that the server skips can't change the answer (src/readings_proofs.stet). That also holds for what a trial says "right now".
 - It never says "Clear to open" while a ticked piece's latest reading is dangerous, blank, overdue or absent, or sooner than its wait after a dangerous or blank one.
-- The banner keeps its promise. If readings keep coming on time and below its levels, and no tick, limit or earlier reading changes, the dome is clear at its time and no sooner. Where it asks for a reading, the first has to come in that minute.
+- It neither says that nor counts down to it while a reading is dated after the server's clock, unless an operator has corrected that one to a blank.
+- The banner keeps its promise. If readings keep coming on time and below its levels, the clock isn't set back, and no tick, limit or earlier reading changes, the dome is clear at its time and no sooner. Where it asks for a reading, the first has to come in that minute.
 - Those levels are no lower than they have to be. A reading at one of them, in that minute, would be too high for some limit.
 
-These start from the rows and the server's clock, and stop at the query's result. They leave out a reading that's dated after that clock's minute, as when it has been set back. "Newest" means last by id, and that later ids sort later is the store's word. They're for a log of up to 2^48 readings, and don't say that a query never panics.
+These start from the rows and the server's clock, and stop at the query's result. Ages and waits are in that clock's whole minutes. "Newest" means last by id, and that later ids sort later is the store's word. They're for a log of up to 2^48 readings, and don't say that a query never panics.
 
 For every change that the server can make (src/state.stet):
 - Only an equipment's own engineer changes its limits or its details. An admin can only hand it to someone else.
@@ -54,6 +55,7 @@ All of it takes Stet's store to work as its authors say.
 
 - That a reading, correction, tick or revision is saved as it was typed in.
 - The nights' record and the trials' replays: each minute's verdict, open and closed time, closures and peaks.
+- That the dome stays closed once a clock that was set back has caught up, if readings were logged meanwhile.
 - The stories of what closed the dome, the order of the limits, their authors' names, and Chile's clock.
 - Everything on the screens, including the loss of the verdict when the server is out of reach.
 - Who may read what, who may receive equipment, and accounts.

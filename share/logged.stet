@@ -9,3 +9,8 @@ pub data Logged { key id: Text, at: Moment, current: Version, replaced: List<Ver
 pub fn Logged.sample(self, measure: Measure) -> Sample {
   Sample { at: @at, level: @current.conditions.level(measure) }
 }
+
+// A reading can't be removed, so one that should never have been logged is corrected to a blank.
+pub fn Logged.is_struck_out(self) -> Bool {
+  not @replaced.is_empty() and @current.conditions.are_blank()
+}

@@ -32,6 +32,8 @@ pub fn Conditions.level(self, measure: Measure) -> Level? {
   }
 }
 
+pub fn Conditions.are_blank(self) -> Bool { @wind is none and @humidity is none }
+
 // One measure of one reading.
 pub data Sample { at: Moment, level: Level? }
 

@@ -9,7 +9,7 @@ import ../share/verdict { Verdict }
 import ../share/watch { Cause, Status }
 import ../share/weather { Level, Measure, Sample }
 import ./limits { InForce }
-import ./readings
+import ./readings { Evidence }
 import ./state { State }
 import ./ticks
 
@@ -41,20 +41,27 @@ pub data Board {
   applied: List<Applied>,  // Those that will hold the dome longest come first.
   choices: List<Choice>,
   latest: Logged?,
+  misdated: Moment?,  // the time of a reading that the clock has been set back past
 }
 
 export query current(db: State, exact_time: Now) -> Board {
   claim succeeds and result.now == site_time.minute_of(exact_time)
   claim if succeeds and db.is_valid() { has_every_limit(db, result.applied) }
-  claim succeeds and every row in result.applied {
-    row.applies(db) and row.follows_the_whole_log(db, result.now)
-  }
+  claim succeeds and every row in result.applied { row.applies(db) }
+  claim succeeds
+    and if result.misdated is none {
+      readings.has_none_after(db, result.now)
+        and every row in result.applied { row.follows_the_whole_log(db, result.now) }
+    } else {
+      readings.clock_went_back(db, result.now)
+        and every row in result.applied { row.status is :missing }
+    }
 
   claim succeeds and result.verdict == verdict.combine(result.applied.map(it => it.status))
   claim succeeds and result.names_the_latest_time() and result.names_the_lowest_levels()
 
   now = site_time.minute_of(exact_time)
-  log = readings.bearing_on(db, now, now)
+  Evidence { log, misdated } = readings.evidence(db, now)
   choices = all_choices(db)
   var applied = apply_all(choices, log, now)
   spec unsorted = applied
@@ -62,10 +69,12 @@ export query current(db: State, exact_time: Now) -> Board {
 
   prove if db.is_valid() { has_every_limit(db, unsorted) }
   prove every row in unsorted { names(applied, row.equipment_id, row.in_force.measure) }
-  prove every row in applied { row.follows_the_whole_log(db, now) } by {
-    readings.dropped_readings_change_nothing(
-      db, log, row.in_force.measure, row.in_force.wording.limit, now,
-    )
+  prove every row in applied { misdated is not none or row.follows_the_whole_log(db, now) } by {
+    if misdated is none {
+      readings.dropped_readings_change_nothing(
+        db, log, row.in_force.measure, row.in_force.wording.limit, now,
+      )
+    }
   }
 
   Board {
@@ -77,6 +86,7 @@ export query current(db: State, exact_time: Now) -> Board {
     applied,
     choices,
     latest: log.last(),
+    misdated,
   }
 }
 

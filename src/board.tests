@@ -108,6 +108,11 @@ test "setting the server's clock back doesn't hide a gust or a blank" with scena
     log_reading(marta, each(some(20), none))
     move_clock(each(-10s, -5m))
     expect said_to(marta) == "missing"
+
+    // Once the clock has caught up, the log is in order again.
+    expect becomes_true(6m, () => marta.send(Server.board.current()).misdated is none)
+    log_reading(marta, 5)
+    expect said_to(marta) == "wait until 06:20"
   })
 }
 
@@ -337,6 +342,29 @@ test "a gust whose reply is lost in an outage doesn't leave the dome clear to op
     wait(1m)
     expect said_to(marta) == "too high"
     expect banner(tab)[0] == "No verdict: the server is out of reach"
+  })
+}
+
+test "a reading from a fast clock holds the dome only until an operator strikes it out"
+    with scenarios, test_tabs {
+  play(() => {
+    marta = observatory().marta
+    move_clock(48h)
+    log_reading(marta, each(some(5), none), none, note: "The mast is failing.")
+    move_clock(-48h)
+    log_reading(marta, 5, at: "05:35")
+    tab = marta.open_tab("/")
+    expect banner(tab)[..2] == [
+      "Closed: the server's clock was set back",
+      "It went back past the reading of 3 Mar 2027, 06:00, so the log is out of order.",
+    ]
+    tab.click("correct the old one to a blank")
+    tab.click("Correct the 06:00 reading")
+    tab.type("Correct wind", "")
+    tab.type("What was wrong", "The clock was fast.")
+    tab.click("Save correction")
+    tab.click("Tonight")
+    expect tab.is_visible("Clear to open")
   })
 }
 

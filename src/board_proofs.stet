@@ -95,7 +95,7 @@ pub proof fn open_exactly_when_every_limit_in_use_is_met(db: State, exact_time: 
 
   claim (current(db, exact_time).verdict is :no_limits) == not has_limits
   claim (current(db, exact_time).verdict is :open)
-    == (has_limits and every id: Text {
+    == (has_limits and current(db, exact_time).misdated is none and every id: Text {
       every measure: Measure {
         if applying(db, id, measure) is some(wording) {
           whole_watch(db, measure, wording.limit, now).status(now) is :clear
@@ -110,7 +110,11 @@ pub proof fn open_exactly_when_every_limit_in_use_is_met(db: State, exact_time: 
   prove every row in board.applied {
     applying(db, row.equipment_id, row.in_force.measure) == row.in_force.wording
       and row.status
-        == whole_watch(db, row.in_force.measure, row.in_force.wording.limit, now).status(now)
+        == if board.misdated is none {
+          whole_watch(db, row.in_force.measure, row.in_force.wording.limit, now).status(now)
+        } else {
+          :missing
+        }
   }
 }
 
@@ -191,6 +195,7 @@ pub proof fn open_at_the_promised_time_and_no_sooner(
   spec promised = current(db, now)
   spec outcome = current(sequel, later)
 
+  require promised.misdated is none and outcome.misdated is none
   require promised.verdict is not :no_limits and conditions_held(promised, db, sequel, outcome.now)
 
   claim (outcome.verdict is :open) == (outcome.now >= promised.soonest)

@@ -13,6 +13,7 @@ import ./state { Reading, Remark, State }
 
 fn as_logged(db: State, key: (Moment, Text), saved: Reading) -> Logged {
   claim shows(db, result, (key, saved))
+  claim result.is_struck_out() == was_struck_out(db, key.1)
 
   corrections = db.corrections.all().under(key.1).to_list()
 
@@ -67,6 +68,62 @@ pub fn bearing_on(db: State, start: Moment, end: Moment) -> List<Logged> {
   found.reversed()
 }
 
+// A reading that the server's clock has been set back past. It's dated after now, or after the time
+// at which a later one was typed in.
+fn find_misdated(db: State, since: Moment, now: Moment) -> Moment? {
+  claim if result is none and since <= now { has_none_after(db, now) }
+  claim result is none or clock_went_back(db, now)
+
+  var as_typed = db.readings.all().from(since).to_list()
+  spec as_taken = as_typed
+  as_typed.sort_by(row => row.0.1)
+
+  // Sorting adds no row, and loses none.
+  prove every row in as_typed { db.readings.row(row.0)?.signed == row.1.signed }
+  prove every key: (Moment, Text) {
+    if db.readings.row(key) is not none and key.0 >= since {
+      any row in as_taken { row.0 == key }
+    }
+  }
+
+  prove every row in as_taken {
+    any other in as_typed { other.0 == row.0 }
+  }
+
+  var earliest_since = now
+  for i, (key, saved) in reverse as_typed {
+    invariant earliest_since <= now
+    invariant every later in i..as_typed.size {
+      as_typed[later].0.0 <= now or was_struck_out(db, as_typed[later].0.1)
+    }
+
+    invariant earliest_since == now
+      or any later in i..as_typed.size { as_typed[later].1.signed.at == earliest_since }
+
+    if as_logged(db, key, saved).is_struck_out() { continue }
+    if key.0 > earliest_since { return key.0 }
+    earliest_since = min(earliest_since, saved.signed.at)
+  }
+
+  none
+}
+
+// What this minute is judged by. While a reading is misdated, nobody can tell which was the last,
+// or how old it is, so `log` is empty.
+pub data Evidence { log: List<Logged>, misdated: Moment? }
+
+pub fn evidence(db: State, now: Moment) -> Evidence {
+  claim if result.misdated is none {
+    is_enough(db, result.log, now, now) and has_none_after(db, now)
+  } else {
+    result.log.is_empty() and clock_went_back(db, now)
+  }
+
+  log = bearing_on(db, now, now)
+  misdated = find_misdated(db, log.first()?.at else now, now)
+  Evidence { log: if misdated is none { log } else { [] }, misdated }
+}
+
 // `taken_at` is for a reading that's typed in late. Without it, the reading is this minute's.
 export mutation log(
   edit db: State,
@@ -78,7 +135,7 @@ export mutation log(
   access.writer(tx).check_is_operator()
 
   // A blank reading closes the dome, so a stray Enter mustn't log one.
-  if conditions.wind is none and conditions.humidity is none and note.is_blank() {
+  if conditions.are_blank() and note.is_blank() {
     fail calls.invalid("Enter a reading, or a note that says why there isn't one.")
   }
 
@@ -108,7 +165,8 @@ export mutation correct(
     db.readings.get(key) else fail calls.not_found("The log has no such reading."),
   )
   seen.check_unchanged(reading)
-  if conditions == reading.current.conditions {
+  strikes_it_out = conditions.are_blank() and not reading.is_struck_out()
+  if conditions == reading.current.conditions and not strikes_it_out {
     fail calls.invalid("That's what the reading already says.")
   }
 

@@ -42,6 +42,16 @@ pub spec fn has_none_after(db: State, now: Moment) -> Bool {
   }
 }
 
+// Whether the log shows that the server's clock has been set back.
+pub spec fn clock_went_back(db: State, now: Moment) -> Bool {
+  any key: (Moment, Text) {
+    db.readings.row(key) is not none
+      and (key.0 > now or any later: (Moment, Text) {
+        db.readings.row(later) is some(typed) and key.1 <= later.1 and typed.signed.at < key.0
+      })
+  }
+}
+
 spec fn shows(db: State, shown: Logged, row: ((Moment, Text), Reading)) -> Bool {
   shown.at == row.0.0 and shown.current.conditions == corrected(db, row.0.1, row.1)
 }

@@ -8,7 +8,7 @@ import ../share/weather { Limit, Measure }
 import ./access
 import ./limits
 import ./nights
-import ./readings
+import ./readings { Evidence }
 import ./replay { Outcome, Shift, Stint }
 import ./state { State }
 
@@ -65,12 +65,17 @@ pub data Outlook { status: Status, as_of: Moment }
 export query right_now(db: State, exact_time: Now, measure: Measure, tried: Limit) -> Outlook {
   spec minute = site_time.minute_of(exact_time)
   claim if readings.fits_in_a_list(db) {
-    succeeds and result.status == readings.whole_watch(db, measure, tried, minute).status(minute)
+    succeeds
+      and (result.status == readings.whole_watch(db, measure, tried, minute).status(minute)
+        or (result.status is :missing and readings.clock_went_back(db, minute)))
   }
 
   now = site_time.minute_of(exact_time)
-  log = readings.bearing_on(db, now, now)
-  proof readings.dropped_readings_change_nothing(db, log, measure, tried, now)
+  Evidence { log, misdated } = readings.evidence(db, now)
+  if misdated is none {
+    proof readings.dropped_readings_change_nothing(db, log, measure, tried, now)
+  }
+
   status = watch.follow(tried, log.map(it => it.sample(measure))).status(now)
   Outlook { status, as_of: site_time.beat_of(exact_time) }
 }

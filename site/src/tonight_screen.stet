@@ -9,7 +9,7 @@ import ./equipment_panel { EquipmentPanel }
 import ./layout { Shell }
 import ./night_charts { NightCharts }
 import ./reading_panel { ReadingPanel }
-import ./verdict_banner { OutOfTouchBanner, VerdictBanner }
+import ./verdict_banner { MisdatedBanner, OutOfTouchBanner, VerdictBanner }
 
 view TonightScreen() at "/" in Shell {
   live me = await Server.account.me()
@@ -32,6 +32,8 @@ view TonightScreen() at "/" in Shell {
   <div class="tonight">
     if @is_out_of_touch {
       <OutOfTouchBanner since={@current.now}/>
+    } else if @current.misdated is some(at) {
+      <MisdatedBanner at={at}/>
     } else {
       <VerdictBanner current={@current}/>
     }
@@ -44,7 +46,7 @@ view TonightScreen() at "/" in Shell {
       <EquipmentPanel current={@current} may_tick={@me.is_operator}/>
     </aside>
     <div class="details">
-      if not @is_out_of_touch { <AppliedLimits current={@current}/> }
+      if not @is_out_of_touch and @current.misdated is none { <AppliedLimits current={@current}/> }
       if not @night.log.is_empty() {
         <section class="stack">
           <header class="row">

@@ -1,5 +1,5 @@
 // The verdict, large enough to read from across the control room.
-import ../../share/site_time { clock }
+import ../../share/site_time { clock, day_and_clock, night_of }
 import ../../share/verdict { Verdict }
 import ../../src/board { Board, Ceiling }
 import ./dome_picture { DomePicture }
@@ -37,6 +37,16 @@ pub view VerdictBanner(current: Board) {
 pub view OutOfTouchBanner(since: Moment) {
   <Banner tone="closed" headline="No verdict: the server is out of reach" is_open={false}>
     <p>"This screen last heard from it at {clock(since)}. Don't take the weather to be safe."</p>
+  </Banner>
+}
+
+pub view MisdatedBanner(at: Moment) {
+  <Banner tone="closed" headline="Closed: the server's clock was set back" is_open={false}>
+    <p>"It went back past the reading of {day_and_clock(at)}, so the log is out of order."</p>
+    <p>
+      "If the clock is right now, log that reading again with its true time. Then "
+      <a href="/nights/{night_of(at)}">"correct the old one to a blank"</a> "."
+    </p>
   </Banner>
 }
 
