@@ -33,6 +33,14 @@ test "two pieces of equipment can't have names that look alike" with scenarios {
   })
 }
 
+test "a second space doesn't make a name new" with scenarios {
+  play(() => {
+    _ = add_equipment(engineer("Ines"), "Dome shutter")
+    expect add_equipment(engineer("Tomas"), "Dome  shutter") fails e
+      and e.message == "The book already has equipment with that name."
+  })
+}
+
 test "only an engineer can add equipment" with scenarios, test_tabs {
   play(() => {
     (other, _) = invited("Marta", each(:observer, :operator))
