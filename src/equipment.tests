@@ -1,6 +1,8 @@
 import tasks
 import test_tabs { css }
+import server/saved_state
 import server/scenarios { TestClient }
+import ../share/roles { Role }
 import ./account { signed_in }
 import ./board { Observatory, observatory }
 import ./main { play }
@@ -39,6 +41,50 @@ test "a second space doesn't make a name new" with scenarios {
     expect add_equipment(engineer("Tomas"), "Dome  shutter") fails e
       and e.message == "The book already has equipment with that name."
   })
+}
+
+type Disguise =
+  | capitals
+  | padded
+  | two_spaces
+  | hard_space
+  | line_break
+  | zero_width
+  | soft_hyphen
+  | ligature
+  | loose_accent
+
+fn Disguise.over(self, name: Str) -> Text {
+  match self {
+    :capitals => unicode.upper(name)
+    :padded => " {name}\u{a0}"
+    :two_spaces => name.replace("n f", "n  f")
+    :hard_space => name.replace(" ", "\u{a0}")
+    :line_break => name.replace(" ", "\n")
+    :zero_width => "{name}\u{200b}"
+    :soft_hyphen => name.replace("Te", "Te\u{ad}")
+    :ligature => name.replace("fi", "\u{fb01}")
+    :loose_accent => name.replace("ó", "o\u{301}")
+  }
+}
+
+test "no disguise gets a name into the book twice, but a visible difference does" (
+  disguises: (Disguise, Disguise, Disguise),
+) {
+  var db = State {}, tx = saved_state.fake_tx("ines", Moment.epoch(), Role.engineer.rank)
+  _ = add(edit db, edit tx, Details { name: "Telón fijo", description: "" })
+  twin = Details {
+    name: disguises.0.over(disguises.1.over(disguises.2.over("Telón fijo"))),
+    description: "",
+  }
+
+  other = Details { ..twin, name: "{twin.name} 2" }
+  id = add(edit db, edit tx, other)
+  expect add(edit db, edit tx, twin) fails calls.CallError { kind: :invalid, .. }
+  expect describe(edit db, edit tx, id, Edit.of(other, twin)) fails calls.CallError {
+    kind: :invalid,
+    ..,
+  }
 }
 
 test "only an engineer can add equipment" with scenarios, test_tabs {
