@@ -47,6 +47,6 @@ The record:
 - A night's record runs from its first reading to its last, and goes by the ticks and limits of each minute. The evening's first wait counts as closed time, but not as a closure.
 - Any operator can correct any reading, however old, by saying what was wrong. The verdict and the record then go by the correction. A reading's time can't be corrected, so one with the wrong time is logged again and *struck out*, which is correcting it to a blank. A blank one can be struck out too.
 - A reading that the server's clock has been set back past closes the dome, and the banner names it. That lasts until it's struck out, or until the clock catches up with nothing logged meanwhile, or after that until a gap in the readings. The nights' record doesn't show such a closure.
-- Equipment is retired and never deleted. No two pieces have names that look alike.
+- Equipment is retired and never deleted. A name is refused if it differs from another only in case, spacing, ligatures or invisible characters. Similar letters, such as a Latin and a Cyrillic o, count as different.
 - Someone who stops being an engineer can't change their equipment. Its limits still apply, and an admin can hand it over.
 - A screen that has heard nothing new from the server for 20 seconds withdraws its verdict, until it does. So does what a trial says "right now".

@@ -47,7 +47,7 @@ All of it takes Stet's store to work as its authors say.
 ## What's checked as it runs
 
 - A reopening limit is below its closing limit, and each level and wait is in range.
-- No two pieces of equipment have names that look alike.
+- No two pieces of equipment have names that differ only in case, or in spaces at their ends.
 - Only an admin sets someone else's name.
 - A new release doesn't start on saved rows in which equipment is both retired and ticked. The other rules about changes aren't checked on older rows.
 
@@ -56,6 +56,7 @@ All of it takes Stet's store to work as its authors say.
 - That a reading, correction, tick or revision is saved as it was typed in.
 - The nights' record and the trials' replays: each minute's verdict, open and closed time, closures and peaks.
 - That the dome stays closed once a clock that was set back has caught up, if readings were logged meanwhile.
+- That a name is refused if only its spacing or invisible characters are new.
 - The stories of what closed the dome, the order of the limits, their authors' names, and Chile's clock.
 - Everything on the screens, including the loss of the verdict when the server is out of reach.
 - Who may read what, who may receive equipment, and accounts.

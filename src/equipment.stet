@@ -72,7 +72,16 @@ export mutation set_retired(edit db: State, edit tx: Tx, id: Text, is_retired: B
 
 // Operators tick equipment by its name, so no two names may look alike.
 fn check_name_is_free(db: State, name: Str, own_id: Str) {
-  if db.equipment.find(it => it.name, unicode.name_key(name)) is some((id, _)) and id != own_id {
-    fail calls.invalid("The book already has equipment with that name.", field: "name")
+  wanted = as_it_looks(name)
+  for row in db.equipment.all() {
+    if row.key() != own_id and as_it_looks(row.value().name) == wanted {
+      fail calls.invalid("The book already has equipment with that name.", field: "name")
+    }
   }
+}
+
+// A browser draws any run of spaces as one, and some characters not at all.
+fn as_it_looks(name: Str) -> Text {
+  drawn = unicode.nfkc(unicode.split_where(name, unicode.is_default_ignorable).join(""))
+  unicode.name_key(unicode.words(drawn).join(" "))
 }
