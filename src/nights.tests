@@ -1,4 +1,4 @@
-import test_tabs { BrowserTab, css }
+import test_tabs { BrowserTab, css, role }
 import server/scenarios { wait }
 import ../share/verdict { Verdict }
 import ./board { Observatory, observatory }
@@ -158,6 +158,15 @@ test "a night's screen draws each reading where it belongs" with scenarios, test
 
     tab.visit("/nights/2027-03-01")
     expect tab.texts(css(".stats dd")) == ["40 min", "20 min", "0", "3"]
+  })
+}
+
+test "the keyboard can find out when the dome closed and reopened" with scenarios, test_tabs {
+  play(() => {
+    tab = two_nights().ines.open_tab("/nights/2027-02-28")
+    tab.press_in("Sign out", "tab")
+    wait(1s)
+    expect tab.texts(role(:tooltip)) == [sunday_strip]
   })
 }
 
