@@ -170,6 +170,26 @@ test "the keyboard can find out when the dome closed and reopened" with scenario
   })
 }
 
+// A chart's points are let off, since the log has each of them.
+test "no screen has a tooltip that only a mouse can get at" with scenarios, test_tabs {
+  play(() => {
+    Observatory { marta, dome, .. } = two_nights()
+    tab = marta.open_tab("/account")
+    for address in [
+      "/",
+      "/nights",
+      "/nights/2027-02-28",
+      "/book",
+      "/book/{dome}",
+      "/book/{dome}/wind",
+    ] {
+      tab.visit(address)
+      expect tab.count(css("[data-tip]:not(button, [tabindex], [tabindex][data-tip] *, .chart *)"))
+        == 0
+    }
+  })
+}
+
 test "tonight's chart has the strictest limits, and no line across a missing reading"
     with scenarios, test_tabs {
   play(() => {
