@@ -47,7 +47,9 @@ fn describe(span: Span) -> Text {
 }
 
 pub view Strip(spans: List<Span>, axis: Axis) {
-  <div class="strip" role="img" aria-label={spans.map(describe).join(", ")}>
+  live summary = spans.map(describe).join(", ")
+
+  <div class="strip" role="img" tabindex="0" aria-label={@summary} data-tip={@summary}>
     for span in spans key span.start {
       <span
         class="phase-{span.phase.name}"
