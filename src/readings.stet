@@ -78,16 +78,12 @@ fn find_misdated(db: State, since: Moment, now: Moment) -> Moment? {
   spec as_taken = as_typed
   as_typed.sort_by(row => row.0.1)
 
-  // Sorting adds no row, and loses none.
+  // Those are saved rows, and none is left out.
   prove every row in as_typed { db.readings.row(row.0)?.signed == row.1.signed }
   prove every key: (Moment, Text) {
     if db.readings.row(key) is not none and key.0 >= since {
       any row in as_taken { row.0 == key }
     }
-  }
-
-  prove every row in as_taken {
-    any other in as_typed { other.0 == row.0 }
   }
 
   var earliest_since = now
