@@ -9,6 +9,10 @@ The brief leaves these open. Until the owner says otherwise, the app does what f
 - **Does reopening need one more reading when the wait ends?** No, as long as the last one is still good.
 - **What does a revised limit do to a closure that's under way?** It applies at once, to the readings already taken too. So its engineer can begin or end a closure by revising it.
 - **What if the server's clock is set back?** If it goes back past a reading, the dome is closed, as "Other rules" says. The app can't tell how far it went, though. So if nothing is logged while the clock catches up, or it never passed a reading, the last one is taken to be newer than it is, by the size of the step.
+- **Should ticked equipment with no limits hold the dome?** It doesn't. Its box is flagged, but the banner says "Clear to open" if the other equipment's limits are met. The alternative is no verdict until its engineer sets one.
+- **May a wait be up to 59 seconds short?** Yes, since readings are timed to the minute. A wait of 20 minutes from 06:00:57 ends at 06:20:00. The alternative adds a minute to every wait.
+- **Which of two readings in the same minute is the later?** The one that's typed in last, even if it's typed in late. So a calm one begins a wait in the minute of a gust. The alternative is that the worse one stands.
+- **Is an admin trusted with other people's limits?** Yes. One can invite a second account of their own, even under its engineer's name, and hand equipment to it, and the book doesn't list handovers. The alternative is to list them, and to need a second person's consent.
 
 ## Rules that must always hold
 Closing and reopening:
@@ -37,7 +41,6 @@ The record:
 - Times are mainland Chile's, and readings are timed to the minute. A night runs from noon to noon, and has its evening's date.
 - There's one dome, so everyone shares the ticks. They stay as they are from one night to the next.
 - When no limit applies, the app gives no verdict. It doesn't say that the dome may open.
-- Ticked equipment with no limits is flagged, but doesn't hold the dome.
 - Equipment has at most one limit for wind and one for humidity, and each needs a reason.
 - A reading can be typed in up to 12 hours late, and counts from when it was taken. In the hour that repeats when the clocks go back, a typed time means the later one that has passed.
 - A reading with both levels blank needs a note.

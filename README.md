@@ -57,7 +57,7 @@ All of it takes Stet's store to work as its authors say.
 - The nights' record and the trials' replays: each minute's verdict, open and closed time, closures and peaks.
 - That the dome stays closed once a clock that was set back has caught up, if readings were logged meanwhile.
 - That a name is refused if only its spacing or invisible characters are new.
-- The stories of what closed the dome, the order of the limits, their authors' names, and Chile's clock.
+- The stories of what closed the dome, the order of the limits, their equipment's and authors' names, the latest reading and the ticks as they're shown, and Chile's clock.
 - Everything on the screens, including the loss of the verdict when the server is out of reach.
 - Who may read what, who may receive equipment, and accounts.
 - That people's proper changes are accepted, and what happens after lost replies, races and crashes. Each race is tried in only a few orders.
