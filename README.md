@@ -30,7 +30,7 @@ For the verdict that the server gives, from the saved rows (src/board.stet and s
 - It takes every limit of every ticked piece of equipment, and no others. Each is the newest revision, with that revision's reason.
 - Each is judged as above, by its own measure of the whole log, in order of time and as last corrected. The one exception is when the log shows that the server's clock was set back, and each may then count as having no reading. The older readings that the server skips can't change the answer (src/readings_proofs.stet). That also holds for what a trial says "right now".
 - It never says "Clear to open" while a ticked piece's latest reading is dangerous, blank, overdue or absent, or sooner than its wait after a dangerous or blank one.
-- It neither says that nor counts down to it while a reading is dated after the server's clock, unless an operator has corrected that one to a blank.
+- While a reading is dated after the server's clock, the dome is neither clear nor counting down a wait, and nor is a trial's "right now". That leaves out a reading that an operator has corrected to a blank.
 - The banner keeps its promise. If readings keep coming on time and below its levels, the clock isn't set back, and no tick, limit or earlier reading changes, the dome is clear at its time and no sooner. Where it asks for a reading, the first has to come in that minute.
 - Those levels are no lower than they have to be. A reading at one of them, in that minute, would be too high for some limit.
 

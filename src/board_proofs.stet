@@ -212,6 +212,7 @@ pub proof fn open_at_the_promised_time_and_no_sooner(
     names(promised.applied, row.equipment_id, row.in_force.measure)
   }
 
+  prove every row in outcome.applied { row.status is :clear or outcome.now < promised.soonest }
   prove every row in promised.applied {
     outcome.verdict is not :open or outcome.now >= row.soonest
   } by {

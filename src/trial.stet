@@ -70,6 +70,8 @@ export query right_now(db: State, exact_time: Now, measure: Measure, tried: Limi
         or (result.status is :missing and readings.clock_went_back(db, minute)))
   }
 
+  claim succeeds and (result.status is :missing or readings.has_none_after(db, minute))
+
   now = site_time.minute_of(exact_time)
   Evidence { log, misdated } = readings.evidence(db, now)
   if misdated is none {
