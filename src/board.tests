@@ -66,6 +66,18 @@ test "a blank closes the dome only if a limit needs that measure" with scenarios
   })
 }
 
+test "a closure for humidity doesn't make the wind wait for its reopening limit" with scenarios {
+  play(() => {
+    Observatory { marta, ines, dome, .. } = observatory()
+    set_limit(ines, dome, :humidity, worded(85, 80, 10))
+    log_reading(marta, 5, 50, at: "05:15")
+    log_reading(marta, 14, 90, at: "05:40")
+    expect said_to(marta) == "too high"
+    log_reading(marta, 14, 50, at: "05:50")
+    expect said_to(marta) == "open"
+  })
+}
+
 test "a reading that's typed in late counts from when it was taken" with scenarios {
   play(() => {
     marta = observatory().marta
