@@ -31,6 +31,13 @@ pub fn observatory() -> Observatory {
   Observatory { marta, ines, tomas, dome, mirror }
 }
 
+// The same, at 22:00 on 1 March.
+pub fn observatory_at_ten() -> Observatory {
+  site = observatory()
+  wait(16h)
+  site
+}
+
 fn said_to(reader: TestClient) -> Text {
   match reader.send(Server.board.current()).verdict {
     :open => "open"

@@ -2,7 +2,7 @@ import tasks
 import test_tabs { css }
 import server/scenarios { TestClient, wait }
 import ../share/weather { Level }
-import ./board { observatory }
+import ./board { banner, observatory, observatory_at_ten, type_reading }
 import ./nights
 import ./main { play }
 import ./people { invited, operator }
@@ -143,5 +143,42 @@ test "a reading is logged once, even if the server crashes or its disk fails" wi
     _ = simulate(() => same_call.post_call(gust))
     same_call.send(gust)
     expect tonights_log(marta).size == 1
+  })
+}
+
+// ## A minute that already has a reading
+
+test "a calm reading that's typed in late can't join a gust's minute" with scenarios, test_tabs {
+  play(() => {
+    marta = observatory_at_ten().marta
+    log_reading(marta, 20, 50)
+    wait(25m)
+    tab = marta.open_tab("/")
+    tab.type("Time, if not now", "22:00")
+    type_reading(tab, "11", "50")
+    expect banner(tab) == [
+      "Closed by the weather",
+      "It needs a reading with wind below 12 m/s.",
+      "If that came now and conditions held, it could open at 22:45.",
+    ]
+    expect tab.has_text(css("#reading form"), "22:00 already has a reading: 20 m/s and 50%.")
+    expect ["Wind", "Humidity", "Time, if not now"].map(it => tab.value(it))
+      == ["11", "50", "22:00"]
+    expect tonights_log(marta).size == 1
+
+    tab.type("Time, if not now", "22:10")
+    tab.click("Log reading")
+    expect banner(tab)[0] == "Closed until 22:30"
+    expect not tab.has_text(css("#reading form"), "22:00")
+  })
+}
+
+test "readings in the present minute are all kept, in the order typed" with scenarios, test_tabs {
+  play(() => {
+    marta = observatory_at_ten().marta
+    log_reading(marta, 20, 50)
+    log_reading(marta, 11, 50, at: each("22:00", ""))
+    expect tonights_log(marta).filter_map(it => it.current.conditions.wind) == [20, 11]
+    expect banner(marta.open_tab("/"))[0] == "Closed until 22:20"
   })
 }
