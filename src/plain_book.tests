@@ -27,6 +27,10 @@ pub fn PlainBook.is_in_use(self, piece: Piece, minute: Int) -> Bool {
   @ticks.last_where(it => it.piece == piece and it.minute <= minute)?.is_in_use else false
 }
 
+pub fn PlainBook.accepts_reading(self, minute: Int, typed_in: Int) -> Bool {
+  minute == typed_in or @readings.all(it => it.minute != minute)
+}
+
 pub fn PlainBook.limit_of(self, piece: Piece, measure: Measure, minute: Int) -> PlainLimit? {
   newest = try @revisions.last_where(
     it => it.piece == piece and it.measure == measure and it.minute <= minute

@@ -146,6 +146,15 @@ pub State is saved_state.Stored {
     kept_is_on_minute = tx.keeps_rule("a reading is timed to the minute", is_on_minute)
     proved require kept_is_on_minute
 
+    // A minute's readings count in the order typed, which says nothing of when a late one was
+    // taken.
+    late_is_alone = readings.all_changes(before.readings, (key, _, _) => {
+      key.0 == minute_of(tx.now) or readings.count_under(key.0) == 1
+    })
+
+    kept_late_is_alone = tx.keeps_rule("a late reading has its minute to itself", late_is_alone)
+    proved require kept_late_is_alone
+
     only_grows = revisions.all_old_rows(before.revisions, _ => false)
       and ticks.all_old_rows(before.ticks, _ => false)
       and readings.all_old_rows(before.readings, _ => false)

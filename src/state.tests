@@ -79,6 +79,14 @@ test "a reading is timed to the minute" {
   expect not is_allowed("marta", db => db.readings.put((now - 59s, "2"), calm(signed_by("marta"))))
 }
 
+test "a late reading has its minute to itself" {
+  (at, reading) = (now - each(0m, 1m, 1h), calm(signed_by("marta")))
+  expect is_allowed("marta", db => db.readings.put((at, "2"), reading)) == (at != now - 1h)
+  expect is_allowed("marta", db => {
+    for id in ["2", "3"] { db.readings.put((at, id), reading) }
+  }) == (at == now)
+}
+
 test "a reading can't be changed, erased or forged" {
   expect not is_allowed("marta", db => db.readings.put((now - 1h, "1"), calm(signed_by("marta"))))
   expect not is_allowed("marta", db => db.readings.remove((now - 1h, "1")))

@@ -81,7 +81,19 @@ pub fn Story.log(edit self, conditions: Conditions, minutes_ago: Int = 0) {
   shown = TimeOfDay { hour: (10 + minute / 60) % 24, minute: minute % 60, second: 0, ms: 0 }
   taken_at = if minutes_ago > 0 { some(shown) } else { none }
   var tx = @next_tx(:operator)
-  readings.log(edit @db, edit tx, conditions, "As read.", taken_at)
+  if @model.accepts_reading(minute, @minute) {
+    readings.log(edit @db, edit tx, conditions, "As read.", taken_at)
+  } else {
+    expect readings.log(edit @db, edit tx, conditions, "As read.", taken_at) fails CallError(e)
+      and e.code == "minute_taken"
+    expect @db.readings.size() == @model.readings.size
+    if @rng.chance(0.5) { return }
+
+    // An earlier release saved such readings, and they still count.
+    saved = Reading { conditions, note: "As read.", signed: state.signature(tx) }
+    @db.readings.insert((moment(minute), tx.new_id()), saved)
+  }
+
   @model.readings.push(PlainReading { minute, conditions })
 }
 
