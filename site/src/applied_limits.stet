@@ -1,9 +1,9 @@
 // The limits that apply now, each with what it's waiting for and its author's reason.
 import ../../share/site_time { clock, night_of }
 import ../../share/weather { Measure, Sample, shelf_life }
+import ../../share/words
 import ../../src/board { Applied, Board }
 import ./parts { MeasureIcon, Quote }
-import ./words
 
 pub view AppliedLimits(current: Board) {
   live holding = current.applied.filter(it => it.status is not :clear)

@@ -5,11 +5,11 @@ import router
 import extra/data_table
 import widgets/dialog
 import ../../share/weather { Level, Limit, Measure }
+import ../../share/words
 import ../../src/account
 import ../../src/equipment { Entry }
 import ./layout { Field, Shell }
 import ./parts { FormButtons }
-import ./words
 
 view BookScreen() at "/book" in Shell {
   live me = await Server.account.me()

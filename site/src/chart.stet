@@ -2,9 +2,9 @@
 // drawing can stretch while its text doesn't.
 import ../../share/site_time { clock }
 import ../../share/weather { Level, Limit, Measure, Sample, shelf_life }
+import ../../share/words
 import ./parts { MeasureIcon }
 import ./timeline { Axis }
-import ./words
 
 // The levels at the bottom and the top of a chart, in tenths.
 data Scale { low: Int, high: Int }

@@ -1,8 +1,8 @@
 // Where an operator ticks the equipment that's in use.
 import widgets/dialog
+import ../../share/words
 import ../../src/board { Board, Choice }
 import ../../src/ticks
-import ./words
 
 pub view EquipmentPanel(current: Board, may_tick: Bool) {
   <section id="in-use" class="card stack">

@@ -4,12 +4,12 @@ import icons { Icon }
 import widgets/dialog
 import ../../share/site_time
 import ../../share/weather { Measure }
+import ../../share/words
 import ../../src/equipment { Entry }
 import ../../src/limits { Change, InForce }
 import ./equipment_actions { EquipmentActions }
 import ./layout { Shell }
 import ./parts { FormButtons, MeasureIcon, Quote }
-import ./words
 
 view EquipmentScreen(id: Text) at "/book/{id}" in Shell {
   live entry = await Server.equipment.one(id)

@@ -4,6 +4,7 @@ import router
 import widgets/toasts
 import ../../share/site_time
 import ../../share/weather { Limit, Measure }
+import ../../share/words
 import ../../src/equipment
 import ../../src/limits { Wording }
 import ../../src/trial { NightCount }
@@ -11,7 +12,6 @@ import ./contact { keeping_contact }
 import ./layout { Shell }
 import ./parts { NumberField }
 import ./trial_results { TrialResults }
-import ./words
 
 view LimitScreen(id: Text, measure: Measure) at "/book/{id}/{measure}" in Shell {
   live entry = await Server.equipment.one(id)

@@ -1,13 +1,13 @@
 // The record of one night.
 import time { Date }
 import ../../share/site_time
+import ../../share/words
 import ../../src/account
 import ../../src/nights
 import ../../src/ticks { Ticked }
 import ./layout { Shell }
 import ./night_charts { NightCharts }
 import ./reading_log { ReadingLog }
-import ./words
 
 view NightScreen(date: Date) at "/nights/{date}" in Shell {
   live me = await Server.account.me()

@@ -5,10 +5,10 @@ import time { Date }
 import extra/data_table
 import ../../share/site_time
 import ../../share/weather { Conditions, Level }
+import ../../share/words
 import ../../src/nights { Summary }
 import ./layout { Shell }
 import ./timeline { Axis, Legend, Strip }
-import ./words
 
 view NightsScreen(before: Date? = none) at "/nights" in Shell {
   live page = await Server.nights.list(before)

@@ -7,10 +7,10 @@ import widgets/dialog
 import ../../share/logged { Logged, Version }
 import ../../share/site_time { clock, day_and_clock, minute_of }
 import ../../share/weather { Level, Measure }
+import ../../share/words
 import ../../src/readings
 import ./layout { Field }
 import ./parts { FormButtons, NumberField }
-import ./words
 
 // What the columns sort by. `position` is the reading's place in the log, which is in order of
 // time.

@@ -3,10 +3,10 @@ import widgets/toasts
 import ../../share/logged { Logged }
 import ../../share/site_time { clock }
 import ../../share/weather { Measure, shelf_life }
+import ../../share/words
 import ../../src/readings
 import ./layout { Field }
 import ./parts { NumberField }
-import ./words
 
 const warning_time = 5m
 

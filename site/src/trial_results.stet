@@ -2,12 +2,12 @@
 import time { Date }
 import ../../share/site_time
 import ../../share/weather { Limit, Measure }
+import ../../share/words
 import ../../src/nights
 import ../../src/trial { Comparison, NightCount, Trial }
 import ./chart { Chart }
 import ./timeline { Axis, Hours, Legend, Strip }
 import ./trial_table { TrialTable }
-import ./words
 
 pub view TrialResults(equipment_id: Text, measure: Measure, tried: Limit, count: NightCount) {
   live answer = Server.trial.run(equipment_id, measure, tried, count)

@@ -3,8 +3,8 @@ import fields
 import time { Date }
 import extra/data_table
 import ../../share/site_time
+import ../../share/words
 import ../../src/trial { Comparison }
-import ./words
 
 data Row { night: Date, published: Duration, tried: Duration, gain: Duration }
 Row is fields.Fields

@@ -1,9 +1,9 @@
 // The verdict, large enough to read from across the control room.
 import ../../share/site_time { clock, day_and_clock, night_of }
 import ../../share/verdict { Verdict }
+import ../../share/words
 import ../../src/board { Board, Ceiling }
 import ./dome_picture { DomePicture }
-import ./words
 
 pub view VerdictBanner(current: Board) {
   <Banner

@@ -1,5 +1,5 @@
-// How the page writes levels, lengths of time and limits.
-import ../../share/weather { Conditions, Limit, Measure, Tenths }
+// How the book writes levels, lengths of time and limits.
+import ./weather { Conditions, Limit, Measure, Tenths }
 
 pub fn number(level: Tenths) -> Text { level.text().without_trailing_zeros() }
 
