@@ -26,6 +26,7 @@ The record:
 - No reading, correction, tick or revision of a limit is ever changed or erased, or put in someone else's name.
 - Equipment never changes its engineer without a record of who did it and when, and no such record is ever changed or erased.
 - No reading is dated in the future.
+- A reading typed in late never joins a minute that already has one.
 - Trying a limit changes nothing.
 
 ## Other rules
@@ -42,6 +43,7 @@ The record:
 - Ticked equipment with no limits doesn't hold the dome. Whenever the banner says clear, waiting, too high or missing, it names every such piece, and says that the verdict doesn't cover it. That includes one whose last limit was withdrawn, and not one with a single limit.
 - Equipment has at most one limit for wind and one for humidity, and each needs a reason.
 - A reading can be typed in up to 12 hours late, and counts from when it was taken. In the hour that repeats when the clocks go back, a typed time means the later one that has passed.
+- A reading for a past minute that has one is refused, even if that one is blank or struck out. What was typed stays in the form. The message gives the minute's reading as last corrected, and links to its correction. If there are several, it gives them all, and links to their night's log.
 - A reading with both levels blank needs a note.
 - Equipment that's ticked during the night is judged by the earlier readings too.
 - A blank level closes the dome only if some limit that applies is about that measure.

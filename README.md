@@ -6,7 +6,9 @@ An observatory's weather limits, combined into one answer: may the dome open, an
 - **The book** has each equipment's limits and their revisions. An engineer sees what a revised limit would have done on past nights as they type it, and then publishes it.
 - **Nights** is the record: charts, closures, readings and their corrections.
 
-It only advises. It isn't connected to the dome or the weather mast, and it sounds no alarm. NOTES.md has its rules, and the questions that are still open.
+It only advises. It isn't connected to the dome or the weather mast, and it sounds no alarm. NOTES.md has its rules.
+
+Readings are timed to the minute, so the book can't tell which of two in one minute was taken first. It refuses a reading for a past minute that already has one, and the operator can correct that one instead. Several in the present minute are accepted, and count in the order typed, so type them in the order taken: a calm one after a gust begins a wait in the gust's minute. Pairs that an earlier release saved count in that order too, even if one was typed in late.
 
 ## Starting it
 
@@ -40,6 +42,7 @@ For every change that the server can make (src/state.stet):
 - Only an equipment's own engineer changes its limits or its details. An admin can only hand it to someone else.
 - Only engineers and admins add equipment. Only operators and admins tick it, and log or correct readings.
 - No revision, tick, reading or correction is changed or erased, and each has its true author and time of entry. No reading is dated in the future, and each is timed to the minute.
+- A reading that's typed in late never joins a minute that already has one.
 - Equipment is never both retired and ticked.
 
 All of it takes Stet's store to work as its authors say.

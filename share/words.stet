@@ -11,6 +11,10 @@ pub fn reading(measure: Measure, conditions: Conditions) -> Text {
   if conditions.level(measure) is some(level) { amount(measure, level) } else { "Blank" }
 }
 
+pub fn levels(conditions: Conditions) -> Text {
+  Measure.all.map(measure => reading(measure, conditions)).join(" and ")
+}
+
 pub fn length(time: Duration) -> Text {
   (hours, minutes) = (time / 1h, time / 1m % 60)
   if hours == 0 { return "{minutes} min" }

@@ -37,7 +37,7 @@ const all_but_reading = """
   /_calls/* except /_calls/session /_calls/sign_out /_calls/account/* /_calls/reset/*
   /_calls/equipment/list /_calls/equipment/one /_calls/limits/history /_calls/board/current
   /_calls/nights/list /_calls/nights/one /_calls/nights/tonight /_calls/trial/run
-  /_calls/trial/right_now /_calls/ticks/during
+  /_calls/trial/right_now /_calls/ticks/during /_calls/readings/timed
   """
 
 // This is called twice, on one server.
@@ -54,7 +54,7 @@ fn set_up_users(name: Str) -> Customer {
   set_limit(engineer, dome, :wind, worded(15, 12, 20))
   set_limit(engineer, dome, :humidity, worded(85, 80, 30))
   withdraw_limit(engineer, dome, :humidity)
-  log_reading(operator, 5, at: "05:50")
+  log_reading(operator, 5)
   Customer {
     people: [copy engineer, copy operator, copy observer],
     staff: [admin],

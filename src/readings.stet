@@ -1,15 +1,18 @@
 // The log of wind and humidity readings.
 part readings_proofs
 
-import calls { Seen }
+import calls { CallError, Seen }
 import time { TimeOfDay }
-import server/backend { Tx }
+import server/backend { Now, Tx }
 import ../share/logged { Logged, Version }
 import ../share/site_time
 import ../share/weather { Conditions, shelf_life }
+import ../share/words
 import ./access
 import ./account
-import ./state { Reading, Remark, State }
+import ./state { Reading, State }
+
+pub type Remark = state.Remark
 
 fn as_logged(db: State, key: (Moment, Text), saved: Reading) -> Logged {
   claim shows(db, result, (key, saved))
@@ -141,7 +144,32 @@ export mutation log(
     site_time.minute_of(tx.now)
   }
 
+  // Nobody could tell which of the two was taken first.
+  is_late = at != site_time.minute_of(tx.now)
+  if is_late and db.readings.count_under(at) > 0 { fail minute_taken(db, at) }
   db.readings.insert((at, tx.new_id()), Reading { conditions, note, signed: state.signature(tx) })
+}
+
+// What the log already has for a time that an operator has typed.
+export query timed(db: State, now: Now, taken_at: TimeOfDay) -> List<Logged> {
+  in_minute(db, last_time_it_was(taken_at, now))
+}
+
+fn in_minute(db: State, at: Moment) -> List<Logged> {
+  db.readings.all().under(at).map(row => as_logged(db, row.key(), row.value()))
+}
+
+fn minute_taken(db: State, at: Moment) -> CallError {
+  quotes = in_minute(db, at).map(quote)
+  count = if quotes.size == 1 { "a reading" } else { "{quotes.size} readings" }
+  message = "{site_time.clock(at)} already has {count}: {quotes.join(", then ")}."
+  calls.invalid(message).with_code("minute_taken")
+}
+
+fn quote(reading: Logged) -> Text {
+  if reading.is_struck_out() { return "one that was struck out" }
+  conditions = reading.current.conditions
+  if conditions.are_blank() { "a blank one" } else { words.levels(conditions) }
 }
 
 // A reading keeps its time, and can't be removed. One that should never have been logged is made

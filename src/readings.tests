@@ -42,6 +42,16 @@ test "a reading can't be dated in the future, or over 12 hours ago" with scenari
   })
 }
 
+test "a time that's out of range is refused at its field" with scenarios, test_tabs {
+  play(() => {
+    tab = operator("Marta").open_tab("/")
+    tab.type("Time, if not now", "06:30")
+    type_reading(tab, "5", "40")
+    expect tab.texts(css(".field-error"))
+      == ["Enter a time in the last 12 hours. It's 06:00 at the observatory."]
+  })
+}
+
 test "an empty reading needs a note" with scenarios {
   play(() => {
     marta = operator("Marta")
@@ -107,6 +117,8 @@ test "only an operator can correct a reading" with scenarios, test_tabs {
     site = observatory()
     log_reading(site.marta, 20)
     expect not site.ines.open_tab("/nights/2027-02-28").is_visible("Correct the 06:00 reading")
+    linked = site.ines.open_tab("/nights/2027-02-28?correcting={tonights_log(site.ines)[0].id}")
+    expect linked.is_visible("20 m/s") and not linked.is_visible("Save correction")
     expect site.ines.send(correction(tonights_log(site.ines)[0], 2)) fails e
       and e.kind is :forbidden
   })
@@ -128,6 +140,7 @@ test "a reading is logged once, whatever the network does" with scenarios, test_
     marta = operator("Marta")
     tab = marta.open_tab("/")
     tab.type("Wind", "7")
+    tab.type("Time, if not now", each("", "05:50"))
     tab.set_network(each(:lost_request(1), :lost_reply(1), :repeat(5s)))
     tab.click("Log reading")
     wait(45s)
@@ -180,5 +193,76 @@ test "readings in the present minute are all kept, in the order typed" with scen
     log_reading(marta, 11, 50, at: each("22:00", ""))
     expect tonights_log(marta).filter_map(it => it.current.conditions.wind) == [20, 11]
     expect banner(marta.open_tab("/"))[0] == "Closed until 22:20"
+  })
+}
+
+test "the refusal leads to that reading's correction" with scenarios, test_tabs {
+  play(() => {
+    marta = observatory_at_ten().marta
+    log_reading(marta, 5, 50)
+    wait(15m)
+    log_reading(marta, 5, 50)
+    wait(10m)
+    tab = marta.open_tab("/")
+    tab.type("Time, if not now", "22:15")
+    type_reading(tab, "20", "50")
+    tab.click("Correct the 22:15 reading")
+    expect tab.is_visible("Correct the reading at 22:15")
+    tab.type("Correct wind", "20")
+    tab.type("What was wrong", "It missed a gust.")
+    tab.click("Save correction")
+    expect tab.address() == "/nights/2027-03-01" and tab.count(css("dialog")) == 0
+    expect tab.texts(css("td:nth-child(2)")) == ["20 m/s", "5 m/s"]
+    expect tab.texts(css(".provenance .badge")) == ["Corrected 1 Mar 2027, 22:25"]
+    tab.click("Tonight")
+    expect banner(tab)[0] == "Closed by the weather"
+  })
+}
+
+test "the refusal leads to each reading of a pair, even in last night's log"
+    with scenarios, test_tabs {
+  play(() => {
+    marta = operator("Marta")
+    log_reading(marta, 20, 50)
+    log_reading(marta, 11.5, none)
+    wait(7h)
+    tab = marta.open_tab("/")
+    tab.type("Time, if not now", "06:00")
+    type_reading(tab, "5", "50")
+    expect tab.has_text(
+      css("#reading form"),
+      "06:00 already has 2 readings: 20 m/s and 50%, then 11.5 m/s and Blank.",
+    )
+    (levels, wind): (Str, Str) = each(("20 m/s and 50%", "20.0"), ("11.5 m/s and Blank", "11.5"))
+    tab.click("Correct the 06:00 reading of {levels}")
+    expect tab.is_visible("The night of Sunday 28 February 2027")
+    expect tab.value("Correct wind") == wind
+  })
+}
+
+test "a blank, corrected or struck-out reading keeps its minute too" with scenarios {
+  play(() => {
+    marta = operator("Marta")
+    log_reading(marta, none, none, at: "05:59", note: "The mast has lost power.")
+    expect log_reading(marta, 5, at: "05:59") fails e
+      and e.message == "05:59 already has a reading: a blank one."
+    marta.send(correction(tonights_log(marta)[0], 20))
+    expect log_reading(marta, 5, at: "05:59") fails e
+      and e.message == "05:59 already has a reading: 20 m/s and 40%."
+    blank = Conditions { wind: none, humidity: none }
+    marta.send(Server.readings.correct(Seen.of(tonights_log(marta)[0]), blank, "The wrong time."))
+    expect log_reading(marta, 5, at: "05:59") fails e
+      and e.message == "05:59 already has a reading: one that was struck out."
+    expect tonights_log(marta).size == 1
+  })
+}
+
+test "of two late readings for one minute at once, only one is logged" with scenarios {
+  play(() => {
+    on_duty = [operator("Marta"), operator("Pablo")]
+    late = Server.readings.log(Conditions { wind: 5, humidity: 40 }, "", TimeOfDay.parse("05:50"))
+    replies = tasks.map(on_duty, client => client.post_call(late))
+    expect replies.count(it => it.contains("minute_taken")) == 1
+    expect tonights_log(on_duty[0]).size == 1
   })
 }

@@ -9,7 +9,7 @@ import ./layout { Shell }
 import ./night_charts { NightCharts }
 import ./reading_log { ReadingLog }
 
-view NightScreen(date: Date) at "/nights/{date}" in Shell {
+view NightScreen(date: Date, edit correcting: Text? = none) at "/nights/{date}" in Shell {
   live me = await Server.account.me()
   live night = await Server.nights.one(date)
   live changes = await Server.ticks.during(date)
@@ -28,7 +28,7 @@ view NightScreen(date: Date) at "/nights/{date}" in Shell {
     <NightCharts night={@night} limits={@night.stints.map(it => (it.measure, it.limit))}/>
     <section>
       <h2>"Readings"</h2>
-      <ReadingLog log={@night.log} may_correct={@me.is_operator}/>
+      <ReadingLog log={@night.log} may_correct={@me.is_operator} correcting={edit @correcting}/>
     </section>
   }
   if not @changes.is_empty() { <EquipmentChanges changes={@changes}/> }

@@ -22,8 +22,8 @@ fn Row.new(position: Int, reading: Logged) -> Row {
   Row { id: reading.id, position, wind: conditions.wind, humidity: conditions.humidity }
 }
 
-pub view ReadingLog(log: List<Logged>, may_correct: Bool) {
-  var correcting: Text? = none
+// `correcting` is the id of the reading whose form is open.
+pub view ReadingLog(log: List<Logged>, may_correct: Bool, edit correcting: Text?) {
   live columns = [
     data_table.column("position", "Time", width: 80),
     data_table.column("wind", "Wind", width: 110),
@@ -56,7 +56,7 @@ pub view ReadingLog(log: List<Logged>, may_correct: Bool) {
     }
   </data_table.Table>
   <data_table.Footer table={@table}/>
-  if log.first_where(it => it.id == @correcting) is some(reading) {
+  if may_correct and log.first_where(it => it.id == @correcting) is some(reading) {
     <Correction reading={reading} key={reading.id} on.close={@correcting = none}/>
   }
 }
@@ -72,8 +72,7 @@ view Provenance(reading: Logged) {
       <span class="badge">"Typed in at {clock(@entered)}"</span>
     }
     for i, version in reading.replaced key i {
-      levels = Measure.all.map(measure => words.reading(measure, version.conditions))
-      <small>"Was {levels.join(" and ")} ({byline(version)})"</small>
+      <small>"Was {words.levels(version.conditions)} ({byline(version)})"</small>
     }
   </div>
 }

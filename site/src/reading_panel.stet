@@ -1,8 +1,9 @@
 // The latest reading, when the next is due, and the form that logs it.
+import time { TimeOfDay }
 import widgets/toasts
 import ../../share/logged { Logged }
-import ../../share/site_time { clock }
-import ../../share/weather { Measure, shelf_life }
+import ../../share/site_time { clock, night_of }
+import ../../share/weather { Conditions, Measure, shelf_life }
 import ../../share/words
 import ../../src/readings
 import ./layout { Field }
@@ -41,13 +42,30 @@ view Latest(reading: Logged, now: Moment) {
 }
 
 view ReadingForm() {
+  var refusal: Text? = none
+  var already_logged: List<Logged> = []
+
+  // Returns false if the minute already has a reading.
+  fn log(conditions: Conditions, note: readings.Remark, taken_at: TimeOfDay?) -> Bool {
+    await Server.readings.log(conditions, note, taken_at) catch error {
+      (some("minute_taken"), some(typed)) = (error.code, taken_at) else fail error
+      @refusal = error.message
+      @already_logged = await Server.readings.timed(typed)
+      return false
+    }
+
+    true
+  }
+
   // Numbers that came back after a reload would be old weather, so the device doesn't keep them.
   <form
     data-never-store=""
     on.submit={
-      await Server.readings.log(form)
-      form.reset()
-      toasts.show("Reading logged")
+      (@refusal, @already_logged) = (none, [])
+      if await log(form) {
+        form.reset()
+        toasts.show("Reading logged")
+      }
     }
   >
     <div class="pair">
@@ -58,9 +76,24 @@ view ReadingForm() {
       <Field label="Time, if not now" name="taken_at" placeholder="HH:MM" autocomplete="off"/>
       <Field label="Note" name="note" autocomplete="off"/>
     </div>
+    if @refusal is some(message) {
+      <MinuteTaken message={message} already_logged={@already_logged}/>
+    }
     <footer>
       <small class="muted">"A blank is never safe."</small>
       <button class="primary">"Log reading"</button>
     </footer>
   </form>
+}
+
+view MinuteTaken(message: Str, already_logged: List<Logged>) {
+  <div class="form-error stack" role="alert">
+    <span>"Not logged. {message}"</span>
+    for reading in already_logged {
+      <a href="/nights/{night_of(reading.at)}?correcting={reading.id}">
+        "Correct the {clock(reading.at)} reading"
+        if already_logged.size > 1 { " of {words.levels(reading.current.conditions)}" }
+      </a>
+    }
+  </div>
 }
