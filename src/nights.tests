@@ -1,7 +1,7 @@
 import test_tabs { BrowserTab, css, role }
 import server/scenarios { wait }
 import ../share/verdict { Verdict }
-import ./board { Observatory, observatory }
+import ./board { Observatory, observatory, observatory_at_ten }
 import ./limits { set_limit, worded }
 import ./main { play }
 import ./plain_book { moment }
@@ -167,6 +167,28 @@ test "the keyboard can find out when the dome closed and reopened" with scenario
     tab.press_in("Sign out", "tab")
     wait(1s)
     expect tab.texts(role(:tooltip)) == [sunday_strip]
+  })
+}
+
+test "a night's own page writes out when the dome closed and reopened" with scenarios, test_tabs {
+  play(() => {
+    marta = observatory_at_ten().marta
+    wait(70m)
+    for (at, wind) in [("22:00", 5), ("22:30", 20), ("22:40", 8), ("23:10", 8)] {
+      log_reading(marta, whole(wind), 50, at: at)
+    }
+
+    tab = marta.open_tab("/nights/2027-03-01")
+    tab.resize(each(1280, 390), 800)
+    stretches: List<Text> = [
+      "22:00 to 22:20 waiting",
+      "22:20 to 22:30 clear",
+      "22:30 to 22:40 too high",
+      "22:40 to 23:00 waiting",
+      "23:00 to 23:10 clear",
+    ]
+    expect stretches.all(it => tab.is_visible(it))
+    expect tab.texts(css(".stretches li")) == stretches
   })
 }
 
