@@ -1,3 +1,4 @@
+import random
 import test_tabs { BrowserTab, css, role }
 import server/scenarios { wait }
 import ../share/verdict { Verdict }
@@ -187,6 +188,37 @@ test "a night's own page writes out when the dome closed and reopened" with scen
       "22:40 to 23:00 waiting",
       "23:00 to 23:10 clear",
     ]
+    expect stretches.all(it => tab.is_visible(it))
+    expect tab.texts(css(".stretches li")) == stretches
+  })
+}
+
+table spelled(phase: replay.Phase) -> Str {
+  :open      => "clear"
+  :waiting   => "waiting"
+  :too_high  => "too high"
+  :missing   => "no reading"
+  :no_limits => "no limits"
+}
+
+test "however a night went, its page shows every stretch with nothing hovered over or focused" (
+  seed: Int,
+) with scenarios, test_tabs {
+  set_time_limit(2m)
+  play(() => {
+    Observatory { marta, dome, .. } = observatory_at_ten()
+    var rng = random.new(seed)
+    for _ in 0..=rng.below(12) {
+      tick(marta, dome, rng.chance(0.8))
+      log_reading(marta, story.levels[rng.below(story.levels.size)])
+      wait([1m, 25m, 25m, 40m][rng.below(4)])
+    }
+
+    stretches = marta.send(Server.nights.tonight()).outcome.spans.map(it => {
+      "{site_time.clock(it.start)} to {site_time.clock(it.end)} {spelled(it.phase)}"
+    })
+
+    tab = marta.open_tab("/nights/2027-03-01")
     expect stretches.all(it => tab.is_visible(it))
     expect tab.texts(css(".stretches li")) == stretches
   })
