@@ -49,6 +49,7 @@ The record:
 - A blank level closes the dome only if some limit that applies is about that measure.
 - A reading in the very minute that a wait ends is part of that wait. So for that minute the banner still names the reopening limit, even if the dome is clear to open.
 - A night's record runs from its first reading to its last, and goes by the ticks and limits of each minute. The evening's first wait counts as closed time, but not as a closure.
+- A night's own page writes out its strip's stretches, oldest first, each with its start, end and state. If the state changes in the minute of the last reading, the last stretch starts and ends in that minute.
 - Any operator can correct any reading, however old, by saying what was wrong. The verdict and the record then go by the correction. A reading's time can't be corrected, so one with the wrong time is logged again and *struck out*, which is correcting it to a blank. A blank one can be struck out too.
 - A reading that the server's clock has been set back past closes the dome, and the banner names it. That lasts until it's struck out, or until the clock catches up with nothing logged meanwhile, or after that until a gap in the readings. The nights' record doesn't show such a closure.
 - The app can't tell how far the clock was set back. So if nothing is logged while it catches up, or it never passed a reading, the last one is taken to be newer than it is, by the size of the step.

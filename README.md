@@ -4,7 +4,7 @@ An observatory's weather limits, combined into one answer: may the dome open, an
 
 - **Tonight** is where operators tick the equipment in use and log wind and humidity. It gives the verdict, the earliest reopening time, and each limit with its author's reason.
 - **The book** has each equipment's limits and their revisions. An engineer sees what a revised limit would have done on past nights as they type it, and then publishes it.
-- **Nights** is the record: charts, closures, readings and their corrections.
+- **Nights** is the record: charts, closing and reopening times, readings and their corrections.
 
 It only advises. It isn't connected to the dome or the weather mast, and it sounds no alarm. NOTES.md has its rules.
 

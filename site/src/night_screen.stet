@@ -8,6 +8,7 @@ import ../../src/ticks { Ticked }
 import ./layout { Shell }
 import ./night_charts { NightCharts }
 import ./reading_log { ReadingLog }
+import ./timeline { Stretches }
 
 view NightScreen(date: Date, edit correcting: Text? = none) at "/nights/{date}" in Shell {
   live me = await Server.account.me()
@@ -26,6 +27,10 @@ view NightScreen(date: Date, edit correcting: Text? = none) at "/nights/{date}" 
       <div><dt>"Readings"</dt><dd>"{@night.log.size}"</dd></div>
     </dl>
     <NightCharts night={@night} limits={@night.stints.map(it => (it.measure, it.limit))}/>
+    <section>
+      <h2>"Closing and reopening"</h2>
+      <Stretches spans={@night.outcome.spans}/>
+    </section>
     <section>
       <h2>"Readings"</h2>
       <ReadingLog log={@night.log} may_correct={@me.is_operator} correcting={edit @correcting}/>

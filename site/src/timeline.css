@@ -5,8 +5,9 @@
 .hours span { position: absolute; bottom: 0; translate: -50% }
 
 .legend { display: flex; flex-wrap: wrap; gap: .25rem 1rem; padding: 0; list-style: none; color: var(--muted-foreground); font-size: .8125rem }
-.legend li { display: flex; align-items: center; gap: .4rem; margin: 0 }
-.legend span { width: .85rem; height: .85rem; border-radius: 3px }
+.stretches { columns: 15rem; padding: 0; list-style: none; line-height: 1.9; font-variant-numeric: tabular-nums }
+.legend li, .stretches li { display: flex; align-items: center; gap: .4rem; margin: 0 }
+.legend span, .stretches span { width: .85rem; height: .85rem; border-radius: 3px }
 
 /* The phases differ in brightness and pattern too, for those who can't tell red from green. */
 span { print-color-adjust: exact }

@@ -61,6 +61,18 @@ pub view Strip(spans: List<Span>, axis: Axis) {
   </div>
 }
 
+// A strip in words, for those who can't get at its tooltip.
+pub view Stretches(spans: List<Span>) {
+  <ol class="stretches">
+    for span in spans key span.start {
+      <li>
+        <span class="phase-{span.phase.name}"></span>
+        "{clock(span.start)} to {clock(span.end)} {phase_title(span.phase).lower_ascii()}"
+      </li>
+    }
+  </ol>
+}
+
 pub view Hours(axis: Axis) {
   <div class="hours" aria-hidden="true">
     for hour in axis.hours() key hour {
