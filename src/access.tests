@@ -1,4 +1,5 @@
 import calls { Seen }
+import time { TimeOfDay }
 import server/access_test { Customer }
 import server/scenarios { anonymous }
 import server/two_worlds
@@ -9,6 +10,7 @@ import ./main { play }
 import ./people { invited }
 import ./readings { log_reading }
 import ./handover
+import ./nights
 
 // The book is shared, so this tests that each role is refused whatever isn't listed for it below.
 // It finds each export by itself.
@@ -29,6 +31,7 @@ test "only an admin can tell what a member's email address is" with scenarios {
       () => admin.post_call(Server.people.invite("Ann", "ann@example.com", :observer)),
       () => admin.post_call(Server.people.invite("Ann", "amy@example.com", :observer)),
     )
+    _ = bo.send(Server.readings.timed(TimeOfDay { hour: 5, minute: 50, second: 0, ms: 0 }))
   })
 }
 
@@ -54,7 +57,8 @@ fn set_up_users(name: Str) -> Customer {
   set_limit(engineer, dome, :wind, worded(15, 12, 20))
   set_limit(engineer, dome, :humidity, worded(85, 80, 30))
   withdraw_limit(engineer, dome, :humidity)
-  log_reading(operator, 5)
+  is_first = operator.send(Server.nights.tonight()).log.is_empty()
+  log_reading(operator, 5, at: if is_first { "05:50" } else { "05:51" })
   Customer {
     people: [copy engineer, copy operator, copy observer],
     staff: [admin],
