@@ -2,7 +2,7 @@
 
 An observatory's weather limits, combined into one answer: may the dome open, and if not, what has to happen first?
 
-- **Tonight** is where operators tick the equipment in use and log wind and humidity. It gives the verdict, the earliest reopening time, and each limit with its author's reason.
+- **Tonight** is where operators tick the equipment in use and log wind and humidity. It gives the verdict, the earliest reopening time, each limit with its author's reason, and any ticked equipment that no limit covers.
 - **The book** has each equipment's limits and their revisions. An engineer sees what a revised limit would have done on past nights as they type it, and then publishes it.
 - **Nights** is the record: charts, closing and reopening times, readings and their corrections.
 
@@ -30,7 +30,8 @@ For several limits, given what each allows (share/verdict.stet): the dome is cle
 
 For the verdict that the server gives, from the saved rows (src/board.stet and src/board_proofs.stet):
 - It takes every limit of every ticked piece of equipment, and no others. Each is the newest revision, with that revision's reason.
-- Each is judged as above, by its own measure of the whole log, in order of time and as last corrected. The one exception is when the log shows that the server's clock was set back, and each may then count as having no reading. The older readings that the server skips can't change the answer (src/readings_proofs.stet). That also holds for what a trial says "right now".
+- It comes with the name of every ticked piece that has no limits, and no other names. So nothing is ticked without being either judged or named. That the banner draws those names is only tested.
+- Each limit is judged as above, by its own measure of the whole log, in order of time and as last corrected. The one exception is when the log shows that the server's clock was set back, and each may then count as having no reading. The older readings that the server skips can't change the answer (src/readings_proofs.stet). That also holds for what a trial says "right now".
 - It never says "Clear to open" while a ticked piece's latest reading is dangerous, blank, overdue or absent, or sooner than its wait after a dangerous or blank one.
 - While a reading is dated after the server's clock, the dome is neither clear nor counting down a wait, and nor is a trial's "right now". That leaves out a reading that an operator has corrected to a blank.
 - The banner keeps its promise. If readings keep coming on time and below its levels, the clock isn't set back, and no tick, limit or earlier reading changes, the dome is clear at its time and no sooner. Where it asks for a reading, the first has to come in that minute.

@@ -39,6 +39,7 @@ pub data Board {
   soonest: Moment,  // when the dome could open, if every reading from now on were good
   ceilings: List<Ceiling>,
   applied: List<Applied>,  // Those that will hold the dome longest come first.
+  uncovered: List<Text>,   // the names of ticked equipment that has no limits
   choices: List<Choice>,
   latest: Logged?,
   misdated: Moment?,  // the time of a reading that the clock has been set back past
@@ -59,6 +60,7 @@ export query current(db: State, exact_time: Now) -> Board {
 
   claim succeeds and result.verdict == verdict.combine(result.applied.map(it => it.status))
   claim succeeds and result.names_the_latest_time() and result.names_the_lowest_levels()
+  claim if succeeds and db.is_valid() { are_the_uncovered(db, result.uncovered) }
 
   now = site_time.minute_of(exact_time)
   Evidence { log, misdated } = readings.evidence(db, now)
@@ -66,6 +68,10 @@ export query current(db: State, exact_time: Now) -> Board {
   var applied = apply_all(choices, log, now)
   spec unsorted = applied
   applied.sort_by(it => (it.status is :clear, now - it.soonest))
+
+  prove every choice in choices {
+    is_uncovered(db, choice.id) == (choice.is_in_use and choice.limits.is_empty())
+  }
 
   prove if db.is_valid() { has_every_limit(db, unsorted) }
   prove every row in unsorted { names(applied, row.equipment_id, row.in_force.measure) }
@@ -84,6 +90,7 @@ export query current(db: State, exact_time: Now) -> Board {
     soonest: applied.map(it => it.soonest).max() else now,
     ceilings: Measure.all.filter_map(measure => lowest_ceiling(applied, measure)),
     applied,
+    uncovered: choices.filter(it => it.is_in_use and it.limits.is_empty()).map(it => it.name),
     choices,
     latest: log.last(),
     misdated,

@@ -182,6 +182,7 @@ test "after every act, the board agrees with a plain model" (seed: Int) {
 
     expect shown.sorted_by(it => it.3) == expected.sorted_by(it => it.3)
     expect board.verdict == plain_verdict(expected.map(it => it.4))
+    expect board.uncovered == model.uncovered_at(minute).map(it => Text(it.name)).sorted()
 
     latest = model.readings.sorted_by(it => it.minute).last()
     expect board.latest.map(it => (it.at, it.current.conditions))
@@ -280,6 +281,49 @@ test "the screen names each limit that holds the dome, with its reason" with sce
     expect tab.count(css("progress[value='15'][max='45']")) == 1
     expect tab.texts(css("#reading dt, #reading dd"))
       == ["Wind at 05:50", "9 m/s", "Humidity at 05:50", "79%"]
+  })
+}
+
+test "the banner names ticked equipment for as long as it has no limits" with scenarios, test_tabs {
+  play(() => {
+    Observatory { marta, tomas, .. } = observatory_at_ten()
+    (spectrograph, _) = (add_equipment(tomas, "Spectrograph"), add_equipment(tomas, "Guider"))
+    tick(marta, spectrograph)
+    log_reading(marta, 5, 50)
+    tab = marta.open_tab("/")
+    caveat = "This verdict doesn't cover Spectrograph, which has no limits."
+    expect banner(tab)[..2] == ["Closed until 22:20", caveat]
+    tab.visit("/account")
+    wait(25m)
+    tab.visit("/")
+    expect banner(tab) == ["Clear to open", caveat, "Close it if wind reaches 15 m/s."]
+
+    set_limit(tomas, spectrograph, :humidity, worded(85, 80, 10))
+    wait(5s)
+    expect banner(tab)
+      == ["Clear to open", "Close it if wind reaches 15 m/s or humidity reaches 85%."]
+    withdraw_limit(tomas, spectrograph, :humidity)
+    wait(5s)
+    expect banner(tab) == ["Clear to open", caveat, "Close it if wind reaches 15 m/s."]
+  })
+}
+
+test "whatever the verdict, the banner names every piece that it doesn't cover"
+    with scenarios, test_tabs {
+  play(() => {
+    Observatory { marta, tomas, .. } = observatory()
+    for name in ["Spectrograph", "Guider", "Laser"] { tick(marta, add_equipment(tomas, name)) }
+    (wind, at, headline): (Level?, Str, Str) = each(
+      (some(5), "05:35", "Clear to open"),
+      (some(5), "", "Closed until 06:20"),
+      (some(20), "", "Closed by the weather"),
+      (none, "", "Closed: a reading is missing"),
+    )
+    log_reading(marta, wind, at: at)
+    expect tomas.open_tab("/").texts(css(".verdict [aria-live] > *")) == [
+      headline,
+      "This verdict doesn't cover Guider, Laser or Spectrograph, which have no limits.",
+    ]
   })
 }
 

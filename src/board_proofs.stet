@@ -82,6 +82,23 @@ spec fn Board.names_the_lowest_levels(self) -> Bool {
   are_low_enough and are_needed
 }
 
+spec fn is_uncovered(db: State, equipment_id: Str) -> Bool {
+  ticks.was_last_ticked(db, equipment_id)
+    and every measure: Measure { limits.newest_wording(db, equipment_id, measure) is none }
+}
+
+spec fn are_the_uncovered(db: State, named: [Text]) -> Bool {
+  are_all_there = every id: Text {
+    if db.equipment.row(id) is some(saved) and is_uncovered(db, id) { named.has(saved.name) }
+  }
+
+  are_all_uncovered = every name in named {
+    any id: Text { db.equipment.row(id)?.name == name and is_uncovered(db, id) }
+  }
+
+  are_all_there and are_all_uncovered
+}
+
 // ## The verdict
 
 // Every saved book is valid, by `State.invariants`.
@@ -158,6 +175,15 @@ pub proof fn equipment_in_use_is_never_exposed(
 pub proof fn no_reading_is_overlooked(db: State, exact_time: Now) {
   claim if current(db, exact_time) returns board {
     board.verdict is not :open | :waiting(_) or readings.has_none_after(db, board.now)
+  }
+}
+
+// Nobody is left to think that a verdict protects equipment that it knows nothing about.
+pub proof fn ticked_equipment_is_judged_or_named(db: State, exact_time: Now, id: Text) {
+  require db.is_valid() and ticks.was_last_ticked(db, id)
+
+  claim if current(db, exact_time) returns board and db.equipment.row(id) is some(ticked) {
+    board.uncovered.has(ticked.name) or any row in board.applied { row.equipment_id == id }
   }
 }
 

@@ -44,6 +44,11 @@ pub fn PlainBook.limits_at(self, minute: Int) -> List<PlainLimit> {
     .flat_map(piece => Measure.all.filter_map(measure => @limit_of(piece, measure, minute)))
 }
 
+pub fn PlainBook.uncovered_at(self, minute: Int) -> List<Piece> {
+  covered = @limits_at(minute).map(it => it.piece)
+  Piece.all.filter(piece => @is_in_use(piece, minute) and not covered.has(piece))
+}
+
 // An operator with a kitchen timer, who says what one limit allows in each minute through `last`.
 pub fn PlainBook.statuses(self, measure: Measure, limit: Limit, last: Int) -> List<Status> {
   var said = List<Status>(), good_through = -1

@@ -10,3 +10,4 @@
 
 h2 { margin-bottom: .5rem; color: var(--tone); font-size: clamp(1.4rem, 3.4vw, 2.4rem); line-height: 1.1 }
 p { margin: .25rem 0 0; font-size: clamp(.9rem, 1.5vw, 1.05rem) }
+.uncovered { color: var(--warning); font-weight: 600; overflow-wrap: anywhere }

@@ -10,6 +10,7 @@ pub view VerdictBanner(current: Board) {
     tone={tone(current.verdict)}
     headline={headline(current.verdict)}
     is_open={current.verdict is :open}
+    uncovered={if current.verdict is :no_limits { [] } else { current.uncovered }}
   >
     match current.verdict {
       :open => <p>"Close it if {spell(current.ceilings, "reaches").join(" or ")}."</p>
@@ -50,11 +51,21 @@ pub view MisdatedBanner(at: Moment) {
   </Banner>
 }
 
-view Banner(tone: Literal, headline: Str, is_open: Bool, children: view()) {
+view Banner(
+  tone: Literal,
+  headline: Str,
+  is_open: Bool,
+  uncovered: List<Text> = [],
+  children: view(),
+) {
   <div class="verdict tone-{tone}">
     <DomePicture is_open={is_open}/>
     <div>
-      <h2 aria-live="assertive">{headline}</h2>
+      // A screen reader announces the two together.
+      <div aria-live="assertive" aria-atomic="true">
+        <h2>{headline}</h2>
+        if caveat(uncovered) is some(sentence) { <p class="uncovered">{sentence}</p> }
+      </div>
       children()
     </div>
   </div>
@@ -68,6 +79,16 @@ fn headline(said: Verdict) -> Text {
     :missing => "Closed: a reading is missing"
     :no_limits => "No verdict yet"
   }
+}
+
+fn caveat(uncovered: [Text]) -> Text? {
+  last = try uncovered.last()
+  others = uncovered[..uncovered.size - 1]
+  if others.is_empty() {
+    return "This verdict doesn't cover {last}, which has no limits."
+  }
+
+  "This verdict doesn't cover {others.join(", ")} or {last}, which have no limits."
 }
 
 table tone(said: Verdict) -> Literal {
