@@ -42,7 +42,8 @@ These start from the rows and the server's clock, and stop at the query's result
 For every change that the server can make (src/state.stet):
 - Only an equipment's own engineer changes its limits or its details. An admin can only hand it to someone else.
 - Only engineers and admins add equipment. Only operators and admins tick it, and log or correct readings.
-- No revision, tick, reading or correction is changed or erased, and each has its true author and time of entry. No reading is dated in the future, and each is timed to the minute.
+- Equipment never changes its engineer without a record of from whom and to whom, and no handover is recorded that didn't take place.
+- No revision, handover, tick, reading or correction is changed or erased, and each has its true author and time of entry. No reading is dated in the future, and each is timed to the minute.
 - A reading that's typed in late never joins a minute that already has one.
 - Equipment is never both retired and ticked.
 

@@ -3,7 +3,7 @@ import calls { Seen }
 import server/backend { Tx, User }
 import ./access
 import ./account
-import ./state { database, Equipment, State }
+import ./state { database, Equipment, Handover, State }
 
 pub data Successor { key id: Text, name: Text }
 
@@ -32,5 +32,11 @@ export mutation hand_over(
     fail calls.invalid("Choose a current engineer other than yourself.", field: "engineer_id")
   }
 
+  if successor.id == saved.engineer_id { return }
   db.equipment.put(equipment_id, Equipment { ..saved, engineer_id: successor.id })
+  db.handovers.insert((equipment_id, tx.new_id()), Handover {
+    from_id: saved.engineer_id,
+    to_id: successor.id,
+    signed: state.signature(tx),
+  })
 }

@@ -48,6 +48,7 @@ pub EquipmentIndexes is store.Indexes<Text, Equipment> {
 // `limit` is none if this revision withdraws it.
 pub data Revision { measure: Measure, limit: Limit?, reason: Reason, signed: Signature }
 
+pub data Handover { from_id: Text, to_id: Text, signed: Signature }
 pub data Tick { is_in_use: Bool, signed: Signature }
 pub data Reading { conditions: Conditions, note: Remark, signed: Signature }
 
@@ -61,6 +62,7 @@ pub type State {
 
   // By equipment id, and then oldest first.
   pub revisions: store.Table<(Text, Text), Revision> = store.Table(),
+  pub handovers: store.Table<(Text, Text), Handover> = store.Table(),
   pub ticks: store.Table<(Text, Text), Tick> = store.Table(),
 
   // By the minute that it was taken, and then in the order that they were typed in.
@@ -92,7 +94,7 @@ pub State is saved_state.Stored {
   // This runs after every change, whichever mutation, job or sign-up made it. If a rule is broken,
   // nothing is saved.
   fn rules(before: State, after: State, edit tx: saved_state.Tx) {
-    State { names, equipment, revisions, ticks, readings, corrections } = after
+    State { names, equipment, revisions, handovers, ticks, readings, corrections } = after
 
     only_own_name = names.all_changes(before.names, (member_id, _, _) => member_id == tx.user_id)
     tx.guard_rule(
@@ -121,6 +123,25 @@ pub State is saved_state.Stored {
     kept_edits_own =
       tx.keeps_rule("equipment is never removed, taken or edited by another", edits_own)
     proved require kept_edits_own
+
+    is_recorded = equipment.all_changes(before.equipment, (id, was, saved) => {
+      was is none
+        or saved?.engineer_id == was?.engineer_id
+        or handovers.count_under(id) > before.handovers.count_under(id)
+    })
+
+    kept_is_recorded = tx.keeps_rule("every handover is recorded", is_recorded)
+    proved require kept_is_recorded
+
+    took_place = handovers.all_changes(before.handovers, (key, _, saved) => {
+      Handover { from_id, to_id, .. } = saved else return false
+      from_id != to_id
+        and before.equipment.get(key.0)?.engineer_id == from_id
+        and equipment.get(key.0)?.engineer_id == to_id
+    })
+
+    kept_took_place = tx.keeps_rule("a recorded handover took place as it says", took_place)
+    proved require kept_took_place
 
     revises_own = revisions.all_changes(before.revisions, (key, _, _) => {
       before.equipment.get(key.0) is some(it) and it.engineer_id == tx.user_id and is_engineer
@@ -156,6 +177,7 @@ pub State is saved_state.Stored {
     proved require kept_late_is_alone
 
     only_grows = revisions.all_old_rows(before.revisions, _ => false)
+      and handovers.all_old_rows(before.handovers, _ => false)
       and ticks.all_old_rows(before.ticks, _ => false)
       and readings.all_old_rows(before.readings, _ => false)
       and corrections.all_old_rows(before.corrections, _ => false)
@@ -164,6 +186,7 @@ pub State is saved_state.Stored {
 
     own = signature(tx)
     is_signed = revisions.all_new_values(before.revisions, it => it.signed, it => it == own)
+      and handovers.all_new_values(before.handovers, it => it.signed, it => it == own)
       and ticks.all_new_values(before.ticks, it => it.signed, it => it == own)
       and readings.all_new_values(before.readings, it => it.signed, it => it == own)
       and corrections.all_new_values(before.corrections, it => it.signed, it => it == own)

@@ -21,13 +21,20 @@ fn calm(signed: Signature) -> Reading {
   Reading { conditions: Conditions { wind: 5, humidity: 40 }, note: "", signed }
 }
 
+fn hand_dome_over(edit db: State, to_id: Str, signed: Signature) {
+  db.equipment.put("dome", Equipment { ..dome, engineer_id: to_id })
+  db.handovers.put(("dome", "2"), Handover { from_id: "ines", to_id, signed })
+}
+
 // Returns whether the rules let `user_id` make this edit, to a book that has Ines's dome, which was
-// ticked and unticked, her mirror, which is ticked, and her retired camera.
+// handed to her, ticked and unticked, her mirror, which is ticked, and her retired camera.
 fn is_allowed(user_id: Str, make_edit: fn(edit State)) -> Bool {
   var before = State {}
   before.equipment.insert("dome", dome)
   before.equipment.insert("mirror", Equipment { ..dome, name: "Mirror" })
   before.equipment.insert("camera", Equipment { ..dome, name: "Camera", is_retired: true })
+  to_ines = Handover { from_id: "tomas", to_id: "ines", signed: signed_by("tomas", now - 1h) }
+  before.handovers.insert(("dome", "0"), to_ines)
   before.revisions.insert(("dome", "1"), withdrawal(signed_by("ines", now - 1h)))
   before.readings.insert((now - 1h, "1"), calm(signed_by("marta", now - 1h)))
   for (key, is_in_use) in [(("dome", "0"), true), (("dome", "1"), false), (("mirror", "1"), true)] {
@@ -110,17 +117,39 @@ test "only an operator corrects a reading, in their own name and for good" {
 
 test "equipment is never removed, taken or edited by another" {
   user_id: Str = each("ines", "tomas", "marta", "admin")
-  for edited in [
-    Equipment { ..dome, is_retired: true },
-    Equipment { ..dome, engineer_id: "admin" },
-  ] {
-    expect is_allowed(user_id, db => db.equipment.put("dome", edited)) == (user_id == "ines")
-  }
-
-  handed_over = Equipment { ..dome, engineer_id: "tomas" }
-  expect is_allowed(user_id, db => db.equipment.put("dome", handed_over))
+  retired = Equipment { ..dome, is_retired: true }
+  expect is_allowed(user_id, db => db.equipment.put("dome", retired)) == (user_id == "ines")
+  expect is_allowed(user_id, db => hand_dome_over(edit db, "admin", signed_by(user_id)))
+    == (user_id == "ines")
+  expect is_allowed(user_id, db => hand_dome_over(edit db, "tomas", signed_by(user_id)))
     == (user_id is "ines" | "admin")
   expect not is_allowed(user_id, db => db.equipment.remove("dome"))
+}
+
+test "a handover needs its record, and a record needs its handover" {
+  user_id: Str = each("ines", "admin")
+  handed_over = Equipment { ..dome, engineer_id: "tomas" }
+  expect not is_allowed(user_id, db => db.equipment.put("dome", handed_over))
+  invented = Handover { from_id: "ines", to_id: each("tomas", "ines"), signed: signed_by(user_id) }
+  expect not is_allowed(user_id, db => db.handovers.put(("dome", "2"), invented))
+}
+
+test "a handover's record can't be false, changed or erased" {
+  truth = Handover { from_id: "ines", to_id: "tomas", signed: signed_by("admin") }
+  for (id, record) in [
+    ("2", Handover { ..truth, from_id: "marta" }),
+    ("2", Handover { ..truth, to_id: "marta" }),
+    ("2", Handover { ..truth, signed: signed_by("ines") }),
+    ("2", Handover { ..truth, signed: signed_by("admin", now - 1m) }),
+    ("0", truth),
+  ] {
+    expect not is_allowed("admin", db => {
+      hand_dome_over(edit db, "tomas", truth.signed)
+      db.handovers.put(("dome", id), record)
+    })
+  }
+
+  expect not is_allowed("admin", db => db.handovers.remove(("dome", "0")))
 }
 
 test "equipment is never both retired and ticked" {
