@@ -3,7 +3,7 @@
 An observatory's weather limits, combined into one answer: may the dome open, and if not, what has to happen first?
 
 - **Tonight** is where operators tick the equipment in use and log wind and humidity. It gives the verdict, the earliest reopening time, each limit with its author's reason, and any ticked equipment that no limit covers.
-- **The book** has each equipment's limits and their revisions. An engineer sees what a revised limit would have done on past nights as they type it, and then publishes it.
+- **The book** has each equipment's limits, their revisions and its handovers. An engineer sees what a revised limit would have done on past nights as they type it, and then publishes it.
 - **Nights** is the record: charts, closing and reopening times, readings and their corrections.
 
 It only advises. It isn't connected to the dome or the weather mast, and it sounds no alarm. NOTES.md has its rules.
@@ -63,6 +63,7 @@ All of it takes Stet's store to work as its authors say.
 - That the dome stays closed once a clock that was set back has caught up, if readings were logged meanwhile.
 - That a name is refused if only its spacing or invisible characters are new.
 - The stories of what closed the dome, the order of the limits, their equipment's and authors' names, the latest reading and the ticks as they're shown, and Chile's clock.
+- That an equipment's page lists every revision and handover, in the order that they were made.
 - Everything on the screens, including the loss of the verdict when the server is out of reach.
 - Who may read what, who may receive equipment, and accounts.
 - That people's proper changes are accepted, and what happens after lost replies, races and crashes. Each race is tried in only a few orders.

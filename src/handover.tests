@@ -1,9 +1,10 @@
-import test_tabs { css }
-import server/scenarios
+import tasks
+import test_tabs { BrowserTab, css }
+import server/scenarios { kill, move_clock, start }
 import ./limits { dome_with_wind_limit, set_limit, worded }
 import ./main { play }
 import ./people { invited }
-import ./equipment
+import ./equipment { add_equipment }
 
 test "after a handover, only the new engineer can change the limits" with scenarios, test_tabs {
   play(() => {
@@ -28,7 +29,8 @@ test "after a handover, only the new engineer can change the limits" with scenar
     expect tomas.send(Server.equipment.one(dome)).limits.map(it => it.author) == ["Ines"]
     set_limit(tomas, dome, :wind, worded(14, 12, 20))
     expect tomas.send(Server.equipment.one(dome)).limits.map(it => it.author) == ["Tomas"]
-    expect tomas.send(Server.limits.history(dome)).map(it => it.author) == ["Tomas", "Ines"]
+    expect tomas.send(Server.limits.history(dome)).map(it => (it.author, it.act is :revised(_)))
+      == [("Tomas", true), ("Ines", false), ("Ines", true)]
   })
 }
 
@@ -48,8 +50,76 @@ test "nobody can take equipment, and an admin can give it only to a current engi
 
     admin.send(to_tomas)
     expect admin.send(to_tomas) fails e and e.code == "changed_elsewhere"
+    expect admin.send(Server.limits.history(dome)).map(it => it.author) == ["Ana", "Ines"]
 
     admin.send(Server.people.set_role(tomas_id, :operator))
     expect set_limit(tomas, dome, :wind, worded(14, 12, 20)) fails e and e.kind is :forbidden
+  })
+}
+
+fn listed(tab: BrowserTab) -> List<Text> {
+  tab.texts(css(".revisions strong, .revisions small:last-child"))
+    .chunks(2)
+    .map(it => it.join(" | "))
+}
+
+test "anyone can see who handed equipment over, in order among its revisions"
+    with scenarios, test_tabs {
+  play(() => {
+    ((ines, ines_id), (tomas, tomas_id)) = (invited("Ines", :engineer), invited("Tomas", :engineer))
+    (ana, observer) = (invited("Ana", :admin).0, invited("Olga").0)
+    dome = add_equipment(ines, "Dome")
+    set_limit(ines, dome, :wind, worded(15, 12, 20))
+
+    // The order doesn't go by the clock, which may have been set back.
+    (step, time): (Duration, Str) = each((0m, "06:00"), (5m, "06:05"), (-5m, "05:55"))
+    move_clock(step)
+    ana.send(Server.handover.hand_over(dome, Seen.of("Ines"), tomas_id))
+    set_limit(tomas, dome, :wind, worded(30, 12, 20))
+    ana.send(Server.handover.hand_over(dome, Seen.of("Tomas"), ines_id))
+
+    expected: List<Text> = [
+      "Handed over from Tomas to Ines | By Ana, 1 Mar 2027, {time}",
+      "Wind: Close at 30 m/s, reopen after 20 min below 12 m/s | Tomas, 1 Mar 2027, {time}",
+      "Handed over from Ines to Tomas | By Ana, 1 Mar 2027, {time}",
+      "Wind: Close at 15 m/s, reopen after 20 min below 12 m/s | Ines, 1 Mar 2027, 06:00",
+    ]
+    tab = observer.open_tab("/book/{dome}")
+    expect listed(tab) == expected
+
+    expect tomas.send(Server.handover.hand_over(dome, Seen.of("Ines"), tomas_id)) fails e
+      and e.kind is :forbidden
+    tab.reload()
+    expect listed(tab) == expected
+
+    kill()
+    start([])
+    tab.reload()
+    expect listed(tab) == expected
+  })
+}
+
+test "handing equipment to its own engineer records nothing" with scenarios, test_tabs {
+  play(() => {
+    ((ana, _), (_, ines_id)) = (invited("Ana", :admin), invited("Ines", :engineer))
+    guider = add_equipment(ana, "Guider")
+    ana.send(Server.handover.hand_over(guider, Seen.of("Ana"), ines_id))
+    ana.send(Server.handover.hand_over(guider, Seen.of("Ines"), ines_id))
+    tab = ana.open_tab("/book/{guider}")
+    expect listed(tab) == ["Handed over from Ana to Ines | By Ana, 1 Mar 2027, 06:00"]
+    expect tab.is_visible("No limit has been published yet.")
+  })
+}
+
+test "of two handovers at once, only the one that took place is recorded" with scenarios {
+  play(() => {
+    ((_, dome), (ana, _)) = (dome_with_wind_limit(), invited("Ana", :admin))
+    ids = ["Tomas", "Pablo"].map(name => invited(name, :engineer).1)
+    replies =
+      tasks.map(ids, id => ana.post_call(Server.handover.hand_over(dome, Seen.of("Ines"), id)))
+    expect replies.count(it => it.status() == 200) == 1
+    engineer = ana.send(Server.equipment.one(dome)).engineer
+    acts = ana.send(Server.limits.history(dome)).map(it => it.act)
+    expect acts.size == 2 and acts[0] == :handed_over("Ines", engineer)
   })
 }

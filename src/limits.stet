@@ -4,20 +4,21 @@ import server/backend { Tx }
 import ../share/weather { Limit, Measure }
 import ./access
 import ./account
-import ./state { Reason, Revision, State }
+import ./state { Handover, Reason, Revision, Signature, State }
 
 // A limit as its engineer writes it.
 pub data Wording { limit: Limit, reason: Reason }
 
-// One revision. `limit` is none for a withdrawal, and `replaced` is what was in force before.
-pub data Change {
-  key id: Text,
-  measure: Measure,
-  limit: Limit?,
-  replaced: Limit?,
-  reason: Text,
-  author: Text,
-  at: Moment,
+// `limit` is none for a withdrawal, and `replaced` is what was in force before.
+pub data Revised { measure: Measure, limit: Limit?, replaced: Limit?, reason: Text }
+
+pub type Act = revised(Revised) | handed_over(from: Text, to: Text)
+
+// A change to an equipment's limits, or to who may change them.
+pub data Change { key id: Text, act: Act, author: Text, at: Moment }
+
+fn Change.new(db: State, id: Str, act: Act, signed: Signature) -> Change {
+  Change { id, act, author: account.name_of(db, signed.user_id), at: signed.at }
 }
 
 pub data InForce { measure: Measure, wording: Wording, author: Text, since: Moment }
@@ -79,25 +80,24 @@ pub fn all_in_force(db: State, equipment_id: Str) -> List<InForce> {
   Measure.all.filter_map(measure => in_force(db, equipment_id, measure))
 }
 
-// Newest first.
+// Revisions and handovers, newest first. That goes by their ids, since times can tie or go back.
 export query history(db: State, equipment_id: Text) -> List<Change> {
-  var changes = List<Change>()
+  var changes = List<Change>(), standing = Map<Measure, Limit>()
   for row in db.revisions.all().under(equipment_id) {
     Revision { measure, limit, reason, signed } = row.value()
-    replaced = changes.last_where(it => it.measure == measure)?.limit
-    author = account.name_of(db, signed.user_id)
-    changes.push(Change {
-      id: row.key().1,
-      measure,
-      limit,
-      replaced,
-      reason,
-      author,
-      at: signed.at,
-    })
+    replaced = standing.swap_remove(measure)
+    if limit is some(published) { standing[measure] = published }
+    act = Act.revised(Revised { measure, limit, replaced, reason })
+    changes.push(Change(db, row.key().1, act, signed))
   }
 
-  changes.reversed()
+  for row in db.handovers.all().under(equipment_id) {
+    Handover { from_id, to_id, signed } = row.value()
+    act = Act.handed_over(account.name_of(db, from_id), account.name_of(db, to_id))
+    changes.push(Change(db, row.key().1, act, signed))
+  }
+
+  changes.sorted_by(it => it.id).reversed()
 }
 
 // The Edit begins from none for a new limit, so it can't overwrite one that was set meanwhile.

@@ -6,7 +6,7 @@ import ../../share/site_time
 import ../../share/weather { Measure }
 import ../../share/words
 import ../../src/equipment { Entry }
-import ../../src/limits { Change, InForce }
+import ../../src/limits { Change, InForce, Revised }
 import ./equipment_actions { EquipmentActions }
 import ./layout { Shell }
 import ./parts { FormButtons, MeasureIcon, Quote }
@@ -38,8 +38,8 @@ view EquipmentScreen(id: Text) at "/book/{id}" in Shell {
     for measure in Measure.all { <LimitCard entry={@entry} measure={measure}/> }
   </div>
   <section>
-    <h2>"Revisions"</h2>
-    if @history.is_empty() { <p class="muted">"No limit has been published yet."</p> }
+    <h2>"Revisions and handovers"</h2>
+    if not @history.any(it => it.act is :revised(_)) { <p class="muted">"No limit has been published yet."</p> }
     <ol class="list revisions">
       for change in @history { <ChangeRow change={change}/> }
     </ol>
@@ -125,22 +125,37 @@ view Withdrawal(equipment_id: Text, current: InForce, on.close) {
 }
 
 view ChangeRow(change: Change) {
+  live byline = "{change.author}, {site_time.day_and_clock(change.at)}"
+
   <li>
-    <MeasureIcon measure={change.measure}/>
-    <div>
-      <strong>
-        "{change.measure.title}: "
-        if change.limit is some(limit) {
-          "{words.rule(change.measure, limit)}"
-        } else {
-          "Withdrawn"
-        }
-      </strong>
-      if change.replaced is some(replaced) and change.replaced != change.limit {
-        <small>"Before: {words.rule(change.measure, replaced)}"</small>
+    match change.act {
+      :revised(revision) => <Revision revision={revision} byline={@byline}/>
+      :handed_over(giver, receiver) => {
+        <Icon name={icons.arrow_right_left}/>
+        <div>
+          <strong>"Handed over from {giver} to {receiver}"</strong>
+          <small>"By {@byline}"</small>
+        </div>
       }
-      <p>{change.reason}</p>
-      <small>"{change.author}, {site_time.day_and_clock(change.at)}"</small>
-    </div>
+    }
   </li>
+}
+
+view Revision(revision: Revised, byline: Str) {
+  <MeasureIcon measure={revision.measure}/>
+  <div>
+    <strong>
+      "{revision.measure.title}: "
+      if revision.limit is some(limit) {
+        "{words.rule(revision.measure, limit)}"
+      } else {
+        "Withdrawn"
+      }
+    </strong>
+    if revision.replaced is some(replaced) and revision.replaced != revision.limit {
+      <small>"Before: {words.rule(revision.measure, replaced)}"</small>
+    }
+    <p>{revision.reason}</p>
+    <small>{byline}</small>
+  </div>
 }
