@@ -32,11 +32,14 @@ export mutation hand_over(
     fail calls.invalid("Choose a current engineer other than yourself.", field: "engineer_id")
   }
 
-  if successor.id == saved.engineer_id { return }
-  db.equipment.put(equipment_id, Equipment { ..saved, engineer_id: successor.id })
-  db.handovers.insert((equipment_id, tx.new_id()), Handover {
-    from_id: saved.engineer_id,
-    to_id: successor.id,
-    signed: state.signature(tx),
-  })
+  transfer(edit db, edit tx, equipment_id, successor.id)
+}
+
+// Makes and records a handover that has been allowed.
+pub fn transfer(edit db: State, edit tx: Tx, equipment_id: Str, to_id: Str) {
+  saved = access.equipment(db, equipment_id)
+  if to_id == saved.engineer_id { return }
+  db.equipment.put(equipment_id, Equipment { ..saved, engineer_id: to_id })
+  record = Handover { from_id: saved.engineer_id, to_id, signed: state.signature(tx) }
+  db.handovers.insert((equipment_id, tx.new_id()), record)
 }

@@ -4,6 +4,8 @@ import server/scenarios { kill, move_clock, start }
 import ./limits { dome_with_wind_limit, set_limit, worded }
 import ./main { play }
 import ./people { invited }
+import ./plain_book { Piece, PlainChange }
+import ./story { Story }
 import ./equipment { add_equipment }
 
 test "after a handover, only the new engineer can change the limits" with scenarios, test_tabs {
@@ -122,4 +124,17 @@ test "of two handovers at once, only the one that took place is recorded" with s
     acts = ana.send(Server.limits.history(dome)).map(it => it.act)
     expect acts.size == 2 and acts[0] == :handed_over("Ines", engineer)
   })
+}
+
+test "each equipment's history agrees with a plain model" (seed: Int) {
+  var told = Story(seed)
+  for _ in 0..80 { told.go_on() }
+  for piece in Piece.all {
+    shown = limits.history(told.db, told.equipment_ids[Int(piece)]).map(change => match change.act {
+      :revised(it) => PlainChange.revised(it.measure, it.limit)
+      :handed_over(giver, receiver) => :handed_over(giver, receiver)
+    })
+
+    expect shown.reversed() == told.model.changes.filter(it => it.0 == piece).map(it => it.1)
+  }
 }

@@ -13,6 +13,7 @@ pub type Piece = dome | mirror | laser
 pub data PlainReading { minute: Int, conditions: Conditions }
 pub data PlainTick { minute: Int, piece: Piece, is_in_use: Bool }
 pub data PlainRevision { minute: Int, piece: Piece, measure: Measure, limit: Limit?, reason: Text }
+pub type PlainChange = revised(Measure, Limit?) | handed_over(from: Text, to: Text)
 pub data PlainLimit { piece: Piece, measure: Measure, limit: Limit, reason: Text }
 
 // Each list is in the order that it was typed in. A correction overwrites its reading.
@@ -20,11 +21,20 @@ pub data PlainBook {
   readings: List<PlainReading> = [],
   ticks: List<PlainTick> = [],
   revisions: List<PlainRevision> = [],
+  changes: List<(Piece, PlainChange)> = [],
   retired: Set<Piece> = Set(),
 }
 
 pub fn PlainBook.is_in_use(self, piece: Piece, minute: Int) -> Bool {
   @ticks.last_where(it => it.piece == piece and it.minute <= minute)?.is_in_use else false
+}
+
+pub fn PlainBook.engineer_of(self, piece: Piece) -> Text {
+  for (changed, change) in reverse @changes {
+    if changed == piece and change is :handed_over(_, receiver) { return receiver }
+  }
+
+  "Ines"
 }
 
 pub fn PlainBook.accepts_reading(self, minute: Int, typed_in: Int) -> Bool {

@@ -7,6 +7,7 @@ import server/saved_state { Tx }
 import ../share/roles { Role }
 import ../share/weather { Conditions, Level, Limit, Measure }
 import ./equipment { Details }
+import ./handover
 import ./limits { Wording }
 import ./plain_book { moment, Piece, PlainBook, PlainReading, PlainRevision, PlainTick }
 import ./readings
@@ -35,11 +36,14 @@ pub data Story {
   equipment_ids: List<Text> = [],
 }
 
-// It begins with each piece in use, and with a limit.
+const engineers: [Str] = ["Ines", "Tomas", "Pablo"]
+
+// It begins with each piece in use, in Ines's care, and with a limit.
 pub fn Story.new(seed: Int) -> Story {
   var story = Story { rng: random.new(seed) }
+  for name in engineers { story.db.names.insert("id of {name}", name) }
   for piece in Piece.all {
-    var tx = story.next_tx(:engineer)
+    var tx = story.engineers_tx(piece)
     id = equipment.add(edit story.db, edit tx, Details { name: piece.name, description: "" })
     story.equipment_ids.push(id)
     story.publish(piece, story.pick(Measure.all), story.pick(drafts))
@@ -54,9 +58,13 @@ pub fn Story.pick<T: Copy>(edit self, items: [T]) -> T { items[@rng.below(items.
 // Each change comes a little later in its minute, so that its id sorts after the last one's.
 pub fn Story.now(self) -> Moment { moment(@minute) + 100ms * @changes }
 
-fn Story.next_tx(edit self, role: Role) -> Tx {
+fn Story.next_tx(edit self, role: Role, user_id: Text? = none) -> Tx {
   @changes += 1
-  saved_state.fake_tx(role.name, @now(), role.rank)
+  saved_state.fake_tx(user_id else role.name, @now(), role.rank)
+}
+
+fn Story.engineers_tx(edit self, piece: Piece) -> Tx {
+  @next_tx(:engineer, "id of {@model.engineer_of(piece)}")
 }
 
 // Some time passes, and then somebody does something. Only with `hindsight` may that be about an
@@ -65,13 +73,14 @@ pub fn Story.go_on(edit self, hindsight: Bool = true) {
   @minute += @pick(pauses)
   (piece, measure) = (@pick(Piece.all), @pick(Measure.all))
   conditions = Conditions { wind: @pick(levels), humidity: @pick(levels) }
-  match @rng.below(20) {
+  match @rng.below(21) {
     0 | 1 if hindsight => @log(conditions, minutes_ago: @pick(delays))
     2 | 3 if hindsight => @correct_a_recent_reading(conditions)
     4 | 5 => @tick(piece, @rng.chance(0.5))
     6 | 7 => @publish(piece, measure, @pick(drafts))
     8 => @withdraw(piece, measure)
     9 => @retire(piece, @rng.chance(0.7))
+    10 => @hand_over(piece, @pick(engineers))
     else => @log(conditions)
   }
 }
@@ -132,7 +141,7 @@ fn Story.tick(edit self, piece: Piece, is_in_use: Bool) {
 
 fn Story.retire(edit self, piece: Piece, is_retired: Bool) {
   id = @equipment_ids[Int(piece)]
-  var tx = @next_tx(:engineer)
+  var tx = @engineers_tx(piece)
   if is_retired and @model.is_in_use(piece, @minute) {
     expect equipment.set_retired(edit @db, edit tx, id, is_retired) fails CallError {
       kind: :invalid,
@@ -149,15 +158,25 @@ fn Story.retire(edit self, piece: Piece, is_retired: Bool) {
 fn Story.publish(edit self, piece: Piece, measure: Measure, limit: Limit) {
   (id, reason) = (@equipment_ids[Int(piece)], "Reason {@changes}")
   change = Edit.of(limits.in_force(@db, id, measure)?.wording, some(Wording { limit, reason }))
-  var tx = @next_tx(:engineer)
+  var tx = @engineers_tx(piece)
   _ = limits.publish(edit @db, edit tx, id, measure, change)
   @model.revisions.push(PlainRevision { minute: @minute, piece, measure, limit, reason })
+  @model.changes.push((piece, :revised(measure, limit)))
 }
 
 fn Story.withdraw(edit self, piece: Piece, measure: Measure) {
   (id, reason) = (@equipment_ids[Int(piece)], "Braced.")
   seen = limits.in_force(@db, id, measure) else return
-  var tx = @next_tx(:engineer)
+  var tx = @engineers_tx(piece)
   limits.withdraw(edit @db, edit tx, id, Seen.of(seen), reason)
   @model.revisions.push(PlainRevision { minute: @minute, piece, measure, limit: none, reason })
+  @model.changes.push((piece, :revised(measure, none)))
+}
+
+// A fake transaction has no accounts, so this leaves out who may receive equipment.
+fn Story.hand_over(edit self, piece: Piece, receiver: Str) {
+  (id, giver) = (@equipment_ids[Int(piece)], @model.engineer_of(piece))
+  var tx = @next_tx(:admin)
+  handover.transfer(edit @db, edit tx, id, "id of {receiver}")
+  if receiver != giver { @model.changes.push((piece, :handed_over(giver, receiver))) }
 }

@@ -39,7 +39,9 @@ view EquipmentScreen(id: Text) at "/book/{id}" in Shell {
   </div>
   <section>
     <h2>"Revisions and handovers"</h2>
-    if not @history.any(it => it.act is :revised(_)) { <p class="muted">"No limit has been published yet."</p> }
+    if not @history.any(it => it.act is :revised(_)) {
+      <p class="muted">"No limit has been published yet."</p>
+    }
     <ol class="list revisions">
       for change in @history { <ChangeRow change={change}/> }
     </ol>
