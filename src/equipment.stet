@@ -1,10 +1,10 @@
 // The equipment in the book, and who looks after each piece.
 import calls { Edit }
-import unicode
 import server/backend { Tx, User }
 import ./access { Actor }
 import ./account
 import ./limits { InForce }
+import ./names { as_it_looks }
 import ./state { Equipment, EquipmentName, Remark, State }
 import ./ticks
 
@@ -78,10 +78,4 @@ fn check_name_is_free(db: State, name: Str, own_id: Str) {
       fail calls.invalid("The book already has equipment with that name.", field: "name")
     }
   }
-}
-
-// A browser draws any run of spaces as one, and some characters not at all.
-fn as_it_looks(name: Str) -> Text {
-  drawn = unicode.nfkc(unicode.split_where(name, unicode.is_default_ignorable).join(""))
-  unicode.name_key(unicode.words(drawn).join(" "))
 }

@@ -6,6 +6,7 @@ import ../share/roles { Role }
 import ./account { signed_in }
 import ./board { Observatory, observatory }
 import ./main { play }
+import ./names { Disguise }
 import ./people { engineer, invited }
 import ./ticks { tick }
 
@@ -41,31 +42,6 @@ test "a second space doesn't make a name new" with scenarios {
     expect add_equipment(engineer("Tomas"), "Dome  shutter") fails e
       and e.message == "The book already has equipment with that name."
   })
-}
-
-type Disguise =
-  | capitals
-  | padded
-  | two_spaces
-  | hard_space
-  | line_break
-  | zero_width
-  | soft_hyphen
-  | ligature
-  | loose_accent
-
-fn Disguise.over(self, name: Str) -> Text {
-  match self {
-    :capitals => unicode.upper(name)
-    :padded => " {name}\u{a0}"
-    :two_spaces => name.replace("n f", "n  f")
-    :hard_space => name.replace(" ", "\u{a0}")
-    :line_break => name.replace(" ", "\n")
-    :zero_width => "{name}\u{200b}"
-    :soft_hyphen => name.replace("Te", "Te\u{ad}")
-    :ligature => name.replace("fi", "\u{fb01}")
-    :loose_accent => name.replace("ó", "o\u{301}")
-  }
 }
 
 test "no disguise gets a name into the book twice, but a visible difference does" (
