@@ -54,6 +54,7 @@ All of it takes Stet's store to work as its authors say.
 - A reopening limit is below its closing limit, and each level and wait is in range.
 - No two pieces of equipment have names that differ only in case, or in spaces at their ends.
 - Only an admin sets someone else's name.
+- Nobody is given a name that another person already has, apart from an admin who's added by the server's settings. People who shared one before keep it.
 - A new release doesn't start on saved rows in which equipment is both retired and ticked. The other rules about changes aren't checked on older rows.
 
 ## What's only tested
@@ -70,7 +71,7 @@ All of it takes Stet's store to work as its authors say.
 
 The first two of those are compared with a plain model of the whole book (src/plain_book.tests), on generated stories (src/story.tests). Those have several limits, late, blank and corrected readings, and ticks, revisions and retirements during the night. Where no reading is late or corrected, each replayed minute is also compared with what the live verdict said in it.
 
-An admin is trusted. One could invite a second account of their own and hand equipment to it, and admins can demote or disable each other.
+An admin is trusted. One could invite a second account of their own, under a new name, and hand equipment to it, though the equipment's page would list that handover. Admins can demote or disable each other.
 
 ## The code
 

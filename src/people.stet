@@ -3,6 +3,7 @@
 //
 // Nothing here sets a password or an address, since whoever can do that can sign in as anyone, and
 // read what's private to them. People choose their own passwords, by a link that's mailed to them.
+import calls
 import fields
 import server/backend { After, Staff, Tx }
 import server/members
@@ -61,8 +62,19 @@ data Invitation { name: UserName, email: Text, role: Role }
 Invitation is backend.Change {
   fn save(self, staff: Staff, edit db: State, edit tx: Tx) {
     member = password_reset.invite(edit tx, @email, members.as_staff(staff), database)
+
+    // A refusal undoes that, so no mail is sent, and an earlier link still works.
+    check_name_is_free(db, @name, member.id)
     members.set_role(edit tx, member.id, @role.rank, members.as_staff(staff), database)
     db.names.put(member.id, @name)
+  }
+}
+
+// People who already share a name may keep it.
+fn check_name_is_free(db: State, name: Str, own_id: Str) {
+  bearers = db.people_called(name)
+  if not bearers.is_empty() and not bearers.has(own_id) {
+    fail calls.invalid("Someone else already has that name.", field: "name")
   }
 }
 

@@ -7,6 +7,7 @@ import server/store
 import ../share/roles { Role }
 import ../share/site_time { minute_of }
 import ../share/weather { Conditions, Limit, Measure }
+import ./names { as_it_looks }
 import ./ticks { is_ticked, was_last_ticked }
 
 // A form shows the message that follows each `where`.
@@ -74,6 +75,12 @@ pub type State {
 
 pub State is store.Tables
 
+// The ids of everyone whose name looks like this one.
+pub fn State.people_called(self, name: Str) -> List<Text> {
+  wanted = as_it_looks(name)
+  @names.all().to_list().filter(row => as_it_looks(row.1) == wanted).map(row => row.0)
+}
+
 pub const database = saved_state.Database<State>.new()
 
 // Users sign in with an email address that they've shown is theirs. Their session is in a cookie.
@@ -101,6 +108,16 @@ pub State is saved_state.Stored {
       "only an admin can set someone else's name",
       only_own_name or tx.role >= Role.admin.rank,
     )
+
+    // People who already share a name may keep it. An admin who's added by the server's settings
+    // names themselves, and is never refused.
+    makes_no_twin = names.all_changes(before.names, (member_id, was, saved) => {
+      name = saved else return true
+      is_from_settings = was is none and member_id == tx.user_id and tx.role == Role.admin.rank
+      is_from_settings or before.people_called(name).has(member_id) or after.people_called(name).size == 1
+    })
+
+    tx.guard_rule("nobody is given another person's name", makes_no_twin)
 
     is_engineer = tx.role == Role.engineer.rank or tx.role == Role.admin.rank
     adds_own = equipment.all_changes(before.equipment, (_, was, saved) => {

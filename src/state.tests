@@ -27,9 +27,11 @@ fn hand_dome_over(edit db: State, to_id: Str, signed: Signature) {
 }
 
 // Returns whether the rules let `user_id` make this edit, to a book that has Ines's dome, which was
-// handed to her, ticked and unticked, her mirror, which is ticked, and her retired camera.
+// handed to her, ticked and unticked, her mirror, which is ticked, and her retired camera. It
+// has two people called Marta.
 fn is_allowed(user_id: Str, make_edit: fn(edit State)) -> Bool {
   var before = State {}
+  for id in ["marta", "twin"] { before.names.insert(id, "Marta") }
   before.equipment.insert("dome", dome)
   before.equipment.insert("mirror", Equipment { ..dome, name: "Mirror" })
   before.equipment.insert("camera", Equipment { ..dome, name: "Camera", is_retired: true })
@@ -51,6 +53,12 @@ fn is_allowed(user_id: Str, make_edit: fn(edit State)) -> Bool {
 test "only an admin can set someone else's name" {
   expect is_allowed(each("ines", "admin"), db => db.names.put("ines", "Inés"))
   expect not is_allowed("tomas", db => db.names.put("ines", "Inés"))
+}
+
+test "nobody is given another person's name, but twins may keep theirs" {
+  expect not is_allowed(each("ines", "admin"), db => db.names.put("ines", "MARTA"))
+  expect is_allowed("admin", db => db.names.put("twin", "MARTA"))
+  expect is_allowed("admin", db => db.names.put("admin", "MARTA"))  // as the server's settings do
 }
 
 test "only an engineer adds equipment, and it's their own" {
