@@ -40,7 +40,7 @@ The record:
 - A revision applies at once, to the readings already taken too, even if that begins or ends a closure.
 - There's one dome, so everyone shares the ticks. They stay as they are from one night to the next.
 - When no limit applies, the app gives no verdict. It doesn't say that the dome may open.
-- Ticked equipment with no limits doesn't hold the dome. Whenever the banner says clear, waiting, too high or missing, it names every such piece, and says that the verdict doesn't cover it. That includes one whose last limit was withdrawn, and not one with a single limit.
+- Ticked equipment with no limits doesn't hold the dome. Whenever the banner says clear, waiting, too high or missing, it names every such piece, and says that the verdict doesn't cover it. That includes one whose last limit was withdrawn, and not one with a single limit. The banners for no verdict and for a clock that was set back name none.
 - Equipment has at most one limit for wind and one for humidity, and each needs a reason.
 - A reading can be typed in up to 12 hours late, and counts from when it was taken. In the hour that repeats when the clocks go back, a typed time means the later one that has passed.
 - A reading for a past minute that has one is refused, even if that one is blank or struck out. What was typed stays in the form. The message gives the minute's reading as last corrected, and links to its correction. If there are several, it gives them all, and links to their night's log.

@@ -44,7 +44,7 @@ For every change that the server can make (src/state.stet):
 - Only engineers and admins add equipment. Only operators and admins tick it, and log or correct readings.
 - Equipment never changes its engineer without a record of from whom and to whom, and no handover is recorded that didn't take place.
 - No revision, handover, tick, reading or correction is changed or erased, and each has its true author and time of entry. No reading is dated in the future, and each is timed to the minute.
-- A reading that's typed in late never joins a minute that already has one.
+- A reading for a minute that's over, by the server's clock, never joins another in that minute.
 - Equipment is never both retired and ticked.
 
 All of it takes Stet's store to work as its authors say.
@@ -62,14 +62,14 @@ All of it takes Stet's store to work as its authors say.
 - That a reading, correction, tick or revision is saved as it was typed in.
 - The nights' record and the trials' replays: each minute's verdict, open and closed time, closures and peaks.
 - That the dome stays closed once a clock that was set back has caught up, if readings were logged meanwhile.
-- That a name is refused if only its spacing or invisible characters are new.
+- That equipment's or a person's name is refused if only its spacing or invisible characters are new.
 - The stories of what closed the dome, the order of the limits, their equipment's and authors' names, the latest reading and the ticks as they're shown, and Chile's clock.
 - That an equipment's page lists every revision and handover, in the order that they were made.
 - Everything on the screens, including the loss of the verdict when the server is out of reach.
 - Who may read what, who may receive equipment, and accounts.
 - That people's proper changes are accepted, and what happens after lost replies, races and crashes. Each race is tried in only a few orders.
 
-The first two of those are compared with a plain model of the whole book (src/plain_book.tests), on generated stories (src/story.tests). Those have several limits, late, blank and corrected readings, and ticks, revisions and retirements during the night. Where no reading is late or corrected, each replayed minute is also compared with what the live verdict said in it.
+The first two of those, and the list of revisions and handovers, are compared with a plain model of the whole book (src/plain_book.tests), on generated stories (src/story.tests). Those have several limits, late, blank and corrected readings, and ticks, revisions, handovers and retirements during the night. Where no reading is late or corrected, each replayed minute is also compared with what the live verdict said in it.
 
 An admin is trusted. One could invite a second account of their own, under a new name, and hand equipment to it, though the equipment's page would list that handover. Admins can demote or disable each other.
 
@@ -90,6 +90,6 @@ Stet's pages are experimental.
 For a hosting service, run `stet release --verify --target x86_64-linux-gnu` and then `stet deploy docker`, which adds a Dockerfile and out/backup. Ship everything in out/, and give it these settings. `stet doc DEPLOY BACKUPS` has the rest.
 - HOST=0.0.0.0 serves other machines, and PORT is 8080 by default. HOSTS lists the names that people call it by, separated by commas, such as notes.example.com or a router's nas.lan or nas.fritz.box. The server refuses any other, apart from an address or a local name such as localhost.
 - STET_BEHIND_PROXY=https says that a proxy in front of it handles TLS. With no proxy, as on a local network, set it to `none`. Passwords and cookies then travel unencrypted.
-- DATA is the folder that it saves in, which has to be on a disk that lasts. After the first start, set DATA_THERE=1, so that it won't start empty if that disk is missing. Back it up with `out/backup --from FOLDER --to NEW_FOLDER`, and never with cp.
+- DATA is the folder that it saves in, which has to be on a disk that lasts. After the first start, set DATA_THERE=1, so that it won't start empty if that disk is missing. Back it up with `out/backup --from FOLDER --to NEW_FOLDER`, and never with cp. Do that before an upgrade, since a release from before handovers were recorded won't open this one's data.
 - ADMIN_EMAIL and ADMIN_PASSWORD add an admin. Use an address that's yours, since its mail can reset the password. If no admin can sign in, a new address adds another.
 - SMTP is the mail relay's HOST:PORT, and SMTP_LOGIN is user:password@HOST if it needs a login. MAIL_FROM is the sender's address, and SITE_URL is where a mail's links lead.

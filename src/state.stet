@@ -114,7 +114,9 @@ pub State is saved_state.Stored {
     makes_no_twin = names.all_changes(before.names, (member_id, was, saved) => {
       name = saved else return true
       is_from_settings = was is none and member_id == tx.user_id and tx.role == Role.admin.rank
-      is_from_settings or before.people_called(name).has(member_id) or after.people_called(name).size == 1
+      is_from_settings
+        or before.people_called(name).has(member_id)
+        or after.people_called(name).size == 1
     })
 
     tx.guard_rule("nobody is given another person's name", makes_no_twin)
