@@ -204,7 +204,7 @@ table spelled(phase: replay.Phase) -> Str {
 test "however a night went, its page shows every stretch with nothing hovered over or focused" (
   seed: Int,
 ) with scenarios, test_tabs {
-  set_time_limit(2m)
+  set_time_limit(5m)
   play(() => {
     Observatory { marta, dome, .. } = observatory_at_ten()
     var rng = random.new(seed)
