@@ -29,6 +29,10 @@ The record:
 - A reading typed in late never joins a minute that already has one.
 - Trying a limit changes nothing.
 
+Lost time:
+- Every closed minute is counted exactly once. For any night or range, the times held alone, "Several limits at once" and "Missing readings" add up to the record's closed time.
+- "Time on the sky" never gains or loses a minute that another limit in that trial keeps closed.
+
 ## Other rules
 - Times are mainland Chile's, and readings are timed to the minute. A night runs from noon to noon, and has its evening's date.
 - A reading is good for 30 minutes. After that, the next one is missing.
@@ -50,6 +54,14 @@ The record:
 - A reading in the very minute that a wait ends is part of that wait. So for that minute the banner still names the reopening limit, even if the dome is clear to open.
 - A night's record runs from its first reading to its last, and goes by the ticks and limits of each minute. The evening's first wait counts as closed time, but not as a closure.
 - A night's own page writes out its strip's stretches, oldest first, each with its start, end and state. If the state changes in the minute of the last reading, the last stretch starts and ends in that minute.
+- In a table of lost time, a limit is one equipment's wind or humidity limit, through all its revisions. It *holds* a minute of the record if it applied then and wasn't met, unless the minute's state is "no reading". So a limit whose level is blank holds a minute in which another is too high.
+- A closed minute goes under "Missing readings" if its state is "no reading", otherwise under the limit that held it alone, and otherwise under "Several limits at once".
+- Each limit that held a minute has a row under its equipment's present name, even if it's withdrawn or the equipment is retired. Rows go by time alone and then time held, longest first, then by name as the book orders them, with wind before humidity. No time is counted after a night's last reading, so a limit that only that reading broke has no row.
+- "Time lost" sums the nights from a first to a last, both included and kept in its address. A range that's backwards or over 366 nights is refused. An address with no last night means tonight, and one with no first means 30 nights.
+- Its download has the table in whole minutes, without the total. A name that a spreadsheet would run as a formula, or change as a number, has a ' before it.
+- A trial has three views: the whole dome by each past minute's ticks, which is the default; the same with the tried equipment always ticked; and the limit alone, whose gain is "Time this limit allows" and never "Time on the sky".
+- Both sides of a whole-dome trial use the limits as published now, and differ only in the tried one. They leave out equipment that's now retired, unless it's the one being tried. A minute when no limit applies is neither clear nor closed.
+- The default view says so if the equipment wasn't ticked on any of the trial's nights. That goes by the minutes replayed, from each night's first reading to its last.
 - Any operator can correct any reading, however old, by saying what was wrong. The verdict and the record then go by the correction. A reading's time can't be corrected, so one with the wrong time is logged again and *struck out*, which is correcting it to a blank. A blank one can be struck out too.
 - A reading that the server's clock has been set back past closes the dome, and the banner names it. That lasts until it's struck out, or until the clock catches up with nothing logged meanwhile, or after that until a gap in the readings. The nights' record doesn't show such a closure.
 - The app can't tell how far the clock was set back. So if nothing is logged while it catches up, or it never passed a reading, the last one is taken to be newer than it is, by the size of the step.
