@@ -2,12 +2,13 @@ import random
 import test_tabs { BrowserTab, css, role }
 import server/scenarios { wait }
 import ../share/verdict { Verdict }
+import ../share/weather { Limit, Measure }
 import ./board { Observatory, observatory, observatory_at_ten }
 import ./limits { set_limit, worded }
 import ./main { play }
 import ./plain_book { moment }
 import ./readings { log_reading }
-import ./state { Reading, Signature }
+import ./state { Equipment, Reading, Revision, Signature, Tick }
 import ./story { Story }
 import ./ticks { tick }
 
@@ -134,6 +135,51 @@ test "nights change at noon in Chile, and come in pages with none left out" {
   earlier = list(db, latest.nights[24].night)
   expect not earlier.has_earlier
     and earlier.nights.map(it => "{it.night}") == ["2027-03-20", "2027-03-19"]
+}
+
+// 366 twelve-hour nights from 1 March 2026, each with a reading every ten minutes and one gust.
+// Twenty pieces are ticked afresh each night, and piece n's two limits have waits of n minutes.
+pub fn busy_year() -> State {
+  var db = State {}
+  first_dusk = time.parse("2026-03-01T23:00:00Z") else panic("that's a time")
+  for n in 1..=20 {
+    db.equipment.insert("{n}", Equipment { name: "Piece {n}", description: "", engineer_id: "" })
+    for (measure, limit) in [
+      (Measure.wind, Limit { close_at: 15, reopen_below: 12, wait_minutes: n }),
+      (Measure.humidity, Limit { close_at: 85, reopen_below: 80, wait_minutes: n }),
+    ] {
+      revision = Revision { measure, limit, reason: "Frail.", signed: signed_at(first_dusk - 2h) }
+      db.revisions.insert(("{n}", measure.name), revision)
+    }
+  }
+
+  for night in 0..366 {
+    dusk = first_dusk + 24h * night
+    for n in 1..=20 {
+      for (at, is_in_use) in [(dusk - 1h, true), (dusk + 13h, false)] {
+        db.ticks.insert(("{n}", "{at}"), Tick { is_in_use, signed: signed_at(at) })
+      }
+    }
+
+    for step in 0..=72 {
+      at = dusk + 10m * step
+      conditions = Conditions { wind: if step == 17 { 16 } else { 5 }, humidity: 40 }
+      db.readings.insert((at, "{at}"), Reading { conditions, note: "", signed: signed_at(at) })
+    }
+  }
+
+  db
+}
+
+fn signed_at(at: Moment) -> Signature { Signature { user_id: "", at } }
+
+test "a busy year can be replayed at once" {
+  set_time_limit(2m)
+  db = busy_year()
+
+  // Each night has its first wait, ten minutes of gust, and a second wait.
+  year = summarize(db, last_shifts(db, 366))
+  expect year.count(it => it.outcome.closed == 50m and it.outcome.closures == 1) == 366
 }
 
 fn percent(tab: BrowserTab, selector: Str, attribute: Str) -> Text {

@@ -2,7 +2,7 @@
 import time { Date }
 import ../share/logged { Logged }
 import ../share/verdict { Verdict }
-import ../share/watch { Watch }
+import ../share/watch { Status, Watch }
 import ../share/weather { Limit, Measure }
 
 // A limit that applied from one minute, up to but not including another.
@@ -10,6 +10,9 @@ pub data Stint { measure: Measure, limit: Limit, start: Moment, end: Moment }
 
 // The times of a night's first and last readings.
 pub data Shift { night: Date, first: Moment, last: Moment }
+
+// Whether any of its minutes is from `start` up to but not including `end`.
+fn Shift.overlaps(self, start: Moment, end: Moment) -> Bool { start <= @last and @first < end }
 
 pub type Phase = open | waiting | too_high | missing | no_limits
 pub data Span { phase: Phase, start: Moment, end: Moment }
@@ -22,36 +25,63 @@ pub data Outcome {
   closures: Int = 0,
 }
 
-// Returns an outcome for each shift. The shifts and the log go from oldest to newest.
-pub fn play_back(stints: [Stint], log: [Logged], shifts: [Shift]) -> List<Outcome> {
-  var watches = stints.map(stint => Watch(stint.limit))
-  var outcomes = List<Outcome>(), seen = 0
-  for shift in shifts {
-    var outcome = Outcome {}
-    for minutes in 0..=(shift.last - shift.first) / 1m {
-      now = shift.first + 1m * minutes
-      while log.get(seen) is some(reading) and reading.at <= now {
-        for i, stint in stints { watches[i].observe(reading.sample(stint.measure)) }
-        seen += 1
-      }
+// Follows the log for every stint. A year has thousands of stints but few different limits, so
+// those with the same limit share a watch.
+type Lookout {
+  watches: List<(Measure, Watch)> = [],
+  watch_numbers: List<Int> = [],  // for each stint
+  seen: Int = 0,
+}
 
-      // The last reading can close the dome, but no time is counted after it.
-      outcome.add(verdict_at(stints, watches, now), now, min(now + 1m, shift.last))
+fn Lookout.new(stints: [Stint]) -> Lookout {
+  var lookout = Lookout {}, numbers = Map<(Measure, Limit), Int>()
+  for Stint { measure, limit, .. } in stints {
+    if not numbers.has((measure, limit)) {
+      numbers[(measure, limit)] = lookout.watches.size
+      lookout.watches.push((measure, Watch(limit)))
     }
 
-    outcomes.push(outcome)
+    lookout.watch_numbers.push(numbers[(measure, limit)])
   }
 
+  lookout
+}
+
+fn Lookout.read_through(edit self, log: [Logged], now: Moment) {
+  while log.get(@seen) is some(reading) and reading.at <= now {
+    for edit followed in @watches { followed.1.observe(reading.sample(followed.0)) }
+    @seen += 1
+  }
+}
+
+fn Lookout.status(self, stint_number: Int, now: Moment) -> Status {
+  @watches[@watch_numbers[stint_number]].1.status(now)
+}
+
+// Returns an outcome for each shift. The shifts and the log go from oldest to newest.
+pub fn play_back(stints: [Stint], log: [Logged], shifts: [Shift]) -> List<Outcome> {
+  var lookout = Lookout(stints), outcomes = List<Outcome>()
+  for shift in shifts { outcomes.push(play_shift(stints, log, shift, edit lookout)) }
   outcomes
 }
 
-fn verdict_at(stints: [Stint], watches: [Watch], now: Moment) -> Verdict {
-  var statuses = List<watch.Status>()
-  for i, stint in stints {
-    if stint.start <= now < stint.end { statuses.push(watches[i].status(now)) }
+fn play_shift(stints: [Stint], log: [Logged], shift: Shift, edit lookout: Lookout) -> Outcome {
+  var that_night = List<Int>(), outcome = Outcome {}
+  for number, stint in stints {
+    if shift.overlaps(stint.start, stint.end) { that_night.push(number) }
   }
 
-  verdict.combine(statuses)
+  for minutes in 0..=(shift.last - shift.first) / 1m {
+    now = shift.first + 1m * minutes
+    lookout.read_through(log, now)
+    applying = that_night.filter(it => stints[it].start <= now < stints[it].end)
+    said = verdict.combine(applying.map(it => lookout.status(it, now)))
+
+    // The last reading can close the dome, but no time is counted after it.
+    outcome.add(said, now, min(now + 1m, shift.last))
+  }
+
+  outcome
 }
 
 fn Outcome.add(edit self, said: Verdict, start: Moment, end: Moment) {
