@@ -4,15 +4,21 @@ import server/backend { Now }
 import ../share/logged { Logged }
 import ../share/site_time
 import ../share/weather { Conditions }
+import ./losses { Losses }
 import ./readings
-import ./replay { Outcome, Shift, Stint }
+import ./replay { Outcome, Played, Shift, Stint }
 import ./state { State }
 import ./stints
 
 pub data Summary { key night: Date, outcome: Outcome, peaks: Conditions }
 pub data NightPage { nights: List<Summary>, has_earlier: Bool }
 
-pub data Night { log: List<Logged> = [], stints: List<Stint> = [], outcome: Outcome = Outcome {} }
+pub data Night {
+  log: List<Logged> = [],
+  stints: List<Stint> = [],
+  outcome: Outcome = Outcome {},
+  lost: Losses = Losses {},
+}
 
 const page_size = 25  // That's one page of the screen's table.
 
@@ -40,7 +46,7 @@ fn summarize(db: State, shifts: [Shift]) -> List<Summary> {
   if shifts.is_empty() { return [] }
   (start, end) = (shifts[0].first, shifts[shifts.size - 1].last)
   log = readings.bearing_on(db, start, end)
-  outcomes = replay.play_back(stints.between(db, start, end + 1m), log, shifts)
+  outcomes = replay.play_back(stints.between(db, start, end + 1m), log, shifts).outcomes
   List.filled_by(shifts.size, i => Summary {
     night: shifts[i].night,
     outcome: outcomes[i],
@@ -67,10 +73,12 @@ export query one(db: State, date: Date) -> Night {
   shift = shift_of(db, date) else return Night {}
   log = readings.bearing_on(db, shift.first, shift.last)
   applied = stints.between(db, shift.first, shift.last + 1m)
+  Played { outcomes, counted } = replay.play_back(applied, log, [shift])
   Night {
     log: log.filter(it => it.at >= shift.first),
     stints: applied,
-    outcome: replay.play_back(applied, log, [shift])[0],
+    outcome: outcomes[0],
+    lost: losses.by_limit(db, applied, counted),
   }
 }
 

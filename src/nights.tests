@@ -89,6 +89,7 @@ test "each night's record agrees with a plain model" (seed: Int, skips_a_day: Bo
 
     shown = one(told.db, night)
     expect shown.outcome == outcome
+    expect shown.lost == told.model.lost([taken], told.minute, told.equipment_ids)
     expect shown.log.map(it => (it.at, it.current.conditions))
       == taken.map(it => (moment(it.minute), it.conditions))
   }

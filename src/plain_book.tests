@@ -3,6 +3,7 @@
 import ../share/verdict { Verdict }
 import ../share/watch { Status }
 import ../share/weather { Conditions, Limit, Measure }
+import ./losses { Hold, Losses }
 import ./replay { Outcome, Phase, Span }
 
 // The model counts minutes from 10:00 in Chile on 1 March 2027, so a new night begins at 120.
@@ -113,16 +114,56 @@ pub fn plain_verdict(statuses: [Status]) -> Verdict {
   }
 }
 
-// The verdict in each minute through `last`, by the ticks and limits of that minute.
-pub fn PlainBook.verdicts(self, last: Int) -> List<Verdict> {
-  var statuses = Map<(Measure, Limit), List<Status>>()
-  for PlainRevision { measure, limit: revised, .. } in @revisions {
-    if revised is some(limit) { statuses[(measure, limit)] = @statuses(measure, limit, last) }
+// What one limit allowed in one minute.
+pub data Judged { piece: Piece, measure: Measure, status: Status }
+
+// What each limit allowed in each minute through `last`, given which applied when.
+fn PlainBook.judge(self, last: Int, applying: fn(Int) -> List<PlainLimit>) -> List<List<Judged>> {
+  var statuses = Map<(Measure, Limit), List<Status>>(), minutes = List<List<Judged>>()
+  for minute in 0..=last {
+    var judged = List<Judged>()
+    for PlainLimit { piece, measure, limit, .. } in applying(minute) {
+      if not statuses.has((measure, limit)) { statuses[(measure, limit)] = @statuses(measure, limit, last) }
+      judged.push(Judged { piece, measure, status: statuses[(measure, limit)][minute] })
+    }
+
+    minutes.push(judged)
   }
 
-  List.filled_by(last + 1, minute => {
-    plain_verdict(@limits_at(minute).map(it => statuses[(it.measure, it.limit)][minute]))
-  })
+  minutes
+}
+
+fn verdict_on(judged: [Judged]) -> Verdict { plain_verdict(judged.map(it => it.status)) }
+
+// The verdict in each minute through `last`, by the ticks and limits of that minute.
+pub fn PlainBook.verdicts(self, last: Int) -> List<Verdict> {
+  @judge(last, minute => @limits_at(minute)).map(it => verdict_on(it))
+}
+
+// The table of lost time for some nights that were over by `last`. `ids` has each piece's id.
+pub fn PlainBook.lost(self, nights: [List<PlainReading>], last: Int, ids: [Text]) -> Losses {
+  record = @judge(last, minute => @limits_at(minute))
+  minutes = nights.flat_map(taken => record[taken[0].minute..taken[taken.size - 1].minute])
+  holders = minutes
+    .filter(judged => verdict_on(judged) is not :missing)
+    .map(judged => judged.filter(it => it.status is not :clear).map(it => (it.piece, it.measure)))
+
+  // These are in the order that breaks a tie.
+  var holds = List<Hold>()
+  for piece in [Piece.dome, Piece.laser, Piece.mirror] {
+    for measure in [Measure.wind, Measure.humidity] {
+      held = holders.count(it => it.has((piece, measure)))
+      alone = holders.count(it => it == [(piece, measure)])
+      if held == 0 { continue }
+      holds.push(Hold { equipment_id: ids[Int(piece)], equipment: piece.name, measure, held, alone })
+    }
+  }
+
+  Losses {
+    holds: holds.sorted_by(it => -it.held).sorted_by(it => -it.alone),
+    several: holders.count(it => it.size > 1),
+    missing: minutes.count(judged => verdict_on(judged) is :missing),
+  }
 }
 
 // The readings of each night that has any, in the order taken. The newest night comes first.

@@ -4,9 +4,10 @@ import ../share/logged { Logged }
 import ../share/verdict { Verdict }
 import ../share/watch { Status, Watch }
 import ../share/weather { Limit, Measure }
+import ./tally { Tally }
 
 // A limit that applied from one minute, up to but not including another.
-pub data Stint { measure: Measure, limit: Limit, start: Moment, end: Moment }
+pub data Stint { equipment_id: Text, measure: Measure, limit: Limit, start: Moment, end: Moment }
 
 // The times of a night's first and last readings.
 pub data Shift { night: Date, first: Moment, last: Moment }
@@ -58,37 +59,54 @@ fn Lookout.status(self, stint_number: Int, now: Moment) -> Status {
   @watches[@watch_numbers[stint_number]].1.status(now)
 }
 
-// Returns an outcome for each shift. The shifts and the log go from oldest to newest.
-pub fn play_back(stints: [Stint], log: [Logged], shifts: [Shift]) -> List<Outcome> {
-  var lookout = Lookout(stints), outcomes = List<Outcome>()
-  for shift in shifts { outcomes.push(play_shift(stints, log, shift, edit lookout)) }
-  outcomes
+// `outcomes` has one for each shift, and `counted` is for all of them together.
+pub data Played { outcomes: List<Outcome>, counted: Tally }
+
+// The shifts and the log go from oldest to newest.
+pub fn play_back(stints: [Stint], log: [Logged], shifts: [Shift]) -> Played {
+  var lookout = Lookout(stints), outcomes = List<Outcome>(), counted = Tally(stints.size)
+  for shift in shifts {
+    outcomes.push(play_shift(stints, log, shift, edit lookout, edit counted))
+  }
+
+  Played { outcomes, counted }
 }
 
-fn play_shift(stints: [Stint], log: [Logged], shift: Shift, edit lookout: Lookout) -> Outcome {
+fn play_shift(
+  stints: [Stint],
+  log: [Logged],
+  shift: Shift,
+  edit lookout: Lookout,
+  edit counted: Tally,
+) -> Outcome {
   var that_night = List<Int>(), outcome = Outcome {}
   for number, stint in stints {
     if shift.overlaps(stint.start, stint.end) { that_night.push(number) }
   }
 
-  for minutes in 0..=(shift.last - shift.first) / 1m {
+  length = (shift.last - shift.first) / 1m
+  for minutes in 0..=length {
     now = shift.first + 1m * minutes
     lookout.read_through(log, now)
     applying = that_night.filter(it => stints[it].start <= now < stints[it].end)
     said = verdict.combine(applying.map(it => lookout.status(it, now)))
-
-    // The last reading can close the dome, but no time is counted after it.
-    outcome.add(said, now, min(now + 1m, shift.last))
+    if minutes < length {
+      outcome.add(said, now, 1m)
+      counted.count_minute(said, applying.filter(it => lookout.status(it, now) is not :clear))
+    } else {
+      // The last reading can close the dome, but no time is counted after it.
+      outcome.add(said, now, 0m)
+    }
   }
 
   outcome
 }
 
-fn Outcome.add(edit self, said: Verdict, start: Moment, end: Moment) {
-  phase = phase_of(said)
+fn Outcome.add(edit self, said: Verdict, start: Moment, length: Duration) {
+  (phase, end) = (phase_of(said), start + length)
   match phase {
-    :open => @open += end - start
-    :waiting | :too_high | :missing => @closed += end - start
+    :open => @open += length
+    :waiting | :too_high | :missing => @closed += length
     :no_limits => {}
   }
 

@@ -17,12 +17,12 @@ fn wind_at(number: Int, wind: Level?) -> Logged {
 }
 
 fn stint(limit: Limit, start: Int, end: Int) -> Stint {
-  Stint { measure: :wind, limit, start: minute(start), end: minute(end) }
+  Stint { equipment_id: "dome", measure: :wind, limit, start: minute(start), end: minute(end) }
 }
 
 fn one_night(stints: [Stint], log: [Logged]) -> Outcome {
   shift = Shift { night: time.date(minute(0)), first: log[0].at, last: log[log.size - 1].at }
-  play_back(stints, log, [shift])[0]
+  play_back(stints, log, [shift]).outcomes[0]
 }
 
 fn phases(outcome: Outcome) -> List<Text> {

@@ -40,7 +40,7 @@ fn limits_between(db: State, id: Str, measure: Measure, start: Moment, end: Mome
     if revision.measure != measure { continue }
     since = max(minute_of(revision.signed.at), start)
     if revision.limit is some(limit) and since < until {
-      found.push(Stint { measure, limit, start: since, end: until })
+      found.push(Stint { equipment_id: id, measure, limit, start: since, end: until })
     }
 
     until = min(until, since)

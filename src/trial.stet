@@ -33,7 +33,8 @@ export query run(
   if shifts.is_empty() { return Trial { tried } }
   log = readings.bearing_on(db, shifts[0].first, shifts[shifts.size - 1].last)
   published = limits.in_force(db, equipment_id, measure)?.wording.limit
-  (before, after) = (alone(measure, published, log, shifts), alone(measure, tried, log, shifts))
+  before = alone(equipment_id, measure, published, log, shifts)
+  after = alone(equipment_id, measure, tried, log, shifts)
   Trial {
     tried,
     nights: List
@@ -46,17 +47,23 @@ export query run(
   }
 }
 
-fn alone(measure: Measure, limit: Limit?, log: [Logged], shifts: [Shift]) -> List<Outcome> {
+fn alone(
+  equipment_id: Str,
+  measure: Measure,
+  limit: Limit?,
+  log: [Logged],
+  shifts: [Shift],
+) -> List<Outcome> {
   require shifts.size > 0
 
   (start, end) = (shifts[0].first, shifts[shifts.size - 1].last + 1m)
   stints: List<Stint> = if limit is some(only) {
-    [Stint { measure, limit: only, start, end }]
+    [Stint { equipment_id, measure, limit: only, start, end }]
   } else {
     []
   }
 
-  replay.play_back(stints, log, shifts)
+  replay.play_back(stints, log, shifts).outcomes
 }
 
 pub data Outlook { status: Status, as_of: Moment }
