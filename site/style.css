@@ -35,6 +35,13 @@ fieldset[name=code] { display: contents }
 .revisions > li > svg { margin-top: .2rem }
 .revisions small { white-space: normal }
 
+.losses td:first-child { white-space: normal; overflow-wrap: anywhere }
+.losses tbody tr:last-child td { font-weight: 600 }
+
+@media (max-width: 40rem) {
+  .losses :is(th, td) { min-width: 4.25rem; padding-inline: .35rem; white-space: normal }
+}
+
 .tone-open { --tone: var(--success) }
 .tone-waiting { --tone: var(--warning) }
 .tone-closed { --tone: var(--destructive) }

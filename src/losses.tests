@@ -1,5 +1,158 @@
-import ../share/weather { Limit }
+import calls { Edit, Seen }
+import test_tabs { BrowserTab, css }
+import server/scenarios { TestClient, becomes_true, wait }
+import ../share/site_time
+import ../share/weather { Conditions, Limit }
+import ./board { Observatory, observatory }
+import ./equipment { Details, add_equipment }
+import ./limits { set_limit, withdraw_limit, worded }
+import ./main { play }
+import ./nights
+import ./people { invited }
+import ./readings { log_reading }
 import ./state { Equipment }
+import ./ticks { tick }
+
+// It's 23:40 on 1 March, after a squall at 22:00. The dome and the mirror were ticked all day.
+pub fn squally_night(unticks_mirror_at_22_20: Bool = false) -> Observatory {
+  site = observatory()
+  tick(site.marta, site.mirror)
+  wait(16h + 20m)
+  if unticks_mirror_at_22_20 { tick(site.marta, site.mirror, false) }
+  wait(80m)
+  log_reading(site.marta, 6, 60, at: "21:00")
+  log_reading(site.marta, 6, 60, at: "21:30")
+  log_reading(site.marta, 16, 88, at: "22:00")
+  log_reading(site.marta, 11, 82, at: "22:10")
+  log_reading(site.marta, 8, 78, at: "22:30")
+  log_reading(site.marta, 7, 70, at: "23:00")
+  log_reading(site.marta, 7, 70, at: "23:30")
+  site
+}
+
+pub fn blank_humidity(on_duty: TestClient, at: Str) {
+  log = on_duty.send(Server.nights.tonight()).log
+  seen = log.first_where(it => site_time.clock(it.at) == at) else panic("it was logged")
+  conditions = Conditions { ..seen.current.conditions, humidity: none }
+  on_duty.send(Server.readings.correct(Seen.of(seen), conditions, "The sensor was wet."))
+}
+
+pub fn loosen_mirror(site: Observatory) {
+  set_limit(site.tomas, site.mirror, :humidity, worded(90, 80, 45))
+  withdraw_limit(site.tomas, site.mirror, :wind)
+}
+
+pub fn rename_mirror(site: Observatory, name: state.EquipmentName) {
+  change = Edit.of(Details { name: "Mirror", description: "" }, Details { name, description: "" })
+  _ = site.tomas.send(Server.equipment.describe(site.mirror, change))
+}
+
+pub fn retire_mirror(site: Observatory) {
+  tick(site.marta, site.mirror, false)
+  rename_mirror(site, "Old mirror")
+  site.tomas.send(Server.equipment.set_retired(site.mirror, true))
+}
+
+pub fn loss_rows(tab: BrowserTab) -> List<Text> {
+  tab.texts(css(".losses tbody td")).chunks(4).map(it => it.join("|"))
+}
+
+pub const squall_rows: List<Text> = [
+  "Mirror|Humidity|2 h|1 h",
+  "Dome|Wind|50 min|0 min",
+  "Mirror|Wind|50 min|0 min",
+  "Several limits at once|||1 h",
+  "Missing readings|||0 min",
+  "Total closed|||2 h",
+]
+
+test "an observer sees which limits held a night closed" with scenarios, test_tabs {
+  play(() => {
+    site = squally_night()
+    tab = invited("Vera").0.open_tab("/nights/2027-03-01")
+    expect tab.texts(css(".stats dd")) == ["30 min", "2 h", "1", "7"]
+    expect tab.texts(css(".losses th")) == ["Cause", "Measure", "Held", "Held alone"]
+    expect loss_rows(tab) == squall_rows
+    tab.click("Dome")
+    expect tab.address() == "/book/{site.dome}"
+  })
+}
+
+test "no limit holds a minute with no reading" with scenarios, test_tabs {
+  play(() => {
+    site = squally_night()
+    blank_humidity(site.marta, "23:00")
+    expect loss_rows(site.ines.open_tab("/nights/2027-03-01")) == [
+      "Mirror|Humidity|1 h 45 min|45 min",
+      "Dome|Wind|50 min|0 min",
+      "Mirror|Wind|50 min|0 min",
+      "Several limits at once|||1 h",
+      "Missing readings|||30 min",
+      "Total closed|||2 h 15 min",
+    ]
+  })
+}
+
+test "a limit with a blank level holds a minute in which another is too high"
+    with scenarios, test_tabs {
+  play(() => {
+    site = squally_night()
+    blank_humidity(site.marta, "22:10")
+    expect loss_rows(site.ines.open_tab("/nights/2027-03-01")) == squall_rows
+  })
+}
+
+test "a limit holds nothing once its equipment is unticked" with scenarios, test_tabs {
+  play(() => {
+    site = squally_night(unticks_mirror_at_22_20: true)
+    expect loss_rows(site.ines.open_tab("/nights/2027-03-01")) == [
+      "Mirror|Humidity|1 h 5 min|25 min",
+      "Dome|Wind|50 min|10 min",
+      "Mirror|Wind|30 min|0 min",
+      "Several limits at once|||40 min",
+      "Missing readings|||0 min",
+      "Total closed|||1 h 15 min",
+    ]
+  })
+}
+
+test "withdrawn limits and retired equipment keep their rows, under the present name"
+    with scenarios, test_tabs {
+  play(() => {
+    site = squally_night()
+    loosen_mirror(site)
+    tab = site.ines.open_tab("/nights/2027-03-01")
+    expect loss_rows(tab) == squall_rows
+    retire_mirror(site)
+    expect becomes_true(
+      2s,
+      () => loss_rows(tab) == squall_rows.map(it => it.replace("Mirror", "Old mirror")),
+    )
+  })
+}
+
+test "a long table has all its rows, and fits a phone" with scenarios, test_tabs {
+  play(() => {
+    Observatory { marta, ines, .. } = observatory()
+    for number in 10..25 {
+      id = add_equipment(ines, "{"W".repeat(58)}{number}")
+      for measure in Measure.all { set_limit(ines, id, measure, worded(90, 80, 715)) }
+      tick(marta, id)
+    }
+
+    for _ in 0..4 {
+      log_reading(marta, 5)
+      wait(25m)
+    }
+
+    tab = ines.open_tab("/nights/2027-02-28")
+    tab.resize(360, 800)
+    rows = loss_rows(tab)
+    expect rows.size == 34 and rows[33] == "Total closed|||1 h 15 min"
+    drawn = tab.bounding_box(css(".losses table"))
+    expect drawn.x + drawn.width <= 360.0
+  })
+}
 
 test "limits that tie go by name whatever its case, and wind comes before humidity" {
   var db = State {}, stints = List<Stint>()

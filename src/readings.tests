@@ -98,8 +98,8 @@ test "correcting a slip ends its closure, and the log keeps both" with scenarios
     tab.type("Correct wind", "5.1")
     tab.type("What was wrong", "No decimal point")
     tab.click("Save correction")
-    expect tab.texts(css("td:nth-child(2)")) == ["5.1 m/s", "5 m/s"]
-    expect tab.texts(css("td:nth-child(3)")) == ["40%", "40%"]
+    expect tab.texts(css("#readings td:nth-child(2)")) == ["5.1 m/s", "5 m/s"]
+    expect tab.texts(css("#readings td:nth-child(3)")) == ["40%", "40%"]
     expect tab.texts(css(".provenance > *")) == [
       "Pablo: No decimal point",
       "Corrected 1 Mar 2027, 06:00",
@@ -212,7 +212,7 @@ test "the refusal leads to that reading's correction" with scenarios, test_tabs 
     tab.type("What was wrong", "It missed a gust.")
     tab.click("Save correction")
     expect tab.address() == "/nights/2027-03-01" and tab.count(css("dialog")) == 0
-    expect tab.texts(css("td:nth-child(2)")) == ["20 m/s", "5 m/s"]
+    expect tab.texts(css("#readings td:nth-child(2)")) == ["20 m/s", "5 m/s"]
     expect tab.texts(css(".provenance .badge")) == ["Corrected 1 Mar 2027, 22:25"]
     tab.click("Tonight")
     expect banner(tab)[0] == "Closed by the weather"

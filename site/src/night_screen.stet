@@ -6,6 +6,7 @@ import ../../src/account
 import ../../src/nights
 import ../../src/ticks { Ticked }
 import ./layout { Shell }
+import ./loss_table { LossTable }
 import ./night_charts { NightCharts }
 import ./reading_log { ReadingLog }
 import ./timeline { Stretches }
@@ -32,6 +33,10 @@ view NightScreen(date: Date, edit correcting: Text? = none) at "/nights/{date}" 
       <Stretches spans={@night.outcome.spans}/>
     </section>
     <section>
+      <h2>"Time lost"</h2>
+      <LossTable lost={@night.lost} closed={@night.outcome.closed}/>
+    </section>
+    <section id="readings">
       <h2>"Readings"</h2>
       <ReadingLog log={@night.log} may_correct={@me.is_operator} correcting={edit @correcting}/>
     </section>
