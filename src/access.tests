@@ -41,6 +41,7 @@ const all_but_reading = """
   /_calls/equipment/list /_calls/equipment/one /_calls/limits/history /_calls/board/current
   /_calls/nights/list /_calls/nights/one /_calls/nights/tonight /_calls/trial/run
   /_calls/trial/right_now /_calls/ticks/during /_calls/readings/timed
+  /_calls/report/over /_calls/report/tonight
   """
 
 // This is called twice, on one server.

@@ -23,7 +23,7 @@ pub data Night {
 const page_size = 25  // That's one page of the screen's table.
 
 // Returns none if the night has no readings.
-fn shift_of(db: State, night: Date) -> Shift? {
+pub fn shift_of(db: State, night: Date) -> Shift? {
   (start, end) = (site_time.start_of_night(night), site_time.start_of_night(try night.plus_days(1)))
   keys = db.readings.all().from(start).before(end).keys()
   Shift { night, first: (try keys.first()).0, last: (try keys.last()).0 }

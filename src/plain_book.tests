@@ -123,7 +123,10 @@ fn PlainBook.judge(self, last: Int, applying: fn(Int) -> List<PlainLimit>) -> Li
   for minute in 0..=last {
     var judged = List<Judged>()
     for PlainLimit { piece, measure, limit, .. } in applying(minute) {
-      if not statuses.has((measure, limit)) { statuses[(measure, limit)] = @statuses(measure, limit, last) }
+      if not statuses.has((measure, limit)) {
+        statuses[(measure, limit)] = @statuses(measure, limit, last)
+      }
+
       judged.push(Judged { piece, measure, status: statuses[(measure, limit)][minute] })
     }
 
@@ -155,7 +158,13 @@ pub fn PlainBook.lost(self, nights: [List<PlainReading>], last: Int, ids: [Text]
       held = holders.count(it => it.has((piece, measure)))
       alone = holders.count(it => it == [(piece, measure)])
       if held == 0 { continue }
-      holds.push(Hold { equipment_id: ids[Int(piece)], equipment: piece.name, measure, held, alone })
+      holds.push(Hold {
+        equipment_id: ids[Int(piece)],
+        equipment: piece.name,
+        measure,
+        held,
+        alone,
+      })
     }
   }
 
@@ -177,7 +186,7 @@ pub fn PlainBook.nights(self) -> List<List<PlainReading>> {
   found
 }
 
-fn night_number(minute: Int) -> Int { (minute + 22 * 60) / (24 * 60) }
+pub fn night_number(minute: Int) -> Int { (minute + 22 * 60) / (24 * 60) }
 
 // How each of those nights went, given the verdict in every minute.
 pub fn PlainBook.outcomes(self, verdicts: [Verdict]) -> List<Outcome> {

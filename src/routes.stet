@@ -10,6 +10,7 @@ import ./limits
 import ./nights
 import ./people
 import ./readings
+import ./report
 import ./reset
 import ./state { database }
 import ./ticks
@@ -32,6 +33,7 @@ pub fn add(edit router: backend.Router) {
   nights.add_routes(edit router)
   people.add_routes(edit router)
   readings.add_routes(edit router)
+  report.add_routes(edit router)
   reset.add_routes(edit router)
   ticks.add_routes(edit router)
   trial.add_routes(edit router)

@@ -9,6 +9,7 @@ import ./limit_screen
 import ./night_screen
 import ./nights_screen
 import ./people_screen
+import ./report_screen
 import ./reset_screens
 import ./sign_in { SignInForm }
 import ./tonight_screen

@@ -34,13 +34,19 @@ pub view LossTable(lost: Losses, closed: Duration) {
     data_table.column("held", "Held", sortable: false, numeric: true),
     data_table.column("alone", "Held alone", sortable: false, numeric: true),
   ]
-  live table = data_table.table(@rows, row => "{row.measure}/{row.cause}", @columns, Query { page_size: @rows.size })
+  live table = data_table.table(@rows, row => "{row.measure}/{row.cause}", @columns, Query {
+    page_size: @rows.size,
+  })
 
   <div class="losses stack">
     <data_table.Table table={@table} label="Time lost" cards={false}>
       view cell(row, field) {
         match field {
-          "cause" => if row.equipment_id is some(id) { <a href="/book/{id}">{row.cause}</a> } else { "{row.cause}" }
+          "cause" => if row.equipment_id is some(id) {
+            <a href="/book/{id}">{row.cause}</a>
+          } else {
+            "{row.cause}"
+          }
           "measure" => "{row.measure}"
           "held" => if row.held is some(time) { "{words.length(time)}" }
           else => "{words.length(row.alone)}"

@@ -20,6 +20,7 @@ view NightsScreen(before: Date? = none) at "/nights" in Shell {
       <p>"What the limits of the time allowed, from each night's first reading to its last."</p>
     </hgroup>
     if not @page.nights.is_empty() { <Legend/> }
+    <a class="button" href="/nights/lost"><Icon name={icons.hourglass}/>"Time lost"</a>
   </header>
   if @page.nights.is_empty() {
     <div class="empty">

@@ -1,0 +1,1 @@
+.range { align-items: end }
