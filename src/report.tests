@@ -1,7 +1,8 @@
+import csv
 import test_tabs { BrowserTab, css }
 import server/scenarios { anonymous, wait }
 import ./board { Observatory, observatory }
-import ./losses { loss_rows, squall_rows, squally_night }
+import ./losses { loss_rows, rename_mirror, squall_rows, squally_night }
 import ./main { play }
 import ./nights { busy_year }
 import ./people { invited }
@@ -94,17 +95,56 @@ test "a range has 1 to 366 nights, and says why if it's refused or empty"
     ] {
       show(tab, first, last)
       expect tab.is_visible(reason) and tab.count(css(".stats, .losses")) == 0
+      expect not tab.is_visible("Download")
     }
   })
 }
 
-test "someone who isn't signed in gets no report" with scenarios, test_tabs {
+test "the table downloads as CSV" with scenarios, test_tabs {
+  play(() => {
+    tab = squall_and_calm().ines.open_tab("/nights/lost?first=2027-03-02&last=2027-03-02")
+    show(tab, "2027-03-01", "2027-03-02")
+    tab.click("Download")
+    [file] = tab.downloads() else panic("there should be one file")
+    expect file.name == "time-lost-2027-03-01-to-2027-03-02.csv"
+    expect file.text()
+      == "\u{feff}cause,measure,held_minutes,alone_minutes\r\n"
+        + "Mirror,humidity,120,60\r\n"
+        + "Dome,wind,90,40\r\n"
+        + "Mirror,wind,50,0\r\n"
+        + "Several limits at once,,,60\r\n"
+        + "Missing readings,,,9\r\n"
+  })
+}
+
+test "a name survives the download, and is never a formula" with scenarios, test_tabs {
+  play(() => {
+    (name, cell) = each(
+      (`Cámara "Ñandú", sur`, `Cámara "Ñandú", sur`),
+      ("=1+1", "'=1+1"),
+      ("+SUM(A1)", "'+SUM(A1)"),
+      ("-2+3", "'-2+3"),
+      ("@SUM(A1)", "'@SUM(A1)"),
+      (" =1+1", "'=1+1"),
+      ("007", "'007"),
+    )
+    site = squally_night()
+    rename_mirror(site, name)
+    tab = site.ines.open_tab("/nights/lost")
+    tab.click("Download")
+    expect csv.rows(tab.downloads()[0].text(), ',')[1] == [cell, "humidity", "120", "60"]
+  })
+}
+
+test "someone who isn't signed in gets neither the report nor its download"
+    with scenarios, test_tabs {
   play(() => {
     _ = squally_night()
     call = Server.report.over(date("2027-03-01"), date("2027-03-01"))
     expect anonymous().send(call) fails e and e.kind is :signed_out
     tab = anonymous().open_tab("/nights/lost?first=2027-03-01&last=2027-03-01")
     expect tab.is_visible("Password") and tab.count(css(".stats, .losses")) == 0
+    expect not tab.is_visible("Download") and not tab.received_text().contains("Mirror")
   })
 }
 

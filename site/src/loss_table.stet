@@ -4,6 +4,9 @@ import extra/data_table { Query }
 import ../../share/words
 import ../../src/losses { Hold, Losses }
 
+pub const several_title = "Several limits at once"
+pub const missing_title = "Missing readings"
+
 // A row that isn't a limit's has only a cause and a time alone.
 data Row {
   cause: Text,
@@ -22,8 +25,8 @@ fn Row.new(hold: Hold) -> Row {
 
 pub view LossTable(lost: Losses, closed: Duration) {
   live rows = lost.holds.map(Row.new) + [
-    Row { cause: "Several limits at once", alone: 1m * lost.several },
-    Row { cause: "Missing readings", alone: 1m * lost.missing },
+    Row { cause: several_title, alone: 1m * lost.several },
+    Row { cause: missing_title, alone: 1m * lost.missing },
     Row { cause: "Total closed", alone: closed },
   ]
 

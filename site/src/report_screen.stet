@@ -1,9 +1,12 @@
 // The time lost over a range of nights.
+import browser
+import icons { Icon }
 import router
 import time { Date }
 import ../../share/words
 import ../../src/report { Report }
 import ./layout { Field, Shell }
+import ./loss_sheet
 import ./loss_table { LossTable }
 
 const usual_nights = 30
@@ -30,6 +33,12 @@ view ReportScreen(first: Date? = none, last: Date? = none) at "/nights/lost" in 
       <h1>"Time lost"</h1>
       <p>"Which limits kept the dome closed, by the ticks and limits of the time."</p>
     </hgroup>
+    if @answer is some(found) and found.nights > 0 {
+      name = "time-lost-{@first_night}-to-{@last_night}.csv"
+      <button on.click={Files.download(File([loss_sheet.write(found.lost)], name))}>
+        <Icon name={icons.download}/>"Download"
+      </button>
+    }
   </header>
   <RangeForm first={@first_night} last={@last_night} key={(@first_night, @last_night)}/>
   if @answer.failure is some(error) {
