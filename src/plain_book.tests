@@ -1,5 +1,6 @@
 // A slow, plain model of the book, written from NOTES.md. It shares only types with the real code,
 // and has to stay that way, or one slip would change both.
+import ../share/trial_scope { Scope }
 import ../share/verdict { Verdict }
 import ../share/watch { Status }
 import ../share/weather { Conditions, Limit, Measure }
@@ -141,6 +142,35 @@ fn verdict_on(judged: [Judged]) -> Verdict { plain_verdict(judged.map(it => it.s
 // The verdict in each minute through `last`, by the ticks and limits of that minute.
 pub fn PlainBook.verdicts(self, last: Int) -> List<Verdict> {
   @judge(last, minute => @limits_at(minute)).map(it => verdict_on(it))
+}
+
+// The verdict in each minute through `now`, on the side of a trial where one piece's limit for one
+// measure is `limit`.
+pub fn PlainBook.trial_verdicts(
+  self,
+  tried: (Piece, Measure),
+  limit: Limit?,
+  scope: Scope,
+  now: Int,
+) -> List<Verdict> {
+  var in_trial = List<PlainLimit>()
+  for piece in Piece.all {
+    for measure in Measure.all {
+      if (piece, measure) == tried {
+        if limit is some(own) {
+          in_trial.push(PlainLimit { piece, measure, limit: own, reason: "" })
+        }
+      } else if scope is not :alone and (piece == tried.0 or not @retired.has(piece)) {
+        if @limit_of(piece, measure, now) is some(published) { in_trial.push(published) }
+      }
+    }
+  }
+
+  judged = @judge(now, minute => in_trial.filter(it => {
+    @is_in_use(it.piece, minute) or (it.piece == tried.0 and scope is not :as_ticked)
+  }))
+
+  judged.map(it => verdict_on(it))
 }
 
 // The table of lost time for some nights that were over by `last`. `ids` has each piece's id.

@@ -13,7 +13,7 @@ pub data Stint { equipment_id: Text, measure: Measure, limit: Limit, start: Mome
 pub data Shift { night: Date, first: Moment, last: Moment }
 
 // Whether any of its minutes is from `start` up to but not including `end`.
-fn Shift.overlaps(self, start: Moment, end: Moment) -> Bool { start <= @last and @first < end }
+pub fn Shift.overlaps(self, start: Moment, end: Moment) -> Bool { start <= @last and @first < end }
 
 pub type Phase = open | waiting | too_high | missing | no_limits
 pub data Span { phase: Phase, start: Moment, end: Moment }

@@ -19,7 +19,7 @@ pub fn between(db: State, start: Moment, end: Moment) -> List<Stint> {
   found
 }
 
-fn times_in_use(db: State, id: Str, start: Moment, end: Moment) -> List<(Moment, Moment)> {
+pub fn times_in_use(db: State, id: Str, start: Moment, end: Moment) -> List<(Moment, Moment)> {
   var found = List<(Moment, Moment)>(), until = end
   for row in db.ticks.all().under(id).reversed() {
     if until <= start { break }

@@ -1,69 +1,90 @@
 // Trying a limit against past readings. These are queries, so a trial can't change anything.
 import time { Date }
 import server/backend { Now }
-import ../share/logged { Logged }
 import ../share/site_time
+import ../share/trial_scope { Scope }
 import ../share/watch { Status }
 import ../share/weather { Limit, Measure }
 import ./access
 import ./limits
 import ./nights
 import ./readings { Evidence }
-import ./replay { Outcome, Shift, Stint }
+import ./replay { Outcome, Stint }
 import ./state { State }
+import ./stints
 
 pub type NightCount = Int where 1 <= it <= 365
 
 pub data Comparison { key night: Date, published: Outcome, tried: Outcome }
 
-// `nights` has the newest first.
-pub data Trial { tried: Limit, nights: List<Comparison> = [] }
+// `nights` has the newest first. `is_idle` says that the equipment was in use in none of their
+// minutes.
+pub data Trial { tried: Limit, scope: Scope, nights: List<Comparison> = [], is_idle: Bool = true }
 
-// Plays back the last nights with the published limit and with the tried one. Each is taken alone,
-// as though its equipment had always been in use.
+// Plays back the last nights with the published limit and with the tried one. Both sides have the
+// same other limits, as they're published now.
 export query run(
   db: State,
   equipment_id: Text,
   measure: Measure,
   tried: Limit,
   count: NightCount,
+  scope: Scope,
 ) -> Trial {
   _ = access.equipment(db, equipment_id)
   shifts = nights.last_shifts(db, count)
-  if shifts.is_empty() { return Trial { tried } }
-  log = readings.bearing_on(db, shifts[0].first, shifts[shifts.size - 1].last)
-  published = limits.in_force(db, equipment_id, measure)?.wording.limit
-  before = alone(equipment_id, measure, published, log, shifts)
-  after = alone(equipment_id, measure, tried, log, shifts)
+  if shifts.is_empty() { return Trial { tried, scope } }
+  (start, last) = (shifts[0].first, shifts[shifts.size - 1].last)
+  log = readings.bearing_on(db, start, last)
+  in_use: List<(Moment, Moment)> = match scope {
+    :as_ticked => stints.times_in_use(db, equipment_id, start, last + 1m)
+    :always_in_use | :alone => [(start, last + 1m)]
+  }
+
+  own = as_published(db, equipment_id, in_use)
+  others: List<Stint> = match scope {
+    :as_ticked | :always_in_use =>
+      own.filter(it => it.measure != measure) + other_equipment(db, equipment_id, start, last + 1m)
+    :alone => []
+  }
+
+  before = replay.play_back(others + own.filter(it => it.measure == measure), log, shifts)
+  after = replay.play_back(others + throughout(in_use, equipment_id, measure, tried), log, shifts)
   Trial {
     tried,
+    scope,
     nights: List
       .filled_by(shifts.size, i => Comparison {
         night: shifts[i].night,
-        published: before[i],
-        tried: after[i],
+        published: before.outcomes[i],
+        tried: after.outcomes[i],
       })
       .reversed(),
+    is_idle: not in_use.any(((since, until)) => shifts.any(it => it.overlaps(since, until))),
   }
 }
 
-fn alone(
-  equipment_id: Str,
-  measure: Measure,
-  limit: Limit?,
-  log: [Logged],
-  shifts: [Shift],
-) -> List<Outcome> {
-  require shifts.size > 0
-
-  (start, end) = (shifts[0].first, shifts[shifts.size - 1].last + 1m)
-  stints: List<Stint> = if limit is some(only) {
-    [Stint { equipment_id, measure, limit: only, start, end }]
-  } else {
-    []
+fn other_equipment(db: State, tried_id: Str, start: Moment, end: Moment) -> List<Stint> {
+  var found = List<Stint>()
+  for (id, saved) in db.equipment.all().to_list() {
+    if id == tried_id or saved.is_retired { continue }
+    found.append(as_published(db, id, stints.times_in_use(db, id, start, end)))
   }
 
-  replay.play_back(stints, log, shifts).outcomes
+  found
+}
+
+fn as_published(db: State, id: Str, times: [(Moment, Moment)]) -> List<Stint> {
+  limits.all_in_force(db, id).flat_map(it => throughout(times, id, it.measure, it.wording.limit))
+}
+
+fn throughout(
+  times: [(Moment, Moment)],
+  equipment_id: Str,
+  measure: Measure,
+  limit: Limit,
+) -> List<Stint> {
+  times.map(((start, end)) => Stint { equipment_id, measure, limit, start, end })
 }
 
 pub data Outlook { status: Status, as_of: Moment }

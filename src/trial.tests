@@ -4,8 +4,8 @@ import ../share/weather { Conditions }
 import ./board { observatory }
 import ./limits { type_limit }
 import ./main { play }
-import ./nights { two_nights }
-import ./plain_book { plain_verdict }
+import ./nights { busy_year, two_nights }
+import ./plain_book { moment, Piece }
 import ./state { Equipment, Reading, Signature }
 import ./story { drafts, Story }
 
@@ -80,16 +80,44 @@ test "with no readings there's nothing to try it against" with scenarios, test_t
 test "a trial agrees with a plain model, whatever was ticked or revised" (seed: Int) {
   var told = Story(seed)
   for _ in 0..40 { told.go_on() }
-  (measure, tried) = (told.pick(Measure.all), told.pick(drafts))
+  (piece, measure, tried) = (told.pick(Piece.all), told.pick(Measure.all), told.pick(drafts))
   Story { db, model, minute, equipment_ids, .. } = told
   statuses = model.statuses(measure, tried, minute)
   expect right_now(db, told.now(), measure, tried).status == statuses[minute]
 
-  compared = run(db, equipment_ids[0], measure, tried, 365).nights
-  expect compared.map(it => it.tried) == model.outcomes(statuses.map(it => plain_verdict([it])))
-  if model.limit_of(:dome, measure, minute) is some(published) {
-    verdicts = model.statuses(measure, published.limit, minute).map(it => plain_verdict([it]))
-    expect compared.map(it => it.published) == model.outcomes(verdicts)
+  published = model.limit_of(piece, measure, minute)?.limit
+  was_ticked = model.nights().any(taken => {
+    (first, last) = (taken[0].minute, taken[taken.size - 1].minute)
+    List.filled_by(last - first + 1, i => model.is_in_use(piece, first + i)).has(true)
+  })
+
+  for scope in Scope.all {
+    found = run(db, equipment_ids[Int(piece)], measure, tried, 365, scope)
+    expect found.nights.map(it => it.tried)
+      == model.outcomes(model.trial_verdicts((piece, measure), tried, scope, minute))
+    expect found.nights.map(it => it.published)
+      == model.outcomes(model.trial_verdicts((piece, measure), published, scope, minute))
+    expect found.is_idle == (scope is :as_ticked and not was_ticked)
+  }
+}
+
+fn is_closed_at(outcome: Outcome, at: Moment) -> Bool {
+  outcome.spans.any(it => it.start <= at < it.end and it.phase is not :open | :no_limits)
+}
+
+test "a minute that another limit keeps closed is closed on both sides of a trial" (seed: Int) {
+  var told = Story(seed)
+  for _ in 0..40 { told.go_on() }
+  (piece, measure, tried) = (told.pick(Piece.all), told.pick(Measure.all), told.pick(drafts))
+  scope = told.pick([Scope.as_ticked, Scope.always_in_use])
+  by_the_others = told.model.trial_verdicts((piece, measure), none, scope, told.minute)
+  compared = run(told.db, told.equipment_ids[Int(piece)], measure, tried, 365, scope).nights
+  for i, taken in told.model.nights() {
+    for minute in taken[0].minute..taken[taken.size - 1].minute {
+      if by_the_others[minute] is :open | :no_limits { continue }
+      expect is_closed_at(compared[i].published, moment(minute))
+      expect is_closed_at(compared[i].tried, moment(minute))
+    }
   }
 }
 
@@ -110,6 +138,15 @@ test "a trial covers a whole year of readings, through both changes of the clock
   }
 
   // Each night has its first wait, ten minutes of gust, and a second wait.
-  year = run(db, "dome", :wind, Limit { close_at: 15, reopen_below: 12, wait_minutes: 20 }, 365)
+  year =
+    run(db, "dome", :wind, Limit { close_at: 15, reopen_below: 12, wait_minutes: 20 }, 365, :alone)
   expect year.nights.count(it => it.tried.closed == 50m and it.tried.closures == 1) == 365
+}
+
+// After each gust, the next longest wait is only a minute shorter.
+test "a whole-dome trial covers a busy year" {
+  set_time_limit(2m)
+  looser = Limit { close_at: 20, reopen_below: 12, wait_minutes: 20 }
+  year = run(busy_year(), "20", :wind, looser, 365, :as_ticked)
+  expect year.nights.count(it => it.published.closed == 50m and it.tried.closed == 49m) == 365
 }

@@ -10,7 +10,7 @@ import ./timeline { Axis, Hours, Legend, Strip }
 import ./trial_table { TrialTable }
 
 pub view TrialResults(equipment_id: Text, measure: Measure, tried: Limit, count: NightCount) {
-  live answer = Server.trial.run(equipment_id, measure, tried, count)
+  live answer = Server.trial.run(equipment_id, measure, tried, count, :alone)
   var shown: Trial? = none
 
   // The last answer stays, dimmed, so that the screen doesn't jump at every key.
