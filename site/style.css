@@ -40,6 +40,7 @@ fieldset[name=code] { display: contents }
 
 @media (max-width: 40rem) {
   .losses :is(th, td) { min-width: 4.25rem; padding-inline: .35rem; white-space: normal }
+  .scopes [role=tab] { flex: 1; height: auto; padding-block: .4rem; white-space: normal }
 }
 
 .tone-open { --tone: var(--success) }

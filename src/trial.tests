@@ -1,8 +1,10 @@
 import test_tabs { BrowserTab, css }
-import server/scenarios
+import server/scenarios { wait }
 import ../share/weather { Conditions }
-import ./board { observatory }
+import ./board { Observatory, observatory }
+import ./equipment { add_equipment }
 import ./limits { type_limit }
+import ./losses { blank_humidity, loosen_mirror, retire_mirror, squally_night }
 import ./main { play }
 import ./nights { busy_year, two_nights }
 import ./plain_book { moment, Piece }
@@ -59,6 +61,7 @@ test "a first limit is compared with having none" with scenarios, test_tabs {
   play(() => {
     site = two_nights()
     tab = site.ines.open_tab("/book/{site.dome}/humidity")
+    tab.click("This limit alone")
     expect totals(tab) == ""
 
     // Sunday is closed for 06:00-06:35 and 07:30-07:55, and Monday for 21:00-21:05.
@@ -74,6 +77,131 @@ test "with no readings there's nothing to try it against" with scenarios, test_t
     tab = site.ines.open_tab("/book/{site.dome}/wind")
     expect tab.is_visible("There are no past readings to try it against yet.")
     expect tab.is_visible("Right now there's no reading.")
+  })
+}
+
+fn trying_90(site: Observatory) -> BrowserTab {
+  tab = site.tomas.open_tab("/book/{site.mirror}/humidity")
+  tab.type("Close at", "90")
+  tab
+}
+
+fn trying_20(site: Observatory) -> BrowserTab {
+  tab = site.ines.open_tab("/book/{site.dome}/wind")
+  tab.type("Close at", "20")
+  tab
+}
+
+// The totals for one night. Each pair is as tried, and then as published.
+fn night_totals(closed: (Str, Str), closures: (Int, Int), gain: Str) -> Text {
+  "{closed.0}, {closed.1} as published, {closures.0}, {closures.1} as published, {gain}"
+    + ", over 1 night"
+}
+
+fn tried_strip(tab: BrowserTab) -> Text? {
+  tab.attribute(css("#charted .strip:nth-child(2)"), "aria-label")
+}
+
+test "a trial opens on the whole dome, and everything follows the view" with scenarios, test_tabs {
+  play(() => {
+    tab = trying_90(squally_night())
+    expect tab.texts(css("[role=tab][aria-selected=true]")) == ["Whole dome, as ticked"]
+    expect totals(tab) == night_totals(("1 h 25 min", "2 h"), (1, 1), "35 min more")
+    expect tab.texts(css("tbody td")) == ["Mon 1 Mar 2027", "1 h 25 min", "2 h", "35 min more"]
+    expect tried_strip(tab)
+      == "Waiting 21:00–21:45, Clear 21:45–22:00, Too high 22:00–22:30, "
+        + "Waiting 22:30–22:40, Clear 22:40–23:30"
+    expect tab.count(css("dt, th", text: "Time on the sky")) == 2
+    expect tab.count(css(".trial .alert")) == 0
+
+    tab.click("This limit alone")
+    expect totals(tab) == night_totals(("45 min", "2 h"), (0, 1), "1 h 15 min more")
+    expect tab.texts(css("tbody td")) == ["Mon 1 Mar 2027", "45 min", "2 h", "1 h 15 min more"]
+    expect tried_strip(tab) == "Waiting 21:00–21:45, Clear 21:45–23:30"
+    expect tab.count(css("dt, th", text: "Time this limit allows")) == 2
+    expect not tab.screen().contains("on the sky")
+  })
+}
+
+test "while an answer is on its way, a limit's own gain isn't called time on the sky"
+    with scenarios, test_tabs {
+  play(() => {
+    tab = trying_20(squally_night())
+    tab.click("This limit alone")
+    tab.set_network(:late_request(5s), only: "trial/run")
+    tab.click("Whole dome, as ticked")
+    expect totals(tab) == night_totals(("20 min", "50 min"), (0, 1), "30 min more")
+    expect not tab.screen().contains("on the sky")
+    wait(10s)
+    expect totals(tab) == night_totals(("2 h", "2 h"), (1, 1), "No change")
+  })
+}
+
+test "a limit as it's published changes nothing in any view" with scenarios, test_tabs {
+  play(() => {
+    site = squally_night()
+    tab = site.tomas.open_tab("/book/{site.mirror}/humidity")
+    for scope in Scope.all {
+      tab.click(scope.title)
+      expect totals(tab) == night_totals(("2 h", "2 h"), (1, 1), "No change")
+    }
+  })
+}
+
+test "a trial goes by the readings as last corrected" with scenarios, test_tabs {
+  play(() => {
+    (at, expected) = each(
+      ("23:00", night_totals(("1 h 55 min", "2 h 15 min"), (2, 1), "20 min more")),
+      ("22:10", night_totals(("2 h", "2 h"), (1, 1), "No change")),
+    )
+    site = squally_night()
+    blank_humidity(site.marta, at)
+    expect totals(trying_90(site)) == expected
+  })
+}
+
+test "equipment that was unticked gains time only if it's taken as always in use"
+    with scenarios, test_tabs {
+  play(() => {
+    tab = trying_90(squally_night(unticks_mirror_at_22_20: true))
+    expect totals(tab) == night_totals(("1 h 15 min", "1 h 15 min"), (1, 1), "No change")
+    expect tab.count(css(".trial .alert")) == 0
+    tab.click("Whole dome, always in use")
+    expect totals(tab) == night_totals(("1 h 25 min", "2 h"), (1, 1), "35 min more")
+  })
+}
+
+test "both sides have today's limits, and no other equipment that's retired"
+    with scenarios, test_tabs {
+  play(() => {
+    site = squally_night()
+    loosen_mirror(site)
+    tab = trying_20(site)
+    expect totals(tab) == night_totals(("45 min", "1 h 15 min"), (0, 1), "30 min more")
+    retire_mirror(site)
+    wait(2s)
+    expect totals(tab) == night_totals(("20 min", "50 min"), (0, 1), "30 min more")
+
+    // The retired mirror still counts in a trial of its own, and so does its other limit.
+    tab.visit("/book/{site.mirror}/wind")
+    type_limit(tab, "13", "9", "10")
+    expect totals(tab) == night_totals(("1 h 25 min", "1 h 15 min"), (1, 1), "10 min less")
+  })
+}
+
+test "the first view says that equipment was never ticked, and points to the second"
+    with scenarios, test_tabs {
+  play(() => {
+    ines = squally_night().ines
+    tab = ines.open_tab("/book/{add_equipment(ines, "Guider")}/wind")
+    type_limit(tab, "10", "8", "20")
+    expect tab.texts(css(".trial .alert")) == [
+      "Guider wasn't ticked on those nights, so its limit changes nothing here. "
+        + "Choose “Whole dome, always in use” to see what it would do.",
+    ]
+    tab.click("Whole dome, always in use")
+    expect totals(tab) == night_totals(("2 h 5 min", "2 h"), (1, 1), "5 min less")
+    expect tab.count(css(".trial .alert")) == 0
   })
 }
 

@@ -1,11 +1,13 @@
 // Where a limit is written, tried against past readings as it's typed, and published.
 import editing { Draft }
 import router
+import widgets/tabs
 import widgets/toasts
 import ../../share/site_time
+import ../../share/trial_scope { Scope }
 import ../../share/weather { Limit, Measure }
 import ../../share/words
-import ../../src/equipment
+import ../../src/equipment { Entry }
 import ../../src/limits { Wording }
 import ../../src/trial { NightCount }
 import ./contact { keeping_contact }
@@ -63,7 +65,7 @@ view LimitScreen(id: Text, measure: Measure) at "/book/{id}/{measure}" in Shell 
         if @entry.is_mine { <button class="primary">"Publish"</button> }
       </footer>
     </form>
-    <TrialPanel equipment_id={id} measure={measure} tried={@tried}/>
+    <TrialPanel entry={@entry} measure={measure} tried={@tried}/>
   </div>
 }
 
@@ -96,8 +98,15 @@ view RightNow(measure: Measure, tried: Limit) {
   }
 }
 
-view TrialPanel(equipment_id: Text, measure: Measure, tried: Limit?) {
+table explanation(scope: Scope) -> Str {
+  :as_ticked     => "With the other limits as published now, by each past minute's ticks."
+  :always_in_use => "With the other limits as published now, and this equipment always ticked."
+  :alone         => "This limit alone, as though its equipment had always been in use."
+}
+
+view TrialPanel(entry: Entry, measure: Measure, tried: Limit?) {
   var count: NightCount = 30
+  var scope = Scope.as_ticked
 
   <section class="stack">
     <header class="row">
@@ -108,15 +117,25 @@ view TrialPanel(equipment_id: Text, measure: Measure, tried: Limit?) {
         }
       </select>
     </header>
-    <p class="muted">
-      "This limit alone, as though its equipment had always been in use. Trying it changes nothing."
-    </p>
-    if tried is some(limit) {
-      <TrialResults equipment_id={equipment_id} measure={measure} tried={limit} count={@count}/>
-    } else {
-      <p class="empty">
-        "Enter a closing limit, a lower reopening limit and a wait, to see what they'd have done."
-      </p>
-    }
+    <tabs.Tabs
+      id="scopes"
+      class="scopes"
+      aria-label="View"
+      items={Scope.all}
+      selected={@scope}
+      on.select={@scope = value}
+    >
+      view label(choice) { {choice.title} }
+    </tabs.Tabs>
+    <tabs.Panel id="scopes" class="stack">
+      <p class="muted">"{explanation(@scope)} Trying it changes nothing."</p>
+      if tried is some(limit) {
+        <TrialResults entry={entry} measure={measure} tried={limit} count={@count} scope={@scope}/>
+      } else {
+        <p class="empty">
+          "Enter a closing limit, a lower reopening limit and a wait, to see what they'd have done."
+        </p>
+      }
+    </tabs.Panel>
   </section>
 }

@@ -1,19 +1,28 @@
 // What a limit would have done on past nights, beside what the published one would have.
 import time { Date }
 import ../../share/site_time
+import ../../share/trial_scope { Scope }
 import ../../share/weather { Limit, Measure }
 import ../../share/words
+import ../../src/equipment { Entry }
 import ../../src/nights
 import ../../src/trial { Comparison, NightCount, Trial }
 import ./chart { Chart }
 import ./timeline { Axis, Hours, Legend, Strip }
 import ./trial_table { TrialTable }
 
-pub view TrialResults(equipment_id: Text, measure: Measure, tried: Limit, count: NightCount) {
-  live answer = Server.trial.run(equipment_id, measure, tried, count, :alone)
+pub view TrialResults(
+  entry: Entry,
+  measure: Measure,
+  tried: Limit,
+  count: NightCount,
+  scope: Scope,
+) {
+  live answer = Server.trial.run(entry.id, measure, tried, count, scope)
   var shown: Trial? = none
 
-  // The last answer stays, dimmed, so that the screen doesn't jump at every key.
+  // The last answer stays, dimmed, so that the screen doesn't jump at every key. It keeps the
+  // labels of its own scope, so that a limit's own gain is never called time on the sky.
   task keep_answer {
     restart on @answer
 
@@ -21,11 +30,13 @@ pub view TrialResults(equipment_id: Text, measure: Measure, tried: Limit, count:
   }
 
   <div class="trial" aria-busy={@answer is none}>
-    if @shown is some(result) { <Findings measure={measure} result={result}/> }
+    if @shown is some(result) {
+      <Findings name={entry.details.name} measure={measure} result={result}/>
+    }
   </div>
 }
 
-view Findings(measure: Measure, result: Trial) {
+view Findings(name: Str, measure: Measure, result: Trial) {
   var picked: Date? = none
 
   // Until one is picked, it charts the night that the revision changes most.
@@ -33,10 +44,17 @@ view Findings(measure: Measure, result: Trial) {
     else result.nights.max_by(it => ((it.tried.closed - it.published.closed).abs(), it.night))
 
   if @charted is some(night) {
-    <Totals compared={result.nights}/>
+    if result.is_idle {
+      <p class="alert warning">
+        "{name} wasn't ticked on those nights, so its limit changes nothing here. "
+        "Choose “{Scope.always_in_use.title}” to see what it would do."
+      </p>
+    }
+    <Totals compared={result.nights} scope={result.scope}/>
     <ChartedNight measure={measure} tried={result.tried} compared={night}/>
     <TrialTable
       compared={result.nights}
+      scope={result.scope}
       charted={night.night}
       on.pick={
         @picked = value
@@ -48,7 +66,7 @@ view Findings(measure: Measure, result: Trial) {
   }
 }
 
-view Totals(compared: List<Comparison>) {
+view Totals(compared: List<Comparison>, scope: Scope) {
   live closed = compared.sum(it => it.tried.closed / 1m)
   live was_closed = compared.sum(it => it.published.closed / 1m)
 
@@ -64,7 +82,7 @@ view Totals(compared: List<Comparison>) {
       <dd>"{compared.sum(it => it.published.closures)} as published"</dd>
     </div>
     <div>
-      <dt>"Time on the sky"</dt>
+      <dt>{scope.gain_title}</dt>
       <dd>{words.gain(1m * (@was_closed - @closed))}</dd>
       <dd>"over {compared.size.with_noun("night", "nights")}"</dd>
     </div>

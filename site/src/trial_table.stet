@@ -3,6 +3,7 @@ import fields
 import time { Date }
 import extra/data_table
 import ../../share/site_time
+import ../../share/trial_scope { Scope }
 import ../../share/words
 import ../../src/trial { Comparison }
 
@@ -14,12 +15,12 @@ fn Row.new(compared: Comparison) -> Row {
   Row { night: compared.night, published, tried, gain: published - tried }
 }
 
-pub view TrialTable(compared: List<Comparison>, charted: Date, on.pick: Date) {
+pub view TrialTable(compared: List<Comparison>, scope: Scope, charted: Date, on.pick: Date) {
   live columns = [
     data_table.column("night", "Night of"),
     data_table.column("tried", "Closed as tried", numeric: true),
     data_table.column("published", "Closed as published", numeric: true),
-    data_table.column("gain", "Time on the sky", numeric: true),
+    data_table.column("gain", scope.gain_title, numeric: true),
   ]
   live table = data_table.table(compared.map(Row.new), row => "{row.night}", @columns)
 
