@@ -1,1 +1,2 @@
-.range { align-items: end }
+.range { max-width: 30rem; margin-bottom: 1.5rem }
+.range button { align-self: end }

@@ -33,18 +33,12 @@ view ReportScreen(first: Date? = none, last: Date? = none) at "/nights/lost" in 
       <h1>"Time lost"</h1>
       <p>"Which limits kept the dome closed, by the ticks and limits of the time."</p>
     </hgroup>
-    if @answer is some(found) and found.nights > 0 {
-      name = "time-lost-{@first_night}-to-{@last_night}.csv"
-      <button on.click={Files.download(File([loss_sheet.write(found.lost)], name))}>
-        <Icon name={icons.download}/>"Download"
-      </button>
-    }
   </header>
   <RangeForm first={@first_night} last={@last_night} key={(@first_night, @last_night)}/>
   if @answer.failure is some(error) {
     <p class="alert danger" role="alert">{error.message}</p>
   } else if @answer is some(found) {
-    <Findings found={found}/>
+    <Findings found={found} file_name="time-lost-{@first_night}-to-{@last_night}.csv"/>
   } else {
     <p class="muted" role="status">"Adding up the nights…"</p>
   }
@@ -61,7 +55,7 @@ view RangeForm(first: Date, last: Date) {
   </form>
 }
 
-view Findings(found: Report) {
+view Findings(found: Report, file_name: Str) {
   if found.nights == 0 {
     <p class="empty">"These nights have no readings."</p>
   } else {
@@ -71,6 +65,17 @@ view Findings(found: Report) {
       <div><dt>"Closed"</dt><dd>{words.length(1m * found.closed)}</dd></div>
       <div><dt>"Closures"</dt><dd>"{found.closures}"</dd></div>
     </dl>
-    <LossTable lost={found.lost} closed={1m * found.closed}/>
+    <section>
+      <header class="row">
+        <h2>"By limit"</h2>
+        <button
+          class="end"
+          on.click={Files.download(File([loss_sheet.write(found.lost)], file_name))}
+        >
+          <Icon name={icons.download}/>"Download"
+        </button>
+      </header>
+      <LossTable lost={found.lost} closed={1m * found.closed}/>
+    </section>
   }
 }
