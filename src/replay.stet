@@ -84,15 +84,24 @@ fn play_shift(
     if shift.overlaps(stint.start, stint.end) { that_night.push(number) }
   }
 
+  var statuses = List<Status>(), unmet = List<Int>()
   length = (shift.last - shift.first) / 1m
   for minutes in 0..=length {
     now = shift.first + 1m * minutes
     lookout.read_through(log, now)
-    applying = that_night.filter(it => stints[it].start <= now < stints[it].end)
-    said = verdict.combine(applying.map(it => lookout.status(it, now)))
+    statuses.clear()
+    unmet.clear()
+    for number in that_night {
+      if not (stints[number].start <= now < stints[number].end) { continue }
+      status = lookout.status(number, now)
+      statuses.push(status)
+      if status is not :clear { unmet.push(number) }
+    }
+
+    said = verdict.combine(statuses)
     if minutes < length {
       outcome.add(said, now, 1m)
-      counted.count_minute(said, applying.filter(it => lookout.status(it, now) is not :clear))
+      counted.count_minute(said, unmet)
     } else {
       // The last reading can close the dome, but no time is counted after it.
       outcome.add(said, now, 0m)
