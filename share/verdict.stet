@@ -32,3 +32,9 @@ pub fn combine(statuses: [Status]) -> Verdict {
 fn last_wait_end(statuses: [Status]) -> Moment? {
   statuses.filter_map(status => if status is :waiting(until) { some(until) } else { none }).max()
 }
+
+// Each side of a trial begins with the same other limits, and `others` is how many they are.
+pub proof fn no_limit_opens_what_another_keeps_closed(statuses: [Status], others: Int) {
+  require 0 <= others <= statuses.size
+  claim if combine(statuses[..others]).is_closed() { combine(statuses).is_closed() }
+}

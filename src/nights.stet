@@ -70,6 +70,8 @@ export query list(db: State, before: Date?) -> NightPage {
 }
 
 export query one(db: State, date: Date) -> Night {
+  claim succeeds and result.lost.total() == result.outcome.closed / 1m
+
   shift = shift_of(db, date) else return Night {}
   log = readings.bearing_on(db, shift.first, shift.last)
   applied = stints.between(db, shift.first, shift.last + 1m)

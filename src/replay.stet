@@ -64,6 +64,9 @@ pub data Played { outcomes: List<Outcome>, counted: Tally }
 
 // The shifts and the log go from oldest to newest.
 pub fn play_back(stints: [Stint], log: [Logged], shifts: [Shift]) -> Played {
+  claim result.outcomes.size == shifts.size and result.counted.is_for(stints.size)
+  claim result.counted.total() == result.outcomes.sum(it => it.closed / 1m)
+
   var lookout = Lookout(stints), outcomes = List<Outcome>(), counted = Tally(stints.size)
   for shift in shifts {
     outcomes.push(play_shift(stints, log, shift, edit lookout, edit counted))
@@ -79,6 +82,10 @@ fn play_shift(
   edit lookout: Lookout,
   edit counted: Tally,
 ) -> Outcome {
+  proved require counted.is_for(stints.size)
+  claim counted.is_for(stints.size)
+  claim counted.total() == (old counted).total() + result.closed / 1m
+
   var that_night = List<Int>(), outcome = Outcome {}
   for number, stint in stints {
     if shift.overlaps(stint.start, stint.end) { that_night.push(number) }
@@ -87,6 +94,10 @@ fn play_shift(
   var statuses = List<Status>(), unmet = List<Int>()
   length = (shift.last - shift.first) / 1m
   for minutes in 0..=length {
+    invariant counted.is_for(stints.size)
+    invariant 0 <= counted.total() - (old counted).total() <= minutes
+    invariant outcome.closed.micros() == (counted.total() - (old counted).total()) * 60_000_000
+
     now = shift.first + 1m * minutes
     lookout.read_through(log, now)
     statuses.clear()

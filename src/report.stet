@@ -23,6 +23,9 @@ pub data Report {
 
 // Both `first` and `last` are included.
 export query over(db: State, first: Date, last: Date) -> Report {
+  claim succeeds == (0 <= time.days_between(first, last) < 366)
+  claim if succeeds { result.lost.total() == result.closed }
+
   check_range(first, last)
   shifts = first.through(last).filter_map(night => nights.shift_of(db, night))
   if shifts.is_empty() { return Report {} }
