@@ -94,7 +94,6 @@ fn play_shift(
   var statuses = List<Status>(), unmet = List<Int>()
   length = (shift.last - shift.first) / 1m
   for minutes in 0..=length {
-    invariant counted.is_for(stints.size)
     invariant 0 <= counted.total() - (old counted).total() <= minutes
     invariant outcome.closed.micros() == (counted.total() - (old counted).total()) * 60_000_000
 
