@@ -19,7 +19,6 @@ view NightsScreen(before: Date? = none) at "/nights" in Shell {
       <h1>"Nights"</h1>
       <p>"What the limits of the time allowed, from each night's first reading to its last."</p>
     </hgroup>
-    if not @page.nights.is_empty() { <Legend/> }
     <a class="button" href="/nights/lost"><Icon name={icons.hourglass}/>"Time lost"</a>
   </header>
   if @page.nights.is_empty() {
@@ -29,6 +28,7 @@ view NightsScreen(before: Date? = none) at "/nights" in Shell {
       <p>"A night appears here with its first reading."</p>
     </div>
   } else {
+    <Legend/>
     <NightTable summaries={@page.nights}/>
   }
   <nav class="row">
