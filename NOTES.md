@@ -57,8 +57,8 @@ Lost time:
 - In a table of lost time, a limit is one equipment's wind or humidity limit, through all its revisions. It *holds* a minute of the record if it applied then and wasn't met, unless the minute's state is "no reading". So a limit whose level is blank holds a minute in which another is too high.
 - A closed minute goes under "Missing readings" if its state is "no reading", otherwise under the limit that held it alone, and otherwise under "Several limits at once".
 - Each limit that held a minute has a row under its equipment's present name, even if it's withdrawn or the equipment is retired. Rows go by time alone and then time held, longest first, then by name as the book orders them, with wind before humidity. No time is counted after a night's last reading, so a limit that only that reading broke has no row.
-- "Time lost" sums the nights from a first to a last, both included and kept in its address. A range that's backwards or over 366 nights is refused. An address with no last night means tonight, and one with no first means 30 nights.
-- Its download has the table in whole minutes, without the total. A name that a spreadsheet would run as a formula, or change as a number, has a ' before it.
+- "Time lost" sums the nights from a first to a last, both included and kept in its address. A range that's backwards or over 366 nights is refused. An address with no last night means tonight, and one with no first means 30 nights. One that isn't a date counts as left out.
+- Its download has the table in whole minutes, without the total. A name loses any spaces at its ends, and one that a spreadsheet would run as a formula, or change as a number, has a ' before it.
 - A trial has three views: the whole dome by each past minute's ticks, which is the default; the same with the tried equipment always ticked; and the limit alone, whose gain is "Time this limit allows" and never "Time on the sky".
 - Both sides of a whole-dome trial use the limits as published now, and differ only in the tried one. They leave out equipment that's now retired, unless it's the one being tried. A minute when no limit applies is neither clear nor closed.
 - The default view says so if the equipment wasn't ticked on any of the trial's nights. That goes by the minutes replayed, from each night's first reading to its last.

@@ -3,8 +3,8 @@
 An observatory's weather limits, combined into one answer: may the dome open, and if not, what has to happen first?
 
 - **Tonight** is where operators tick the equipment in use and log wind and humidity. It gives the verdict, the earliest reopening time, each limit with its author's reason, and any ticked equipment that no limit covers.
-- **The book** has each equipment's limits, their revisions and its handovers. An engineer sees what a revised limit would have done on past nights as they type it, and then publishes it.
-- **Nights** is the record: charts, closing and reopening times, readings and their corrections.
+- **The book** has each equipment's limits, their revisions and its handovers. An engineer sees what a revised limit would have done on past nights as they type it, to the whole dome or by itself, and then publishes it.
+- **Nights** is the record: charts, closing and reopening times, the time that each limit held the dome closed, readings and their corrections. **Time lost** sums that over a range of nights, and downloads it as CSV.
 
 It only advises. It isn't connected to the dome or the weather mast, and it sounds no alarm. NOTES.md has its rules.
 
@@ -16,7 +16,7 @@ Readings are timed to the minute, so the book can't tell which of two in one min
 
 Sign in at http://127.0.0.1:8081, and invite engineers and operators under People. Until mail is set up, each invitation is printed. An admin can do both jobs, so you can also try it alone: add equipment, set a limit, tick it and log a reading. It needs Node 22.15 or later.
 
-To check it, run `stet prove --thorough` and `stet test --thorough --scripts`. After changing a saved type, run `stet accept`.
+To check it, run `stet prove --thorough` and `stet test --thorough --scripts`, which needs Chromium and Python 3. After changing a saved type, run `stet accept`.
 
 ## What's proved
 
@@ -26,7 +26,7 @@ For one limit, given any readings in order of time (share/watch_proofs.stet):
 - It never allows opening on a dangerous, blank or overdue reading, or sooner than a wait after a dangerous or blank one.
 - Leaving a reading blank never lets the dome open when the true one wouldn't have.
 
-For several limits, given what each allows (share/verdict.stet): the dome is clear exactly when there's at least one and all are met. A reopening time is given just when only waits are left, and it's the end of the last.
+For several limits, given what each allows (share/verdict.stet): the dome is clear exactly when there's at least one and all are met. A reopening time is given just when only waits are left, and it's the end of the last. If some limits keep the dome closed, adding others never opens it.
 
 For the verdict that the server gives, from the saved rows (src/board.stet and src/board_proofs.stet):
 - It takes every limit of every ticked piece of equipment, and no others. Each is the newest revision, with that revision's reason.
@@ -38,6 +38,12 @@ For the verdict that the server gives, from the saved rows (src/board.stet and s
 - Those levels are no lower than they have to be. A reading at one of them, in that minute, would be too high for some limit.
 
 These start from the rows and the server's clock, and stop at the query's result. Ages and waits are in that clock's whole minutes. "Newest" means last by id, and that later ids sort later is the store's word. They're for a log of up to 2^48 readings, and don't say that a query never panics.
+
+For the tables of lost time that the server gives (src/nights.stet and src/report.stet):
+- The times held alone, "Several limits at once" and "Missing readings" add up to the closed time that comes with them, for any night or range. That the closed time is right, and which heading each minute goes under, are only tested.
+- A report is refused exactly when its range is backwards or over 366 nights.
+
+Those two don't say that a query never panics either.
 
 For every change that the server can make (src/state.stet):
 - Only an equipment's own engineer changes its limits or its details. An admin can only hand it to someone else.
@@ -60,12 +66,13 @@ All of it takes Stet's store to work as its authors say.
 ## What's only tested
 
 - That a reading, correction, tick or revision is saved as it was typed in.
-- The nights' record and the trials' replays: each minute's verdict, open and closed time, closures and peaks.
+- The nights' record and the trials' replays: each minute's verdict, open and closed time, closures and peaks, and the rows of lost time and their order. That includes that both sides of a trial have the same other limits, so that "Time on the sky" never gains or loses a minute that one of those keeps closed.
 - That the dome stays closed once a clock that was set back has caught up, if readings were logged meanwhile.
 - That equipment's or a person's name is refused if only its spacing or invisible characters are new.
 - The stories of what closed the dome, the order of the limits, their equipment's and authors' names, the latest reading and the ticks as they're shown, and Chile's clock.
 - That an equipment's page lists every revision and handover, in the order that they were made.
-- Everything on the screens, including the loss of the verdict when the server is out of reach.
+- That a report or a trial answers within two seconds, on a year of twelve-hour nights with 20 pieces ticked afresh each night (test/busy_year.py).
+- Everything on the screens, including the download, and the loss of the verdict when the server is out of reach.
 - Who may read what, who may receive equipment, and accounts.
 - That people's proper changes are accepted, and what happens after lost replies, races and crashes. Each race is tried in only a few orders.
 
@@ -77,11 +84,12 @@ An admin is trusted. One could invite a second account of their own, under a new
 
 Start with share/watch.stet, which is the closing and reopening rule. src/ is the server, with its data in state.stet and its permissions in access.stet. site/src/ is the page. No table is private, since everyone who's invited may read them all.
 
-The page uses Stet's look, data tables, dialogs, menus, toasts, tooltips and icons. Stet has no charts, so those are drawn here. These parts were left:
+The page uses Stet's look, data tables, dialogs, menus, tabs, toasts, tooltips and icons. Stet has no charts, so those are drawn here. These parts were left:
 - combobox's MultiSelect, since an operator has to see the equipment that isn't ticked too.
 - range_slider, since a limit is typed to a tenth.
 - diff_view, since a revision is three numbers and not a document.
 - zoomable, since a whole night fits in a chart.
+- server/sheets, since the page writes the download from the very table that it shows.
 - relative_time, since it goes by the device's clock and not the server's.
 
 ## Putting it online
