@@ -1,7 +1,7 @@
 # Notes
 
 ## Open questions
-There are none.
+- Should a wind-only reading keep the last humidity good? "The humidity limits carry on as they were" could mean so, but a missing reading is never safe. So it doesn't: the humidity is overdue 30 minutes after the last ordinary reading, which closes its limits, and Tonight then stops showing it.
 
 ## Rules that must always hold
 Closing and reopening:
@@ -9,9 +9,11 @@ Closing and reopening:
 - A reopening limit is lower than its closing limit.
 - After a closure, the wait begins at the first reading below the reopening limit, and starts over after any reading that isn't.
 - A missing reading is never treated as safe, whether it was left blank, is overdue or was never taken.
-- The dome never opens while a reading is dated after the server's clock, unless that reading has been struck out.
+- For every wind limit, a wind-only reading counts exactly as an ordinary one with that wind would.
+- Humidity limits go by the ordinary readings alone. A wind-only one doesn't close them, begin or restart their wait, or keep the last humidity good.
+- The dome never opens while a reading is dated after the server's clock, unless that reading has been struck out. That includes a wind-only one, whichever limits apply.
 - The dome may open only when every limit of every piece of equipment in use allows it.
-- If readings keep coming below the levels that the banner names, the dome may open at the time that it names, and no sooner.
+- If readings of each measure that the banner names keep coming below its level, the dome may open at the time that it names, and no sooner.
 - The banner never says "Clear to open" without naming each ticked piece of equipment that has no limits.
 - Equipment is never both retired and ticked.
 
@@ -28,6 +30,7 @@ The record:
 - No reading is dated in the future.
 - A reading typed in late never joins a minute that already has one.
 - Trying a limit changes nothing.
+- A reading from before "Wind only" is an ordinary one, even if its humidity is blank, so its night keeps its figures.
 
 Lost time:
 - Every closed minute is counted exactly once. For any night or range, the times held alone, "Several limits at once" and "Missing readings" add up to the record's closed time.
@@ -49,6 +52,10 @@ Lost time:
 - A reading can be typed in up to 12 hours late, and counts from when it was taken. In the hour that repeats when the clocks go back, a typed time means the later one that has passed.
 - A reading for a past minute that has one is refused, even if that one is blank or struck out. What was typed stays in the form. The message gives the minute's reading as last corrected, and links to its correction. If there are several, it gives them all, and links to their night's log.
 - A reading with both levels blank needs a note.
+- With "Wind only" ticked, a reading needs a wind and no humidity, whatever its note. The box starts unticked and clears once a reading is logged. A refusal keeps it, and what was typed.
+- A wind-only reading is one of its night's readings, so it takes its minute, and can be the night's first or last. The log says "Wind only" for its humidity, and so does the list of nights for a night with no other kind. The humidity chart is drawn as if it weren't there.
+- A correction that gives a wind-only reading a humidity makes it ordinary. Any other leaves it wind only, so striking one out closes only the wind limits. No correction makes an ordinary reading wind only, even one that began so.
+- Tonight shows the last wind and the last humidity, each with its own time, and neither once it's overdue. The next reading is due when the older runs out. If only the wind is current, it says so, and gives the wind's due time.
 - Equipment that's ticked during the night is judged by the earlier readings too.
 - A blank level closes the dome only if some limit that applies is about that measure.
 - A reading in the very minute that a wait ends is part of that wait. So for that minute the banner still names the reopening limit, even if the dome is clear to open.
