@@ -22,8 +22,13 @@ pub fn Limit.wait(self) -> Duration {
   1m * @wait_minutes
 }
 
-// What an operator reads off the weather mast. A level is none if it was left blank.
-pub data Conditions { wind: Level?, humidity: Level? }
+// What an operator reads off the weather mast. A level is none if it was left blank. A wind-only
+// reading's humidity isn't a blank, since it was never due.
+pub data Conditions { wind: Level?, humidity: Level?, is_wind_only: Bool = false }
+  where not is_wind_only or humidity is none,
+    "A wind-only reading can't have a humidity. Clear it, or untick “Wind only”."
+
+pub fn Conditions.speak_of(self, measure: Measure) -> Bool { measure is :wind or not @is_wind_only }
 
 pub fn Conditions.level(self, measure: Measure) -> Level? {
   match measure {

@@ -3,7 +3,7 @@
 part board_proofs
 
 import server/backend { Now }
-import ../share/logged { Logged }
+import ../share/logged { Logged, samples_of }
 import ../share/site_time
 import ../share/verdict { Verdict }
 import ../share/watch { Cause, Status }
@@ -137,7 +137,7 @@ fn apply(choice: Choice, in_force: InForce, log: [Logged], now: Moment) -> Appli
     and result.in_force == in_force
     and result.follows(log, now)
 
-  var followed = watch.follow(in_force.wording.limit, log.map(it => it.sample(in_force.measure)))
+  var followed = watch.follow(in_force.wording.limit, samples_of(log, in_force.measure))
   followed.catch_up(now)
   Applied {
     equipment_id: choice.id,

@@ -38,7 +38,7 @@ pub fn observatory_at_ten() -> Observatory {
   site
 }
 
-fn said_to(reader: TestClient) -> Text {
+pub fn said_to(reader: TestClient) -> Text {
   match reader.send(Server.board.current()).verdict {
     :open => "open"
     :waiting(until) => "wait until {site_time.clock(until)}"
@@ -230,7 +230,9 @@ test "if readings keep coming below the banner's levels, it opens at the banner'
 
     var sequel = copy told, due = told.minute
     if promised.verdict is :open | :waiting(_) {
-      last = told.model.readings.map(it => it.minute).max() else panic("a wait needs a reading")
+      needs_humidity = promised.ceilings.any(it => it.measure is :humidity)
+      enough = told.model.readings.filter(it => not (needs_humidity and it.conditions.is_wind_only))
+      last = enough.map(it => it.minute).max() else panic("a wait needs a reading")
       due = sequel.pick([told.minute, last + 30])
     }
 

@@ -35,7 +35,7 @@ spec fn Applied.reports(self, followed: Watch, now: Moment) -> Bool {
 }
 
 spec fn Applied.follows(self, log: [Logged], now: Moment) -> Bool {
-  @reports(watch.follow(@in_force.wording.limit, log.map(it => it.sample(@in_force.measure))), now)
+  @reports(watch.follow(@in_force.wording.limit, samples_of(log, @in_force.measure)), now)
 }
 
 spec fn Applied.follows_the_whole_log(self, db: State, now: Moment) -> Bool {

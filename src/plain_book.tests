@@ -69,6 +69,7 @@ pub fn PlainBook.statuses(self, measure: Measure, limit: Limit, last: Int) -> Li
     if minute > good_through { timer = none }
     for reading in @readings {
       if reading.minute != minute { continue }
+      if measure is :humidity and reading.conditions.is_wind_only { continue }
       shown = if measure is :wind { reading.conditions.wind } else { reading.conditions.humidity }
       level = shown else {
         (timer, good_through) = (none, -1)

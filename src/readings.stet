@@ -132,6 +132,9 @@ export mutation log(
   taken_at: TimeOfDay?,
 ) {
   access.writer(tx).check_is_operator()
+  if conditions.is_wind_only and conditions.wind is none {
+    fail calls.invalid("A wind-only reading needs a wind.")
+  }
 
   // A blank reading closes the dome, so a stray Enter mustn't log one.
   if conditions.are_blank() and note.is_blank() {

@@ -33,7 +33,8 @@ spec fn corrected(db: State, id: Str, saved: Reading) -> Conditions {
 // A reading with the wrong time is struck out by correcting it to a blank.
 spec fn was_struck_out(db: State, id: Str) -> Bool {
   db.corrections.entries().last_where(row => row.0.0 == id) is some((_, newest))
-    and newest.conditions == Conditions { wind: none, humidity: none }
+    and newest.conditions.wind is none
+    and newest.conditions.humidity is none
 }
 
 pub spec fn has_none_after(db: State, now: Moment) -> Bool {
@@ -56,12 +57,16 @@ spec fn shows(db: State, shown: Logged, row: ((Moment, Text), Reading)) -> Bool 
   shown.at == row.0.0 and shown.current.conditions == corrected(db, row.0.1, row.1)
 }
 
+// Every reading has a sample of the wind, and only an ordinary one has one of the humidity.
+spec fn sample_of(db: State, row: ((Moment, Text), Reading), measure: Measure) -> Sample? {
+  Conditions { wind, humidity, is_wind_only } = corrected(db, row.0.1, row.1)
+  if measure is :wind { return Sample { at: row.0.0, level: wind } }
+  if is_wind_only { none } else { Sample { at: row.0.0, level: humidity } }
+}
+
 // One measure of the whole log through `end`, as corrected.
 pub spec fn all_samples(db: State, measure: Measure, end: Moment) -> [Sample] {
-  taken_by(db, end).map(row => {
-    Conditions { wind, humidity } = corrected(db, row.0.1, row.1)
-    Sample { at: row.0.0, level: if measure is :wind { wind } else { humidity } }
-  })
+  taken_by(db, end).filter_map(row => sample_of(db, row, measure))
 }
 
 pub proof fn the_log_is_in_order(db: State, measure: Measure, end: Moment) {
@@ -98,7 +103,7 @@ pub proof fn dropped_readings_change_nothing(
 ) {
   require is_enough(db, found, now, now)
 
-  spec samples = found.map(it => it.sample(measure))
+  spec samples = logged.samples_of(found, measure)
   claim if fits_in_a_list(db) {
     watch.follow(limit, samples).decides_as(whole_watch(db, measure, limit, now))
   }

@@ -50,7 +50,10 @@ fn Lookout.new(stints: [Stint]) -> Lookout {
 
 fn Lookout.read_through(edit self, log: [Logged], now: Moment) {
   while log.get(@seen) is some(reading) and reading.at <= now {
-    for edit followed in @watches { followed.1.observe(reading.sample(followed.0)) }
+    for edit followed in @watches {
+      if reading.sample(followed.0) is some(sample) { followed.1.observe(sample) }
+    }
+
     @seen += 1
   }
 }

@@ -73,7 +73,7 @@ pub fn Story.go_on(edit self, hindsight: Bool = true) {
   @minute += @pick(pauses)
   (piece, measure) = (@pick(Piece.all), @pick(Measure.all))
   conditions = Conditions { wind: @pick(levels), humidity: @pick(levels) }
-  match @rng.below(21) {
+  match @rng.below(26) {
     0 | 1 if hindsight => @log(conditions, minutes_ago: @pick(delays))
     2 | 3 if hindsight => @correct_a_recent_reading(conditions)
     4 | 5 => @tick(piece, @rng.chance(0.5))
@@ -81,7 +81,17 @@ pub fn Story.go_on(edit self, hindsight: Bool = true) {
     8 => @withdraw(piece, measure)
     9 => @retire(piece, @rng.chance(0.7))
     10 => @hand_over(piece, @pick(engineers))
+    11 if hindsight => @log(@pick_wind_only(), minutes_ago: @pick(delays))
+    11..=15 => @log(@pick_wind_only())
     else => @log(conditions)
+  }
+}
+
+pub fn Story.pick_wind_only(edit self) -> Conditions {
+  Conditions {
+    wind: @pick(levels.filter(it => it is not none)),
+    humidity: none,
+    is_wind_only: true,
   }
 }
 

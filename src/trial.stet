@@ -1,6 +1,7 @@
 // Trying a limit against past readings. These are queries, so a trial can't change anything.
 import time { Date }
 import server/backend { Now }
+import ../share/logged { samples_of }
 import ../share/site_time
 import ../share/trial_scope { Scope }
 import ../share/watch { Status }
@@ -106,6 +107,6 @@ export query right_now(db: State, exact_time: Now, measure: Measure, tried: Limi
     proof readings.dropped_readings_change_nothing(db, log, measure, tried, now)
   }
 
-  status = watch.follow(tried, log.map(it => it.sample(measure))).status(now)
+  status = watch.follow(tried, samples_of(log, measure)).status(now)
   Outlook { status, as_of: site_time.beat_of(exact_time) }
 }

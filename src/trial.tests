@@ -11,7 +11,7 @@ import ./plain_book { moment, Piece }
 import ./state { Equipment, Reading, Signature }
 import ./story { drafts, Story }
 
-fn totals(tab: BrowserTab) -> Text { tab.texts(css(".stats dd")).join(", ") }
+pub fn totals(tab: BrowserTab) -> Text { tab.texts(css(".stats dd")).join(", ") }
 
 test "an engineer sees what a stricter limit would have cost" with scenarios, test_tabs {
   play(() => {
@@ -93,7 +93,7 @@ fn trying_20(site: Observatory) -> BrowserTab {
 }
 
 // The totals for one night. Each pair is as tried, and then as published.
-fn night_totals(closed: (Str, Str), closures: (Int, Int), gain: Str) -> Text {
+pub fn night_totals(closed: (Str, Str), closures: (Int, Int), gain: Str) -> Text {
   "{closed.0}, {closed.1} as published, {closures.0}, {closures.1} as published, {gain}"
     + ", over 1 night"
 }

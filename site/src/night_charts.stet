@@ -1,4 +1,5 @@
 // One night's wind, humidity and verdicts, over the same hours.
+import ../../share/logged { samples_of }
 import ../../share/weather { Limit, Measure }
 import ../../src/nights { Night }
 import ./chart { Chart }
@@ -12,7 +13,7 @@ pub view NightCharts(night: Night, limits: List<(Measure, Limit)>) {
     for measure in Measure.all {
       <Chart
         measure={measure}
-        samples={night.log.map(it => it.sample(measure))}
+        samples={samples_of(night.log, measure)}
         limits={limits.filter(it => it.0 == measure).map(it => it.1)}
         axis={axis}
       />

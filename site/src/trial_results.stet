@@ -1,5 +1,6 @@
 // What a limit would have done on past nights, beside what the published one would have.
 import time { Date }
+import ../../share/logged { samples_of }
 import ../../share/site_time
 import ../../share/trial_scope { Scope }
 import ../../share/weather { Limit, Measure }
@@ -91,7 +92,7 @@ view Totals(compared: List<Comparison>, scope: Scope) {
 
 view ChartedNight(measure: Measure, tried: Limit, compared: Comparison) {
   live night = Server.nights.one(compared.night)
-  live samples = (@night?.log else []).map(it => it.sample(measure))
+  live samples = samples_of(@night?.log else [], measure)
 
   (some(first), some(last)) =
     (compared.tried.spans.first(), compared.tried.spans.last()) else return

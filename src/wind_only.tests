@@ -1,0 +1,123 @@
+// Readings of the wind by itself.
+import test_tabs { css }
+import time { TimeOfDay }
+import server/scenarios { TestClient, wait }
+import ../share/weather { Conditions, Level }
+import ./board { Observatory, observatory, said_to }
+import ./losses { loss_rows }
+import ./main { play }
+import ./people { invited }
+import ./readings { log_reading }
+import ./ticks { tick }
+import ./trial { night_totals, totals }
+
+// It's 22:00 on 1 March. The dome and the mirror are ticked, and have been clear since 21:45.
+fn calm_evening() -> Observatory {
+  site = observatory()
+  tick(site.marta, site.mirror)
+  wait(16h)
+  for at in ["21:00", "21:30", "22:00"] { log_reading(site.marta, 6, 60, at: at) }
+  site
+}
+
+fn log_wind(on_duty: TestClient, wind: Level?, at: Str = "") {
+  conditions = Conditions { wind, humidity: none, is_wind_only: true }
+  on_duty.send(Server.readings.log(conditions, "", TimeOfDay.parse(at)))
+}
+
+fn unmet(reader: TestClient) -> List<Text> {
+  holding = reader.send(Server.board.current()).applied.filter(it => it.status is not :clear)
+  holding.map(it => "{it.equipment} {it.in_force.measure.name}")
+}
+
+// It's 22:25, after a gust that only wind-only readings saw.
+fn gusty_evening() -> Observatory {
+  site = calm_evening()
+  wait(5m)
+  log_wind(site.marta, 14)
+  expect unmet(site.marta) == ["Mirror wind"]
+  wait(5m)
+  log_wind(site.marta, 8)
+  expect said_to(site.marta) == "wait until 22:20"
+  wait(10m)
+  expect said_to(site.marta) == "open"
+  wait(5m)
+  log_reading(site.marta, 7, 60)
+  site
+}
+
+test "a gust that's logged as wind only costs just the wind's wait" with scenarios, test_tabs {
+  play(() => {
+    tab = gusty_evening().ines.open_tab("/nights/2027-03-01")
+    expect tab.texts(css(".stats dd")) == ["25 min", "1 h", "1", "6"]
+    expect tab.count(css(".wind circle")) == 6 and tab.count(css(".humidity circle")) == 4
+    expect tab.count(css(".humidity .trace")) == 3 and tab.count(css(".blank")) == 0
+    for address in ["/nights/2027-03-01", "/nights/lost"] {
+      tab.visit(address)
+      expect loss_rows(tab) == [
+        "Mirror|Humidity|45 min|25 min",
+        "Mirror|Wind|25 min|15 min",
+        "Dome|Wind|20 min|0 min",
+        "Several limits at once|||20 min",
+        "Missing readings|||0 min",
+        "Total closed|||1 h",
+      ]
+    }
+  })
+}
+
+test "a trial counts wind-only readings for the wind alone" with scenarios, test_tabs {
+  play(() => {
+    site = gusty_evening()
+    tab = site.tomas.open_tab("/book/{site.mirror}/wind")
+    tab.type("Close at", "15")
+    expect totals(tab) == night_totals(("45 min", "1 h"), (0, 1), "15 min more")
+    expect tab.count(css("#charted .chart circle[data-tip]")) == 6
+
+    tab.visit("/book/{site.mirror}/humidity")
+    tab.click("This limit alone")
+    expect totals(tab) == night_totals(("45 min", "45 min"), (0, 0), "No change")
+    expect tab.count(css("#charted .trace")) == 3 and tab.count(css(".blank")) == 0
+  })
+}
+
+test "a wind-only reading doesn't begin or restart the humidity's wait" with scenarios {
+  play(() => {
+    marta = calm_evening().marta
+    wait(10m)
+    log_reading(marta, 6, 88)
+    wait(5m)
+    log_wind(marta, 7)
+    expect said_to(marta) == "too high" and unmet(marta) == ["Mirror humidity"]
+    wait(5m)
+    log_reading(marta, 6, 78)
+    expect said_to(marta) == "wait until 23:05"
+    wait(10m)
+    log_wind(marta, 7)
+    expect said_to(marta) == "wait until 23:05"
+    wait(15m)
+    log_reading(marta, 6, 70)
+    wait(20m)
+    expect said_to(marta) == "open"
+  })
+}
+
+test "wind-only readings don't keep the last humidity good" with scenarios {
+  play(() => {
+    marta = calm_evening().marta
+    wait(30m)
+    log_wind(marta, 7)
+    expect said_to(marta) == "open"
+    wait(1m)
+    expect said_to(marta) == "missing" and unmet(marta) == ["Mirror humidity"]
+    log_reading(marta, 7, 60)
+    expect said_to(marta) == "wait until 23:16"
+  })
+}
+
+test "only an operator can log the wind by itself" with scenarios {
+  play(() => {
+    (other, _) = invited("Other", each(:observer, :engineer))
+    expect log_wind(other, 8) fails e and e.message == "Only a night operator can do that."
+  })
+}
