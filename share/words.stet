@@ -8,10 +8,12 @@ pub fn amount(measure: Measure, level: Tenths) -> Text {
 }
 
 pub fn reading(measure: Measure, conditions: Conditions) -> Text {
+  if not conditions.speak_of(measure) { return "Wind only" }
   if conditions.level(measure) is some(level) { amount(measure, level) } else { "Blank" }
 }
 
 pub fn levels(conditions: Conditions) -> Text {
+  if conditions.is_wind_only { return "{reading(:wind, conditions)} and wind only" }
   Measure.all.map(measure => reading(measure, conditions)).join(" and ")
 }
 

@@ -59,6 +59,7 @@ fn peaks(log: [Logged], shift: Shift) -> Conditions {
   Conditions {
     wind: during.filter_map(it => it.current.conditions.wind).max(),
     humidity: during.filter_map(it => it.current.conditions.humidity).max(),
+    is_wind_only: during.all(it => it.current.conditions.is_wind_only),
   }
 }
 

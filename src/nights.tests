@@ -86,6 +86,7 @@ test "each night's record agrees with a plain model" (seed: Int, skips_a_day: Bo
     Summary { night, outcome, peaks: highest } = summaries[i]
     expect highest.wind == taken.filter_map(it => it.conditions.wind).max()
     expect highest.humidity == taken.filter_map(it => it.conditions.humidity).max()
+    expect highest.is_wind_only == taken.all(it => it.conditions.is_wind_only)
 
     shown = one(told.db, night)
     expect shown.outcome == outcome

@@ -80,7 +80,7 @@ test "the readings that bear on a time reach back across the last gap, and no fu
   expect found.map(it => it.id) == ["10", "41", "71", "80", "200"]
 }
 
-fn tonights_log(reader: TestClient) -> List<Logged> { reader.send(Server.nights.tonight()).log }
+pub fn tonights_log(reader: TestClient) -> List<Logged> { reader.send(Server.nights.tonight()).log }
 
 pub fn correction(reading: Logged, wind: Level?) -> calls.ExportCall<()> {
   Server.readings.correct(Seen.of(reading), Conditions { wind, humidity: 40 }, "A slip.")

@@ -1,13 +1,13 @@
 // Readings of the wind by itself.
-import test_tabs { css }
+import test_tabs { BrowserTab, css }
 import time { TimeOfDay }
-import server/scenarios { TestClient, wait }
+import server/scenarios { TestClient, kill, start, wait }
 import ../share/weather { Conditions, Level }
-import ./board { Observatory, observatory, said_to }
+import ./board { Observatory, banner, observatory, said_to, type_reading }
 import ./losses { loss_rows }
 import ./main { play }
 import ./people { invited }
-import ./readings { log_reading }
+import ./readings { log_reading, tonights_log }
 import ./ticks { tick }
 import ./trial { night_totals, totals }
 
@@ -119,5 +119,88 @@ test "only an operator can log the wind by itself" with scenarios {
   play(() => {
     (other, _) = invited("Other", each(:observer, :engineer))
     expect log_wind(other, 8) fails e and e.message == "Only a night operator can do that."
+  })
+}
+
+// ## The form and the log
+
+// The wind and humidity in each row of a night's log, newest first.
+fn log_rows(tab: BrowserTab) -> List<Text> {
+  cells = tab.texts(css("#readings td:nth-child(2), #readings td:nth-child(3)"))
+  cells.chunks(2).map(it => it.join("|"))
+}
+
+test "the box logs the wind by itself, and then clears" with scenarios, test_tabs {
+  play(() => {
+    marta = calm_evening().marta
+    wait(5m)
+    tab = marta.open_tab("/")
+    expect not tab.is_checked("Wind only")
+    tab.click("Wind only")
+    type_reading(tab, "8", "")
+    if each(false, true) {
+      kill()
+      start([])
+      tab.reload()
+    }
+
+    expect banner(tab)[0] == "Clear to open" and not tab.is_checked("Wind only")
+    tab.click("Log and corrections")
+    expect tab.texts(css(".stats dd"))[3] == "4"
+    expect log_rows(tab) == ["8 m/s|Wind only", "6 m/s|60%", "6 m/s|60%", "6 m/s|60%"]
+  })
+}
+
+test "with the box ticked, a reading needs a wind and no humidity" with scenarios, test_tabs {
+  play(() => {
+    marta = calm_evening().marta
+    (wind, humidity, reason): (Str, Str, Str) = each(
+      ("", "", "A wind-only reading needs a wind."),
+      ("8", "90", "A wind-only reading can't have a humidity. Clear it, or untick “Wind only”."),
+    )
+    tab = marta.open_tab("/")
+    tab.click("Wind only")
+    tab.type("Note", "Gusty.")
+    type_reading(tab, wind, humidity)
+    expect tab.texts(css(".form-error, .field-error")) == [reason]
+    expect ["Wind", "Humidity", "Note"].map(it => tab.value(it)) == [wind, humidity, "Gusty."]
+    expect tab.is_checked("Wind only") and tonights_log(marta).size == 3
+
+    tab.click("Wind only")
+    tab.click("Log reading")
+    expect tab.count(css(".form-error, .field-error")) == 0
+    expect not tonights_log(marta)[3].current.conditions.is_wind_only
+  })
+}
+
+test "a wind-only reading can be late, and needs a minute to itself" with scenarios, test_tabs {
+  play(() => {
+    marta = calm_evening().marta
+    wait(20m)
+    tab = marta.open_tab("/")
+    for at in ["22:10", "22:00"] {
+      tab.click("Wind only")
+      tab.type("Time, if not now", at)
+      type_reading(tab, "16", "")
+    }
+
+    expect tab.texts(css("#holding .badge")) == ["Too high", "Too high"]
+    expect tab.texts(css("#met h3")) == ["Mirror: humidity"]
+    expect tab.is_visible("Not logged. 22:00 already has a reading: 6 m/s and 60%.")
+    expect tab.is_checked("Wind only") and tab.value("Wind") == "16"
+    expect log_reading(marta, 6, 60, at: "22:10") fails e
+      and e.message == "22:10 already has a reading: 16 m/s and wind only."
+    expect tonights_log(marta).size == 4
+  })
+}
+
+test "a night of wind-only readings has no humidity, and no blank" with scenarios, test_tabs {
+  play(() => {
+    marta = observatory().marta
+    log_wind(marta, 7, at: "05:35")
+    tab = marta.open_tab("/")
+    expect banner(tab)[0] == "Clear to open" and tab.count(css(".blank")) == 0
+    tab.click("Nights")
+    expect tab.texts(css("tbody td:last-child")) == ["Wind only"]
   })
 }

@@ -72,6 +72,7 @@ view ReadingForm() {
       <NumberField label="Wind" unit={Measure.wind.unit} name="wind"/>
       <NumberField label="Humidity" unit={Measure.humidity.unit} name="humidity"/>
     </div>
+    <label><input type="checkbox" name="is_wind_only"/>"Wind only"</label>
     <div class="pair">
       <Field label="Time, if not now" name="taken_at" placeholder="HH:MM" autocomplete="off"/>
       <Field label="Note" name="note" autocomplete="off"/>
