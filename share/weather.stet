@@ -39,6 +39,11 @@ pub fn Conditions.level(self, measure: Measure) -> Level? {
 
 pub fn Conditions.are_blank(self) -> Bool { @wind is none and @humidity is none }
 
+// A correction gives the levels, but can't make a reading wind only, which would hide its humidity.
+pub fn Conditions.corrected_to(self, typed: Conditions) -> Conditions {
+  Conditions { ..typed, is_wind_only: @is_wind_only and typed.humidity is none }
+}
+
 // One measure of one reading.
 pub data Sample { at: Moment, level: Level? }
 

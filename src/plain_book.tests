@@ -3,7 +3,7 @@
 import ../share/trial_scope { Scope }
 import ../share/verdict { Verdict }
 import ../share/watch { Status }
-import ../share/weather { Conditions, Limit, Measure }
+import ../share/weather { Conditions, Level, Limit, Measure }
 import ./losses { Hold, Losses }
 import ./replay { Outcome, Phase, Span }
 
@@ -41,6 +41,12 @@ pub fn PlainBook.engineer_of(self, piece: Piece) -> Text {
 
 pub fn PlainBook.accepts_reading(self, minute: Int, typed_in: Int) -> Bool {
   minute == typed_in or @readings.all(it => it.minute != minute)
+}
+
+pub fn PlainBook.correct(edit self, number: Int, wind: Level?, humidity: Level?) {
+  edit reading = @readings[number]
+  is_ordinary = humidity is not none or not reading.conditions.is_wind_only
+  reading.conditions = Conditions { wind, humidity, is_wind_only: not is_ordinary }
 }
 
 pub fn PlainBook.limit_of(self, piece: Piece, measure: Measure, minute: Int) -> PlainLimit? {

@@ -192,14 +192,15 @@ export mutation correct(
     db.readings.get(key) else fail calls.not_found("The log has no such reading."),
   )
   seen.check_unchanged(reading)
-  strikes_it_out = conditions.are_blank() and not reading.is_struck_out()
-  if conditions == reading.current.conditions and not strikes_it_out {
+  amended = reading.current.conditions.corrected_to(conditions)
+  strikes_it_out = amended.are_blank() and not reading.is_struck_out()
+  if amended == reading.current.conditions and not strikes_it_out {
     fail calls.invalid("That's what the reading already says.")
   }
 
   if note.is_blank() { fail calls.invalid("Say what was wrong.", field: "note") }
   db.corrections.insert((reading.id, tx.new_id()), Reading {
-    conditions,
+    conditions: amended,
     note,
     signed: state.signature(tx),
   })

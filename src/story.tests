@@ -73,7 +73,7 @@ pub fn Story.go_on(edit self, hindsight: Bool = true) {
   @minute += @pick(pauses)
   (piece, measure) = (@pick(Piece.all), @pick(Measure.all))
   conditions = Conditions { wind: @pick(levels), humidity: @pick(levels) }
-  match @rng.below(26) {
+  match @rng.below(27) {
     0 | 1 if hindsight => @log(conditions, minutes_ago: @pick(delays))
     2 | 3 if hindsight => @correct_a_recent_reading(conditions)
     4 | 5 => @tick(piece, @rng.chance(0.5))
@@ -83,6 +83,7 @@ pub fn Story.go_on(edit self, hindsight: Bool = true) {
     10 => @hand_over(piece, @pick(engineers))
     11 if hindsight => @log(@pick_wind_only(), minutes_ago: @pick(delays))
     11..=15 => @log(@pick_wind_only())
+    16 if hindsight => @correct_a_recent_reading(Conditions { ..conditions, humidity: none })
     else => @log(conditions)
   }
 }
@@ -129,12 +130,13 @@ pub fn Story.log_by_hand(edit self, conditions: Conditions) {
 fn Story.correct_a_recent_reading(edit self, conditions: Conditions) {
   number = @model.readings.size - 1 - @rng.below(3)
   wrong = @model.readings.get(number) else return
-  if wrong.conditions == conditions { return }
+  was = wrong.conditions
+  if (was.wind, was.humidity) == (conditions.wind, conditions.humidity) { return }
   (at, id) = @db.readings.all().keys().sorted_by(key => key.1)[number]
   seen = readings.bearing_on(@db, at, at).first_where(it => it.id == id) else panic("it was logged")
   var tx = @next_tx(:operator)
   readings.correct(edit @db, edit tx, Seen.of(seen), conditions, "A slip.")
-  @model.readings[number].conditions = conditions
+  @model.correct(number, conditions.wind, conditions.humidity)
 }
 
 fn Story.tick(edit self, piece: Piece, is_in_use: Bool) {

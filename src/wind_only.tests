@@ -1,7 +1,8 @@
 // Readings of the wind by itself.
+import calls { Seen }
 import test_tabs { BrowserTab, css }
 import time { TimeOfDay }
-import server/scenarios { TestClient, kill, start, wait }
+import server/scenarios { TestClient, kill, move_clock, start, wait }
 import ../share/weather { Conditions, Level }
 import ./board { Observatory, banner, observatory, said_to, type_reading }
 import ./losses { loss_rows }
@@ -173,6 +174,16 @@ test "with the box ticked, a reading needs a wind and no humidity" with scenario
   })
 }
 
+test "the server itself refuses a wind-only reading that has a humidity" with scenarios {
+  play(() => {
+    marta = observatory().marta
+    is_wind_only = each(false, true)
+    conditions = `{"wind": 8, "humidity": 90, "is_wind_only": ` + "{is_wind_only}}"
+    _ = marta.post("/_calls/readings/log", `{"note": "", "conditions": ` + "{conditions}}")
+    expect tonights_log(marta).is_empty() == is_wind_only
+  })
+}
+
 test "a wind-only reading can be late, and needs a minute to itself" with scenarios, test_tabs {
   play(() => {
     marta = calm_evening().marta
@@ -202,5 +213,71 @@ test "a night of wind-only readings has no humidity, and no blank" with scenario
     expect banner(tab)[0] == "Clear to open" and tab.count(css(".blank")) == 0
     tab.click("Nights")
     expect tab.texts(css("tbody td:last-child")) == ["Wind only"]
+  })
+}
+
+// ## Corrections
+
+fn correct_by_form(tab: BrowserTab, at: Str, wind: Str, humidity: Str) {
+  tab.click("Correct the {at} reading")
+  tab.type("Correct wind", wind)
+  tab.type("Correct humidity", humidity)
+  tab.type("What was wrong", "A slip.")
+  tab.click("Save correction")
+}
+
+test "a corrected reading stays wind only, unless it's given a humidity" with scenarios, test_tabs {
+  play(() => {
+    marta = calm_evening().marta
+    wait(5m)
+    log_wind(marta, 8)
+    wait(3m)
+    (wind, humidity, row, holding): (Str, Str, Str, Str) = each(
+      ("14", "", "14 m/s|Wind only", "Mirror wind"),
+      ("8", "88", "8 m/s|88%", "Mirror humidity"),
+      ("", "", "Blank|Wind only", "Dome wind, Mirror wind"),
+    )
+    tab = marta.open_tab("/nights/2027-03-01")
+    correct_by_form(tab, "22:05", wind, humidity)
+    expect log_rows(tab)[0] == row and unmet(marta).join(", ") == holding
+    expect tab.texts(css(".provenance small")) == ["Was 8 m/s and wind only (Marta)"]
+  })
+}
+
+test "a correction to the same wind is refused" with scenarios, test_tabs {
+  play(() => {
+    marta = observatory().marta
+    log_wind(marta, 8)
+    tab = marta.open_tab("/nights/2027-02-28")
+    correct_by_form(tab, "06:00", "8", "")
+    expect tab.is_visible("That's what the reading already says.")
+  })
+}
+
+fn correct_the_last(on_duty: TestClient, conditions: Conditions) {
+  last = tonights_log(on_duty).last() else panic("it was logged")
+  on_duty.send(Server.readings.correct(Seen.of(last), conditions, "A slip."))
+}
+
+test "no correction makes an ordinary reading wind only, even one that began so" with scenarios {
+  play(() => {
+    marta = calm_evening().marta
+    if each(false, true) { log_wind(marta, 8) }
+    correct_the_last(marta, Conditions { wind: 8, humidity: 88 })
+    correct_the_last(marta, Conditions { wind: 8, humidity: none, is_wind_only: each(false, true) })
+    expect said_to(marta) == "missing" and unmet(marta) == ["Mirror humidity"]
+  })
+}
+
+test "a wind-only reading from a fast clock can be struck out" with scenarios, test_tabs {
+  play(() => {
+    marta = calm_evening().marta
+    move_clock(48h)
+    log_wind(marta, 8)
+    move_clock(-48h)
+    tab = marta.open_tab("/")
+    tab.click("correct the old one to a blank")
+    correct_by_form(tab, "22:00", "", "")
+    expect said_to(marta) == "open"
   })
 }

@@ -104,6 +104,9 @@ view Correction(reading: Logged, on.close) {
           value={@shown.humidity}
         />
       </div>
+      if @shown.is_wind_only {
+        <small class="muted">"It stays wind only, unless you give it a humidity."</small>
+      }
       <Field label="What was wrong" name="note" required autocomplete="off"/>
       <FormButtons accept="Save correction" on.cancel={on.close()}/>
     </form>
