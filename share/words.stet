@@ -1,5 +1,5 @@
 // How the book writes levels, lengths of time and limits.
-import ./weather { Conditions, Limit, Measure, Tenths }
+import ./weather { Conditions, Level, Limit, Measure, Tenths }
 
 pub fn number(level: Tenths) -> Text { level.text().without_trailing_zeros() }
 
@@ -7,9 +7,13 @@ pub fn amount(measure: Measure, level: Tenths) -> Text {
   if measure is :humidity { "{number(level)}%" } else { "{number(level)} {measure.unit}" }
 }
 
+pub fn amount_or_blank(measure: Measure, level: Level?) -> Text {
+  if level is some(known) { amount(measure, known) } else { "Blank" }
+}
+
 pub fn reading(measure: Measure, conditions: Conditions) -> Text {
   if not conditions.speak_of(measure) { return "Wind only" }
-  if conditions.level(measure) is some(level) { amount(measure, level) } else { "Blank" }
+  amount_or_blank(measure, conditions.level(measure))
 }
 
 pub fn levels(conditions: Conditions) -> Text {

@@ -7,7 +7,7 @@ import ../share/logged { Logged, samples_of }
 import ../share/site_time
 import ../share/verdict { Verdict }
 import ../share/watch { Cause, Status }
-import ../share/weather { Level, Measure, Sample }
+import ../share/weather { Level, Measure, Sample, shelf_life }
 import ./limits { InForce }
 import ./readings { Evidence }
 import ./state { State }
@@ -42,6 +42,7 @@ pub data Board {
   uncovered: List<Text>,   // the names of ticked equipment that has no limits
   choices: List<Choice>,
   latest: Logged?,
+  humidity: Sample?,  // from the last ordinary reading, unless that's overdue
   misdated: Moment?,  // the time of a reading that the clock has been set back past
 }
 
@@ -93,6 +94,7 @@ export query current(db: State, exact_time: Now) -> Board {
     uncovered: choices.filter(it => it.is_in_use and it.limits.is_empty()).map(it => it.name),
     choices,
     latest: log.last(),
+    humidity: samples_of(log, :humidity).last_where(it => now - it.at <= shelf_life),
     misdated,
   }
 }

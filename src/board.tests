@@ -187,6 +187,13 @@ test "after every act, the board agrees with a plain model" (seed: Int) {
     latest = model.readings.sorted_by(it => it.minute).last()
     expect board.latest.map(it => (it.at, it.current.conditions))
       == latest.map(it => (moment(it.minute), it.conditions))
+
+    good = model.readings.filter(it => minute - it.minute <= 30 and not it.conditions.is_wind_only)
+    expect board.humidity.map(it => (it.at, it.level))
+      == good
+        .sorted_by(it => it.minute)
+        .last()
+        .map(it => (moment(it.minute), it.conditions.humidity))
   }
 }
 

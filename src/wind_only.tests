@@ -146,6 +146,7 @@ test "the box logs the wind by itself, and then clears" with scenarios, test_tab
     }
 
     expect banner(tab)[0] == "Clear to open" and not tab.is_checked("Wind only")
+    expect figures(tab) == ["Wind at 22:05", "8 m/s", "Humidity at 22:00", "60%"]
     tab.click("Log and corrections")
     expect tab.texts(css(".stats dd"))[3] == "4"
     expect log_rows(tab) == ["8 m/s|Wind only", "6 m/s|60%", "6 m/s|60%", "6 m/s|60%"]
@@ -279,5 +280,37 @@ test "a wind-only reading from a fast clock can be struck out" with scenarios, t
     tab.click("correct the old one to a blank")
     correct_by_form(tab, "22:00", "", "")
     expect said_to(marta) == "open"
+  })
+}
+
+// ## Tonight
+
+fn figures(tab: BrowserTab) -> List<Text> { tab.texts(css("#reading dt, #reading dd")) }
+
+test "Tonight counts down to the next humidity, and doesn't show an overdue one"
+    with scenarios, test_tabs {
+  play(() => {
+    marta = calm_evening().marta
+    wait(30m)
+    log_wind(marta, 8, at: "22:25")
+    tab = marta.open_tab("/")
+    expect figures(tab) == ["Wind at 22:25", "8 m/s", "Humidity at 22:00", "60%"]
+    expect tab.texts(css(".due.warning")) == ["Humidity due by 22:30, in 0 min"]
+    wait(1m + 2s)  // A query that reads the clock is run every two seconds.
+    expect banner(tab)[0] == "Closed: a reading is missing"
+    expect figures(tab) == ["Wind at 22:25", "8 m/s", "Humidity", "No reading"]
+    expect tab.texts(css(".due")) == ["Wind due by 22:55, in 24 min"]
+  })
+}
+
+test "a wind-only reading doesn't cover up a blank humidity" with scenarios, test_tabs {
+  play(() => {
+    marta = calm_evening().marta
+    wait(5m)
+    log_reading(marta, 6, none, at: "22:03")
+    log_wind(marta, 8)
+    tab = marta.open_tab("/")
+    expect banner(tab)[0] == "Closed: a reading is missing"
+    expect figures(tab) == ["Wind at 22:05", "8 m/s", "Humidity at 22:03", "Blank"]
   })
 }

@@ -3,7 +3,7 @@ import time { TimeOfDay }
 import widgets/toasts
 import ../../share/logged { Logged }
 import ../../share/site_time { clock, night_of }
-import ../../share/weather { Conditions, Measure, shelf_life }
+import ../../share/weather { Conditions, Level, Measure, Sample, shelf_life }
 import ../../share/words
 import ../../src/readings
 import ./layout { Field }
@@ -11,13 +11,13 @@ import ./parts { NumberField }
 
 const warning_time = 5m
 
-pub view ReadingPanel(latest: Logged?, now: Moment, may_log: Bool) {
+pub view ReadingPanel(latest: Logged?, humidity: Sample?, now: Moment, may_log: Bool) {
   <section id="reading" class="card stack">
     <h2>"Weather"</h2>
 
     // An old reading isn't shown, since it could be taken for the weather now.
     if latest is some(reading) and now - reading.at <= shelf_life {
-      <Latest reading={reading} now={now}/>
+      <Latest reading={reading} humidity={humidity} now={now}/>
     } else {
       <p class="status danger due">"No current reading"</p>
     }
@@ -25,20 +25,32 @@ pub view ReadingPanel(latest: Logged?, now: Moment, may_log: Bool) {
   </section>
 }
 
-view Latest(reading: Logged, now: Moment) {
-  live due = reading.at + shelf_life
+// A wind-only reading doesn't put off the next humidity, so the older of the two says what's due.
+view Latest(reading: Logged, humidity: Sample?, now: Moment) {
+  live due = (humidity?.at else reading.at) + shelf_life
 
   <dl class="figures pair">
-    for measure in Measure.all {
-      <div>
-        <dt>"{measure.title} at {clock(reading.at)}"</dt>
-        <dd>{words.reading(measure, reading.current.conditions)}</dd>
-      </div>
+    <Figure measure={:wind} at={reading.at} level={reading.current.conditions.wind}/>
+    if humidity is some(sample) {
+      <Figure measure={:humidity} at={sample.at} level={sample.level}/>
+    } else {
+      <div><dt>"Humidity"</dt><dd class="danger">"No reading"</dd></div>
     }
   </dl>
   <p class="status due" class.warning={@due - now <= warning_time}>
-    "Next due by {clock(@due)}, in {words.length(@due - now)}"
+    "{what_is_due(reading, humidity)} due by {clock(@due)}, in {words.length(@due - now)}"
   </p>
+}
+
+fn what_is_due(latest: Logged, humidity: Sample?) -> Text {
+  sample = humidity else return "Wind"
+  if sample.at < latest.at { "Humidity" } else { "Next" }
+}
+
+view Figure(measure: Measure, at: Moment, level: Level?) {
+  <div>
+    <dt>"{measure.title} at {clock(at)}"</dt><dd>{words.amount_or_blank(measure, level)}</dd>
+  </div>
 }
 
 view ReadingForm() {

@@ -40,6 +40,7 @@ view TonightScreen() at "/" in Shell {
     <aside>
       <ReadingPanel
         latest={if @is_out_of_touch { none } else { @current.latest }}
+        humidity={@current.humidity}
         now={@current.now}
         may_log={@me.is_operator}
       />
