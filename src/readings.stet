@@ -44,13 +44,17 @@ fn as_logged(db: State, key: (Moment, Text), saved: Reading) -> Logged {
   Logged { id: key.1, at: key.0, current, replaced: versions }
 }
 
+// A closure's story names no reading from an earlier night, and every night is shorter than this.
+const longest_story = 26h
+
 // The readings that bear on the time from `start` through `end`, oldest first. A gap closes the
 // dome whatever came before, so these reach back only across the last gap that was over by `start`.
+// They go on to the ordinary reading before it, which says when the humidity ran out.
 pub fn bearing_on(db: State, start: Moment, end: Moment) -> List<Logged> {
   claim is_enough(db, result, start, end)
 
   spec rows = taken_by(db, end)
-  var found = List<Logged>()
+  var found = List<Logged>(), is_before_gap = false
   for row in db.readings.all().through(end).reversed() {
     invariant found.size <= rows.size
     invariant every i in 0..found.size { shows(db, found[i], rows[rows.size - 1 - i]) }
@@ -63,9 +67,14 @@ pub fn bearing_on(db: State, start: Moment, end: Moment) -> List<Logged> {
     prove row.key() == rows[rows.size - 1 - found.size].0
 
     at = row.key().0
-    is_before_gap = found.last() is some(next) and next.at <= start and next.at - at > shelf_life
-    found.push(as_logged(db, row.key(), row.value()))
-    if is_before_gap { break }
+    if found.last() is some(next) and next.at <= start and next.at - at > shelf_life {
+      is_before_gap = true
+    }
+
+    reading = as_logged(db, row.key(), row.value())
+    is_far_enough = not reading.current.conditions.is_wind_only or start - at > longest_story
+    found.push(reading)
+    if is_before_gap and is_far_enough { break }
   }
 
   found.reversed()
@@ -119,8 +128,17 @@ pub fn evidence(db: State, now: Moment) -> Evidence {
   }
 
   log = bearing_on(db, now, now)
-  misdated = find_misdated(db, log.first()?.at else now, now)
+  misdated = find_misdated(db, last_gap_began(log) else now, now)
   Evidence { log: if misdated is none { log } else { [] }, misdated }
+}
+
+// A log with no gap gives the time of its first reading.
+fn last_gap_began(log: [Logged]) -> Moment? {
+  for i in reverse 1..log.size {
+    if log[i].at - log[i - 1].at > shelf_life { return log[i - 1].at }
+  }
+
+  log.first()?.at
 }
 
 // `taken_at` is for a reading that's typed in late. Without it, the reading is this minute's.

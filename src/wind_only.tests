@@ -3,12 +3,13 @@ import calls { Seen }
 import test_tabs { BrowserTab, css }
 import time { TimeOfDay }
 import server/scenarios { TestClient, kill, move_clock, start, wait }
-import ../share/weather { Conditions, Level }
-import ./board { Observatory, banner, observatory, said_to, type_reading }
+import ../share/weather { Conditions, Level, Measure }
+import ./board { Applied, Observatory, banner, observatory, said_to, type_reading }
 import ./losses { loss_rows }
 import ./main { play }
 import ./people { invited }
 import ./readings { log_reading, tonights_log }
+import ./story { levels, Story }
 import ./ticks { tick }
 import ./trial { night_totals, totals }
 
@@ -313,4 +314,56 @@ test "a wind-only reading doesn't cover up a blank humidity" with scenarios, tes
     expect banner(tab)[0] == "Closed: a reading is missing"
     expect figures(tab) == ["Wind at 22:05", "8 m/s", "Humidity at 22:03", "Blank"]
   })
+}
+
+test "a gap after a wind-only reading doesn't hide when the humidity ran out"
+    with scenarios, test_tabs {
+  play(() => {
+    marta = calm_evening().marta
+    wait(50m)
+    log_wind(marta, 8, at: "22:10")
+    if each(false, true) { log_wind(marta, 8) } else { log_reading(marta, 8, 60) }
+    story = marta.open_tab("/").texts(css("#holding .story"))[0]
+    expect story.starts_with("Closed when no reading came within 30 min of the one at 22:00.")
+  })
+}
+
+// ## Beside a book that has no wind-only readings
+
+fn rows_for(told: Story, measure: Measure) -> List<Applied> {
+  board.current(told.db, told.now()).applied.filter(it => it.in_force.measure == measure)
+}
+
+test "a wind limit can't tell a wind-only reading from an ordinary one, even if the clock goes back" (
+  seed: Int,
+) {
+  var told = Story(seed)
+  told.minute += 700  // so that it never goes back to before the story
+  var twin = copy told
+  for _ in 0..20 {
+    taken = told.pick_wind_only()
+    ordinary = Conditions { wind: taken.wind, humidity: told.pick(levels) }
+    told.log_by_hand(told.pick([taken, ordinary]))
+    twin.log_by_hand(ordinary)
+    told.minute += told.pick([-31, -5, 0, 1, 5, 10, 10, 20, 30, 31, 40])
+    twin.minute = told.minute
+    expect rows_for(told, :wind) == rows_for(twin, :wind)
+  }
+}
+
+test "a humidity limit can't tell that a wind-only reading was logged" (seed: Int) {
+  var told = Story(seed), twin = copy told
+  for _ in 0..30 {
+    if told.rng.chance(0.5) {
+      told.log(told.pick_wind_only())
+    } else {
+      ordinary = Conditions { wind: 5, humidity: told.pick(levels) }
+      told.log(ordinary)
+      twin.log(ordinary)
+    }
+
+    told.minute += told.pick([0, 1, 4, 5, 5, 10, 20, 31])
+    twin.minute = told.minute
+    expect rows_for(told, :humidity) == rows_for(twin, :humidity)
+  }
 }
