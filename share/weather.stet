@@ -39,9 +39,12 @@ pub fn Conditions.level(self, measure: Measure) -> Level? {
 
 pub fn Conditions.are_blank(self) -> Bool { @wind is none and @humidity is none }
 
-// A correction gives the levels, but can't make a reading wind only, which would hide its humidity.
-pub fn Conditions.corrected_to(self, typed: Conditions) -> Conditions {
-  Conditions { ..typed, is_wind_only: @is_wind_only and typed.humidity is none }
+// All that a correction gives. It can't make a reading wind only, which would hide its humidity.
+pub data Levels { wind: Level?, humidity: Level? }
+
+pub fn Conditions.corrected_to(self, typed: Levels) -> Conditions {
+  Levels { wind, humidity } = typed
+  Conditions { wind, humidity, is_wind_only: @is_wind_only and humidity is none }
 }
 
 // One measure of one reading.

@@ -2,7 +2,7 @@ import calls { Edit, Seen }
 import test_tabs { BrowserTab, css }
 import server/scenarios { TestClient, becomes_true, wait }
 import ../share/site_time
-import ../share/weather { Conditions, Limit }
+import ../share/weather { Levels, Limit }
 import ./board { Observatory, observatory }
 import ./equipment { Details, add_equipment }
 import ./limits { set_limit, withdraw_limit, worded }
@@ -33,7 +33,7 @@ pub fn squally_night(unticks_mirror_at_22_20: Bool = false) -> Observatory {
 pub fn blank_humidity(on_duty: TestClient, at: Str) {
   log = on_duty.send(Server.nights.tonight()).log
   seen = log.first_where(it => site_time.clock(it.at) == at) else panic("it was logged")
-  conditions = Conditions { ..seen.current.conditions, humidity: none }
+  conditions = Levels { wind: seen.current.conditions.wind, humidity: none }
   on_duty.send(Server.readings.correct(Seen.of(seen), conditions, "The sensor was wet."))
 }
 

@@ -6,7 +6,7 @@ import time { TimeOfDay }
 import server/backend { Now, Tx }
 import ../share/logged { Logged, Version }
 import ../share/site_time
-import ../share/weather { Conditions, shelf_life }
+import ../share/weather { Conditions, Levels, shelf_life }
 import ../share/words
 import ./access
 import ./account
@@ -199,7 +199,7 @@ export mutation correct(
   edit db: State,
   edit tx: Tx,
   seen: Seen<Logged>,
-  conditions: Conditions,
+  conditions: Levels,
   note: Remark,
 ) {
   access.writer(tx).check_is_operator()

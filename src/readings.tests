@@ -100,7 +100,7 @@ test "beyond that gap they reach an ordinary reading, but not through nights of 
 pub fn tonights_log(reader: TestClient) -> List<Logged> { reader.send(Server.nights.tonight()).log }
 
 pub fn correction(reading: Logged, wind: Level?) -> calls.ExportCall<()> {
-  Server.readings.correct(Seen.of(reading), Conditions { wind, humidity: 40 }, "A slip.")
+  Server.readings.correct(Seen.of(reading), Levels { wind, humidity: 40 }, "A slip.")
 }
 
 test "correcting a slip ends its closure, and the log keeps both" with scenarios, test_tabs {
@@ -266,7 +266,7 @@ test "a blank, corrected or struck-out reading keeps its minute too" with scenar
     marta.send(correction(tonights_log(marta)[0], 20))
     expect log_reading(marta, 5, at: "05:59") fails e
       and e.message == "05:59 already has a reading: 20 m/s and 40%."
-    blank = Conditions { wind: none, humidity: none }
+    blank = Levels { wind: none, humidity: none }
     marta.send(Server.readings.correct(Seen.of(tonights_log(marta)[0]), blank, "The wrong time."))
     expect log_reading(marta, 5, at: "05:59") fails e
       and e.message == "05:59 already has a reading: one that was struck out."

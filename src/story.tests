@@ -5,7 +5,7 @@ import random { Rng }
 import time { TimeOfDay }
 import server/saved_state { Tx }
 import ../share/roles { Role }
-import ../share/weather { Conditions, Level, Limit, Measure }
+import ../share/weather { Conditions, Level, Levels, Limit, Measure }
 import ./equipment { Details }
 import ./handover
 import ./limits { Wording }
@@ -75,7 +75,7 @@ pub fn Story.go_on(edit self, hindsight: Bool = true) {
   conditions = Conditions { wind: @pick(levels), humidity: @pick(levels) }
   match @rng.below(27) {
     0 | 1 if hindsight => @log(conditions, minutes_ago: @pick(delays))
-    2 | 3 if hindsight => @correct_a_recent_reading(conditions)
+    2 | 3 if hindsight => @correct_a_recent_reading(conditions.wind, conditions.humidity)
     4 | 5 => @tick(piece, @rng.chance(0.5))
     6 | 7 => @publish(piece, measure, @pick(drafts))
     8 => @withdraw(piece, measure)
@@ -83,7 +83,7 @@ pub fn Story.go_on(edit self, hindsight: Bool = true) {
     10 => @hand_over(piece, @pick(engineers))
     11 if hindsight => @log(@pick_wind_only(), minutes_ago: @pick(delays))
     11..=15 => @log(@pick_wind_only())
-    16 if hindsight => @correct_a_recent_reading(Conditions { ..conditions, humidity: none })
+    16 if hindsight => @correct_a_recent_reading(conditions.wind, none)
     else => @log(conditions)
   }
 }
@@ -127,16 +127,15 @@ pub fn Story.log_by_hand(edit self, conditions: Conditions) {
   @model.readings.push(PlainReading { minute: @minute, conditions })
 }
 
-fn Story.correct_a_recent_reading(edit self, conditions: Conditions) {
+fn Story.correct_a_recent_reading(edit self, wind: Level?, humidity: Level?) {
   number = @model.readings.size - 1 - @rng.below(3)
   wrong = @model.readings.get(number) else return
-  was = wrong.conditions
-  if (was.wind, was.humidity) == (conditions.wind, conditions.humidity) { return }
+  if (wrong.conditions.wind, wrong.conditions.humidity) == (wind, humidity) { return }
   (at, id) = @db.readings.all().keys().sorted_by(key => key.1)[number]
   seen = readings.bearing_on(@db, at, at).first_where(it => it.id == id) else panic("it was logged")
   var tx = @next_tx(:operator)
-  readings.correct(edit @db, edit tx, Seen.of(seen), conditions, "A slip.")
-  @model.correct(number, conditions.wind, conditions.humidity)
+  readings.correct(edit @db, edit tx, Seen.of(seen), Levels { wind, humidity }, "A slip.")
+  @model.correct(number, wind, humidity)
 }
 
 fn Story.tick(edit self, piece: Piece, is_in_use: Bool) {

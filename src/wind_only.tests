@@ -3,7 +3,7 @@ import calls { Seen }
 import test_tabs { BrowserTab, css }
 import time { TimeOfDay }
 import server/scenarios { TestClient, kill, move_clock, start, wait }
-import ../share/weather { Conditions, Level, Measure }
+import ../share/weather { Conditions, Level, Levels, Measure }
 import ./board { Applied, Observatory, banner, observatory, said_to, type_reading }
 import ./losses { loss_rows }
 import ./main { play }
@@ -256,17 +256,17 @@ test "a correction to the same wind is refused" with scenarios, test_tabs {
   })
 }
 
-fn correct_the_last(on_duty: TestClient, conditions: Conditions) {
+fn correct_the_last(on_duty: TestClient, typed: Levels) {
   last = tonights_log(on_duty).last() else panic("it was logged")
-  on_duty.send(Server.readings.correct(Seen.of(last), conditions, "A slip."))
+  on_duty.send(Server.readings.correct(Seen.of(last), typed, "A slip."))
 }
 
 test "no correction makes an ordinary reading wind only, even one that began so" with scenarios {
   play(() => {
     marta = calm_evening().marta
     if each(false, true) { log_wind(marta, 8) }
-    correct_the_last(marta, Conditions { wind: 8, humidity: 88 })
-    correct_the_last(marta, Conditions { wind: 8, humidity: none, is_wind_only: each(false, true) })
+    correct_the_last(marta, Levels { wind: 8, humidity: 88 })
+    correct_the_last(marta, Levels { wind: 8, humidity: none })
     expect said_to(marta) == "missing" and unmet(marta) == ["Mirror humidity"]
   })
 }
