@@ -81,10 +81,40 @@ pub spec fn Watch.decides_as(self, other: Watch) -> Bool {
   @limit == other.limit and @latest == other.latest and @wait_began == other.wait_began
 }
 
-pub proof fn what_came_before_a_gap_is_forgotten(limit: Limit, samples: [Sample], first: Int) {
-  require are_in_order(samples)
-  require 0 <= first < samples.size - 1 and samples[first + 1].at - samples[first].at > 30m
-  claim follow(limit, samples[first..]).decides_as(follow(limit, samples))
+pub spec fn Watch.answers_as(self, other: Watch, now: Moment) -> Bool {
+  @status(now) == other.status(now)
+    and @soonest(now) == other.soonest(now)
+    and @ceiling(now) == other.ceiling(now)
+}
+
+// No reading came in the 30 minutes after `gap`, so those before `first` can be left out.
+pub proof fn what_came_before_a_gap_is_forgotten(
+  limit: Limit,
+  samples: [Sample],
+  first: Int,
+  gap: Moment,
+  now: Moment,
+) {
+  require are_in_order(samples) and 0 <= first <= samples.size and now - gap > 30m
+  require every i in 0..first { samples[i].at <= gap }
+  require every sample in samples { sample.at <= gap or sample.at - gap > 30m }
+
+  claim if samples.last() is some(latest) and latest.at > gap {
+    follow(limit, samples[first..]).decides_as(follow(limit, samples))
+  }
+
+  claim follow(limit, samples[first..]).answers_as(follow(limit, samples), now)
+
+  // No wait stands across the gap, and those after it are the same in both lists.
+  rest = samples[first..]
+  if samples.last() is some(latest) and latest.at > gap {
+    resumed = samples.find_where(it => it.at > gap) else never
+    prove every i in 0..resumed { not wait_stands(limit, samples, i, samples.size) }
+    prove are_in_order(rest)
+    prove every i in 0..rest.size {
+      wait_stands(limit, rest, i, rest.size) == wait_stands(limit, samples, first + i, samples.size)
+    }
+  }
 }
 
 // ## The harm that must never happen

@@ -62,6 +62,9 @@ pub fn bearing_on(db: State, start: Moment, end: Moment) -> List<Logged> {
       _rest.rows_left().has(rows[i].0) == (i < rows.size - found.size)
     }
 
+    invariant not is_before_gap
+      or any i in 1..found.size { is_gap(found[i].at, found[i - 1].at, start) }
+
     prove any i in 0..rows.size { rows[i].0 == row.key() }
     prove found.size < rows.size
     prove row.key() == rows[rows.size - 1 - found.size].0

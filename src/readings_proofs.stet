@@ -71,6 +71,24 @@ pub spec fn all_samples(db: State, measure: Measure, end: Moment) -> [Sample] {
 
 pub proof fn the_log_is_in_order(db: State, measure: Measure, end: Moment) {
   claim watch.are_in_order(all_samples(db, measure, end))
+
+  samples_keep_the_order_of_their_rows(db, taken_by(db, end), measure)
+}
+
+proof fn samples_keep_the_order_of_their_rows(
+  db: State,
+  rows: [((Moment, Text), Reading)],
+  measure: Measure,
+) {
+  require every later in 0..rows.size {
+    every earlier in 0..later { rows[earlier].0.0 <= rows[later].0.0 }
+  }
+
+  claim watch.are_in_order(rows.filter_map(row => sample_of(db, row, measure)))
+
+  if rows.size > 0 {
+    samples_keep_the_order_of_their_rows(db, rows[..rows.size - 1], measure)
+  }
 }
 
 // A list has room for 2^48 items, which is more than any server's memory does.
@@ -90,8 +108,30 @@ pub spec fn is_enough(db: State, found: [Logged], start: Moment, end: Moment) ->
   dropped = rows.size - found.size
   dropped >= 0
     and every i in 0..found.size { shows(db, found[i], rows[dropped + i]) }
-    and (dropped == 0
-      or (found.size > 1 and found[1].at - found[0].at > 30m and found[1].at <= start))
+    and (dropped == 0 or any i in 1..found.size { is_gap(found[i - 1].at, found[i].at, start) })
+}
+
+spec fn is_gap(began: Moment, ended: Moment, over_by: Moment) -> Bool {
+  ended - began > 30m and ended <= over_by
+}
+
+proof fn the_last_rows_give_the_last_samples(
+  db: State,
+  rows: [((Moment, Text), Reading)],
+  found: [Logged],
+  measure: Measure,
+) {
+  spec dropped = rows.size - found.size
+
+  require dropped >= 0 and every i in 0..found.size { shows(db, found[i], rows[dropped + i]) }
+
+  claim rows.filter_map(row => sample_of(db, row, measure))
+    == rows[..dropped].filter_map(row => sample_of(db, row, measure))
+      + found.filter_map(it => it.sample(measure))
+
+  if found.size > 0 {
+    the_last_rows_give_the_last_samples(db, rows[..rows.size - 1], found[..found.size - 1], measure)
+  }
 }
 
 pub proof fn dropped_readings_change_nothing(
@@ -105,17 +145,28 @@ pub proof fn dropped_readings_change_nothing(
 
   spec samples = logged.samples_of(found, measure)
   claim if fits_in_a_list(db) {
-    watch.follow(limit, samples).decides_as(whole_watch(db, measure, limit, now))
+    watch.follow(limit, samples).answers_as(whole_watch(db, measure, limit, now), now)
   }
 
   if fits_in_a_list(db) {
     all = all_samples(db, measure, now)
-    dropped = all.size - found.size
     the_log_is_in_order(db, measure, now)
-    prove every i in 0..found.size { samples[i] == all[dropped + i] }
-    prove samples == all[dropped..]
-    if dropped > 0 {
-      watch.what_came_before_a_gap_is_forgotten(limit, all, dropped)
+    the_last_rows_give_the_last_samples(db, taken_by(db, now), found, measure)
+    prove samples == all[all.size - samples.size..]
+    prove every i in 1..found.size {
+      if is_gap(found[i - 1].at, found[i].at, now) {
+        watch.follow(limit, samples).answers_as(watch.follow(limit, all), now)
+      }
+    } by {
+      if is_gap(found[i - 1].at, found[i].at, now) {
+        watch.what_came_before_a_gap_is_forgotten(
+          limit,
+          all,
+          all.size - samples.size,
+          found[i - 1].at,
+          now,
+        )
+      }
     }
   }
 }
