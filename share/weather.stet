@@ -43,6 +43,9 @@ pub fn Conditions.are_blank(self) -> Bool { @wind is none and @humidity is none 
 pub data Levels { wind: Level?, humidity: Level? }
 
 pub fn Conditions.corrected_to(self, typed: Levels) -> Conditions {
+  claim result.wind == typed.wind and result.humidity == typed.humidity
+  claim result.speak_of(:humidity) == (@speak_of(:humidity) or typed.humidity is not none)
+
   Levels { wind, humidity } = typed
   Conditions { wind, humidity, is_wind_only: @is_wind_only and humidity is none }
 }

@@ -171,6 +171,28 @@ pub proof fn equipment_in_use_is_never_exposed(
   open_exactly_when_every_limit_in_use_is_met(db, exact_time)
 }
 
+// However many wind-only readings there are, somebody has read a safe humidity in the last half
+// hour.
+pub proof fn the_wind_never_vouches_for_the_humidity(
+  db: State,
+  exact_time: Now,
+  id: Text,
+  limit: Limit,
+) {
+  require db.is_valid() and fits_in_a_list(db)
+  require applying(db, id, :humidity)?.limit == limit
+
+  claim if current(db, exact_time).verdict is :open {
+    any (key, saved) in db.readings.entries() {
+      0s <= exact_time - key.0 < 31m
+        and readings.corrected(db, key.1, saved).humidity is some(level)
+        and level < limit.close_at
+    }
+  }
+
+  equipment_in_use_is_never_exposed(db, exact_time, id, :humidity, limit)
+}
+
 // Those claims are about the log up to the clock's minute, so nothing may be hiding beyond it.
 pub proof fn no_reading_is_overlooked(db: State, exact_time: Now) {
   claim if current(db, exact_time) returns board {

@@ -25,7 +25,7 @@ spec fn taken_by(db: State, end: Moment) -> [((Moment, Text), Reading)] {
 }
 
 // What a reading says after its newest correction, if it has any.
-spec fn corrected(db: State, id: Str, saved: Reading) -> Conditions {
+pub spec fn corrected(db: State, id: Str, saved: Reading) -> Conditions {
   newest = db.corrections.entries().last_where(row => row.0.0 == id) else return saved.conditions
   newest.1.conditions
 }
@@ -168,5 +168,34 @@ pub proof fn dropped_readings_change_nothing(
         )
       }
     }
+  }
+}
+
+// ## Wind-only readings
+
+// So a wind limit can't tell which of the readings were wind only.
+pub proof fn the_wind_goes_by_every_reading(db: State, end: Moment) {
+  claim all_samples(db, :wind, end) == taken_by(db, end)
+    .map(row => Sample { at: row.0.0, level: corrected(db, row.0.1, row.1).wind })
+}
+
+// A log with no wind-only readings is therefore judged as it always was.
+pub proof fn the_humidity_goes_by_the_ordinary_readings(db: State, end: Moment) {
+  claim all_samples(db, :humidity, end)
+    == taken_by(db, end)
+      .filter(row => not corrected(db, row.0.1, row.1).is_wind_only)
+      .map(row => Sample { at: row.0.0, level: corrected(db, row.0.1, row.1).humidity })
+
+  only_ordinary_rows_give_a_humidity(db, taken_by(db, end))
+}
+
+proof fn only_ordinary_rows_give_a_humidity(db: State, rows: [((Moment, Text), Reading)]) {
+  claim rows.filter_map(row => sample_of(db, row, :humidity))
+    == rows
+      .filter(row => not corrected(db, row.0.1, row.1).is_wind_only)
+      .map(row => Sample { at: row.0.0, level: corrected(db, row.0.1, row.1).humidity })
+
+  if rows.size > 0 {
+    only_ordinary_rows_give_a_humidity(db, rows[..rows.size - 1])
   }
 }
