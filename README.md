@@ -2,11 +2,13 @@
 
 An observatory's weather limits, combined into one answer: may the dome open, and if not, what has to happen first?
 
-- **Tonight** is where operators tick the equipment in use and log wind and humidity. It gives the verdict, the earliest reopening time, each limit with its author's reason, and any ticked equipment that no limit covers.
+- **Tonight** is where operators tick the equipment in use and log wind and humidity, or the wind by itself. It gives the verdict, the earliest reopening time, each limit with its author's reason, and any ticked equipment that no limit covers.
 - **The book** has each equipment's limits, their revisions and its handovers. An engineer sees what a revised limit would have done on past nights as they type it, to the whole dome or by itself, and then publishes it.
 - **Nights** is the record: charts, closing and reopening times, the time that each limit held the dome closed, readings and their corrections. **Time lost** sums that over a range of nights, and downloads it as CSV.
 
 It only advises. It isn't connected to the dome or the weather mast, and it sounds no alarm. NOTES.md has its rules.
+
+A "Wind only" reading goes between the usual ones, and doesn't replace them. The humidity limits never see it, so they still need an ordinary reading every 30 minutes.
 
 Readings are timed to the minute, so the book can't tell which of two in one minute was taken first. It refuses a reading for a past minute that already has one, and the operator can correct that one instead. Several in the present minute are accepted, and count in the order typed, so type them in the order taken: a calm one after a gust begins a wait in the gust's minute. Pairs that an earlier release saved count in that order too, even if one was typed in late.
 
@@ -32,9 +34,10 @@ For the verdict that the server gives, from the saved rows (src/board.stet and s
 - It takes every limit of every ticked piece of equipment, and no others. Each is the newest revision, with that revision's reason.
 - It comes with the name of every ticked piece that has no limits, and no other names. So nothing is ticked without being either judged or named. That the banner draws those names is only tested.
 - Each limit is judged as above, by its own measure of the whole log, in order of time and as last corrected. The one exception is when the log shows that the server's clock was set back, and each may then count as having no reading. The older readings that the server skips can't change the answer (src/readings_proofs.stet). That also holds for what a trial says "right now".
-- It never says "Clear to open" while a ticked piece's latest reading is dangerous, blank, overdue or absent, or sooner than its wait after a dangerous or blank one.
+- A wind limit goes by the time and wind of every reading, wind only or not. A humidity limit goes by all the ordinary readings, and no others.
+- It never says "Clear to open" while the latest reading that a limit in use goes by is dangerous, blank, overdue or absent, or sooner than its wait after a dangerous or blank one. So with a humidity limit in use, it takes a humidity below the closing limit from the last 30 minutes, however many wind-only readings have come since.
 - While a reading is dated after the server's clock, the dome is neither clear nor counting down a wait, and nor is a trial's "right now". That leaves out a reading that an operator has corrected to a blank.
-- The banner keeps its promise. If readings keep coming on time and below its levels, the clock isn't set back, and no tick, limit or earlier reading changes, the dome is clear at its time and no sooner. Where it asks for a reading, the first has to come in that minute.
+- The banner keeps its promise. If readings of each measure that it names keep coming on time and below its levels, the clock isn't set back, and no tick, limit or earlier reading changes, the dome is clear at its time and no sooner. Where it asks for a reading, the first has to come in that minute.
 - Those levels are no lower than they have to be. A reading at one of them, in that minute, would be too high for some limit.
 
 These start from the rows and the server's clock, and stop at the query's result. Ages and waits are in that clock's whole minutes. "Newest" means last by id, and that later ids sort later is the store's word. They're for a log of up to 2^48 readings, and don't say that a query never panics.
@@ -44,6 +47,8 @@ For the tables of lost time that the server gives (src/nights.stet and src/repor
 - A report is refused exactly when its range is backwards or over 366 nights.
 
 Those two don't say that a query never panics either.
+
+For one correction, given what the reading said (share/weather.stet): it has the levels that were typed, and is wind only exactly when the reading was and no humidity was typed. That the server saves that is only tested.
 
 For every change that the server can make (src/state.stet):
 - Only an equipment's own engineer changes its limits or its details. An admin can only hand it to someone else.
@@ -58,6 +63,7 @@ All of it takes Stet's store to work as its authors say.
 ## What's checked as it runs
 
 - A reopening limit is below its closing limit, and each level and wait is in range.
+- A wind-only reading has no humidity.
 - No two pieces of equipment have names that differ only in case, or in spaces at their ends.
 - Only an admin sets someone else's name.
 - Nobody is given a name that another person already has, apart from an admin who's added by the server's settings. People who shared one before keep it.
@@ -67,16 +73,18 @@ All of it takes Stet's store to work as its authors say.
 
 - That a reading, correction, tick or revision is saved as it was typed in.
 - The nights' record and the trials' replays: each minute's verdict, open and closed time, closures and peaks, and the rows of lost time and their order. That includes that both sides of a trial have the same other limits, so that "Time on the sky" never gains or loses a minute that one of those keeps closed.
+- That the record, the time lost and the trials count wind-only readings as the live verdict does, and that one with no wind is refused.
+- That a clock that was set back holds a wind limit just as long, whether or not its readings were wind only.
 - That the dome stays closed once a clock that was set back has caught up, if readings were logged meanwhile.
 - That equipment's or a person's name is refused if only its spacing or invisible characters are new.
-- The stories of what closed the dome, the order of the limits, their equipment's and authors' names, the latest reading and the ticks as they're shown, and Chile's clock.
+- The stories of what closed the dome, the order of the limits, their equipment's and authors' names, the latest wind and humidity and the ticks as they're shown, and Chile's clock.
 - That an equipment's page lists every revision and handover, in the order that they were made.
 - That a report or a trial answers within two seconds, on a year of twelve-hour nights with 20 pieces ticked afresh each night (test/busy_year.py).
 - Everything on the screens, including the download, and the loss of the verdict when the server is out of reach.
 - Who may read what, who may receive equipment, and accounts.
 - That people's proper changes are accepted, and what happens after lost replies, races and crashes. Each race is tried in only a few orders.
 
-The first two of those, and the list of revisions and handovers, are compared with a plain model of the whole book (src/plain_book.tests), on generated stories (src/story.tests). Those have several limits, late, blank and corrected readings, and ticks, revisions, handovers and retirements during the night. Where no reading is late or corrected, each replayed minute is also compared with what the live verdict said in it.
+The first two of those, and the list of revisions and handovers, are compared with a plain model of the whole book (src/plain_book.tests), on generated stories (src/story.tests). Those have several limits, late, blank, wind-only and corrected readings, and ticks, revisions, handovers and retirements during the night. Where no reading is late or corrected, each replayed minute is also compared with what the live verdict said in it.
 
 An admin is trusted. One could invite a second account of their own, under a new name, and hand equipment to it, though the equipment's page would list that handover. Admins can demote or disable each other.
 
@@ -98,6 +106,6 @@ Stet's pages are experimental.
 For a hosting service, run `stet release --verify --target x86_64-linux-gnu` and then `stet deploy docker`, which adds a Dockerfile and out/backup. Ship everything in out/, and give it these settings. `stet doc DEPLOY BACKUPS` has the rest.
 - HOST=0.0.0.0 serves other machines, and PORT is 8080 by default. HOSTS lists the names that people call it by, separated by commas, such as notes.example.com or a router's nas.lan or nas.fritz.box. The server refuses any other, apart from an address or a local name such as localhost.
 - STET_BEHIND_PROXY=https says that a proxy in front of it handles TLS. With no proxy, as on a local network, set it to `none`. Passwords and cookies then travel unencrypted.
-- DATA is the folder that it saves in, which has to be on a disk that lasts. After the first start, set DATA_THERE=1, so that it won't start empty if that disk is missing. Back it up with `out/backup --from FOLDER --to NEW_FOLDER`, and never with cp. Do that before an upgrade, since a release from before handovers were recorded won't open this one's data.
+- DATA is the folder that it saves in, which has to be on a disk that lasts. After the first start, set DATA_THERE=1, so that it won't start empty if that disk is missing. Back it up with `out/backup --from FOLDER --to NEW_FOLDER`, and never with cp. Do that before an upgrade, since a release from before wind-only readings won't open this one's data.
 - ADMIN_EMAIL and ADMIN_PASSWORD add an admin. Use an address that's yours, since its mail can reset the password. If no admin can sign in, a new address adds another.
 - SMTP is the mail relay's HOST:PORT, and SMTP_LOGIN is user:password@HOST if it needs a login. MAIL_FROM is the sender's address, and SITE_URL is where a mail's links lead.
