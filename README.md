@@ -22,43 +22,45 @@ To check it, run `stet prove --thorough` and `stet test --thorough --scripts`, w
 
 ## What's proved
 
-For one limit, given any readings in order of time (share/watch_proofs.stet):
-- It allows opening exactly when a whole wait has passed below the reopening limit, and no reading since has been blank, overdue, or at or above the closing limit.
-- During a wait, the time that it gives is counted from the first reading of that unbroken run.
-- It never allows opening on a dangerous, blank or overdue reading, or sooner than a wait after a dangerous or blank one.
-- Leaving a reading blank never lets the dome open when the true one wouldn't have.
+Here a reading is *dangerous* if it's at or above a closing limit, and *overdue* once it's more than 30 minutes old.
 
-For several limits, given what each allows (share/verdict.stet): the dome is clear exactly when there's at least one and all are met. A reopening time is given just when only waits are left, and it's the end of the last. If some limits keep the dome closed, adding others never opens it.
+Each limit (share/watch_proofs.stet):
+- It's met exactly when a whole wait has passed below the reopening limit, with no dangerous or blank reading since, and none overdue.
+- A wait is counted from the first reading of the unbroken run below the reopening limit.
+- Leaving a level blank never lets the dome open when the true figure wouldn't have. "Wind only" isn't a blank: the last humidity stands until it's overdue.
 
-For the verdict that the server gives, from the saved rows (src/board.stet and src/board_proofs.stet):
-- It takes every limit of every ticked piece of equipment, and no others. Each is the newest revision, with that revision's reason.
-- It comes with the name of every ticked piece that has no limits, and no other names. So nothing is ticked without being either judged or named. That the banner draws those names is only tested.
-- Each limit is judged as above, by its own measure of the whole log, in order of time and as last corrected. The one exception is when the log shows that the server's clock was set back, and each may then count as having no reading. The older readings that the server skips can't change the answer (src/readings_proofs.stet). That also holds for what a trial says "right now".
-- A wind limit goes by the time and wind of every reading, wind only or not. A humidity limit goes by all the ordinary readings, and no others.
-- It never says "Clear to open" while the latest reading that a limit in use goes by is dangerous, blank, overdue or absent, or sooner than its wait after a dangerous or blank one. So with a humidity limit in use, it takes a humidity below the closing limit from the last 30 minutes, however many wind-only readings have come since.
-- While a reading is dated after the server's clock, the dome is neither clear nor counting down a wait, and nor is a trial's "right now". That leaves out a reading that an operator has corrected to a blank.
-- The banner keeps its promise. If readings of each measure that it names keep coming on time and below its levels, the clock isn't set back, and no tick, limit or earlier reading changes, the dome is clear at its time and no sooner. Where it asks for a reading, the first has to come in that minute.
+Tonight's verdict (share/verdict.stet, src/board_proofs.stet and src/readings_proofs.stet):
+- It goes by every limit of every ticked piece of equipment, and no others. Each is the newest revision, with that revision's reason.
+- It names every ticked piece that has no limits, and no others.
+- The dome is clear exactly when at least one limit applies and all are met. So adding a limit never ends a closure.
+- A reopening time is given just when only waits are left, and it's the end of the last one.
+- Each limit is judged on the whole log, in order of time and as last corrected. So is a trial's "right now".
+- A wind limit goes by every reading, wind only or not. A humidity limit goes by the ordinary readings alone.
+- It never says "Clear to open" while a limit's latest reading is dangerous, blank, overdue or absent, or sooner than its wait after a dangerous or blank one. No number of wind-only readings stands in for a humidity.
+- The banner keeps its promise. If readings keep coming on time and below the levels that it names, the dome is clear at its time and no sooner. That's if no tick, limit or earlier reading changes, and any reading that it asks for comes in that minute.
 - Those levels are no lower than they have to be. A reading at one of them, in that minute, would be too high for some limit.
+- While a reading is dated after the server's clock, and hasn't been corrected to a blank, the dome is neither clear nor counting down a wait. Nor is a trial's "right now".
 
-These start from the rows and the server's clock, and stop at the query's result. Ages and waits are in that clock's whole minutes. "Newest" means last by id, and that later ids sort later is the store's word. They're for a log of up to 2^48 readings, and don't say that a query never panics.
-
-For the tables of lost time that the server gives (src/nights.stet and src/report.stet):
-- The times held alone, "Several limits at once" and "Missing readings" add up to the closed time that comes with them, for any night or range. That the closed time is right, and which heading each minute goes under, are only tested.
+Time lost (src/nights.stet and src/report.stet):
+- For any night or range, the times held alone, "Several limits at once" and "Missing readings" add up to the closed time. That the closed time is right, and which heading each minute goes under, are only tested.
 - A report is refused exactly when its range is backwards or over 366 nights.
 
-Those two don't say that a query never panics either.
+Corrections (share/weather.stet):
+- A corrected reading has the levels that were typed. It's wind only exactly when it was before and no humidity was typed. Saving it is only tested.
 
-For one correction, given what the reading said (share/weather.stet): it has the levels that were typed, and is wind only exactly when the reading was and no humidity was typed. That the server saves that is only tested.
-
-For every change that the server can make (src/state.stet):
+Every change that the server can make (src/state.stet):
 - Only an equipment's own engineer changes its limits or its details. An admin can only hand it to someone else.
 - Only engineers and admins add equipment. Only operators and admins tick it, and log or correct readings.
 - Equipment never changes its engineer without a record of from whom and to whom, and no handover is recorded that didn't take place.
-- No revision, handover, tick, reading or correction is changed or erased, and each has its true author and time of entry. No reading is dated in the future, and each is timed to the minute.
-- A reading for a minute that's over, by the server's clock, never joins another in that minute.
+- No revision, handover, tick, reading or correction is changed or erased. Each has its true author, and the server's time when it was entered.
+- A reading is timed to the minute, and never later than the server's clock. One that's typed in late never joins a minute that already has one.
 - Equipment is never both retired and ticked.
 
-All of it takes Stet's store to work as its authors say.
+What these proofs leave out:
+- **A wrong clock.** They trust the time that the server gave each reading, so "latest" means latest by that time. A gust that's logged while the clock is behind can be overlooked once it's put right (REVIEWS.md, bug 1). And once the clock has gone back past a reading, they allow any limit to count as having no reading, so reopening after that is only tested.
+- **The screens.** They start from what's saved, and stop at the server's answer. Reading the forms and drawing the answer are only tested.
+- **Crashes.** They don't say that the server always gives an answer.
+- **Stet's store.** They take it to work as its authors say, which includes keeping entries in the order that they were made.
 
 ## What's checked as it runs
 
@@ -72,10 +74,10 @@ All of it takes Stet's store to work as its authors say.
 ## What's only tested
 
 - That a reading, correction, tick or revision is saved as it was typed in.
-- The nights' record and the trials' replays: each minute's verdict, open and closed time, closures and peaks, and the rows of lost time and their order. That includes that both sides of a trial have the same other limits, so that "Time on the sky" never gains or loses a minute that one of those keeps closed.
+- The nights' record and the trials' replays: each minute's verdict, open and closed time, closures and peaks, and the rows of lost time and their order. That includes that both sides of a trial have the same other limits, so that "Time on the sky" never gains or loses a minute that one of those keeps closed. A tick that's made while the server's clock is wrong can falsify the record (REVIEWS.md, bug 2).
 - That the record, the time lost and the trials count wind-only readings as the live verdict does, and that one with no wind is refused.
 - That a clock that was set back holds a wind limit just as long, whether or not its readings were wind only.
-- That the dome stays closed once a clock that was set back has caught up, if readings were logged meanwhile.
+- That the dome stays closed once a clock that was set back has caught up, if readings were logged meanwhile. That's tested for steps of up to 31 minutes at a time, and can fail for one of hours (REVIEWS.md, bug 1).
 - That equipment's or a person's name is refused if only its spacing or invisible characters are new.
 - The stories of what closed the dome, the order of the limits, their equipment's and authors' names, the latest wind and humidity and the ticks as they're shown, and Chile's clock.
 - That an equipment's page lists every revision and handover, in the order that they were made.
