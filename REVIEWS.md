@@ -35,3 +35,36 @@ README.md or NOTES.md allows each of these. I saw each happen, and it could hurt
 - **A gust can be missing from a night's closures.** With a wait of 0, 25 m/s as wind only closed the dome, and an ordinary 8 m/s in the same minute reopened it. The night has no closure, and is clear throughout that minute.
 - **In the hour that repeats, a late reading can be filed an hour too new.** At the second 23:35 on 3 April, "23:10" is taken as 25 minutes ago, and the dome is clear. There's no way to say that it was the first 23:10, and nothing asks.
 - **An admin can change anyone's limits through a second account.** One invited a new engineer, handed it Dome, and withdrew Dome's wind limit from that account. Dome's own engineer isn't asked.
+
+## 8 January 2027, a second review, at 7dda40e
+
+Two more bugs, both of which need a network link that stalls. They're numbered on from those above, which are still there. I found none with a good link and a correct clock.
+
+I looked where the first review didn't:
+- **In Chromium, on the built server,** through a proxy that holds or drops traffic: a stalled save, typing during one, a page that only half loads, Back and Forward in an outage, and a frozen server.
+- **Data and accounts:** an upgrade from before wind-only readings and going back, a journal cut short, two servers on one folder, ADMIN_EMAIL set to a member's address, a used or disabled invitation, and two admins disabling each other at once. With three years of unbroken readings, the verdict took 0.5 s and a report 1.1 s.
+- **In scenes:** a limit that's withdrawn while it's being edited, an abandoned trial, a cancelled untick, correcting in a sorted log while a late reading arrives, a screen left open over noon, and odd names in the tables and the download.
+
+Below, only Dome is ticked. Its wind limit closes at 15 m/s, and reopens after 20 minutes below 12. Readings of 6 m/s and 60% have made it clear.
+
+### Bugs
+
+**3. A calm reading that's held up on the network is filed after a later gust, and reopens the dome.**
+- Input: at 09:03 an operator's link stalls. They log 7 m/s and 61% with no time, and close the tab ten seconds later. At 09:05, 25 m/s is logged over another link. At 09:08 the first link recovers, and delivers what it was holding. Nothing else is logged.
+- Right answer: still closed, with the calm reading either at 09:03 or not saved. SPEC.md begins the wait at the first reading below the reopening limit after a closure, and none was taken after the gust.
+- What it did: it filed the reading at 09:08. Tonight showed "Wind at 09:08, 7 m/s" and "Closed until 09:28", and at 09:28 "Clear to open", with no warning.
+- With the tab left open it's a race. When the link delivered the oldest request first, the reading was misfiled in the same way, and the page said "Reading logged" and that the change "was saved after all". When everything arrived at once, or it was the server that had frozen, the page rightly said that it wasn't saved.
+
+**4. If the link fails while Tonight is loading, "Clear to open" stays on the screen.**
+- Input: someone who is signed in opens Tonight, with its script not in the browser's cache. The document arrives, and the link stalls before the script does. About a minute later, 25 m/s is logged over another link.
+- Right answer: no verdict. NOTES.md says that a screen that has heard nothing new from the server for 20 seconds withdraws it.
+- What it did: nearly two and a half minutes after loading, when I stopped, it still had the green "Clear to open", "Met" and "Next due by 09:24, in 28 min". There was no message, though its clock had stopped and its controls were dimmed. When the script's requests failed outright, it added "This page did not load fully", and still said "Clear to open" three minutes later.
+
+### For the owner to decide
+
+I saw each of these happen. NOTES.md allows all but the first and the last, which could be read either way.
+- **Pressing Enter while trying a limit publishes it.** With the dome closed by 22 m/s, Dome's engineer typed 25 in "Close at" and pressed Enter, as one might to run the trial. It was published under the old reason, and the dome was clear at once. Nothing asked first, as it does for an untick or a withdrawal, and the screen says "Trying it changes nothing."
+- **"Clear to open" at 40 m/s, with no caveat.** Only Mirror was ticked, and its wind limit had been withdrawn, which left its humidity limit. The banner names equipment that has no limits, but doesn't say when nothing limits the wind.
+- **A night that's given up to a storm loses no time.** With 30 m/s at 22:00 and nothing logged after it, the night was closed for 0 minutes, so "Time lost" leaves out the worst nights.
+- **A daytime reading counts the afternoon as lost.** One at 14:00, before calm readings from 21:00, gave the night a closure and 6 h 29 min of "Missing readings".
+- **Some names that look alike are accepted.** "FORS 2" was added beside "FORS2", though NOTES.md refuses a name that differs only in spacing. And "rorriM" after U+202E, which reverses the text, was added beside "Mirror" and is drawn as "Mirror".
