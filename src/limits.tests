@@ -1,10 +1,13 @@
 import tasks
 import test_tabs { BrowserTab, css }
-import server/scenarios { TestClient, anonymous }
+import server/scenarios { TestClient, anonymous, wait }
 import ../share/weather { Level, WaitMinutes }
+import ./board { Observatory, banner, observatory_at_ten }
 import ./equipment { add_equipment }
 import ./main { play }
 import ./people { engineer, invited }
+import ./readings { log_reading }
+import ./trial { totals }
 
 pub fn worded(
   close_at: Level,
@@ -165,5 +168,25 @@ test "another engineer is offered no way to change a limit" with scenarios, test
     expect tab.is_visible("Only Ines can change these limits.") and not tab.is_visible("Withdraw")
     tab.visit("/book/{dome}/wind")
     expect tab.is_visible("Only Ines can publish this limit.") and not tab.is_visible("Publish")
+  })
+}
+
+test "Enter in a field keeps trying a limit, until Publish is pressed" with scenarios, test_tabs {
+  play(() => {
+    Observatory { marta, ines, dome, .. } = observatory_at_ten()
+    log_reading(marta, 6, 60, at: "21:35")
+    log_reading(marta, 22, 60)
+    (desk, tab) = (marta.open_tab("/"), ines.open_tab("/book/{dome}/wind"))
+    tab.type("Close at", "25")
+    tab.press_in(each("Close at", "Reopen below", "After a wait of"), "enter")
+    wait(5s)
+    expect tab.address() == "/book/{dome}/wind" and tab.value("Close at") == "25"
+    expect totals(tab) == "20 min, 20 min as published, 0, 1 as published, No change, over 1 night"
+    expect ines.send(Server.limits.history(dome)).size == 1
+    expect banner(desk)[0] == "Closed by the weather"
+
+    tab.click("Publish")
+    wait(5s)
+    expect banner(desk)[0] == "Clear to open"
   })
 }
