@@ -190,3 +190,29 @@ test "Enter in a field keeps trying a limit, until Publish is pressed" with scen
     expect banner(desk)[0] == "Clear to open"
   })
 }
+
+test "no key in any field changes a limit, and Publish works without a pointer"
+    with scenarios, test_tabs {
+  set_time_limit(2m)
+  play(() => {
+    (ines, dome) = dome_with_wind_limit()
+    tab = ines.open_tab("/book/{dome}/{each("wind", "humidity")}")
+    type_limit(tab, "25", "20", "5")
+    tab.type("Reason", "It has been braced.")
+    for field in ["Close at", "Reopen below", "After a wait of", "Reason", "Nights to try"] {
+      for key in [
+        "enter", "shift+enter", "ctrl+enter", "alt+enter", "meta+enter", "escape", "tab",
+      ] {
+        tab.press_in(field, key)
+        expect ines.send(Server.limits.history(dome)).size == 1
+      }
+    }
+
+    // A phone's Go key needs no key event, and presses a form's submit button if it has one.
+    expect tab.count(css("form button:not([type=button])")) == 0
+    expect ["Close at", "Reopen below", "After a wait of"].map(it => tab.value(it))
+      == ["25", "20", "5"]
+    tab.press_in("Publish", each("enter", "space"))
+    expect ines.send(Server.limits.history(dome)).size == 2
+  })
+}
