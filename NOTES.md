@@ -30,6 +30,7 @@ The record:
 - No reading is dated in the future.
 - A reading typed in late never joins a minute that already has one.
 - Trying a limit changes nothing.
+- A limit changes only when its engineer chooses to publish or withdraw it.
 - A reading from before "Wind only" is an ordinary one, even if its humidity is blank, so its night keeps its figures.
 
 Lost time:
@@ -44,6 +45,7 @@ Lost time:
 - Waits go by whole minutes, so one of 20 minutes from 06:00:57 ends at 06:20:00.
 - When a wait ends, reopening needs no further reading, as long as the last one is still good.
 - Each limit has its own closure. One for humidity doesn't make the wind wait for its reopening limit.
+- Only the Publish button publishes a limit, by pointer or keyboard. Enter in a field keeps the screen and what was typed.
 - A revision applies at once, to the readings already taken too, even if that begins or ends a closure.
 - There's one dome, so everyone shares the ticks. They stay as they are from one night to the next.
 - When no limit applies, the app gives no verdict. It doesn't say that the dome may open.

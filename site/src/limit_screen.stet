@@ -62,7 +62,11 @@ view LimitScreen(id: Text, measure: Measure) at "/book/{id}/{measure}" in Shell 
       </div>
       <footer>
         <button type="button" on.click={router.push("/book/{id}")}>"Back"</button>
-        if @entry.is_mine { <button class="primary">"Publish"</button> }
+
+        // Enter in a field would press a submit button, so the form has none.
+        if @entry.is_mine {
+          <button type="button" class="primary" on.click={form.submit()}>"Publish"</button>
+        }
       </footer>
     </form>
     <TrialPanel entry={@entry} measure={measure} tried={@tried}/>
