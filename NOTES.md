@@ -1,7 +1,7 @@
 # Notes
 
 ## Open questions
-- Should a wind-only reading keep the last humidity good? "The humidity limits carry on as they were" could mean so, but a missing reading is never safe. So it doesn't: the humidity is overdue 30 minutes after the last ordinary reading, which closes its limits, and Tonight then stops showing it.
+None.
 
 ## Rules that must always hold
 Closing and reopening:
@@ -39,7 +39,7 @@ Lost time:
 
 ## Other rules
 - Times are mainland Chile's, and readings are timed to the minute. A night runs from noon to noon, and has its evening's date.
-- A reading is good for 30 minutes. After that, the next one is missing.
+- A reading is good for 30 minutes. After that, the next one is missing. So the humidity is overdue 30 minutes after the last ordinary reading, whatever wind-only ones have come since.
 - A missing reading counts as a closure, and costs a whole wait. Each evening therefore begins with a wait, from the first reading below the reopening limit.
 - A reading exactly at a limit counts against the dome. One at the closing limit closes it, and one at the reopening limit isn't below that.
 - Waits go by whole minutes, so one of 20 minutes from 06:00:57 ends at 06:20:00.
