@@ -1,0 +1,173 @@
+#!/usr/bin/env python3
+# Opens the built server's screens in Chromium over a link that fails while they're loading.
+# A scene can't show this, since only the built server draws a screen into its document.
+import contextlib, fcntl, http.cookiejar, json, os, shutil, signal, subprocess, sys, tempfile, time
+import urllib.request, uuid
+
+url = os.environ["URL"]
+cookies = http.cookiejar.CookieJar(http.cookiejar.DefaultCookiePolicy(secure_protocols=["http"]))
+client = urllib.request.build_opener(
+    urllib.request.ProxyHandler({}), urllib.request.HTTPCookieProcessor(cookies))
+
+
+def call(name, **arguments):
+    headers = {"Content-Type": "application/json", "Origin": url, "Idempotency-Key": str(uuid.uuid4())}
+    request = urllib.request.Request(f"{url}/_calls/{name}", json.dumps(arguments).encode(), headers)
+    return json.loads(client.open(request, timeout=30).read() or "null")
+
+
+def wait_until(condition, what):
+    deadline = time.monotonic() + 60
+    while not condition():
+        assert time.monotonic() < deadline, f"gave up waiting until {what}"
+        time.sleep(0.1)
+
+
+def is_serving():
+    with contextlib.suppress(OSError):
+        return client.open(f"{url}/healthz", timeout=1)
+
+
+# Speaks the DevTools protocol, which Chromium reads from descriptor 3 and answers on 4.
+class Chromium:
+    def __init__(self, program, profile):
+        (commands, self.commands), (self.replies, replies) = os.pipe(), os.pipe()
+
+        def connect():
+            ends = [fcntl.fcntl(end, fcntl.F_DUPFD, 5) for end in (commands, replies)]
+            for number, end in enumerate(ends, start=3):
+                os.dup2(end, number)
+
+        self.process = subprocess.Popen(
+            [program, "--headless", "--no-sandbox", "--no-proxy-server", "--disable-dev-shm-usage",
+             "--remote-debugging-pipe", f"--user-data-dir={profile}"],
+            preexec_fn=connect, close_fds=False, start_new_session=True,
+            stdout=subprocess.DEVNULL, stderr=subprocess.DEVNULL)
+        os.close(commands)
+        os.close(replies)
+        self.unread, self.sent, self.tabs = b"", 0, {}
+
+    def post(self, session, method, **params):
+        self.sent += 1
+        command = {"id": self.sent, "method": method, "params": params}
+        if session:
+            command["sessionId"] = session
+        os.write(self.commands, json.dumps(command).encode() + b"\0")
+        return self.sent
+
+    def ask(self, session, method, **params):
+        number = self.post(session, method, **params)
+        while True:
+            while b"\0" not in self.unread:
+                more = os.read(self.replies, 1 << 16)
+                assert more, "Chromium has stopped"
+                self.unread += more
+            text, self.unread = self.unread.split(b"\0", 1)
+            message = json.loads(text)
+            if message.get("method") == "Fetch.requestPaused":
+                self.tabs[message["sessionId"]].carry(message["params"])
+            if message.get("id") == number:
+                assert "error" not in message, message
+                return message["result"]
+
+    def close(self):
+        os.killpg(self.process.pid, signal.SIGKILL)
+        self.process.wait()
+
+
+# A signed-in browser of its own, with nothing cached. `link` says whether each request "arrives",
+# "hangs" or "fails".
+class Tab:
+    def __init__(self, chromium, address, link):
+        self.chromium, self.address, self.link, self.stopped = chromium, address, link, []
+        context = chromium.ask(None, "Target.createBrowserContext")
+        target = chromium.ask(None, "Target.createTarget", url="about:blank", **context)
+        self.session = chromium.ask(None, "Target.attachToTarget", flatten=True, **target)["sessionId"]
+        chromium.tabs[self.session] = self
+        for cookie in cookies:
+            chromium.ask(self.session, "Network.setCookie",
+                         url=url, name=cookie.name, value=cookie.value, secure=cookie.secure)
+        chromium.ask(self.session, "Fetch.enable")
+        chromium.ask(self.session, "Page.navigate", url=url + address)
+
+    def carry(self, request):
+        fate, which = self.link(request), {"requestId": request["requestId"]}
+        if fate == "arrives":
+            self.chromium.post(self.session, "Fetch.continueRequest", **which)
+            return
+        self.stopped.append(request)
+        if fate == "fails":
+            self.chromium.post(self.session, "Fetch.failRequest", errorReason="ConnectionReset", **which)
+
+    def lines(self):
+        shown = self.chromium.ask(self.session, "Runtime.evaluate", expression="document.body?.innerText")
+        return (shown["result"].get("value") or "").splitlines()
+
+    # What it says of the weather now.
+    def claims(self):
+        openings = ("Clear to open", "Wind at", "Next due by", "Right now it would")
+        return [line for line in self.lines() if line == "Met" or line.startswith(openings)]
+
+
+def good_link(_request):
+    return "arrives"
+
+
+def no_script(fate):
+    return lambda request: fate if request["resourceType"] == "Script" else "arrives"
+
+
+def watch(tabs, seconds):
+    deadline = time.monotonic() + seconds
+    while time.monotonic() < deadline:
+        for tab in tabs:
+            tab.lines()
+        time.sleep(0.2)
+
+
+def log_wind(wind):
+    call("readings/log", conditions={"wind": wind, "humidity": 60}, note="")
+
+
+# With no wait, one calm reading makes the dome clear.
+def clear_dome():
+    call("account/sign_in", email="admin@example.com", password="a-long-password")
+    dome = call("equipment/add", details={"name": "Dome", "description": ""})
+    wording = {"limit": {"close_at": 15, "reopen_below": 12, "wait_minutes": 0}, "reason": "It shakes."}
+    call("limits/publish", equipment_id=dome, measure="wind", change={"now": wording})
+    call("ticks/set", equipment_id=dome, is_in_use=True)
+    log_wind(6)
+    return dome
+
+
+def check(chromium):
+    dome = clear_dome()
+    screens = {"/": 4, f"/book/{dome}/wind": 1}  # how many such claims each makes once it has loaded
+    for address, count in screens.items():
+        tab = Tab(chromium, address, good_link)
+        wait_until(lambda: len(tab.claims()) == count, f"{address} said that all was well")
+
+    tabs = [Tab(chromium, address, no_script(fate)) for address in screens for fate in ["hangs", "fails"]]
+    wait_until(lambda: all((tab.lines(), tab.stopped)[1] for tab in tabs), "each had asked for its script")
+    watch(tabs, 20)
+    for tab in tabs:
+        assert not tab.claims(), f"{tab.address} still says {tab.claims()}"
+
+
+program = shutil.which(os.environ.get("CHROME", "chromium"))
+if not program:
+    with open(os.environ["SKIP_FILE"], "w") as reason:
+        reason.write("it needs Chromium")
+    sys.exit()
+
+# Chromium's processes can still be writing to its profile as they stop.
+with tempfile.TemporaryDirectory(ignore_cleanup_errors=True) as folder:
+    settings = dict(os.environ, DATA=f"{folder}/data", ADMIN_EMAIL="admin@example.com", ADMIN_PASSWORD="a-long-password")
+    server = subprocess.Popen([os.environ["PROGRAM"]], env=settings)
+    try:
+        wait_until(is_serving, "the server started")
+        with contextlib.closing(Chromium(program, f"{folder}/profile")) as chromium:
+            check(chromium)
+    finally:
+        server.terminate()
+        server.wait()
