@@ -79,7 +79,8 @@ class Chromium:
 # "hangs" or "fails".
 class Tab:
     def __init__(self, chromium, address, link):
-        self.chromium, self.address, self.link, self.stopped = chromium, address, link, []
+        self.chromium, self.address, self.link = chromium, address, link
+        self.arrived, self.stopped = [], []
         context = chromium.ask(None, "Target.createBrowserContext")
         target = chromium.ask(None, "Target.createTarget", url="about:blank", **context)
         self.session = chromium.ask(None, "Target.attachToTarget", flatten=True, **target)["sessionId"]
@@ -91,13 +92,19 @@ class Tab:
         chromium.ask(self.session, "Page.navigate", url=url + address)
 
     def carry(self, request):
-        fate, which = self.link(request), {"requestId": request["requestId"]}
+        fate, which = self.link(self, request), {"requestId": request["requestId"]}
         if fate == "arrives":
+            self.arrived.append(request)
             self.chromium.post(self.session, "Fetch.continueRequest", **which)
             return
         self.stopped.append(request)
         if fate == "fails":
             self.chromium.post(self.session, "Fetch.failRequest", errorReason="ConnectionReset", **which)
+
+    def change_link(self, link):
+        held, self.stopped, self.link = self.stopped, [], link
+        for request in held:
+            self.carry(request)
 
     def lines(self):
         shown = self.chromium.ask(self.session, "Runtime.evaluate", expression="document.body?.innerText")
@@ -109,20 +116,37 @@ class Tab:
         return [line for line in self.lines() if line == "Met" or line.startswith(openings)]
 
 
-def good_link(_request):
+def good_link(_tab, _request):
     return "arrives"
 
 
 def no_script(fate):
-    return lambda request: fate if request["resourceType"] == "Script" else "arrives"
+    return lambda _tab, request: fate if request["resourceType"] == "Script" else "arrives"
+
+
+def no_answers(_tab, request):
+    return "hangs" if "/_calls/" in request["request"]["url"] else "arrives"
+
+
+# The line that brings other people's changes would outlast the stall, so it never opens.
+def stalls_after(count):
+    def link(tab, request):
+        is_stalled = len(tab.arrived) >= count or request["request"]["url"].endswith("/_calls/live")
+        return "hangs" if is_stalled else "arrives"
+
+    return link
 
 
 def watch(tabs, seconds):
     deadline = time.monotonic() + seconds
     while time.monotonic() < deadline:
-        for tab in tabs:
-            tab.lines()
+        yield from tabs
         time.sleep(0.2)
+
+
+def expect_no_claims(tab):
+    claims = tab.claims()
+    assert not claims, f"after {len(tab.arrived)} requests, {tab.address} says {claims}"
 
 
 def log_wind(wind):
@@ -142,16 +166,34 @@ def clear_dome():
 
 def check(chromium):
     dome = clear_dome()
-    screens = {"/": 4, f"/book/{dome}/wind": 1}  # how many such claims each makes once it has loaded
-    for address, count in screens.items():
+    tonight, limit = "/", f"/book/{dome}/wind"
+
+    # With a good link they do say these things, and that shows how many requests a load takes.
+    stalled = []
+    for address, count in [(tonight, 4), (limit, 1)]:
         tab = Tab(chromium, address, good_link)
         wait_until(lambda: len(tab.claims()) == count, f"{address} said that all was well")
+        stalled += [Tab(chromium, address, stalls_after(n)) for n in range(1, len(tab.arrived) + 1)]
 
-    tabs = [Tab(chromium, address, no_script(fate)) for address in screens for fate in ["hangs", "fails"]]
-    wait_until(lambda: all((tab.lines(), tab.stopped)[1] for tab in tabs), "each had asked for its script")
-    watch(tabs, 20)
+    night = f"/nights/{call('report/tonight')}"
+    screens = [tonight, limit, "/book", f"/book/{dome}", "/nights", night]
+    hanging = [Tab(chromium, address, no_script("hangs")) for address in screens]
+    failing = [Tab(chromium, address, no_script("fails")) for address in [tonight, limit]]
+    tabs = stalled + hanging + failing
+    wait_until(lambda: all([(tab.lines(), tab.stopped)[1] for tab in tabs]), "each link had stopped")
+
+    # The 20 seconds count from the last request that got through.
+    log_wind(25)
+    for tab in watch(tabs, 25):
+        tab.lines()
     for tab in tabs:
-        assert not tab.claims(), f"{tab.address} still says {tab.claims()}"
+        expect_no_claims(tab)
+
+    # A script that comes at last mustn't bring the weather from before the gust with it.
+    for tab in hanging:
+        tab.change_link(no_answers)
+    for tab in watch(hanging, 3):
+        expect_no_claims(tab)
 
 
 program = shutil.which(os.environ.get("CHROME", "chromium"))
