@@ -80,4 +80,4 @@ Lost time:
 - A handover needs no second person's consent.
 - An invitation is refused under another person's name, compared as equipment's names are. Disabled people count, and so does an invitation until it's withdrawn, even if its link has run out.
 - People who already share a name keep it, and anyone's invitation can be sent again under their own. An admin who's added by the server's settings is called Admin, and is never refused.
-- A screen that has heard nothing new from the server for 20 seconds withdraws its verdict, until it does. So does what a trial says "right now".
+- A screen that has heard nothing new from the server for 20 seconds withdraws its verdict, until it does. So does what a trial says "right now". A page that hasn't finished loading shows neither, nor a current reading.

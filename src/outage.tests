@@ -2,6 +2,7 @@
 import test_server { every_time }
 import test_tabs { BrowserTab, css }
 import server/scenarios { becomes_true, consistently, kill, main_host, start, wait }
+import ./account { sign_in_by_form }
 import ./board { Observatory, observatory, type_reading }
 import ./main { play }
 import ./readings { log_reading }
@@ -103,5 +104,32 @@ test "with no outage, the verdict stays" with scenarios, test_tabs {
     log_reading(marta, 5, at: "05:39")
     tab = marta.open_tab("/")
     expect consistently(2m, () => tab.is_visible("Clear to open"))
+  })
+}
+
+test "a reading that's half typed outlasts an outage" with scenarios, test_tabs {
+  set_time_limit(2m)
+  play(() => {
+    tab = observatory().marta.open_tab("/")
+    tab.type("Wind", "20")
+    outage: Outage = each(:unanswered, :offline, :frozen, :crashed)
+    outage.begin(tab)
+    wait(1m)
+    outage.end(tab)
+    expect becomes_true(1m, () => tab.is_visible("Closed: a reading is missing"))
+    expect tab.value("Wind") == "20"
+  })
+}
+
+test "a reading that's half typed outlasts the end of the session" with scenarios, test_tabs {
+  play(() => {
+    marta = observatory().marta
+    tab = marta.open_tab("/")
+    tab.type("Wind", "20")
+    _ = marta.post("/_calls/sign_out", "\{}")
+    wait(10s)
+    sign_in_by_form(tab, "marta", "a-password")
+    wait(5s)
+    expect tab.value("Wind") == "20"
   })
 }

@@ -23,6 +23,18 @@ pub fn config() -> http.Config {
   }
 }
 
+// The answers that the server may draw into a document. Only the page's script can withdraw one,
+// and that may never arrive, so a query about the weather now mustn't be listed.
+pub const drawn_queries: [http.DrawnQuery] = [
+  "/_calls/account",
+  "/_calls/equipment",
+  "/_calls/limits",
+  "/_calls/nights",
+  "/_calls/report",
+  "/_calls/ticks",
+  "/_calls/trial/run",
+]
+
 // A file's add_routes serves its queries and mutations.
 pub fn add(edit router: backend.Router) {
   account.add_routes(edit router)
