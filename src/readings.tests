@@ -283,3 +283,40 @@ test "of two late readings for one minute at once, only one is logged" with scen
     expect tonights_log(on_duty[0]).size == 1
   })
 }
+
+// ## A reading that's held up on the network
+
+pub fn winds(reader: TestClient) -> List<Text> {
+  tonights_log(reader).map(
+    it => "{site_time.clock(it.at)} {words.amount_or_blank(:wind, it.current.conditions.wind)}"
+  )
+}
+
+test "a calm reading that's held up isn't filed after a later gust" with scenarios, test_tabs {
+  play(() => {
+    marta = observatory().marta
+    wait(15h)
+    log_reading(marta, 6, 60)
+    wait(25m)
+    log_reading(marta, 6, 60)
+    wait(3m)
+    tab = operator("Pablo").open_tab("/")
+    typed: Str = each("", "21:27")
+    tab.type("Time, if not now", typed)
+    tab.set_network(:late_request(5m))
+    type_reading(tab, "7", "61")
+    tab.close()
+    wait(2m)
+    log_reading(marta, 25, 60)
+    wait(4m)
+    expect winds(marta).join(", ")
+      == if typed.is_empty() {
+        "21:00 6 m/s, 21:25 6 m/s, 21:30 25 m/s"
+      } else {
+        "21:00 6 m/s, 21:25 6 m/s, 21:27 7 m/s, 21:30 25 m/s"
+      }
+
+    wait(20m)
+    expect banner(marta.open_tab("/"))[0] == "Closed by the weather"
+  })
+}
