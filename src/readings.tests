@@ -1,6 +1,6 @@
 import tasks
 import test_tabs { css }
-import server/scenarios { TestClient, wait }
+import server/scenarios { TestClient, main_host, move_clock, wait }
 import ../share/weather { Level }
 import ./board { banner, observatory, observatory_at_ten, type_reading }
 import ./nights
@@ -318,5 +318,103 @@ test "a calm reading that's held up isn't filed after a later gust" with scenari
 
     wait(20m)
     expect banner(marta.open_tab("/"))[0] == "Closed by the weather"
+  })
+}
+
+fn time_at_server(reader: TestClient) -> Text {
+  site_time.clock(reader.send(Server.board.current()).now)
+}
+
+test "whatever the device's clock says, a reading is saved just if it arrives within a minute"
+    with scenarios, test_tabs {
+  set_time_limit(5m)
+  play(() => {
+    marta = operator("Marta")
+    move_clock(each(0h, 1h, -1h))  // which leaves the device's as it was
+    tab = marta.open_tab("/")
+    wait(15s)
+    delay = each(10s, 50s, 61s, 5m)
+    tab.set_network(:late_request(delay))
+    type_reading(tab, "7", "61")
+    tab.close()
+    wait(delay + 1s)
+    expected: List<Text> = if delay < 1m { ["{time_at_server(marta)} 7 m/s"] } else { [] }
+    expect winds(marta) == expected
+  })
+}
+
+test "a page that has been open for hours logs promptly, and never late" with scenarios, test_tabs {
+  set_time_limit(5m)
+  play(() => {
+    marta = operator("Marta")
+    tab = marta.open_tab("/")
+    tab.hide()
+    wait(3h)
+
+    // It has heard nothing from the server in all that time.
+    tab.set_network(:offline)
+    tab.show()
+    type_reading(tab, "7", "61")
+    wait(10s)
+    tab.set_network(:ok)
+    wait(20s)
+    expect winds(marta) == ["09:00 7 m/s"]
+
+    tab.set_network(:late_request(61s))
+    type_reading(tab, "8", "61")
+    tab.close()
+    wait(2m)
+    expect winds(marta) == ["09:00 7 m/s"]
+  })
+}
+
+test "a step in the server's clock doesn't lose a prompt reading, or let in a late one"
+    with scenarios, test_tabs {
+  set_time_limit(5m)
+  play(() => {
+    marta = observatory_at_ten().marta
+    tab = marta.open_tab("/")
+    step = each(-3h, -10m, 10m, 3h)
+    tab.type("Wind", "7")
+    if each(false, true) {
+      tab.set_network(:late_request(5m))
+      tab.click("Log reading")
+      tab.close()
+      move_clock(step)
+      wait(6m)
+      expect winds(marta).is_empty()
+    } else {
+      move_clock(step)
+      tab.click("Log reading")
+      expect winds(marta) == ["{time_at_server(marta)} 7 m/s"] and tab.value("Wind") == ""
+    }
+  })
+}
+
+test "a page that's still open says that a late reading wasn't saved, and keeps it"
+    with scenarios, test_tabs {
+  set_time_limit(5m)
+  play(() => {
+    marta = operator("Marta")
+    tab = marta.open_tab("/")
+    if each(false, true) {
+      main_host().pause(90s)
+      type_reading(tab, "7", "61")
+    } else {
+      tab.set_network(:late_request(80s))
+      type_reading(tab, "7", "61")
+      tab.set_network(:offline)
+    }
+
+    wait(90s)
+    tab.set_network(:ok)
+    wait(30s)
+    expect winds(marta).is_empty()
+    expect tab.value("Wind") == "7" and tab.value("Humidity") == "61"
+    expect tab.has_text(css("#reading .form-error"), "wasn't saved")
+
+    tab.type("Time, if not now", "06:00")
+    tab.click("Log reading")
+    expect winds(marta) == ["06:00 7 m/s"]
   })
 }
