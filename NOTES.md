@@ -51,6 +51,8 @@ Lost time:
 - When no limit applies, the app gives no verdict. It doesn't say that the dome may open.
 - Ticked equipment with no limits doesn't hold the dome. Whenever the banner says clear, waiting, too high or missing, it names every such piece, and says that the verdict doesn't cover it. That includes one whose last limit was withdrawn, and not one with a single limit. The banners for no verdict and for a clock that was set back name none.
 - Equipment has at most one limit for wind and one for humidity, and each needs a reason.
+- A reading with no typed time is filed under the minute in which it reaches the server. If that's more than a minute after the operator sent it, it isn't saved, even if their tab has closed. A page that's still open says so, and keeps what was typed. The device's own clock plays no part, and a reading with a typed time is saved however long it took.
+- That minute can be a few seconds short. If the server's clock is set by more than a minute while such a reading is on its way, or the device has just woken, it's saved only if its page is still open to send it again.
 - A reading can be typed in up to 12 hours late, and counts from when it was taken. In the hour that repeats when the clocks go back, a typed time means the later one that has passed.
 - A reading for a past minute that has one is refused, even if that one is blank or struck out. What was typed stays in the form. The message gives the minute's reading as last corrected, and links to its correction. If there are several, it gives them all, and links to their night's log.
 - A reading with both levels blank needs a note.

@@ -12,6 +12,8 @@ A "Wind only" reading goes between the usual ones, and doesn't replace them. The
 
 Readings are timed to the minute, so the book can't tell which of two in one minute was taken first. It refuses a reading for a past minute that already has one, and the operator can correct that one instead. Several in the present minute are accepted, and count in the order typed, so type them in the order taken: a calm one after a gust begins a wait in the gust's minute. Pairs that an earlier release saved count in that order too, even if one was typed in late.
 
+A reading with no typed time isn't saved if it takes more than a minute to reach the server. Within that minute, readings can still swap: a calm one that's held up for 50 seconds is filed after a gust that was logged meanwhile. The delay goes by the server's clock, so a longer one is missed if that clock is set back by about as much during it.
+
 ## Starting it
 
     ADMIN_EMAIL=you@example.com ADMIN_PASSWORD=a-long-password stet run --watch

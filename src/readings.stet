@@ -144,14 +144,21 @@ fn last_gap_began(log: [Logged]) -> Moment? {
   log.first()?.at
 }
 
-// `taken_at` is for a reading that's typed in late. Without it, the reading is this minute's.
+const longest_delay = 1m
+
+// `taken_at` is for a reading that's typed in late. Without it, the reading is this minute's, and
+// the page says in `sent_at` when it was sent, by the server's clock. That has no default, so that
+// a page from before it is asked to reload.
 export mutation log(
   edit db: State,
   edit tx: Tx,
   conditions: Conditions,
   note: Remark,
   taken_at: TimeOfDay?,
+  sent_at: Moment?,
 ) {
+  claim if succeeds and taken_at is none and sent_at is some(sent) { tx.now - sent <= 60s }
+
   access.writer(tx).check_is_operator()
   if conditions.is_wind_only and conditions.wind is none {
     fail calls.invalid("A wind-only reading needs a wind.")
@@ -160,6 +167,11 @@ export mutation log(
   // A blank reading closes the dome, so a stray Enter mustn't log one.
   if conditions.are_blank() and note.is_blank() {
     fail calls.invalid("Enter a reading, or a note that says why there isn't one.")
+  }
+
+  // A later gust may have been logged meanwhile. If the clock has gone back, the delay is unknown.
+  if taken_at is none and sent_at is some(sent) and (tx.now - sent).abs() > longest_delay {
+    fail held_up()
   }
 
   at = if taken_at is some(clock_time) {
@@ -172,6 +184,13 @@ export mutation log(
   is_late = at != site_time.minute_of(tx.now)
   if is_late and db.readings.count_under(at) > 0 { fail minute_taken(db, at) }
   db.readings.insert((at, tx.new_id()), Reading { conditions, note, signed: state.signature(tx) })
+}
+
+fn held_up() -> CallError {
+  advice = "Enter the time that it was taken, or take a new one."
+  calls.invalid(
+    "This reading wasn't saved, since it took over a minute to reach the server. {advice}"
+  ).with_code("held_up")
 }
 
 // What the log already has for a time that an operator has typed.

@@ -1,6 +1,8 @@
 import tasks
 import test_tabs { css }
+import server/saved_state
 import server/scenarios { TestClient, main_host, move_clock, wait }
+import ../share/roles { Role }
 import ../share/weather { Level }
 import ./board { banner, observatory, observatory_at_ten, type_reading }
 import ./nights
@@ -14,7 +16,7 @@ pub fn log_reading(
   at: Str = "",
   note: Remark = "",
 ) {
-  on_duty.send(Server.readings.log(Conditions { wind, humidity }, note, TimeOfDay.parse(at)))
+  on_duty.send(Server.readings.log(Conditions { wind, humidity }, note, TimeOfDay.parse(at), none))
 }
 
 fn utc(text: Str) -> Moment { time.parse("{text}:00Z") else panic("that's a time") }
@@ -169,7 +171,7 @@ test "a reading is logged once, even if the server crashes or its disk fails" wi
   play(() => {
     marta = operator("Marta")
     same_call = marta.with_header("idempotency-key", "gust")
-    gust = Server.readings.log(Conditions { wind: 20, humidity: 40 }, "", none)
+    gust = Server.readings.log(Conditions { wind: 20, humidity: 40 }, "", none, none)
     _ = simulate(() => same_call.post_call(gust))
     same_call.send(gust)
     expect tonights_log(marta).size == 1
@@ -277,7 +279,8 @@ test "a blank, corrected or struck-out reading keeps its minute too" with scenar
 test "of two late readings for one minute at once, only one is logged" with scenarios {
   play(() => {
     on_duty = [operator("Marta"), operator("Pablo")]
-    late = Server.readings.log(Conditions { wind: 5, humidity: 40 }, "", TimeOfDay.parse("05:50"))
+    late =
+      Server.readings.log(Conditions { wind: 5, humidity: 40 }, "", TimeOfDay.parse("05:50"), none)
     replies = tasks.map(on_duty, client => client.post_call(late))
     expect replies.count(it => it.contains("minute_taken")) == 1
     expect tonights_log(on_duty[0]).size == 1
@@ -417,4 +420,13 @@ test "a page that's still open says that a late reading wasn't saved, and keeps 
     tab.click("Log reading")
     expect winds(marta) == ["06:00 7 m/s"]
   })
+}
+
+test "a reading that's exactly a minute late is saved, and a later one is told why not" {
+  (now, calm) = (utc("2027-03-02T00:29") + 30s, Conditions { wind: 7, humidity: 61 })
+  var db = State {}, tx = saved_state.fake_tx("marta", now, Role.operator.rank)
+  log(edit db, edit tx, calm, "", none, now - 1m)
+  expect log(edit db, edit tx, calm, "", none, now - 1m - 1ms) fails CallError(e)
+    and e.message.starts_with("This reading wasn't saved, since it took over a minute")
+  expect db.readings.all().keys().map(key => key.0) == [utc("2027-03-02T00:29")]
 }

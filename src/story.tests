@@ -102,10 +102,11 @@ pub fn Story.log(edit self, conditions: Conditions, minutes_ago: Int = 0) {
   taken_at = if minutes_ago > 0 { some(shown) } else { none }
   var tx = @next_tx(:operator)
   if @model.accepts_reading(minute, @minute) {
-    readings.log(edit @db, edit tx, conditions, "As read.", taken_at)
+    readings.log(edit @db, edit tx, conditions, "As read.", taken_at, none)
   } else {
-    expect readings.log(edit @db, edit tx, conditions, "As read.", taken_at) fails CallError(e)
-      and e.code == "minute_taken"
+    expect readings.log(edit @db, edit tx, conditions, "As read.", taken_at, none) fails CallError(
+      e
+    ) and e.code == "minute_taken"
     expect @db.readings.size() == @model.readings.size
     if @rng.chance(0.5) { return }
 

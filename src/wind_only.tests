@@ -24,7 +24,7 @@ fn calm_evening() -> Observatory {
 
 fn log_wind(on_duty: TestClient, wind: Level?, at: Str = "") {
   conditions = Conditions { wind, humidity: none, is_wind_only: true }
-  on_duty.send(Server.readings.log(conditions, "", TimeOfDay.parse(at)))
+  on_duty.send(Server.readings.log(conditions, "", TimeOfDay.parse(at), none))
 }
 
 fn unmet(reader: TestClient) -> List<Text> {
