@@ -147,6 +147,39 @@ test "a calm reading from before the clock went back doesn't end a later gust's 
   })
 }
 
+test "a gust that's logged while the clock is hours behind holds the dome until a gap"
+    with scenarios, test_tabs {
+  play(() => {
+    (earlier, step): (List<Str>, Duration) =
+      each((["20:00"], 3h), ([], 3h), (["05:00", "05:30", "06:00"], 24h))
+    marta = observatory().marta
+    if step == 3h { wait(16h) }
+    for at in earlier { log_reading(marta, 6, 60, at: at) }
+    if step == 24h { wait(16h) }
+    for at in ["21:00", "21:30", "22:00"] { log_reading(marta, 6, 60, at: at) }
+    wait(5m)
+    move_clock(-step)
+    log_reading(marta, 30, 60)
+    wait(1m)
+    move_clock(step)
+    tab = marta.open_tab("/")
+    expect banner(tab)[..2] == [
+      "Closed: the server's clock was set back",
+      "It went back past the reading of 1 Mar 2027, 22:00, so the log is out of order.",
+    ]
+
+    tab.visit("/account")
+    wait(34m)
+    log_reading(marta, 6, 60)
+    tab.visit("/")
+    expect banner(tab)[0] == "Closed until 23:00"
+    wait(19m)
+    expect banner(tab)[0] == "Closed until 23:00"
+    wait(1m + 2s)
+    expect banner(tab)[0] == "Clear to open"
+  })
+}
+
 test "when two operators act at once, nothing that either does is lost" with scenarios {
   play(() => {
     Observatory { marta, mirror, .. } = observatory()
