@@ -248,6 +248,46 @@ test "however the clock is set back, nothing is met while the last reading taken
   }
 }
 
+// The story's minute is the server's clock, which is `behind` the true time. A clock that passes no
+// reading leaves no trace, so nothing is logged under it unless it's before one.
+test "however far the clock goes back, no limit is met within its wait of a dangerous reading" (
+  seed: Int,
+) {
+  var told = Story(seed), behind = 0, taken = List<(Int, Conditions)>()
+  for _ in 0..30 {
+    told.minute += told.pick([0, 1, 1, 5, 10, 20, 30, 31, 60, 900])
+    latest = told.model.readings.map(it => it.minute).max() else told.minute
+    if told.rng.chance(0.2) {
+      step = told.pick([5, 31, 180, 24 * 60, 365 * 24 * 60])
+      (told.minute, behind) = (told.minute - step, behind + step)
+    } else if told.rng.chance(0.7) {
+      (told.minute, behind) = (told.minute + behind, 0)
+    }
+
+    if told.minute >= latest { (told.minute, behind) = (told.minute + behind, 0) }
+    conditions = Conditions { wind: told.pick(levels), humidity: told.pick(levels) }
+    late = if behind == 0 { told.pick([0, 0, 0, 5, 25]) } else { 0 }
+    if told.rng.chance(0.8) and told.model.accepts_reading(told.minute - late, told.minute) {
+      told.log_by_hand(conditions, minutes_ago: late)
+      taken.push((told.minute + behind - late, conditions))
+
+      // The closure does end, with a reading that's logged on time after a gap.
+      if late == 0 and told.minute - latest > 30 {
+        expect current(told.db, told.now()).misdated is none
+      }
+    }
+
+    for row in current(told.db, told.now()).applied {
+      (measure, limit) = (row.in_force.measure, row.in_force.wording.limit)
+      expect trial.right_now(told.db, told.now(), measure, limit).status == row.status
+      for (minute, read) in taken {
+        if read.level(measure) is some(level) and level < limit.close_at { continue }
+        expect row.status is not :clear or told.minute + behind - minute >= limit.wait_minutes
+      }
+    }
+  }
+}
+
 // The worst reading that the banner allows. A measure that it doesn't name is left blank.
 fn just_below(ceilings: [Ceiling]) -> Conditions {
   var worst = Conditions { wind: none, humidity: none }

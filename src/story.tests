@@ -120,12 +120,13 @@ pub fn Story.log(edit self, conditions: Conditions, minutes_ago: Int = 0) {
 
 // A fake transaction's ids go back with its clock, which the store's don't. So once the clock has
 // been set back, a reading is saved by hand.
-pub fn Story.log_by_hand(edit self, conditions: Conditions) {
+pub fn Story.log_by_hand(edit self, conditions: Conditions, minutes_ago: Int = 0) {
   @changes += 1
   signed = Signature { user_id: "operator", at: @now() }
-  key = (moment(@minute), "z{@changes.zero_pad(3)}")
+  minute = @minute - minutes_ago
+  key = (moment(minute), "z{@changes.zero_pad(3)}")
   @db.readings.insert(key, Reading { conditions, note: "As read.", signed })
-  @model.readings.push(PlainReading { minute: @minute, conditions })
+  @model.readings.push(PlainReading { minute, conditions })
 }
 
 fn Story.correct_a_recent_reading(edit self, wind: Level?, humidity: Level?) {
