@@ -1,7 +1,7 @@
 # Notes
 
 ## Open questions
-None.
+- Does a reading that's typed in late count as the end of the gap that lifts "the server's clock was set back"? A gust that was logged under the slow clock may have been taken after it, and a clock mustn't hide a gust. So it counts only if its time is no earlier than the next entry of a reading after that one. Otherwise the banner names it, until it's struck out or there's another gap.
 
 ## Rules that must always hold
 Closing and reopening:
@@ -12,6 +12,7 @@ Closing and reopening:
 - For every wind limit, a wind-only reading counts exactly as an ordinary one with that wind would.
 - Humidity limits go by the ordinary readings alone. A wind-only one doesn't close them, begin or restart their wait, or keep the last humidity good.
 - The dome never opens while a reading is dated after the server's clock, unless that reading has been struck out. That includes a wind-only one, whichever limits apply.
+- Neither a stalled link nor a clock that was set back hides a logged gust from the verdict, apart from the 20 seconds and the minute below. README.md says what the book can't detect.
 - The dome may open only when every limit of every piece of equipment in use allows it.
 - If readings of each measure that the banner names keep coming below its level, the dome may open at the time that it names, and no sooner.
 - The banner never says "Clear to open" without naming each ticked piece of equipment that has no limits.
@@ -74,7 +75,7 @@ Lost time:
 - Both sides of a whole-dome trial use the limits as published now, and differ only in the tried one. They leave out equipment that's now retired, unless it's the one being tried. A minute when no limit applies is neither clear nor closed.
 - The default view says so if the equipment wasn't ticked on any of the trial's nights. That goes by the minutes replayed, from each night's first reading to its last.
 - Any operator can correct any reading, however old, by saying what was wrong. The verdict and the record then go by the correction. A reading's time can't be corrected, so one with the wrong time is logged again and *struck out*, which is correcting it to a blank. A blank one can be struck out too.
-- A reading that the server's clock has been set back past closes the dome, and the banner names it. That lasts until it's struck out, or until the clock catches up with nothing logged meanwhile, or after that until a gap in the readings. The nights' record doesn't show such a closure.
+- A reading that the server's clock has been set back past closes the dome, and the banner names it. That lasts until it's struck out, or until the clock catches up with nothing logged meanwhile, or after that until a gap in the readings. That holds however large the step was, whether the clock catches up or is put right, and whatever earlier readings the log has. The nights' record doesn't show such a closure.
 - The app can't tell how far the clock was set back. So if nothing is logged while it catches up, or it never passed a reading, the last one is taken to be newer than it is, by the size of the step.
 - Equipment is retired and never deleted. A name is refused if it differs from another only in case, spacing, ligatures or invisible characters. Similar letters, such as a Latin and a Cyrillic o, count as different.
 - Someone who stops being an engineer can't change their equipment. Its limits still apply, and an admin can hand it over.

@@ -1,14 +1,15 @@
+import calls { Seen }
 import tasks
 import test_tabs { BrowserTab, css, open_blank_tab }
 import server/scenarios { TestClient, anonymous, becomes_true, kill, move_clock, start, wait }
-import ../share/weather { Conditions }
+import ../share/weather { Conditions, Levels }
 import ./account { sign_in_by_form }
 import ./equipment { add_equipment }
 import ./limits { dome_with_wind_limit, set_limit, withdraw_limit, worded }
 import ./main { play }
 import ./people { engineer, operator }
 import ./plain_book { moment, plain_verdict }
-import ./readings { log_reading }
+import ./readings { log_reading, tonights_log }
 import ./story { levels, Story }
 import ./ticks { tick }
 import ./trial
@@ -180,6 +181,29 @@ test "a gust that's logged while the clock is hours behind holds the dome until 
   })
 }
 
+test "a reading that's typed in late, for before such a gust, doesn't make the gap" with scenarios {
+  play(() => {
+    marta = observatory_at_ten().marta
+    log_reading(marta, 6, at: "21:00")
+    wait(5m)
+    move_clock(-3h)
+    log_reading(marta, 30)
+    wait(1m)
+    move_clock(3h)
+    log_reading(marta, 6, at: "21:40")
+    log_reading(marta, 6)
+    named = tonights_log(marta)
+        .first_where(it => marta.send(Server.board.current()).misdated == it.at)
+      else panic("the banner names one")
+    expect site_time.clock(named.at) == "21:40" and said_to(marta) == "missing"
+
+    marta.send(
+      Server.readings.correct(Seen.of(named), Levels { wind: none, humidity: none }, "Too old.")
+    )
+    expect said_to(marta) == "wait until 22:26"
+  })
+}
+
 test "when two operators act at once, nothing that either does is lost" with scenarios {
   play(() => {
     Observatory { marta, mirror, .. } = observatory()
@@ -256,7 +280,7 @@ test "however far the clock goes back, no limit is met within its wait of a dang
   var told = Story(seed), behind = 0, taken = List<(Int, Conditions)>()
   for _ in 0..30 {
     told.minute += told.pick([0, 1, 1, 5, 10, 20, 30, 31, 60, 900])
-    latest = told.model.readings.map(it => it.minute).max() else told.minute
+    latest = told.model.readings.map(it => it.minute).max()
     if told.rng.chance(0.2) {
       step = told.pick([5, 31, 180, 24 * 60, 365 * 24 * 60])
       (told.minute, behind) = (told.minute - step, behind + step)
@@ -264,7 +288,8 @@ test "however far the clock goes back, no limit is met within its wait of a dang
       (told.minute, behind) = (told.minute + behind, 0)
     }
 
-    if told.minute >= latest { (told.minute, behind) = (told.minute + behind, 0) }
+    is_before_a_reading = latest is some(dated) and told.minute < dated
+    if not is_before_a_reading { (told.minute, behind) = (told.minute + behind, 0) }
     conditions = Conditions { wind: told.pick(levels), humidity: told.pick(levels) }
     late = if behind == 0 { told.pick([0, 0, 0, 5, 25]) } else { 0 }
     if told.rng.chance(0.8) and told.model.accepts_reading(told.minute - late, told.minute) {
@@ -272,7 +297,7 @@ test "however far the clock goes back, no limit is met within its wait of a dang
       taken.push((told.minute + behind - late, conditions))
 
       // The closure does end, with a reading that's logged on time after a gap.
-      if late == 0 and told.minute - latest > 30 {
+      if late == 0 and latest is some(dated) and told.minute - dated > 30 {
         expect current(told.db, told.now()).misdated is none
       }
     }

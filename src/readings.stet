@@ -83,40 +83,92 @@ pub fn bearing_on(db: State, start: Moment, end: Moment) -> List<Logged> {
   found.reversed()
 }
 
-// A reading that the server's clock has been set back past. It's dated after now, or after the time
-// at which a later one was typed in.
+// Most readings have no corrections, and that's quick to tell.
+fn still_stands(db: State, key: (Moment, Text), saved: Reading) -> Bool {
+  claim result == not was_struck_out(db, key.1)
+
+  db.corrections.count_under(key.1) == 0 or not as_logged(db, key, saved).is_struck_out()
+}
+
+fn standing_since(db: State, since: Moment) -> List<(Moment, Text)> {
+  claim every key in result { db.readings.row(key) is not none }
+  claim every key: (Moment, Text) {
+    if db.readings.row(key) is not none and key.0 >= since and not was_struck_out(db, key.1) {
+      result.has(key)
+    }
+  }
+
+  db.readings.all()
+    .from(since)
+    .to_list()
+    .filter(row => still_stands(db, row.0, row.1))
+    .map(row => row.0)
+}
+
+fn entered_from(db: State, id: Text) -> List<((Moment, Text), Reading)> {
+  claim every row in result { db.readings.row(row.0)?.signed == row.1.signed }
+  claim every later in 0..result.size {
+    every earlier in 0..later { result[earlier].0.1 <= result[later].0.1 }
+  }
+
+  claim every key: (Moment, Text) {
+    if db.readings.row(key) is not none and id <= key.1 {
+      any row in result { row.0 == key }
+    }
+  }
+
+  db.readings.all_by(it => it.entered).from(id).to_list()
+}
+
+// A reading from `since` on that the server's clock has been set back past. It's dated after now,
+// or after the time at which a later one was typed in, however far back that one was filed.
 fn find_misdated(db: State, since: Moment, now: Moment) -> Moment? {
   claim if result is none and since <= now { has_none_after(db, now) }
   claim result is none or clock_went_back(db, now)
 
-  var as_typed = db.readings.all().from(since).to_list()
-  spec as_taken = as_typed
-  as_typed.sort_by(row => row.0.1)
-
-  // Those are saved rows, and none is left out.
-  prove every row in as_typed { db.readings.row(row.0)?.signed == row.1.signed }
-  prove every key: (Moment, Text) {
-    if db.readings.row(key) is not none and key.0 >= since {
-      any row in as_taken { row.0 == key }
-    }
+  recent = standing_since(db, since)
+  as_typed = entered_from(db, try recent.map(key => key.1).min())
+  prove every key in recent {
+    any row in as_typed { row.0 == key }
   }
 
   var earliest_since = now
   for i, (key, saved) in reverse as_typed {
     invariant earliest_since <= now
     invariant every later in i..as_typed.size {
-      as_typed[later].0.0 <= now or was_struck_out(db, as_typed[later].0.1)
+      as_typed[later].0.0 <= now
+        or as_typed[later].0.0 < since
+        or was_struck_out(db, as_typed[later].0.1)
     }
 
     invariant earliest_since == now
       or any later in i..as_typed.size { as_typed[later].1.signed.at == earliest_since }
 
-    if as_logged(db, key, saved).is_struck_out() { continue }
-    if key.0 > earliest_since { return key.0 }
+    if not still_stands(db, key, saved) { continue }
+    if key.0 >= since and key.0 > earliest_since { return key.0 }
     earliest_since = min(earliest_since, saved.signed.at)
   }
 
-  none
+  if may_predate_a_misfiled_one(db, recent[0]) { some(recent[0].0) } else { none }
+}
+
+// A reading that was logged while the clock was behind may have been taken at any time until the
+// next was entered. So one that's typed in late, for a time before that, can't be known to follow
+// it.
+fn may_predate_a_misfiled_one(db: State, key: (Moment, Text)) -> Bool {
+  claim every now: Moment { not result or clock_went_back(db, now) }
+
+  for row in db.readings.all_by(it => it.entered).through(key.1).reversed() {
+    (other, saved) = (row.key(), row.value())
+    if site_time.minute_of(saved.signed.at) > key.0 or not still_stands(db, other, saved) {
+      continue
+    }
+
+    dated_later = db.readings.all().after(saved.signed.at).to_list()
+    return dated_later.any(it => it.0.1 < other.1 and still_stands(db, it.0, it.1))
+  }
+
+  false
 }
 
 // What this minute is judged by. While a reading is misdated, nobody can tell which was the last,
@@ -131,14 +183,14 @@ pub fn evidence(db: State, now: Moment) -> Evidence {
   }
 
   log = bearing_on(db, now, now)
-  misdated = find_misdated(db, last_gap_began(log) else now, now)
+  misdated = find_misdated(db, last_gap_ended(log) else now, now)
   Evidence { log: if misdated is none { log } else { [] }, misdated }
 }
 
 // A log with no gap gives the time of its first reading.
-fn last_gap_began(log: [Logged]) -> Moment? {
+fn last_gap_ended(log: [Logged]) -> Moment? {
   for i in reverse 1..log.size {
-    if log[i].at - log[i - 1].at > shelf_life { return log[i - 1].at }
+    if log[i].at - log[i - 1].at > shelf_life { return log[i].at }
   }
 
   log.first()?.at

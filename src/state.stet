@@ -53,6 +53,13 @@ pub data Handover { from_id: Text, to_id: Text, signed: Signature }
 pub data Tick { is_in_use: Bool, signed: Signature }
 pub data Reading { conditions: Conditions, note: Remark, signed: Signature }
 
+// Ids sort in the order that things were entered, across all the tables, whatever the clock did.
+pub data ReadingIndexes { entered: store.Index<Text> }
+
+pub ReadingIndexes is store.Indexes<(Moment, Text), Reading> {
+  fn add_keys(edit self, key: (Moment, Text), _reading: Reading) { @entered.add(key.1) }
+}
+
 // Everyone who is signed in may see all of these rows, so none is private.
 pub type State {
   // By user id. Show these to others, and not email addresses.
@@ -67,7 +74,7 @@ pub type State {
   pub ticks: store.Table<(Text, Text), Tick> = store.Table(),
 
   // By the minute that it was taken, and then in the order that they were typed in.
-  pub readings: store.Table<(Moment, Text), Reading> = store.Table(),
+  pub readings: store.Table<(Moment, Text), Reading, store.InMemory, ReadingIndexes> = store.Table(),
 
   // By reading id, and then oldest first.
   pub corrections: store.Table<(Text, Text), Reading> = store.Table(),

@@ -7,7 +7,8 @@ import server/saved_state
 import server/store
 import ./share/weather { Conditions, Limit, Measure, Tenths }
 import ./src/state {
-  Equipment, EquipmentIndexes, Handover, Reading, Revision, Signature, Tick, UserName,
+  Equipment, EquipmentIndexes, Handover, Reading, ReadingIndexes, Revision, Signature, Tick,
+  UserName,
 }
 
 type State {
@@ -16,7 +17,7 @@ type State {
   revisions: store.Table<(Text, Text), Revision> = store.Table(),
   handovers: store.Table<(Text, Text), Handover> = store.Table(),
   ticks: store.Table<(Text, Text), Tick> = store.Table(),
-  readings: store.Table<(Moment, Text), Reading> = store.Table(),
+  readings: store.Table<(Moment, Text), Reading, store.InMemory, ReadingIndexes> = store.Table(),
   corrections: store.Table<(Text, Text), Reading> = store.Table(),
 }
 
