@@ -53,6 +53,7 @@ export query current(db: State, exact_time: Now) -> Board {
   claim succeeds
     and if result.misdated is none {
       readings.has_none_after(db, result.now)
+        and readings.is_in_order_since_a_gap(db, result.now)
         and every row in result.applied { row.follows_the_whole_log(db, result.now) }
     } else {
       readings.clock_went_back(db, result.now)

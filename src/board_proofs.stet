@@ -200,6 +200,14 @@ pub proof fn no_reading_is_overlooked(db: State, exact_time: Now) {
   }
 }
 
+// However far the clock went back past a reading, the dome stays closed until a gap has followed
+// it.
+pub proof fn no_reading_is_hidden_by_a_slow_clock(db: State, exact_time: Now) {
+  claim if current(db, exact_time) returns board {
+    board.verdict is not :open | :waiting(_) or readings.is_in_order_since_a_gap(db, board.now)
+  }
+}
+
 // Nobody is left to think that a verdict protects equipment that it knows nothing about.
 pub proof fn ticked_equipment_is_judged_or_named(db: State, exact_time: Now, id: Text) {
   require db.is_valid() and ticks.was_last_ticked(db, id)

@@ -125,6 +125,7 @@ fn entered_from(db: State, id: Text) -> List<((Moment, Text), Reading)> {
 fn find_misdated(db: State, since: Moment, now: Moment) -> Moment? {
   claim if result is none and since <= now { has_none_after(db, now) }
   claim result is none or clock_went_back(db, now)
+  claim every key: (Moment, Text) { if result is none and was_passed(db, key) { key.0 < since } }
 
   recent = standing_since(db, since)
   as_typed = entered_from(db, try recent.map(key => key.1).min())
@@ -139,6 +140,14 @@ fn find_misdated(db: State, since: Moment, now: Moment) -> Moment? {
       as_typed[later].0.0 <= now
         or as_typed[later].0.0 < since
         or was_struck_out(db, as_typed[later].0.1)
+    }
+
+    invariant every later in i..as_typed.size {
+      earliest_since <= as_typed[later].1.signed.at or was_struck_out(db, as_typed[later].0.1)
+    }
+
+    invariant every later in i..as_typed.size {
+      as_typed[later].0.0 < since or not was_passed(db, as_typed[later].0)
     }
 
     invariant earliest_since == now
@@ -177,7 +186,7 @@ pub data Evidence { log: List<Logged>, misdated: Moment? }
 
 pub fn evidence(db: State, now: Moment) -> Evidence {
   claim if result.misdated is none {
-    is_enough(db, result.log, now, now) and has_none_after(db, now)
+    is_enough(db, result.log, now, now) and has_none_after(db, now) and is_in_order_since_a_gap(db, now)
   } else {
     result.log.is_empty() and clock_went_back(db, now)
   }
