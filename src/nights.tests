@@ -6,10 +6,10 @@ import ../share/weather { Limit, Measure }
 import ./board { Observatory, observatory, observatory_at_ten }
 import ./limits { set_limit, worded }
 import ./main { play }
-import ./plain_book { moment }
+import ./plain_book { moment, Piece }
 import ./readings { log_reading }
 import ./state { Equipment, Reading, Revision, Signature, Tick }
-import ./story { Story }
+import ./story { drafts, Story }
 import ./ticks { tick }
 
 // Logs the end of Sunday's night, with one gust, and a calm hour of Monday's.
@@ -73,13 +73,18 @@ test "a tick or a revision counts from the minute that it was made" with scenari
 }
 
 // A story runs on through noon, so a wait can begin in one night and end in the next.
-test "each night's record agrees with a plain model" (seed: Int, skips_a_day: Bool) {
+test "each night's record agrees with a plain model" (
+  seed: Int,
+  skips_a_day: Bool,
+  has_wrong_clock: Bool,
+) {
   var told = Story(seed)
   for turn in 0..50 {
     if skips_a_day and turn == 30 { told.minute += 24 * 60 }
     told.go_on()
   }
 
+  if has_wrong_clock { told.misdate_changes() }
   summaries = list(told.db, none).nights
   expect summaries.map(it => it.outcome) == told.model.outcomes(told.model.verdicts(told.minute))
   for i, taken in told.model.nights() {
@@ -93,6 +98,28 @@ test "each night's record agrees with a plain model" (seed: Int, skips_a_day: Bo
     expect shown.lost == told.model.lost([taken], told.minute, told.equipment_ids)
     expect shown.log.map(it => (it.at, it.current.conditions))
       == taken.map(it => (moment(it.minute), it.conditions))
+  }
+}
+
+test "whatever the clock says, no later tick or revision changes a night that's over" (seed: Int) {
+  var told = Story(seed)
+  for _ in 0..30 { told.go_on() }
+  record = list(told.db, none).nights.map(it => (it.night, it.outcome, one(told.db, it.night).lost))
+
+  told.minute += 24 * 60
+  for _ in 0..6 {
+    (piece, measure) = (told.pick(Piece.all), told.pick(Measure.all))
+    match told.rng.below(4) {
+      0 => told.tick(piece, told.rng.chance(0.5))
+      1 => told.publish(piece, measure, told.pick(drafts))
+      2 => told.withdraw(piece, measure)
+      else => told.log(Conditions { wind: 5, humidity: 40 })
+    }
+  }
+
+  told.misdate_changes(since: told.minute)
+  for (night, outcome, lost) in record {
+    expect one(told.db, night).outcome == outcome and one(told.db, night).lost == lost
   }
 }
 

@@ -31,6 +31,16 @@ pub fn PlainBook.is_in_use(self, piece: Piece, minute: Int) -> Bool {
   @ticks.last_where(it => it.piece == piece and it.minute <= minute)?.is_in_use else false
 }
 
+// The minute that a tick or a revision counts from, if the clock said `shown`. `before` and `after`
+// have the minutes in which the readings before and after it were entered, by a right clock.
+pub fn plain_start(shown: Int, before: [Int], after: [Int]) -> Int {
+  if after.first() is some(next) and shown > next { return next }
+  previous = before.last() else return shown
+  if shown >= previous { return shown }
+  night_went_on = after.any(it => night_number(it) == night_number(previous))
+  if night_went_on { previous } else { previous + 1 }
+}
+
 pub fn PlainBook.engineer_of(self, piece: Piece) -> Text {
   for (changed, change) in reverse @changes {
     if changed == piece and change is :handed_over(_, receiver) { return receiver }

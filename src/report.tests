@@ -149,13 +149,14 @@ test "someone who isn't signed in gets neither the report nor its download"
 }
 
 // A story runs on through noon, so a wait can begin before the range does.
-test "a report agrees with a plain model" (seed: Int) {
+test "a report agrees with a plain model" (seed: Int, has_wrong_clock: Bool) {
   var told = Story(seed)
   for turn in 0..60 {
     if turn == 40 { told.minute += 48 * 60 }
     told.go_on()
   }
 
+  if has_wrong_clock { told.misdate_changes() }
   (first, count) = (told.pick([0, 0, 1, 2]), told.pick([1, 2, 4]))
   dates = date("2027-02-28").through(date("2027-03-09"))
   found = over(told.db, dates[first], dates[first + count - 1])

@@ -9,15 +9,16 @@ import ../share/weather { Conditions, Level, Levels, Limit, Measure }
 import ./equipment { Details }
 import ./handover
 import ./limits { Wording }
-import ./plain_book { moment, Piece, PlainBook, PlainReading, PlainRevision, PlainTick }
+import ./plain_book { moment, plain_start, Piece, PlainBook, PlainReading, PlainRevision, PlainTick }
 import ./readings
-import ./state { Reading, Signature, State }
+import ./state { Reading, Revision, Signature, State, Tick }
 import ./ticks
 
 // There are few of each, so that readings often fall right on a limit, on the end of a wait, or on
 // the last good minute of the one before. Calm levels are common, so that waits often end.
 const pauses = [0, 0, 0, 1, 1, 4, 5, 5, 5, 5, 10, 20]
 const delays = [1, 5, 10, 30, 31]
+const clock_errors = [0, 0, 0, -1, -7, -45, -24 * 60, -25 * 60, 1, 7, 180, 48 * 60]
 pub const levels: [Level?] = [5, 5, 5, 5, 5, 5, 5, 8.9, 9, 11.9, 12, 14.9, 15, none]
 
 pub const drafts = [
@@ -140,7 +141,7 @@ fn Story.correct_a_recent_reading(edit self, wind: Level?, humidity: Level?) {
   @model.correct(number, wind, humidity)
 }
 
-fn Story.tick(edit self, piece: Piece, is_in_use: Bool) {
+pub fn Story.tick(edit self, piece: Piece, is_in_use: Bool) {
   id = @equipment_ids[Int(piece)]
   var tx = @next_tx(:operator)
   if is_in_use and @model.retired.has(piece) {
@@ -168,7 +169,7 @@ fn Story.retire(edit self, piece: Piece, is_retired: Bool) {
   if is_retired { @model.retired.add(piece) } else { @model.retired.swap_remove(piece) }
 }
 
-fn Story.publish(edit self, piece: Piece, measure: Measure, limit: Limit) {
+pub fn Story.publish(edit self, piece: Piece, measure: Measure, limit: Limit) {
   (id, reason) = (@equipment_ids[Int(piece)], "Reason {@changes}")
   change = Edit.of(limits.in_force(@db, id, measure)?.wording, some(Wording { limit, reason }))
   var tx = @engineers_tx(piece)
@@ -177,7 +178,7 @@ fn Story.publish(edit self, piece: Piece, measure: Measure, limit: Limit) {
   @model.changes.push((piece, :revised(measure, limit)))
 }
 
-fn Story.withdraw(edit self, piece: Piece, measure: Measure) {
+pub fn Story.withdraw(edit self, piece: Piece, measure: Measure) {
   (id, reason) = (@equipment_ids[Int(piece)], "Braced.")
   seen = limits.in_force(@db, id, measure) else return
   var tx = @engineers_tx(piece)
@@ -192,4 +193,40 @@ fn Story.hand_over(edit self, piece: Piece, receiver: Str) {
   var tx = @next_tx(:admin)
   handover.transfer(edit @db, edit tx, id, "id of {receiver}")
   if receiver != giver { @model.changes.push((piece, :handed_over(giver, receiver))) }
+}
+
+// Rewrites the story so far, as if the clock had often been wrong when a tick or a revision was
+// made, from the minute `since` on. They keep their ids, as the store's would.
+pub fn Story.misdate_changes(edit self, since: Int = 0) {
+  (@model.ticks, @model.revisions) = ([], [])
+  for (key, made) in @db.ticks.all().to_list() {
+    (signed, minute) = @misdate(made.signed, since)
+    @db.ticks.put(key, Tick { ..made, signed })
+    @model.ticks.push(PlainTick { minute, piece: @piece_with(key.0), is_in_use: made.is_in_use })
+  }
+
+  for (key, made) in @db.revisions.all().to_list() {
+    (signed, minute) = @misdate(made.signed, since)
+    @db.revisions.put(key, Revision { ..made, signed })
+    Revision { measure, limit, reason, .. } = made
+    piece = @piece_with(key.0)
+    @model.revisions.push(PlainRevision { minute, piece, measure, limit, reason })
+  }
+}
+
+fn Story.piece_with(self, id: Text) -> Piece {
+  Piece.all[@equipment_ids.find(id) else panic("it's one of the story's")]
+}
+
+// Also gives the minute that the model counts it from.
+fn Story.misdate(edit self, signed: Signature, since: Int) -> (Signature, Int) {
+  error = if signed.at < moment(since) { 0 } else { @pick(clock_errors) }
+  entered = @db.readings.all().values().map(it => it.signed.at).sorted()
+  minutes = entered.map(at => (at - moment(0)) / 1m)
+  before = entered.count(at => at < signed.at)
+  shown = (signed.at - moment(0)) / 1m + error
+  (
+    Signature { ..signed, at: signed.at + 1m * error },
+    plain_start(shown, minutes[..before], minutes[before..]),
+  )
 }

@@ -205,9 +205,17 @@ test "the first view says that equipment was never ticked, and points to the sec
   })
 }
 
-test "a trial agrees with a plain model, whatever was ticked or revised" (seed: Int) {
+test "a trial agrees with a plain model, whatever was ticked or revised" (
+  seed: Int,
+  has_wrong_clock: Bool,
+) {
   var told = Story(seed)
   for _ in 0..40 { told.go_on() }
+  if has_wrong_clock {
+    told.log(Conditions { wind: 5, humidity: 40 })  // so that every revision counts by now
+    told.misdate_changes()
+  }
+
   (piece, measure, tried) = (told.pick(Piece.all), told.pick(Measure.all), told.pick(drafts))
   Story { db, model, minute, equipment_ids, .. } = told
   statuses = model.statuses(measure, tried, minute)
