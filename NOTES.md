@@ -30,6 +30,7 @@ The record:
 - Equipment never changes its engineer without a record of who did it and when, and no such record is ever changed or erased.
 - No reading is dated in the future.
 - A reading typed in late never joins a minute that already has one.
+- Every night that was logged with a correct clock keeps its figures, whatever is ticked or revised afterwards.
 - Trying a limit changes nothing.
 - A limit changes only when its engineer chooses to publish or withdraw it.
 - A reading from before "Wind only" is an ordinary one, even if its humidity is blank, so its night keeps its figures.
@@ -66,6 +67,8 @@ Lost time:
 - A reading in the very minute that a wait ends is part of that wait. So for that minute the banner still names the reopening limit, even if the dome is clear to open.
 - A night's record runs from its first reading to its last, and goes by the ticks and limits of each minute. The evening's first wait counts as closed time, but not as a closure.
 - A night's own page writes out its strip's stretches, oldest first, each with its start, end and state. If the state changes in the minute of the last reading, the last stretch starts and ends in that minute.
+- A tick or a revision counts from its own minute, but from no earlier than the minute in which the reading before it was entered, and no later than the minute in which the next one was. That goes for the record, its list of equipment changes, the time lost and the trials.
+- One that a slow clock dates before the last reading entered in a night counts from the minute after that, so the night keeps its closures too. If the readings on either side were entered at times that are out of order, it counts from its own minute.
 - In a table of lost time, a limit is one equipment's wind or humidity limit, through all its revisions. It *holds* a minute of the record if it applied then and wasn't met, unless the minute's state is "no reading". So a limit whose level is blank holds a minute in which another is too high.
 - A closed minute goes under "Missing readings" if its state is "no reading", otherwise under the limit that held it alone, and otherwise under "Several limits at once".
 - Each limit that held a minute has a row under its equipment's present name, even if it's withdrawn or the equipment is retired. Rows go by time alone and then time held, longest first, then by name as the book orders them, with wind before humidity. No time is counted after a night's last reading, so a limit that only that reading broke has no row.

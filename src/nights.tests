@@ -178,7 +178,7 @@ pub fn busy_year() -> State {
       (Measure.humidity, Limit { close_at: 85, reopen_below: 80, wait_minutes: n }),
     ] {
       revision = Revision { measure, limit, reason: "Frail.", signed: signed_at(first_dusk - 2h) }
-      db.revisions.insert(("{n}", measure.name), revision)
+      db.revisions.insert(("{n}", "{revision.signed.at} {measure.name}"), revision)
     }
   }
 

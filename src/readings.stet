@@ -125,7 +125,9 @@ fn entered_from(db: State, id: Text) -> List<((Moment, Text), Reading)> {
 fn find_misdated(db: State, since: Moment, now: Moment) -> Moment? {
   claim if result is none and since <= now { has_none_after(db, now) }
   claim result is none or clock_went_back(db, now)
-  claim every key: (Moment, Text) { if result is none and was_passed(db, key) { key.0 < since } }
+  claim every key: (Moment, Text) {
+    if result is none and was_passed(db, key) { key.0 < since }
+  }
 
   recent = standing_since(db, since)
   as_typed = entered_from(db, try recent.map(key => key.1).min())
@@ -186,7 +188,9 @@ pub data Evidence { log: List<Logged>, misdated: Moment? }
 
 pub fn evidence(db: State, now: Moment) -> Evidence {
   claim if result.misdated is none {
-    is_enough(db, result.log, now, now) and has_none_after(db, now) and is_in_order_since_a_gap(db, now)
+    is_enough(db, result.log, now, now)
+      and has_none_after(db, now)
+      and is_in_order_since_a_gap(db, now)
   } else {
     result.log.is_empty() and clock_went_back(db, now)
   }

@@ -55,22 +55,21 @@ pub spec fn clock_went_back(db: State, now: Moment) -> Bool {
 
 // Whether a later entry was made at a time before this reading's, and neither is struck out.
 spec fn was_passed(db: State, key: (Moment, Text)) -> Bool {
-  db.readings.row(key) is not none
-    and not was_struck_out(db, key.1)
-    and any later: (Moment, Text) {
-      db.readings.row(later) is some(typed)
-        and key.1 < later.1
-        and typed.signed.at < key.0
-        and not was_struck_out(db, later.1)
-    }
+  db.readings.row(key) is not none and not was_struck_out(db, key.1) and any later: (Moment, Text) {
+    db.readings.row(later) is some(typed)
+      and key.1 < later.1
+      and typed.signed.at < key.0
+      and not was_struck_out(db, later.1)
+  }
 }
 
 // A gap closes the dome whatever came before, so the order of the readings before one is harmless.
 pub spec fn is_in_order_since_a_gap(db: State, now: Moment) -> Bool {
   rows = taken_by(db, now)
   every key: (Moment, Text) {
-    not was_passed(db, key)
-      or any i in 1..rows.size { key.0 < rows[i].0.0 and is_gap(rows[i - 1].0.0, rows[i].0.0, now) }
+    not was_passed(db, key) or any i in 1..rows.size {
+      key.0 < rows[i].0.0 and is_gap(rows[i - 1].0.0, rows[i].0.0, now)
+    }
   }
 }
 

@@ -74,7 +74,8 @@ pub type State {
   pub ticks: store.Table<(Text, Text), Tick> = store.Table(),
 
   // By the minute that it was taken, and then in the order that they were typed in.
-  pub readings: store.Table<(Moment, Text), Reading, store.InMemory, ReadingIndexes> = store.Table(),
+  pub readings: store.Table<(Moment, Text), Reading, store.InMemory, ReadingIndexes> =
+    store.Table(),
 
   // By reading id, and then oldest first.
   pub corrections: store.Table<(Text, Text), Reading> = store.Table(),

@@ -9,7 +9,9 @@ import ../share/weather { Conditions, Level, Levels, Limit, Measure }
 import ./equipment { Details }
 import ./handover
 import ./limits { Wording }
-import ./plain_book { moment, plain_start, Piece, PlainBook, PlainReading, PlainRevision, PlainTick }
+import ./plain_book {
+  moment, plain_start, Piece, PlainBook, PlainReading, PlainRevision, PlainTick,
+}
 import ./readings
 import ./state { Reading, Revision, Signature, State, Tick }
 import ./ticks

@@ -6,6 +6,7 @@ import ../share/site_time
 import ./access
 import ./account
 import ./state { State, Tick }
+import ./stints
 
 // Whether the equipment's newest tick says that it's in use.
 pub spec fn was_last_ticked(db: State, equipment_id: Str) -> Bool {
@@ -29,15 +30,16 @@ pub fn is_ticked(db: State, equipment_id: Str) -> Bool {
 
 pub data Ticked { key id: Text, at: Moment, operator: Text, equipment: Text, is_in_use: Bool }
 
-// Oldest first.
+// Oldest first, each at the minute that the record counts it from.
 export query during(db: State, night: Date) -> List<Ticked> {
   var found = List<Ticked>()
   for row in db.ticks.all() {
     ((equipment_id, id), Tick { is_in_use, signed }) = (row.key(), row.value())
-    if site_time.night_of(signed.at) != night { continue }
+    at = stints.counts_from(db, id, signed)
+    if site_time.night_of(at) != night { continue }
     (operator, equipment) =
       (account.name_of(db, signed.user_id), access.equipment(db, equipment_id).name)
-    found.push(Ticked { id, at: signed.at, operator, equipment, is_in_use })
+    found.push(Ticked { id, at, operator, equipment, is_in_use })
   }
 
   found.sorted_by(it => it.id)
