@@ -14,6 +14,8 @@ Readings are timed to the minute, so the book can't tell which of two in one min
 
 A reading with no typed time isn't saved if it takes more than a minute to reach the server. Within that minute, readings can still swap: a calm one that's held up for 50 seconds is filed after a gust that was logged meanwhile. The delay goes by the server's clock, so a longer one is missed if that clock is set back by about as much during it.
 
+The book can't know the true time, so keep the server's clock right. It notices a clock that goes back past a reading, and closes the dome. One that passes no reading leaves no trace, and a gust that's logged under it is taken to be older than it is. Ticks and revisions are placed between the readings that were entered around them. Where readings were themselves logged under the wrong clock, the record may still be wrong.
+
 ## Starting it
 
     ADMIN_EMAIL=you@example.com ADMIN_PASSWORD=a-long-password stet run --watch
@@ -42,6 +44,13 @@ Tonight's verdict (share/verdict.stet, src/board_proofs.stet and src/readings_pr
 - The banner keeps its promise. If readings keep coming on time and below the levels that it names, the dome is clear at its time and no sooner. That's if no tick, limit or earlier reading changes, and any reading that it asks for comes in that minute.
 - Those levels are no lower than they have to be. A reading at one of them, in that minute, would be too high for some limit.
 - While a reading is dated after the server's clock, and hasn't been corrected to a blank, the dome is neither clear nor counting down a wait. Nor is a trial's "right now".
+- Once a reading has been entered at a time before an earlier one's, and neither is struck out, the dome is neither clear nor counting down a wait until a gap has followed that earlier one. That's however far back the clock went.
+
+Logging (src/readings.stet):
+- A reading with no typed time is never saved more than a minute after the time at which its page says that it was sent. Working out that time is only tested, and a program that calls the server without one isn't held to it.
+
+Ticks and revisions (src/stints.stet):
+- Given the minutes in which the readings before and after one were entered, if those are in order, it counts from between them, and from its own minute if that's between them. Finding those readings, and using the answer, are only tested.
 
 Time lost (src/nights.stet and src/report.stet):
 - For any night or range, the times held alone, "Several limits at once" and "Missing readings" add up to the closed time. That the closed time is right, and which heading each minute goes under, are only tested.
@@ -59,7 +68,7 @@ Every change that the server can make (src/state.stet):
 - Equipment is never both retired and ticked.
 
 What these proofs leave out:
-- **A wrong clock.** They trust the time that the server gave each reading, so "latest" means latest by that time. A gust that's logged while the clock is behind can be overlooked once it's put right (REVIEWS.md, bug 1). And once the clock has gone back past a reading, they allow any limit to count as having no reading, so reopening after that is only tested.
+- **A wrong clock.** They trust the time that the server gave each reading, so "latest" means latest by that time. And once the clock has gone back past a reading, they allow any limit to count as having no reading, so reopening after that is only tested.
 - **The screens.** They start from what's saved, and stop at the server's answer. Reading the forms and drawing the answer are only tested.
 - **Crashes.** They don't say that the server always gives an answer.
 - **Stet's store.** They take it to work as its authors say, which includes keeping entries in the order that they were made.
@@ -76,15 +85,15 @@ What these proofs leave out:
 ## What's only tested
 
 - That a reading, correction, tick or revision is saved as it was typed in.
-- The nights' record and the trials' replays: each minute's verdict, open and closed time, closures and peaks, and the rows of lost time and their order. That includes that both sides of a trial have the same other limits, so that "Time on the sky" never gains or loses a minute that one of those keeps closed. A tick that's made while the server's clock is wrong can falsify the record (REVIEWS.md, bug 2).
+- The nights' record and the trials' replays: each minute's verdict, open and closed time, closures and peaks, and the rows of lost time and their order. That includes that both sides of a trial have the same other limits, so that "Time on the sky" never gains or loses a minute that one of those keeps closed. It also includes ticks and revisions that are made under a wrong clock, and that none of those changes a night that's over.
 - That the record, the time lost and the trials count wind-only readings as the live verdict does, and that one with no wind is refused.
 - That a clock that was set back holds a wind limit just as long, whether or not its readings were wind only.
-- That the dome stays closed once a clock that was set back has caught up, if readings were logged meanwhile. That's tested for steps of up to 31 minutes at a time, and can fail for one of hours (REVIEWS.md, bug 1).
+- That no limit is met within its wait of a dangerous reading, by the true time, when the clock goes back past a reading by up to a year and is put right, even if later readings are typed in late.
 - That equipment's or a person's name is refused if only its spacing or invisible characters are new.
 - The stories of what closed the dome, the order of the limits, their equipment's and authors' names, the latest wind and humidity and the ticks as they're shown, and Chile's clock.
 - That an equipment's page lists every revision and handover, in the order that they were made.
 - That a report or a trial answers within two seconds, on a year of twelve-hour nights with 20 pieces ticked afresh each night (test/busy_year.py).
-- Everything on the screens, including the download, and the loss of the verdict when the server is out of reach.
+- Everything on the screens, including the download, that only the Publish button publishes, and the loss of the verdict when the server is out of reach or a page only half loads (test/half_loaded.py).
 - Who may read what, who may receive equipment, and accounts.
 - That people's proper changes are accepted, and what happens after lost replies, races and crashes. Each race is tried in only a few orders.
 
@@ -110,6 +119,6 @@ Stet's pages are experimental.
 For a hosting service, run `stet release --verify --target x86_64-linux-gnu` and then `stet deploy docker`, which adds a Dockerfile and out/backup. Ship everything in out/, and give it these settings. `stet doc DEPLOY BACKUPS` has the rest.
 - HOST=0.0.0.0 serves other machines, and PORT is 8080 by default. HOSTS lists the names that people call it by, separated by commas, such as notes.example.com or a router's nas.lan or nas.fritz.box. The server refuses any other, apart from an address or a local name such as localhost.
 - STET_BEHIND_PROXY=https says that a proxy in front of it handles TLS. With no proxy, as on a local network, set it to `none`. Passwords and cookies then travel unencrypted.
-- DATA is the folder that it saves in, which has to be on a disk that lasts. After the first start, set DATA_THERE=1, so that it won't start empty if that disk is missing. Back it up with `out/backup --from FOLDER --to NEW_FOLDER`, and never with cp. Do that before an upgrade, since a release from before wind-only readings won't open this one's data.
+- DATA is the folder that it saves in, which has to be on a disk that lasts. After the first start, set DATA_THERE=1, so that it won't start empty if that disk is missing. Back it up with `out/backup --from FOLDER --to NEW_FOLDER`, and never with cp. Do that before an upgrade, since a release from before wind-only readings won't open this one's data once it has such a reading. After an upgrade, reload any screen that was left open, since it may refuse to log until then.
 - ADMIN_EMAIL and ADMIN_PASSWORD add an admin. Use an address that's yours, since its mail can reset the password. If no admin can sign in, a new address adds another.
 - SMTP is the mail relay's HOST:PORT, and SMTP_LOGIN is user:password@HOST if it needs a login. MAIL_FROM is the sender's address, and SITE_URL is where a mail's links lead.

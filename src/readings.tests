@@ -289,7 +289,7 @@ test "of two late readings for one minute at once, only one is logged" with scen
 
 // ## A reading that's held up on the network
 
-pub fn winds(reader: TestClient) -> List<Text> {
+fn winds(reader: TestClient) -> List<Text> {
   tonights_log(reader).map(
     it => "{site_time.clock(it.at)} {words.amount_or_blank(:wind, it.current.conditions.wind)}"
   )
