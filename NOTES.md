@@ -1,7 +1,7 @@
 # Notes
 
 ## Open questions
-- Does a reading that's typed in late count as the end of the gap that lifts "the server's clock was set back"? A gust that was logged under the slow clock may have been taken after it, and a clock mustn't hide a gust. So it counts only if its time is no earlier than the next entry of a reading after that one. Otherwise the banner names it, until it's struck out or there's another gap.
+- May a reading that's typed in late end the gap that lifts "Closed: the server's clock was set back"? A gust that was logged under the slow clock could have come at any time until the next reading was entered, and a clock mustn't hide a gust. So a late reading for a time before that entry doesn't lift it. The banner names that reading instead, until it's struck out or there's another gap.
 
 ## Rules that must always hold
 Closing and reopening:
@@ -30,7 +30,7 @@ The record:
 - Equipment never changes its engineer without a record of who did it and when, and no such record is ever changed or erased.
 - No reading is dated in the future.
 - A reading typed in late never joins a minute that already has one.
-- Every night that was logged with a correct clock keeps its figures, whatever is ticked or revised afterwards.
+- Every night that was logged with a correct clock keeps its figures.
 - Trying a limit changes nothing.
 - A limit changes only when its engineer chooses to publish or withdraw it.
 - A reading from before "Wind only" is an ordinary one, even if its humidity is blank, so its night keeps its figures.

@@ -14,7 +14,7 @@ Readings are timed to the minute, so the book can't tell which of two in one min
 
 A reading with no typed time isn't saved if it takes more than a minute to reach the server. Within that minute, readings can still swap: a calm one that's held up for 50 seconds is filed after a gust that was logged meanwhile. The delay goes by the server's clock, so a longer one is missed if that clock is set back by about as much during it.
 
-The book can't know the true time, so keep the server's clock right. It notices a clock that goes back past a reading, and closes the dome. One that passes no reading leaves no trace, and a gust that's logged under it is taken to be older than it is. Ticks and revisions are placed between the readings that were entered around them. Where readings were themselves logged under the wrong clock, the record may still be wrong.
+The book can't know the true time, so keep the server's clock right. It notices a clock that goes back past a reading, and closes the dome. One that passes no reading leaves no trace, and a gust that's logged under it is taken to be older than it is. Ticks and revisions are placed between the readings that were entered around them, so one whose wrong time falls between those two is believed. Where readings were themselves logged under the wrong clock, the record may still be wrong.
 
 ## Starting it
 
@@ -85,7 +85,7 @@ What these proofs leave out:
 ## What's only tested
 
 - That a reading, correction, tick or revision is saved as it was typed in.
-- The nights' record and the trials' replays: each minute's verdict, open and closed time, closures and peaks, and the rows of lost time and their order. That includes that both sides of a trial have the same other limits, so that "Time on the sky" never gains or loses a minute that one of those keeps closed. It also includes ticks and revisions that are made under a wrong clock, and that none of those changes a night that's over.
+- The nights' record and the trials' replays: each minute's verdict, open and closed time, closures and peaks, and the rows of lost time and their order. That includes that both sides of a trial have the same other limits, so that "Time on the sky" never gains or loses a minute that one of those keeps closed. It also includes ticks and revisions that are made under a wrong clock, and that none of those changes a night that's over, unless the clock showed the very minute of its last reading.
 - That the record, the time lost and the trials count wind-only readings as the live verdict does, and that one with no wind is refused.
 - That a clock that was set back holds a wind limit just as long, whether or not its readings were wind only.
 - That no limit is met within its wait of a dangerous reading, by the true time, when the clock goes back past a reading by up to a year and is put right, even if later readings are typed in late.

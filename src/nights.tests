@@ -9,7 +9,7 @@ import ./main { play }
 import ./plain_book { moment, Piece }
 import ./readings { log_reading }
 import ./state { Equipment, Reading, Revision, Signature, Tick }
-import ./story { drafts, Story }
+import ./story { drafts, levels, Story }
 import ./ticks { tick }
 
 // Logs the end of Sunday's night, with one gust, and a calm hour of Monday's.
@@ -104,9 +104,11 @@ test "each night's record agrees with a plain model" (
 test "whatever the clock says, no later tick or revision changes a night that's over" (seed: Int) {
   var told = Story(seed)
   for _ in 0..30 { told.go_on() }
+  told.log(Conditions { wind: told.pick(levels), humidity: told.pick(levels) })
   record = list(told.db, none).nights.map(it => (it.night, it.outcome, one(told.db, it.night).lost))
 
-  told.minute += 24 * 60
+  // No wrong clock then shows that last reading's very minute, which would look like a right one.
+  told.minute += 24 * 60 + 30
   for _ in 0..6 {
     (piece, measure) = (told.pick(Piece.all), told.pick(Measure.all))
     match told.rng.below(4) {
