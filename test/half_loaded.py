@@ -110,6 +110,10 @@ class Tab:
         shown = self.chromium.ask(self.session, "Runtime.evaluate", expression="document.body?.innerText")
         return (shown["result"].get("value") or "").splitlines()
 
+    def has_stopped(self):
+        self.lines()  # Requests are only carried while a question is being asked.
+        return bool(self.stopped)
+
     # What it says of the weather now.
     def claims(self):
         openings = ("Clear to open", "Wind at", "Next due by", "Right now it would")
@@ -128,11 +132,11 @@ def no_answers(_tab, request):
     return "hangs" if "/_calls/" in request["request"]["url"] else "arrives"
 
 
-# The line that brings other people's changes would outlast the stall, so it never opens.
+# The line that brings other people's changes would outlast the stall, so that stalls it too.
 def stalls_after(count):
     def link(tab, request):
-        is_stalled = len(tab.arrived) >= count or request["request"]["url"].endswith("/_calls/live")
-        return "hangs" if is_stalled else "arrives"
+        is_line = request["request"]["url"].endswith("/_calls/live")
+        return "hangs" if tab.stopped or len(tab.arrived) >= count or is_line else "arrives"
 
     return link
 
@@ -180,12 +184,17 @@ def check(chromium):
     hanging = [Tab(chromium, address, no_script("hangs")) for address in screens]
     failing = [Tab(chromium, address, no_script("fails")) for address in [tonight, limit]]
     tabs = stalled + hanging + failing
-    wait_until(lambda: all([(tab.lines(), tab.stopped)[1] for tab in tabs]), "each link had stopped")
+    for tab in tabs:
+        wait_until(tab.has_stopped, f"the link to {tab.address} had stopped")
 
-    # The 20 seconds count from the last request that got through.
+    # On a busy machine, a tab may be slow to draw the last answer that got through.
     log_wind(25)
-    for tab in watch(tabs, 25):
-        tab.lines()
+    first_shown, began = {}, time.monotonic()
+    while time.monotonic() < max([began, *first_shown.values()]) + 25:
+        for tab in watch(tabs, 0.1):
+            if tab.claims():
+                first_shown.setdefault(tab, time.monotonic())
+    assert first_shown, "no tab got far enough to have something to withdraw"
     for tab in tabs:
         expect_no_claims(tab)
 
