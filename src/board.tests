@@ -391,6 +391,69 @@ test "the screen names each limit that holds the dome, with its reason" with sce
   })
 }
 
+test "with no limit to go by, the banner says why and names no equipment"
+    with scenarios, test_tabs {
+  play(() => {
+    (ines, marta) = (engineer("Ines"), operator("Marta"))
+    tab = marta.open_tab("/")
+    expect banner(tab)
+      == ["No verdict yet", "Engineers have yet to add their equipment to the book."]
+
+    _ = add_equipment(ines, "Guider")
+    wait(5s)
+    tab.click("Guider")
+    expect tab.is_checked("Guider")
+      and banner(tab) == [
+        "No verdict yet",
+        "No equipment with limits is ticked, so the book can't say what's safe.",
+      ]
+    expect tab.texts(css(".tick small")) == ["No limits protect it yet"]
+  })
+}
+
+test "a limit's story names the blanks that closed it and cut its wait short"
+    with scenarios, test_tabs {
+  play(() => {
+    marta = observatory().marta
+    wait(15h)
+    log_reading(marta, 6, 60)
+    wait(20m)
+    winds: [Level?] = [none, 6, none, 6]
+    for wind in winds {
+      wait(5m)
+      log_reading(marta, wind, 60)
+    }
+
+    tab = marta.open_tab("/")
+    expect banner(tab)[0] == "Closed until 22:00"
+    expect tab.texts(css("#holding .story")) == [
+      "Closed at 21:25 by a blank reading. A wait was cut short at 21:35 by a blank reading. "
+        + "This wait began at 21:40.",
+    ]
+  })
+}
+
+test "a limit with no wait reopens at the first reading that's low enough"
+    with scenarios, test_tabs {
+  play(() => {
+    Observatory { marta, ines, dome, .. } = observatory()
+    set_limit(ines, dome, :wind, worded(15, 12, 0))
+    wait(15h)
+    log_reading(marta, 6, 60)
+    wait(10m)
+    log_reading(marta, 15, 60)
+    tab = marta.open_tab("/")
+    expect banner(tab)[2] == "If that came now and conditions held, it could open at 21:10."
+    expect tab.texts(css("#holding .need")) == ["Wind must read below 12 m/s."]
+    expect ines.open_tab("/book/{dome}/wind").is_visible("Right now it would close the dome.")
+
+    wait(5m)
+    type_reading(tab, "11.9", "60")
+    expect banner(tab)[0] == "Clear to open"
+    expect tab.texts(css("#met .need")) == ["Close at 15 m/s, reopen below 12 m/s."]
+  })
+}
+
 test "the banner names ticked equipment for as long as it has no limits" with scenarios, test_tabs {
   play(() => {
     Observatory { marta, tomas, .. } = observatory_at_ten()
@@ -512,6 +575,39 @@ test "a gust whose reply is lost in an outage doesn't leave the dome clear to op
     wait(1m)
     expect said_to(marta) == "too high"
     expect banner(tab)[0] == "No verdict: the server is out of reach"
+  })
+}
+
+test "until the clock catches up, Tonight names the reading and shows nothing else of the weather"
+    with scenarios, test_tabs {
+  play(() => {
+    Observatory { marta, tomas, .. } = observatory()
+    tick(marta, add_equipment(tomas, "Guider"))
+    for pause in [15h, 30m] {
+      wait(pause)
+      log_reading(marta, 6, 60)
+    }
+
+    tab = marta.open_tab("/")
+    clear: List<Text> = [
+      "Clear to open",
+      "This verdict doesn't cover Guider, which has no limits.",
+      "Close it if wind reaches 15 m/s.",
+    ]
+    expect banner(tab) == clear
+
+    move_clock(-10m)
+    wait(15s)  // A screen distrusts an earlier time, until it has seen that one move on.
+    expect banner(tab) == [
+      "Closed: the server's clock was set back",
+      "It went back past the reading of 1 Mar 2027, 21:30, so the log is out of order.",
+      "If the clock is right now, log that reading again with its true time. "
+        + "Then correct the old one to a blank.",
+    ]
+    expect tab.count(css(".applied")) == 0 and tab.is_visible("No current reading")
+
+    wait(10m)
+    expect banner(tab) == clear
   })
 }
 

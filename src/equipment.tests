@@ -44,6 +44,14 @@ test "a second space doesn't make a name new" with scenarios {
   })
 }
 
+test "a space where there was none does make a name new" with scenarios {
+  play(() => {
+    ines = engineer("Ines")
+    for name in ["FORS2", "FORS 2"] { _ = add_equipment(ines, name) }
+    expect ines.send(Server.board.current()).choices.map(it => it.name) == ["FORS 2", "FORS2"]
+  })
+}
+
 test "no disguise gets a name into the book twice, but a visible difference does" (
   disguises: (Disguise, Disguise, Disguise),
 ) {

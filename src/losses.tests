@@ -233,3 +233,31 @@ test "a tick under a fast clock counts from the next reading" with scenarios, te
     expect changes_listed(tab) == "Mirror put in use|Marta, 21:00"
   })
 }
+
+test "a tick under a slow clock counts from the reading before it" with scenarios, test_tabs {
+  play(() => {
+    Observatory { marta, mirror, .. } = observatory()
+    for pause in [15h, 30m] {
+      wait(pause)
+      log_reading(marta, 6, 60)
+    }
+
+    wait(10m)
+    move_clock(-3h)
+    tick(marta, mirror)
+    move_clock(3h)
+    wait(20m)
+    log_reading(marta, 6, 60)
+
+    tab = marta.open_tab("/nights/2027-03-01")
+    expect changes_listed(tab) == "Mirror put in use|Marta, 21:30"
+    expect tab.texts(css(".stats dd")) == ["25 min", "35 min", "1", "3"]
+    expect loss_rows(tab) == [
+      "Dome|Wind|20 min|20 min",
+      "Mirror|Humidity|15 min|15 min",
+      "Several limits at once|||0 min",
+      "Missing readings|||0 min",
+      "Total closed|||35 min",
+    ]
+  })
+}

@@ -168,6 +168,26 @@ test "nights change at noon in Chile, and come in pages with none left out" {
     and earlier.nights.map(it => "{it.night}") == ["2027-03-20", "2027-03-19"]
 }
 
+test "the list has the last 25 nights, and leads to the earlier ones" with scenarios, test_tabs {
+  set_time_limit(2m)
+  play(() => {
+    marta = observatory().marta
+    for night in 0..26 {
+      wait(if night == 0 { 15h } else { 24h })
+      log_reading(marta, 6, 60)
+    }
+
+    tab = marta.open_tab("/nights")
+    listed = tab.texts(css("tbody .row-link"))
+    expect listed.size == 25 and (listed[0], listed[24]) == ("Fri 26 Mar 2027", "Tue 2 Mar 2027")
+    expect not tab.is_visible("Latest nights")
+
+    tab.click("Earlier nights")
+    expect tab.texts(css("tbody .row-link")) == ["Mon 1 Mar 2027"]
+    expect tab.is_visible("Latest nights") and not tab.is_visible("Earlier nights")
+  })
+}
+
 // 366 twelve-hour nights from 1 March 2026, each with a reading every ten minutes and one gust.
 // Twenty pieces are ticked afresh each night, and piece n's two limits have waits of n minutes.
 pub fn busy_year() -> State {

@@ -5,6 +5,7 @@ import ./account { mailed_code, signed_in }
 import ./main { play }
 import ./names { Disguise }
 import ./people
+import ./readings { log_reading, tonights_log }
 import ./reset
 import ../share/roles { Role }
 
@@ -43,6 +44,22 @@ test "an admin invites another, demotes them, and disables them" with scenarios,
     office.click("Manage ann@example.com")
     office.click("Disable")
     expect ann.send(Server.people.list()) fails e and e.kind is :signed_out
+  })
+}
+
+test "someone who is enabled again stays signed out, and keeps their password and role"
+    with scenarios, test_tabs {
+  play(() => {
+    (marta, office) = (operator("Marta"), signed_in("admin").open_tab("/people"))
+    for change in ["Disable", "Enable"] {
+      office.click("Manage marta@example.com")
+      office.click(change)
+    }
+
+    expect log_reading(marta, 6, 60) fails e and e.kind is :signed_out
+    signed_in_again = signed_in("Marta")
+    log_reading(signed_in_again, 6, 60)
+    expect tonights_log(signed_in_again).map(it => it.current.operator) == ["Marta"]
   })
 }
 

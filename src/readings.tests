@@ -131,6 +131,21 @@ test "correcting a slip ends its closure, and the log keeps both" with scenarios
   })
 }
 
+test "a correction has to say what was wrong, in more than spaces" with scenarios, test_tabs {
+  play(() => {
+    marta = observatory().marta
+    log_reading(marta, 51)
+    tab = marta.open_tab("/nights/2027-02-28")
+    tab.click("Correct the 06:00 reading")
+    tab.type("Correct wind", "5.1")
+    tab.type("What was wrong", "   ")
+    tab.click("Save correction")
+    expect tab.texts(css(".field-error")) == ["Say what was wrong."]
+    expect tab.value("Correct wind") == "5.1"
+    expect banner(marta.open_tab("/"))[0] == "Closed by the weather"
+  })
+}
+
 test "only an operator can correct a reading" with scenarios, test_tabs {
   play(() => {
     site = observatory()

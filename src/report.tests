@@ -77,6 +77,16 @@ test "it starts with the 30 nights that end tonight, which lasts until noon"
   })
 }
 
+test "a night in the address that isn't a date counts as left out" with scenarios, test_tabs {
+  play(() => {
+    marta = observatory().marta
+    wait(15h)
+    tab = marta.open_tab("/nights/lost?first=soon&last=2027-02-30")
+    expect range(tab) == "2027-01-31 to 2027-03-01"
+    expect tab.address() == "/nights/lost?first=2027-01-31&last=2027-03-01"
+  })
+}
+
 test "a range has 1 to 366 nights, and says why if it's refused or empty"
     with scenarios, test_tabs {
   play(() => {
