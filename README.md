@@ -33,7 +33,7 @@ Each limit (share/watch_proofs.stet):
 - A wait is counted from the first reading of the unbroken run below the reopening limit.
 - Leaving a level blank never lets the dome open when the true figure wouldn't have. "Wind only" isn't a blank: the last humidity stands until it's overdue.
 
-Tonight's verdict (share/verdict.stet, src/board_proofs.stet and src/readings_proofs.stet):
+Tonight's verdict (share/verdict.stet, src/board_proofs.stet and src/evidence_proofs.stet):
 - It goes by every limit of every ticked piece of equipment, and no others. Each is the newest revision, with that revision's reason.
 - It names every ticked piece that has no limits, and no others.
 - The dome is clear exactly when at least one limit applies and all are met. So adding a limit never ends a closure.

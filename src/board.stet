@@ -8,8 +8,9 @@ import ../share/site_time
 import ../share/verdict { Verdict }
 import ../share/watch { Cause, Status }
 import ../share/weather { Level, Measure, Sample, shelf_life }
+import ./evidence { Evidence }
 import ./limits { InForce }
-import ./readings { Evidence }
+import ./misdating
 import ./state { State }
 import ./ticks
 
@@ -52,11 +53,11 @@ export query current(db: State, exact_time: Now) -> Board {
   claim succeeds and every row in result.applied { row.applies(db) }
   claim succeeds
     and if result.misdated is none {
-      readings.has_none_after(db, result.now)
-        and readings.is_in_order_since_a_gap(db, result.now)
+      misdating.has_none_after(db, result.now)
+        and evidence.is_in_order_since_a_gap(db, result.now)
         and every row in result.applied { row.follows_the_whole_log(db, result.now) }
     } else {
-      readings.clock_went_back(db, result.now)
+      misdating.clock_went_back(db, result.now)
         and every row in result.applied { row.status is :missing }
     }
 
@@ -65,7 +66,7 @@ export query current(db: State, exact_time: Now) -> Board {
   claim if succeeds and db.is_valid() { are_the_uncovered(db, result.uncovered) }
 
   now = site_time.minute_of(exact_time)
-  Evidence { log, misdated } = readings.evidence(db, now)
+  Evidence { log, misdated } = evidence.as_of(db, now)
   choices = all_choices(db)
   var applied = apply_all(choices, log, now)
   spec unsorted = applied
@@ -79,7 +80,7 @@ export query current(db: State, exact_time: Now) -> Board {
   prove every row in unsorted { names(applied, row.equipment_id, row.in_force.measure) }
   prove every row in applied { misdated is not none or row.follows_the_whole_log(db, now) } by {
     if misdated is none {
-      readings.dropped_readings_change_nothing(
+      evidence.dropped_readings_change_nothing(
         db, log, row.in_force.measure, row.in_force.wording.limit, now,
       )
     }

@@ -3,8 +3,9 @@ part of board
 
 import ../share/watch { Watch }
 import ../share/weather { Limit }
+import ./evidence { all_samples, fits_in_a_list, whole_watch }
 import ./limits { Wording }
-import ./readings { all_samples, fits_in_a_list, whole_watch }
+import ./readings
 
 // The limit that a piece of equipment puts on the dome. Retirement has no part in this.
 spec fn applying(db: State, equipment_id: Str, measure: Measure) -> Wording? {
@@ -165,7 +166,7 @@ pub proof fn equipment_in_use_is_never_exposed(
     }
   }
 
-  readings.the_log_is_in_order(db, measure, now)
+  evidence.the_log_is_in_order(db, measure, now)
   watch.never_open_on_a_dangerous_or_missing_reading(limit, samples, now)
   watch.never_open_within_a_wait_of_one(limit, samples, now)
   open_exactly_when_every_limit_in_use_is_met(db, exact_time)
@@ -196,7 +197,7 @@ pub proof fn the_wind_never_vouches_for_the_humidity(
 // Those claims are about the log up to the clock's minute, so nothing may be hiding beyond it.
 pub proof fn no_reading_is_overlooked(db: State, exact_time: Now) {
   claim if current(db, exact_time) returns board {
-    board.verdict is not :open | :waiting(_) or readings.has_none_after(db, board.now)
+    board.verdict is not :open | :waiting(_) or misdating.has_none_after(db, board.now)
   }
 }
 
@@ -204,7 +205,7 @@ pub proof fn no_reading_is_overlooked(db: State, exact_time: Now) {
 // it.
 pub proof fn no_reading_is_hidden_by_a_slow_clock(db: State, exact_time: Now) {
   claim if current(db, exact_time) returns board {
-    board.verdict is not :open | :waiting(_) or readings.is_in_order_since_a_gap(db, board.now)
+    board.verdict is not :open | :waiting(_) or evidence.is_in_order_since_a_gap(db, board.now)
   }
 }
 

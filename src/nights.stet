@@ -4,8 +4,8 @@ import server/backend { Now }
 import ../share/logged { Logged }
 import ../share/site_time
 import ../share/weather { Conditions }
+import ./evidence
 import ./losses { Losses }
-import ./readings
 import ./replay { Outcome, Played, Shift, Stint }
 import ./state { State }
 import ./stints
@@ -45,7 +45,7 @@ pub fn last_shifts(db: State, count: Int, before: Date? = none) -> List<Shift> {
 fn summarize(db: State, shifts: [Shift]) -> List<Summary> {
   if shifts.is_empty() { return [] }
   (start, end) = (shifts[0].first, shifts[shifts.size - 1].last)
-  log = readings.bearing_on(db, start, end)
+  log = evidence.bearing_on(db, start, end)
   outcomes = replay.play_back(stints.between(db, start, end + 1m), log, shifts).outcomes
   List.filled_by(shifts.size, i => Summary {
     night: shifts[i].night,
@@ -74,7 +74,7 @@ export query one(db: State, date: Date) -> Night {
   claim succeeds and result.lost.total() == result.outcome.closed / 1m
 
   shift = shift_of(db, date) else return Night {}
-  log = readings.bearing_on(db, shift.first, shift.last)
+  log = evidence.bearing_on(db, shift.first, shift.last)
   applied = stints.between(db, shift.first, shift.last + 1m)
   Played { outcomes, counted } = replay.play_back(applied, log, [shift])
   Night {

@@ -1,12 +1,10 @@
-// The log of wind and humidity readings.
-part readings_proofs
-
+// Logging and correcting readings of the wind and the humidity.
 import calls { CallError, Seen }
 import time { TimeOfDay }
 import server/backend { Now, Tx }
 import ../share/logged { Logged, Version }
 import ../share/site_time
-import ../share/weather { Conditions, Levels, shelf_life }
+import ../share/weather { Conditions, Levels }
 import ../share/words
 import ./access
 import ./account
@@ -14,7 +12,24 @@ import ./state { Reading, State }
 
 pub type Remark = state.Remark
 
-fn as_logged(db: State, key: (Moment, Text), saved: Reading) -> Logged {
+// What a reading says after its newest correction, if it has any.
+pub spec fn corrected(db: State, id: Str, saved: Reading) -> Conditions {
+  newest = db.corrections.entries().last_where(row => row.0.0 == id) else return saved.conditions
+  newest.1.conditions
+}
+
+// A reading with the wrong time is struck out by correcting it to a blank.
+pub spec fn was_struck_out(db: State, id: Str) -> Bool {
+  db.corrections.entries().last_where(row => row.0.0 == id) is some((_, newest))
+    and newest.conditions.wind is none
+    and newest.conditions.humidity is none
+}
+
+pub spec fn shows(db: State, shown: Logged, row: ((Moment, Text), Reading)) -> Bool {
+  shown.at == row.0.0 and shown.current.conditions == corrected(db, row.0.1, row.1)
+}
+
+pub fn as_logged(db: State, key: (Moment, Text), saved: Reading) -> Logged {
   claim shows(db, result, (key, saved))
   claim result.is_struck_out() == was_struck_out(db, key.1)
 
@@ -42,171 +57,6 @@ fn as_logged(db: State, key: (Moment, Text), saved: Reading) -> Logged {
 
   current = versions.pop() else never
   Logged { id: key.1, at: key.0, current, replaced: versions }
-}
-
-// A closure's story names no reading from an earlier night, and every night is shorter than this.
-const longest_story = 26h
-
-// The readings that bear on the time from `start` through `end`, oldest first. A gap closes the
-// dome whatever came before, so these reach back only across the last gap that was over by `start`.
-// They go on to the ordinary reading before it, which says when the humidity ran out.
-pub fn bearing_on(db: State, start: Moment, end: Moment) -> List<Logged> {
-  claim is_enough(db, result, start, end)
-
-  spec rows = taken_by(db, end)
-  var found = List<Logged>(), is_before_gap = false
-  for row in db.readings.all().through(end).reversed() {
-    invariant found.size <= rows.size
-    invariant every i in 0..found.size { shows(db, found[i], rows[rows.size - 1 - i]) }
-    invariant every i in 0..rows.size {
-      _rest.rows_left().has(rows[i].0) == (i < rows.size - found.size)
-    }
-
-    invariant not is_before_gap
-      or any i in 1..found.size { is_gap(found[i].at, found[i - 1].at, start) }
-
-    prove any i in 0..rows.size { rows[i].0 == row.key() }
-    prove found.size < rows.size
-    prove row.key() == rows[rows.size - 1 - found.size].0
-
-    at = row.key().0
-    if found.last() is some(next) and next.at <= start and next.at - at > shelf_life {
-      is_before_gap = true
-    }
-
-    reading = as_logged(db, row.key(), row.value())
-    is_far_enough = not reading.current.conditions.is_wind_only or start - at > longest_story
-    found.push(reading)
-    if is_before_gap and is_far_enough { break }
-  }
-
-  found.reversed()
-}
-
-// Most readings have no corrections, and that's quick to tell.
-fn still_stands(db: State, key: (Moment, Text), saved: Reading) -> Bool {
-  claim result == not was_struck_out(db, key.1)
-
-  db.corrections.count_under(key.1) == 0 or not as_logged(db, key, saved).is_struck_out()
-}
-
-fn standing_since(db: State, since: Moment) -> List<(Moment, Text)> {
-  claim every key in result { db.readings.row(key) is not none }
-  claim every key: (Moment, Text) {
-    if db.readings.row(key) is not none and key.0 >= since and not was_struck_out(db, key.1) {
-      result.has(key)
-    }
-  }
-
-  db.readings.all()
-    .from(since)
-    .to_list()
-    .filter(row => still_stands(db, row.0, row.1))
-    .map(row => row.0)
-}
-
-fn entered_from(db: State, id: Text) -> List<((Moment, Text), Reading)> {
-  claim every row in result { db.readings.row(row.0)?.signed == row.1.signed }
-  claim every later in 0..result.size {
-    every earlier in 0..later { result[earlier].0.1 <= result[later].0.1 }
-  }
-
-  claim every key: (Moment, Text) {
-    if db.readings.row(key) is not none and id <= key.1 {
-      any row in result { row.0 == key }
-    }
-  }
-
-  db.readings.all_by(it => it.entered).from(id).to_list()
-}
-
-// A reading from `since` on that the server's clock has been set back past. It's dated after now,
-// or after the time at which a later one was typed in, however far back that one was filed.
-fn find_misdated(db: State, since: Moment, now: Moment) -> Moment? {
-  claim if result is none and since <= now { has_none_after(db, now) }
-  claim result is none or clock_went_back(db, now)
-  claim every key: (Moment, Text) {
-    if result is none and was_passed(db, key) { key.0 < since }
-  }
-
-  recent = standing_since(db, since)
-  as_typed = entered_from(db, try recent.map(key => key.1).min())
-  prove every key in recent {
-    any row in as_typed { row.0 == key }
-  }
-
-  var earliest_since = now
-  for i, (key, saved) in reverse as_typed {
-    invariant earliest_since <= now
-    invariant every later in i..as_typed.size {
-      as_typed[later].0.0 <= now
-        or as_typed[later].0.0 < since
-        or was_struck_out(db, as_typed[later].0.1)
-    }
-
-    invariant every later in i..as_typed.size {
-      earliest_since <= as_typed[later].1.signed.at or was_struck_out(db, as_typed[later].0.1)
-    }
-
-    invariant every later in i..as_typed.size {
-      as_typed[later].0.0 < since or not was_passed(db, as_typed[later].0)
-    }
-
-    invariant earliest_since == now
-      or any later in i..as_typed.size { as_typed[later].1.signed.at == earliest_since }
-
-    if not still_stands(db, key, saved) { continue }
-    if key.0 >= since and key.0 > earliest_since { return key.0 }
-    earliest_since = min(earliest_since, saved.signed.at)
-  }
-
-  if may_predate_a_misfiled_one(db, recent[0]) { some(recent[0].0) } else { none }
-}
-
-// A reading that was logged while the clock was behind may have been taken at any time until the
-// next was entered. So one that's typed in late, for a time before that, can't be known to follow
-// it.
-fn may_predate_a_misfiled_one(db: State, key: (Moment, Text)) -> Bool {
-  claim every now: Moment { not result or clock_went_back(db, now) }
-
-  for row in db.readings.all_by(it => it.entered).through(key.1).reversed() {
-    (other, saved) = (row.key(), row.value())
-    if site_time.minute_of(saved.signed.at) > key.0 or not still_stands(db, other, saved) {
-      continue
-    }
-
-    dated_later = db.readings.all().after(saved.signed.at).to_list()
-    return dated_later.any(it => it.0.1 < other.1 and still_stands(db, it.0, it.1))
-  }
-
-  false
-}
-
-// What this minute is judged by. While a reading is misdated, nobody can tell which was the last,
-// or how old it is, so `log` is empty.
-pub data Evidence { log: List<Logged>, misdated: Moment? }
-
-pub fn evidence(db: State, now: Moment) -> Evidence {
-  claim if result.misdated is none {
-    is_enough(db, result.log, now, now)
-      and has_none_after(db, now)
-      and is_in_order_since_a_gap(db, now)
-  } else {
-    result.log.is_empty() and clock_went_back(db, now)
-  }
-
-  log = bearing_on(db, now, now)
-  misdated = find_misdated(db, last_gap_ended(log) else now, now)
-  Evidence { log: if misdated is none { log } else { [] }, misdated }
-}
-
-// A log with no gap gives the time of its first reading.
-fn last_gap_ended(log: [Logged]) -> Moment? {
-  for i in reverse 1..log.size {
-    if log[i].at - log[i - 1].at > shelf_life { return log[i].at }
-  }
-
-  log.first()?.at
 }
 
 const longest_delay = 1m

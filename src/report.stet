@@ -3,9 +3,9 @@ import calls
 import time { Date }
 import server/backend { Now }
 import ../share/site_time
+import ./evidence
 import ./losses { Losses }
 import ./nights
-import ./readings
 import ./replay { Played }
 import ./state { State }
 import ./stints
@@ -32,7 +32,7 @@ export query over(db: State, first: Date, last: Date) -> Report {
   (start, end) = (shifts[0].first, shifts[shifts.size - 1].last)
   applied = stints.between(db, start, end + 1m)
   Played { outcomes, counted } =
-    replay.play_back(applied, readings.bearing_on(db, start, end), shifts)
+    replay.play_back(applied, evidence.bearing_on(db, start, end), shifts)
   Report {
     nights: shifts.size,
     open: outcomes.sum(it => it.open / 1m),

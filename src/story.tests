@@ -7,6 +7,7 @@ import server/saved_state { Tx }
 import ../share/roles { Role }
 import ../share/weather { Conditions, Level, Levels, Limit, Measure }
 import ./equipment { Details }
+import ./evidence
 import ./handover
 import ./limits { Wording }
 import ./plain_book {
@@ -137,7 +138,7 @@ fn Story.correct_a_recent_reading(edit self, wind: Level?, humidity: Level?) {
   wrong = @model.readings.get(number) else return
   if (wrong.conditions.wind, wrong.conditions.humidity) == (wind, humidity) { return }
   (at, id) = @db.readings.all().keys().sorted_by(key => key.1)[number]
-  seen = readings.bearing_on(@db, at, at).first_where(it => it.id == id) else panic("it was logged")
+  seen = evidence.bearing_on(@db, at, at).first_where(it => it.id == id) else panic("it was logged")
   var tx = @next_tx(:operator)
   readings.correct(edit @db, edit tx, Seen.of(seen), Levels { wind, humidity }, "A slip.")
   @model.correct(number, wind, humidity)

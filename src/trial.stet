@@ -7,9 +7,10 @@ import ../share/trial_scope { Scope }
 import ../share/watch { Status }
 import ../share/weather { Limit, Measure }
 import ./access
+import ./evidence { Evidence }
 import ./limits
+import ./misdating
 import ./nights
-import ./readings { Evidence }
 import ./replay { Outcome, Stint }
 import ./state { State }
 import ./stints
@@ -36,7 +37,7 @@ export query run(
   shifts = nights.last_shifts(db, count)
   if shifts.is_empty() { return Trial { tried, scope } }
   (start, last) = (shifts[0].first, shifts[shifts.size - 1].last)
-  log = readings.bearing_on(db, start, last)
+  log = evidence.bearing_on(db, start, last)
   in_use: List<(Moment, Moment)> = match scope {
     :as_ticked => stints.times_in_use(db, equipment_id, start, last + 1m)
     :always_in_use | :alone => [(start, last + 1m)]
@@ -93,18 +94,18 @@ pub data Outlook { status: Status, as_of: Moment }
 // What the limit would say this minute, since publishing it could begin or end a closure.
 export query right_now(db: State, exact_time: Now, measure: Measure, tried: Limit) -> Outlook {
   spec minute = site_time.minute_of(exact_time)
-  claim if readings.fits_in_a_list(db) {
+  claim if evidence.fits_in_a_list(db) {
     succeeds
-      and (result.status == readings.whole_watch(db, measure, tried, minute).status(minute)
-        or (result.status is :missing and readings.clock_went_back(db, minute)))
+      and (result.status == evidence.whole_watch(db, measure, tried, minute).status(minute)
+        or (result.status is :missing and misdating.clock_went_back(db, minute)))
   }
 
-  claim succeeds and (result.status is :missing or readings.has_none_after(db, minute))
+  claim succeeds and (result.status is :missing or misdating.has_none_after(db, minute))
 
   now = site_time.minute_of(exact_time)
-  Evidence { log, misdated } = readings.evidence(db, now)
+  Evidence { log, misdated } = evidence.as_of(db, now)
   if misdated is none {
-    proof readings.dropped_readings_change_nothing(db, log, measure, tried, now)
+    proof evidence.dropped_readings_change_nothing(db, log, measure, tried, now)
   }
 
   status = watch.follow(tried, samples_of(log, measure)).status(now)

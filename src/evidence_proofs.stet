@@ -1,9 +1,12 @@
 // What the log says, in terms of the saved rows, and why the part that `bearing_on` finds is
 // enough.
-part of readings
+part of evidence
 
 import ../share/watch { Watch }
-import ../share/weather { Limit, Measure, Sample }
+import ../share/weather { Conditions, Limit, Measure, Sample }
+import ./misdating { was_passed }
+import ./readings { corrected }
+import ./state { Reading }
 
 // Every reading that was ever taken by `end`, oldest first.
 spec fn taken_by(db: State, end: Moment) -> [((Moment, Text), Reading)] {
@@ -24,45 +27,6 @@ spec fn taken_by(db: State, end: Moment) -> [((Moment, Text), Reading)] {
   db.readings.entries().filter(row => row.0.0 <= end)
 }
 
-// What a reading says after its newest correction, if it has any.
-pub spec fn corrected(db: State, id: Str, saved: Reading) -> Conditions {
-  newest = db.corrections.entries().last_where(row => row.0.0 == id) else return saved.conditions
-  newest.1.conditions
-}
-
-// A reading with the wrong time is struck out by correcting it to a blank.
-spec fn was_struck_out(db: State, id: Str) -> Bool {
-  db.corrections.entries().last_where(row => row.0.0 == id) is some((_, newest))
-    and newest.conditions.wind is none
-    and newest.conditions.humidity is none
-}
-
-pub spec fn has_none_after(db: State, now: Moment) -> Bool {
-  every key: (Moment, Text) {
-    db.readings.row(key) is none or key.0 <= now or was_struck_out(db, key.1)
-  }
-}
-
-// Whether the log shows that the server's clock has been set back.
-pub spec fn clock_went_back(db: State, now: Moment) -> Bool {
-  any key: (Moment, Text) {
-    db.readings.row(key) is not none
-      and (key.0 > now or any later: (Moment, Text) {
-        db.readings.row(later) is some(typed) and key.1 <= later.1 and typed.signed.at < key.0
-      })
-  }
-}
-
-// Whether a later entry was made at a time before this reading's, and neither is struck out.
-spec fn was_passed(db: State, key: (Moment, Text)) -> Bool {
-  db.readings.row(key) is not none and not was_struck_out(db, key.1) and any later: (Moment, Text) {
-    db.readings.row(later) is some(typed)
-      and key.1 < later.1
-      and typed.signed.at < key.0
-      and not was_struck_out(db, later.1)
-  }
-}
-
 // A gap closes the dome whatever came before, so the order of the readings before one is harmless.
 pub spec fn is_in_order_since_a_gap(db: State, now: Moment) -> Bool {
   rows = taken_by(db, now)
@@ -71,10 +35,6 @@ pub spec fn is_in_order_since_a_gap(db: State, now: Moment) -> Bool {
       key.0 < rows[i].0.0 and is_gap(rows[i - 1].0.0, rows[i].0.0, now)
     }
   }
-}
-
-spec fn shows(db: State, shown: Logged, row: ((Moment, Text), Reading)) -> Bool {
-  shown.at == row.0.0 and shown.current.conditions == corrected(db, row.0.1, row.1)
 }
 
 // Every reading has a sample of the wind, and only an ordinary one has one of the humidity.
