@@ -44,7 +44,7 @@ pub data Board {
   choices: List<Choice>,
   latest: Logged?,
   humidity: Sample?,  // from the last ordinary reading, unless that's overdue
-  misdated: Moment?,  // the time of a reading that the clock has been set back past
+  misdated: Moment?,  // While readings are misdated, this is the time of the one that's named.
 }
 
 export query current(db: State, exact_time: Now) -> Board {
@@ -57,7 +57,7 @@ export query current(db: State, exact_time: Now) -> Board {
         and evidence.is_in_order_since_a_gap(db, result.now)
         and every row in result.applied { row.follows_the_whole_log(db, result.now) }
     } else {
-      misdating.clock_went_back(db, result.now)
+      misdating.shows_in_the_log(db, result.now)
         and every row in result.applied { row.status is :missing }
     }
 

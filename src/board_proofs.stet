@@ -201,8 +201,8 @@ pub proof fn no_reading_is_overlooked(db: State, exact_time: Now) {
   }
 }
 
-// However far the clock went back past a reading, the dome stays closed until a gap has followed
-// it.
+// However far the clock was set back, the dome stays closed until a gap has followed the misdated
+// readings.
 pub proof fn no_reading_is_hidden_by_a_slow_clock(db: State, exact_time: Now) {
   claim if current(db, exact_time) returns board {
     board.verdict is not :open | :waiting(_) or evidence.is_in_order_since_a_gap(db, board.now)

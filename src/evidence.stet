@@ -3,7 +3,7 @@ part evidence_proofs
 
 import ../share/logged { Logged }
 import ../share/weather { shelf_life }
-import ./misdating { clock_went_back, has_none_after }
+import ./misdating { has_none_after }
 import ./readings { as_logged, shows }
 import ./state { State }
 
@@ -46,8 +46,8 @@ pub fn bearing_on(db: State, start: Moment, end: Moment) -> List<Logged> {
   found.reversed()
 }
 
-// What this minute is judged by. While a reading is misdated, nobody can tell which was the last,
-// or how old it is, so `log` is empty.
+// What this minute is judged by. While readings are misdated, nobody can tell which was the last,
+// or how old it is. So `log` is empty, and `misdated` has the time of the reading to name.
 pub data Evidence { log: List<Logged>, misdated: Moment? }
 
 pub fn as_of(db: State, now: Moment) -> Evidence {
@@ -56,11 +56,11 @@ pub fn as_of(db: State, now: Moment) -> Evidence {
       and has_none_after(db, now)
       and is_in_order_since_a_gap(db, now)
   } else {
-    result.log.is_empty() and clock_went_back(db, now)
+    result.log.is_empty() and misdating.shows_in_the_log(db, now)
   }
 
   log = bearing_on(db, now, now)
-  misdated = misdating.find_misdated(db, last_gap_ended(log) else now, now)
+  misdated = misdating.reading_to_name(db, last_gap_ended(log) else now, now)
   Evidence { log: if misdated is none { log } else { [] }, misdated }
 }
 

@@ -4,7 +4,7 @@ part of evidence
 
 import ../share/watch { Watch }
 import ../share/weather { Conditions, Limit, Measure, Sample }
-import ./misdating { was_passed }
+import ./misdating { is_misdated }
 import ./readings { corrected }
 import ./state { Reading }
 
@@ -31,7 +31,7 @@ spec fn taken_by(db: State, end: Moment) -> [((Moment, Text), Reading)] {
 pub spec fn is_in_order_since_a_gap(db: State, now: Moment) -> Bool {
   rows = taken_by(db, now)
   every key: (Moment, Text) {
-    not was_passed(db, key) or any i in 1..rows.size {
+    not is_misdated(db, key) or any i in 1..rows.size {
       key.0 < rows[i].0.0 and is_gap(rows[i - 1].0.0, rows[i].0.0, now)
     }
   }

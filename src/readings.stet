@@ -84,7 +84,7 @@ export mutation log(
     fail calls.invalid("Enter a reading, or a note that says why there isn't one.")
   }
 
-  // A later gust may have been logged meanwhile. If the clock has gone back, the delay is unknown.
+  // A later gust may have been logged meanwhile. If the clock was set back, the delay is unknown.
   if taken_at is none and sent_at is some(sent) and (tx.now - sent).abs() > longest_delay {
     fail held_up()
   }

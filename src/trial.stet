@@ -97,7 +97,7 @@ export query right_now(db: State, exact_time: Now, measure: Measure, tried: Limi
   claim if evidence.fits_in_a_list(db) {
     succeeds
       and (result.status == evidence.whole_watch(db, measure, tried, minute).status(minute)
-        or (result.status is :missing and misdating.clock_went_back(db, minute)))
+        or (result.status is :missing and misdating.shows_in_the_log(db, minute)))
   }
 
   claim succeeds and (result.status is :missing or misdating.has_none_after(db, minute))
