@@ -59,8 +59,6 @@ pub fn as_logged(db: State, key: (Moment, Text), saved: Reading) -> Logged {
   Logged { id: key.1, at: key.0, current, replaced: versions }
 }
 
-const longest_delay = 1m
-
 // `taken_at` is for a reading that's typed in late. Without it, the reading is this minute's, and
 // the page says in `sent_at` when it was sent, by the server's clock. That has no default, so that
 // a page from before it is asked to reload.
@@ -75,6 +73,16 @@ export mutation log(
   claim if succeeds and taken_at is none and sent_at is some(sent) { tx.now - sent <= 60s }
 
   access.writer(tx).check_is_operator()
+  check_says_something(conditions, note)
+  at = match taken_at {
+    some(clock_time) => typed_minute(db, clock_time, tx.now)
+    none => present_minute(sent_at, tx.now)
+  }
+
+  db.readings.insert((at, tx.new_id()), Reading { conditions, note, signed: state.signature(tx) })
+}
+
+fn check_says_something(conditions: Conditions, note: Str) {
   if conditions.is_wind_only and conditions.wind is none {
     fail calls.invalid("A wind-only reading needs a wind.")
   }
@@ -83,22 +91,16 @@ export mutation log(
   if conditions.are_blank() and note.is_blank() {
     fail calls.invalid("Enter a reading, or a note that says why there isn't one.")
   }
+}
 
-  // A later gust may have been logged meanwhile. If the clock was set back, the delay is unknown.
-  if taken_at is none and sent_at is some(sent) and (tx.now - sent).abs() > longest_delay {
-    fail held_up()
-  }
+const longest_delay = 1m
 
-  at = if taken_at is some(clock_time) {
-    last_time_it_was(clock_time, tx.now)
-  } else {
-    site_time.minute_of(tx.now)
-  }
-
-  // Nobody could tell which of the two was taken first.
-  is_late = at != site_time.minute_of(tx.now)
-  if is_late and db.readings.count_under(at) > 0 { fail minute_taken(db, at) }
-  db.readings.insert((at, tx.new_id()), Reading { conditions, note, signed: state.signature(tx) })
+// Refuses a reading that was held up on its way, since a later gust may have been logged meanwhile.
+// One that seems to come from the future was sent before the clock was set back, so its delay is
+// unknown.
+fn present_minute(sent_at: Moment?, now: Moment) -> Moment {
+  if sent_at is some(sent) and (now - sent).abs() > longest_delay { fail held_up() }
+  site_time.minute_of(now)
 }
 
 fn held_up() -> CallError {
@@ -106,6 +108,31 @@ fn held_up() -> CallError {
   calls.invalid(
     "This reading wasn't saved, since it took over a minute to reach the server. {advice}"
   ).with_code("held_up")
+}
+
+// Refuses a past minute that has a reading, since nobody could tell which was taken first.
+fn typed_minute(db: State, clock_time: TimeOfDay, now: Moment) -> Moment {
+  at = last_time_it_was(clock_time, now)
+  is_late = at != site_time.minute_of(now)
+  if is_late and db.readings.count_under(at) > 0 { fail minute_taken(db, at) }
+  at
+}
+
+// Searching back a minute at a time copes with midnight, and with the nights when the clocks
+// change.
+fn last_time_it_was(clock_time: TimeOfDay, now: Moment) -> Moment {
+  claim if succeeds { result <= now and result == site_time.minute_of(result) }
+
+  for minutes_ago in 0..=12 * 60 {
+    at = site_time.minute_of(now) - 1m * minutes_ago
+    shown = site_time.time_of_day(at)
+    if shown.hour == clock_time.hour and shown.minute == clock_time.minute { return at }
+  }
+
+  fail calls.invalid(
+    "Enter a time in the last 12 hours. It's {site_time.clock(now)} at the observatory.",
+    field: "taken_at",
+  )
 }
 
 // What the log already has for a time that an operator has typed.
@@ -159,21 +186,4 @@ export mutation correct(
     note,
     signed: state.signature(tx),
   })
-}
-
-// Searching back a minute at a time copes with midnight, and with the nights when the clocks
-// change.
-fn last_time_it_was(clock_time: TimeOfDay, now: Moment) -> Moment {
-  claim if succeeds { result <= now and result == site_time.minute_of(result) }
-
-  for minutes_ago in 0..=12 * 60 {
-    at = site_time.minute_of(now) - 1m * minutes_ago
-    shown = site_time.time_of_day(at)
-    if shown.hour == clock_time.hour and shown.minute == clock_time.minute { return at }
-  }
-
-  fail calls.invalid(
-    "Enter a time in the last 12 hours. It's {site_time.clock(now)} at the observatory.",
-    field: "taken_at",
-  )
 }
