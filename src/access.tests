@@ -3,14 +3,13 @@ import time { TimeOfDay }
 import server/access_test { Customer }
 import server/scenarios { anonymous }
 import server/two_worlds
-import ./account { signed_in }
-import ./equipment { add_equipment }
-import ./limits { set_limit, withdraw_limit, worded }
-import ./main { play }
-import ./people { invited }
-import ./readings { log_reading }
 import ./handover
+import ./helpers/acts { add_equipment, log_reading, set_limit, withdraw_limit, worded }
+import ./helpers/cast { invited, signed_in }
+import ./main { play }
 import ./nights
+import ./people
+import ./readings
 
 // The book is shared, so this tests that each role is refused whatever isn't listed for it below.
 // It finds each export by itself.

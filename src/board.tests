@@ -4,14 +4,14 @@ import test_tabs { BrowserTab, css, open_blank_tab }
 import server/scenarios { TestClient, anonymous, becomes_true, kill, move_clock, start, wait }
 import ../share/weather { Conditions, Levels }
 import ./account { sign_in_by_form }
-import ./equipment { add_equipment }
-import ./limits { dome_with_wind_limit, set_limit, withdraw_limit, worded }
+import ./helpers/acts {
+  add_equipment, log_reading, said_to, set_limit, tick, tonights_log, withdraw_limit, worded,
+}
+import ./helpers/cast { engineer, operator }
+import ./limits { dome_with_wind_limit }
 import ./main { play }
-import ./people { engineer, operator }
 import ./plain_book { moment, plain_verdict }
-import ./readings { log_reading, tonights_log }
 import ./story { levels, Story }
-import ./ticks { tick }
 import ./trial
 
 pub data Observatory {
@@ -37,16 +37,6 @@ pub fn observatory_at_ten() -> Observatory {
   site = observatory()
   wait(16h)
   site
-}
-
-pub fn said_to(reader: TestClient) -> Text {
-  match reader.send(Server.board.current()).verdict {
-    :open => "open"
-    :waiting(until) => "wait until {site_time.clock(until)}"
-    :too_high => "too high"
-    :missing => "missing"
-    :no_limits => "no limits"
-  }
 }
 
 test "only the limits of equipment in use apply, to earlier readings too" with scenarios {

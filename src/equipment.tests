@@ -1,18 +1,13 @@
 import tasks
 import test_tabs { css }
 import server/saved_state
-import server/scenarios { TestClient }
+import server/scenarios
 import ../share/roles { Role }
-import ./account { signed_in }
 import ./board { Observatory, observatory }
+import ./helpers/acts { add_equipment, tick }
+import ./helpers/cast { engineer, invited, signed_in }
 import ./main { play }
 import ./names { Disguise }
-import ./people { engineer, invited }
-import ./ticks { tick }
-
-pub fn add_equipment(owner: TestClient, name: EquipmentName) -> Text {
-  owner.send(Server.equipment.add(Details { name, description: "" }))
-}
 
 test "an engineer adds equipment, and the book lists it by name" with scenarios, test_tabs {
   play(() => {

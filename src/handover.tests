@@ -1,12 +1,14 @@
 import tasks
 import test_tabs { BrowserTab, css }
 import server/scenarios { kill, move_clock, start }
-import ./limits { dome_with_wind_limit, set_limit, worded }
+import ./equipment
+import ./helpers/acts { add_equipment, set_limit, worded }
+import ./helpers/cast { invited }
+import ./limits { dome_with_wind_limit }
 import ./main { play }
-import ./people { invited }
+import ./people
 import ./plain_book { Piece, PlainChange }
 import ./story { Story }
-import ./equipment { add_equipment }
 
 test "after a handover, only the new engineer can change the limits" with scenarios, test_tabs {
   play(() => {

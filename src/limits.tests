@@ -1,36 +1,11 @@
 import tasks
 import test_tabs { BrowserTab, css }
 import server/scenarios { TestClient, anonymous, wait }
-import ../share/weather { Level, WaitMinutes }
 import ./board { Observatory, banner, observatory_at_ten }
-import ./equipment { add_equipment }
+import ./helpers/acts { add_equipment, current_limit, log_reading, set_limit, worded }
+import ./helpers/cast { engineer, invited }
 import ./main { play }
-import ./people { engineer, invited }
-import ./readings { log_reading }
 import ./trial { totals }
-
-pub fn worded(
-  close_at: Level,
-  reopen_below: Level,
-  wait_minutes: WaitMinutes,
-  reason: Reason = "It shakes.",
-) -> Wording {
-  Wording { limit: Limit { close_at, reopen_below, wait_minutes }, reason }
-}
-
-fn current_limit(reader: TestClient, id: Str, measure: Measure) -> InForce? {
-  reader.send(Server.equipment.one(id)).limits.first_where(it => it.measure == measure)
-}
-
-pub fn set_limit(owner: TestClient, id: Str, measure: Measure, wording: Wording) {
-  change = Edit.of(current_limit(owner, id, measure)?.wording, some(wording))
-  _ = owner.send(Server.limits.publish(id, measure, change))
-}
-
-pub fn withdraw_limit(owner: TestClient, id: Str, measure: Measure) {
-  seen = current_limit(owner, id, measure) else panic("there's no such limit")
-  owner.send(Server.limits.withdraw(id, Seen.of(seen), "It's no longer needed."))
-}
 
 // Returns Ines and her dome, which closes at 15 m/s, and reopens after 20 minutes below 12.
 pub fn dome_with_wind_limit() -> (TestClient, Text) {

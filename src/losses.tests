@@ -4,14 +4,13 @@ import server/scenarios { TestClient, becomes_true, move_clock, wait }
 import ../share/site_time
 import ../share/weather { Levels, Limit }
 import ./board { Observatory, observatory }
-import ./equipment { Details, add_equipment }
-import ./limits { set_limit, withdraw_limit, worded }
+import ./equipment { Details }
+import ./helpers/acts { add_equipment, log_reading, set_limit, tick, withdraw_limit, worded }
+import ./helpers/cast { invited }
 import ./main { play }
 import ./nights
-import ./people { invited }
-import ./readings { log_reading }
+import ./readings
 import ./state { Equipment }
-import ./ticks { tick }
 
 // It's 23:40 on 1 March, after a squall at 22:00. The dome and the mirror were ticked all day.
 pub fn squally_night(unticks_mirror_at_22_20: Bool = false) -> Observatory {

@@ -4,13 +4,11 @@ import server/scenarios { wait }
 import ../share/verdict { Verdict }
 import ../share/weather { Limit, Measure }
 import ./board { Observatory, observatory, observatory_at_ten }
-import ./limits { set_limit, worded }
+import ./helpers/acts { log_reading, set_limit, tick, worded }
 import ./main { play }
 import ./plain_book { moment, Piece }
-import ./readings { log_reading }
 import ./state { Equipment, Reading, Revision, Signature, Tick }
 import ./story { drafts, levels, Story }
-import ./ticks { tick }
 
 // Logs the end of Sunday's night, with one gust, and a calm hour of Monday's.
 pub fn two_nights() -> Observatory {

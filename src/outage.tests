@@ -4,8 +4,8 @@ import test_tabs { BrowserTab, css }
 import server/scenarios { becomes_true, consistently, kill, main_host, start, wait }
 import ./account { sign_in_by_form }
 import ./board { Observatory, observatory, type_reading }
+import ./helpers/acts { log_reading }
 import ./main { play }
-import ./readings { log_reading }
 
 type Outage = offline | unanswered | frozen | crashed
 type Pastime = watching | logging | ticking | in_another_tab

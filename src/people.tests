@@ -1,30 +1,12 @@
 import tasks
-import test_tabs { css, open_tab }
+import test_tabs { css }
 import server/scenarios { TestClient, anonymous, checkpoint, start, wait }
-import ./account { mailed_code, signed_in }
+import ./helpers/acts { log_reading, tonights_log }
+import ./helpers/cast { id_of, invited, mailed_code, operator, signed_in }
 import ./main { play }
 import ./names { Disguise }
 import ./people
-import ./readings { log_reading, tonights_log }
 import ./reset
-import ../share/roles { Role }
-
-// Returns someone whom the admin has invited, and their account's id.
-pub fn invited(name: Str, role: Role = :observer) -> (TestClient, Text) {
-  (admin, since) = (signed_in("admin"), checkpoint())
-  admin.send(Server.people.invite(name, "{name.lower_ascii()}@example.com", role))
-  anonymous().send(Server.reset.set_password(mailed_code(name, since), "a-password"))
-  (signed_in(name), id_of(admin, name))
-}
-
-pub fn operator(name: Str) -> TestClient { invited(name, :operator).0 }
-pub fn engineer(name: Str) -> TestClient { invited(name, :engineer).0 }
-
-fn id_of(staff: TestClient, name: Str) -> Text {
-  everyone = staff.send(Server.people.list())
-  copy (everyone.first_where(it => it.email == "{name.lower_ascii()}@example.com")
-    else panic("not listed")).id
-}
 
 test "an admin invites another, demotes them, and disables them" with scenarios, test_tabs {
   play(() => {

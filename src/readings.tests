@@ -5,19 +5,9 @@ import server/scenarios { TestClient, main_host, move_clock, wait }
 import ../share/roles { Role }
 import ../share/weather { Level }
 import ./board { banner, observatory, observatory_at_ten, type_reading }
-import ./nights
+import ./helpers/acts { log_reading, tonights_log }
+import ./helpers/cast { invited, operator }
 import ./main { play }
-import ./people { invited, operator }
-
-pub fn log_reading(
-  on_duty: TestClient,
-  wind: Level?,
-  humidity: Level? = 40,
-  at: Str = "",
-  note: Remark = "",
-) {
-  on_duty.send(Server.readings.log(Conditions { wind, humidity }, note, TimeOfDay.parse(at), none))
-}
 
 fn utc(text: Str) -> Moment { time.parse("{text}:00Z") else panic("that's a time") }
 
@@ -68,8 +58,6 @@ test "only an operator can log a reading" with scenarios {
     expect log_reading(other, 5) fails e and e.message == "Only a night operator can do that."
   })
 }
-
-pub fn tonights_log(reader: TestClient) -> List<Logged> { reader.send(Server.nights.tonight()).log }
 
 pub fn correction(reading: Logged, wind: Level?) -> calls.ExportCall<()> {
   Server.readings.correct(Seen.of(reading), Levels { wind, humidity: 40 }, "A slip.")

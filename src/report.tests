@@ -2,14 +2,13 @@ import csv
 import test_tabs { BrowserTab, css }
 import server/scenarios { anonymous, wait }
 import ./board { Observatory, observatory }
+import ./helpers/acts { log_reading, tick }
+import ./helpers/cast { invited }
 import ./losses { loss_rows, rename_mirror, squall_rows, squally_night }
 import ./main { play }
 import ./nights { busy_year }
-import ./people { invited }
 import ./plain_book
-import ./readings { log_reading }
 import ./story { Story }
-import ./ticks { tick }
 
 fn date(text: Str) -> Date { Date.parse(text) else panic("that's a date") }
 

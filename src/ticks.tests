@@ -1,14 +1,10 @@
 import test_tabs { css }
 import server/scenarios { TestClient, move_clock, wait }
 import ./board { Observatory, observatory }
+import ./helpers/acts { log_reading, tick }
+import ./helpers/cast { invited, operator }
 import ./limits { dome_with_wind_limit }
 import ./main { play }
-import ./people { invited, operator }
-import ./readings { log_reading }
-
-pub fn tick(on_duty: TestClient, id: Str, is_in_use: Bool = true) {
-  on_duty.send(Server.ticks.set(id, is_in_use))
-}
 
 test "only an operator can tick equipment, and only if it exists" with scenarios {
   play(() => {

@@ -2,7 +2,7 @@ import test_tabs { BrowserTab, css }
 import server/scenarios { wait }
 import ../share/weather { Conditions }
 import ./board { Observatory, observatory }
-import ./equipment { add_equipment }
+import ./helpers/acts { add_equipment }
 import ./limits { type_limit }
 import ./losses { blank_humidity, loosen_mirror, retire_mirror, squally_night }
 import ./main { play }

@@ -1,16 +1,15 @@
 // Readings of the wind by itself.
 import calls { Seen }
 import test_tabs { BrowserTab, css }
-import time { TimeOfDay }
 import server/scenarios { TestClient, kill, move_clock, start, wait }
-import ../share/weather { Conditions, Level, Levels, Measure }
-import ./board { Applied, Observatory, banner, observatory, said_to, type_reading }
+import ../share/weather { Conditions, Levels, Measure }
+import ./board { Applied, Observatory, banner, observatory, type_reading }
+import ./helpers/acts { log_reading, log_wind, said_to, tick, tonights_log }
+import ./helpers/cast { invited }
 import ./losses { loss_rows }
 import ./main { play }
-import ./people { invited }
-import ./readings { log_reading, tonights_log }
+import ./readings
 import ./story { levels, Story }
-import ./ticks { tick }
 import ./trial { night_totals, totals }
 
 // It's 22:00 on 1 March. The dome and the mirror are ticked, and have been clear since 21:45.
@@ -20,11 +19,6 @@ fn calm_evening() -> Observatory {
   wait(16h)
   for at in ["21:00", "21:30", "22:00"] { log_reading(site.marta, 6, 60, at: at) }
   site
-}
-
-fn log_wind(on_duty: TestClient, wind: Level?, at: Str = "") {
-  conditions = Conditions { wind, humidity: none, is_wind_only: true }
-  on_duty.send(Server.readings.log(conditions, "", TimeOfDay.parse(at), none))
 }
 
 fn unmet(reader: TestClient) -> List<Text> {
