@@ -1,11 +1,11 @@
-import calls { Seen }
 import tasks
 import test_tabs { BrowserTab, css, open_blank_tab }
 import server/scenarios { TestClient, anonymous, becomes_true, kill, move_clock, start, wait }
-import ../share/weather { Conditions, Levels }
+import ../share/weather { Conditions }
 import ./account { sign_in_by_form }
 import ./helpers/acts {
-  add_equipment, log_reading, said_to, set_limit, tick, tonights_log, withdraw_limit, worded,
+  add_equipment, log_reading, said_to, set_limit, strike_out, tick, tonights_log, withdraw_limit,
+  worded,
 }
 import ./helpers/cast { engineer, operator }
 import ./limits { dome_with_wind_limit }
@@ -187,9 +187,7 @@ test "a reading that's typed in late, for before such a gust, doesn't make the g
       else panic("the banner names one")
     expect site_time.clock(named.at) == "21:40" and said_to(marta) == "missing"
 
-    marta.send(
-      Server.readings.correct(Seen.of(named), Levels { wind: none, humidity: none }, "Too old.")
-    )
+    strike_out(marta, "21:40")
     expect said_to(marta) == "wait until 22:26"
   })
 }

@@ -1,15 +1,14 @@
-import calls { Edit, Seen }
+import calls { Edit }
 import test_tabs { BrowserTab, css }
-import server/scenarios { TestClient, becomes_true, move_clock, wait }
-import ../share/site_time
-import ../share/weather { Levels, Limit }
+import server/scenarios { becomes_true, move_clock, wait }
+import ../share/weather { Limit }
 import ./board { Observatory, observatory }
 import ./equipment { Details }
-import ./helpers/acts { add_equipment, log_reading, set_limit, tick, withdraw_limit, worded }
+import ./helpers/acts {
+  add_equipment, correct_reading, log_reading, set_limit, tick, withdraw_limit, worded,
+}
 import ./helpers/cast { invited }
 import ./main { play }
-import ./nights
-import ./readings
 import ./state { Equipment }
 
 // It's 23:40 on 1 March, after a squall at 22:00. The dome and the mirror were ticked all day.
@@ -27,13 +26,6 @@ pub fn squally_night(unticks_mirror_at_22_20: Bool = false) -> Observatory {
   log_reading(site.marta, 7, 70, at: "23:00")
   log_reading(site.marta, 7, 70, at: "23:30")
   site
-}
-
-pub fn blank_humidity(on_duty: TestClient, at: Str) {
-  log = on_duty.send(Server.nights.tonight()).log
-  seen = log.first_where(it => site_time.clock(it.at) == at) else panic("it was logged")
-  conditions = Levels { wind: seen.current.conditions.wind, humidity: none }
-  on_duty.send(Server.readings.correct(Seen.of(seen), conditions, "The sensor was wet."))
 }
 
 pub fn loosen_mirror(site: Observatory) {
@@ -80,7 +72,7 @@ test "an observer sees which limits held a night closed" with scenarios, test_ta
 test "no limit holds a minute with no reading" with scenarios, test_tabs {
   play(() => {
     site = squally_night()
-    blank_humidity(site.marta, "23:00")
+    correct_reading(site.marta, 7, none, "23:00")
     expect loss_rows(site.ines.open_tab("/nights/2027-03-01")) == [
       "Mirror|Humidity|1 h 45 min|45 min",
       "Dome|Wind|50 min|0 min",
@@ -96,7 +88,7 @@ test "a limit with a blank level holds a minute in which another is too high"
     with scenarios, test_tabs {
   play(() => {
     site = squally_night()
-    blank_humidity(site.marta, "22:10")
+    correct_reading(site.marta, 11, none, "22:10")
     expect loss_rows(site.ines.open_tab("/nights/2027-03-01")) == squall_rows
   })
 }

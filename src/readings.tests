@@ -3,9 +3,8 @@ import test_tabs { css }
 import server/saved_state
 import server/scenarios { TestClient, main_host, move_clock, wait }
 import ../share/roles { Role }
-import ../share/weather { Level }
 import ./board { banner, observatory, observatory_at_ten, type_reading }
-import ./helpers/acts { log_reading, tonights_log }
+import ./helpers/acts { correct_reading, correction, log_reading, strike_out, tonights_log }
 import ./helpers/cast { invited, operator }
 import ./main { play }
 
@@ -59,10 +58,6 @@ test "only an operator can log a reading" with scenarios {
   })
 }
 
-pub fn correction(reading: Logged, wind: Level?) -> calls.ExportCall<()> {
-  Server.readings.correct(Seen.of(reading), Levels { wind, humidity: 40 }, "A slip.")
-}
-
 test "correcting a slip ends its closure, and the log keeps both" with scenarios, test_tabs {
   play(() => {
     marta = observatory().marta
@@ -111,7 +106,7 @@ test "only an operator can correct a reading" with scenarios, test_tabs {
     expect not site.ines.open_tab("/nights/2027-02-28").is_visible("Correct the 06:00 reading")
     linked = site.ines.open_tab("/nights/2027-02-28?correcting={tonights_log(site.ines)[0].id}")
     expect linked.is_visible("20 m/s") and not linked.is_visible("Save correction")
-    expect site.ines.send(correction(tonights_log(site.ines)[0], 2)) fails e
+    expect site.ines.send(correction(tonights_log(site.ines)[0], 2, 40)) fails e
       and e.kind is :forbidden
   })
 }
@@ -121,7 +116,7 @@ test "of two corrections at once, the second is refused as out of date" with sce
     on_duty = [operator("Marta"), operator("Pablo")]
     log_reading(on_duty[0], 51)
     seen = tonights_log(on_duty[0])[0]
-    replies = tasks.map(on_duty, client => client.post_call(correction(seen, 5)))
+    replies = tasks.map(on_duty, client => client.post_call(correction(seen, 5, 40)))
     expect replies.count(it => it.contains("changed_elsewhere")) == 1
     expect tonights_log(on_duty[0])[0].replaced.size == 1
   })
@@ -238,11 +233,10 @@ test "a blank, corrected or struck-out reading keeps its minute too" with scenar
     log_reading(marta, none, none, at: "05:59", note: "The mast has lost power.")
     expect log_reading(marta, 5, at: "05:59") fails e
       and e.message == "05:59 already has a reading: a blank one."
-    marta.send(correction(tonights_log(marta)[0], 20))
+    correct_reading(marta, 20, 40, "05:59")
     expect log_reading(marta, 5, at: "05:59") fails e
       and e.message == "05:59 already has a reading: 20 m/s and 40%."
-    blank = Levels { wind: none, humidity: none }
-    marta.send(Server.readings.correct(Seen.of(tonights_log(marta)[0]), blank, "The wrong time."))
+    strike_out(marta, "05:59")
     expect log_reading(marta, 5, at: "05:59") fails e
       and e.message == "05:59 already has a reading: one that was struck out."
     expect tonights_log(marta).size == 1

@@ -1,10 +1,10 @@
 import test_tabs { BrowserTab, css }
 import server/scenarios { wait }
-import ../share/weather { Conditions }
+import ../share/weather { Conditions, Level }
 import ./board { Observatory, observatory }
-import ./helpers/acts { add_equipment }
+import ./helpers/acts { add_equipment, correct_reading }
 import ./limits { type_limit }
-import ./losses { blank_humidity, loosen_mirror, retire_mirror, squally_night }
+import ./losses { loosen_mirror, retire_mirror, squally_night }
 import ./main { play }
 import ./nights { busy_year, two_nights }
 import ./plain_book { moment, Piece }
@@ -150,12 +150,12 @@ test "a limit as it's published changes nothing in any view" with scenarios, tes
 
 test "a trial goes by the readings as last corrected" with scenarios, test_tabs {
   play(() => {
-    (at, expected) = each(
-      ("23:00", night_totals(("1 h 55 min", "2 h 15 min"), (2, 1), "20 min more")),
-      ("22:10", night_totals(("2 h", "2 h"), (1, 1), "No change")),
+    (at, wind, expected): (Str, Level, Text) = each(
+      ("23:00", 7, night_totals(("1 h 55 min", "2 h 15 min"), (2, 1), "20 min more")),
+      ("22:10", 11, night_totals(("2 h", "2 h"), (1, 1), "No change")),
     )
     site = squally_night()
-    blank_humidity(site.marta, at)
+    correct_reading(site.marta, wind, none, at)
     expect totals(trying_90(site)) == expected
   })
 }

@@ -1,14 +1,12 @@
 // Readings of the wind by itself.
-import calls { Seen }
 import test_tabs { BrowserTab, css }
 import server/scenarios { TestClient, kill, move_clock, start, wait }
-import ../share/weather { Conditions, Levels, Measure }
+import ../share/weather { Conditions, Measure }
 import ./board { Applied, Observatory, banner, observatory, type_reading }
-import ./helpers/acts { log_reading, log_wind, said_to, tick, tonights_log }
+import ./helpers/acts { correct_reading, log_reading, log_wind, said_to, tick, tonights_log }
 import ./helpers/cast { invited }
 import ./losses { loss_rows }
 import ./main { play }
-import ./readings
 import ./story { levels, Story }
 import ./trial { night_totals, totals }
 
@@ -250,17 +248,12 @@ test "a correction to the same wind is refused" with scenarios, test_tabs {
   })
 }
 
-fn correct_the_last(on_duty: TestClient, typed: Levels) {
-  last = tonights_log(on_duty).last() else panic("it was logged")
-  on_duty.send(Server.readings.correct(Seen.of(last), typed, "A slip."))
-}
-
 test "no correction makes an ordinary reading wind only, even one that began so" with scenarios {
   play(() => {
     marta = calm_evening().marta
     if each(false, true) { log_wind(marta, 8) }
-    correct_the_last(marta, Levels { wind: 8, humidity: 88 })
-    correct_the_last(marta, Levels { wind: 8, humidity: none })
+    correct_reading(marta, 8, 88, "22:00")
+    correct_reading(marta, 8, none, "22:00")
     expect said_to(marta) == "missing" and unmet(marta) == ["Mirror humidity"]
   })
 }

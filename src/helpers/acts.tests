@@ -2,12 +2,12 @@
 //
 // `Server.FILE.NAME(…)` makes the call that the page would. A client's `send` sends it and returns
 // the result, or fails as it would on the page. `post_call` returns the whole reply.
-import calls { Edit, Seen }
+import calls { Edit, ExportCall, Seen }
 import time { TimeOfDay }
 import server/scenarios { TestClient }
 import ../../share/logged { Logged }
 import ../../share/site_time
-import ../../share/weather { Conditions, Level, Limit, Measure, WaitMinutes }
+import ../../share/weather { Conditions, Level, Levels, Limit, Measure, WaitMinutes }
 import ../board
 import ../equipment { Details }
 import ../limits { InForce, Wording }
@@ -65,6 +65,18 @@ pub fn log_wind(on_duty: TestClient, wind: Level?, at: Str = "") {
   conditions = Conditions { wind, humidity: none, is_wind_only: true }
   on_duty.send(Server.readings.log(conditions, "", TimeOfDay.parse(at), none))
 }
+
+pub fn correction(reading: Logged, wind: Level?, humidity: Level?) -> ExportCall<()> {
+  Server.readings.correct(Seen.of(reading), Levels { wind, humidity }, "A slip.")
+}
+
+// Corrects the last of tonight's readings that has that time.
+pub fn correct_reading(on_duty: TestClient, wind: Level?, humidity: Level?, at: Str) {
+  found = tonights_log(on_duty).last_where(it => site_time.clock(it.at) == at)
+  on_duty.send(correction(found else panic("it was logged"), wind, humidity))
+}
+
+pub fn strike_out(on_duty: TestClient, at: Str) { correct_reading(on_duty, none, none, at) }
 
 // ## Anyone
 
