@@ -1,43 +1,18 @@
 import tasks
-import test_tabs { BrowserTab, css, open_blank_tab }
-import server/scenarios { TestClient, anonymous, becomes_true, kill, move_clock, start, wait }
+import test_tabs { css, open_blank_tab }
+import server/scenarios { anonymous, becomes_true, kill, move_clock, start, wait }
 import ../share/weather { Conditions }
-import ./account { sign_in_by_form }
 import ./helpers/acts {
   add_equipment, log_reading, said_to, set_limit, strike_out, tick, tonights_log, withdraw_limit,
   worded,
 }
 import ./helpers/cast { engineer, operator }
-import ./limits { dome_with_wind_limit }
+import ./helpers/scenes { Observatory, observatory, observatory_at_ten }
+import ./helpers/screens { banner, sign_in_by_form, type_reading }
 import ./main { play }
 import ./plain_book { moment, plain_verdict }
 import ./story { levels, Story }
 import ./trial
-
-pub data Observatory {
-  marta: TestClient,
-  ines: TestClient,
-  tomas: TestClient,
-  dome: Text,
-  mirror: Text,
-}
-
-// It's 06:00 in Chile, and Marta is on duty. Ines's dome is in use, and Tomas's mirror isn't.
-pub fn observatory() -> Observatory {
-  ((ines, dome), tomas, marta) = (dome_with_wind_limit(), engineer("Tomas"), operator("Marta"))
-  mirror = add_equipment(tomas, "Mirror")
-  set_limit(tomas, mirror, :wind, worded(13, 9, 10, "Dust gets in."))
-  set_limit(tomas, mirror, :humidity, worded(85, 80, 45, "Dew ruins the coating."))
-  tick(marta, dome)
-  Observatory { marta, ines, tomas, dome, mirror }
-}
-
-// The same, at 22:00 on 1 March.
-pub fn observatory_at_ten() -> Observatory {
-  site = observatory()
-  wait(16h)
-  site
-}
 
 test "only the limits of equipment in use apply, to earlier readings too" with scenarios {
   play(() => {
@@ -344,8 +319,6 @@ test "if readings keep coming below the banner's levels, it opens at the banner'
 
 // ## Through the page
 
-pub fn banner(tab: BrowserTab) -> List<Text> { tab.texts(css(".verdict h2, .verdict p")) }
-
 test "the screen names each limit that holds the dome, with its reason" with scenarios, test_tabs {
   play(() => {
     Observatory { marta, ines, mirror, .. } = observatory()
@@ -620,12 +593,6 @@ test "a reading from a fast clock holds the dome only until an operator strikes 
     tab.click("Tonight")
     expect tab.is_visible("Clear to open")
   })
-}
-
-pub fn type_reading(tab: BrowserTab, wind: Str, humidity: Str) {
-  tab.type("Wind", wind)
-  tab.type("Humidity", humidity)
-  tab.click("Log reading")
 }
 
 test "an operator's ticks and readings reach everyone's screen" with scenarios, test_tabs {

@@ -3,11 +3,12 @@ import test_tabs { css }
 import server/saved_state
 import server/scenarios
 import ../share/roles { Role }
-import ./board { Observatory, observatory }
+import ./board
 import ./helpers/acts { add_equipment, tick }
 import ./helpers/cast { engineer, invited, signed_in }
+import ./helpers/disguises { Disguise }
+import ./helpers/scenes { Observatory, observatory }
 import ./main { play }
-import ./names { Disguise }
 
 test "an engineer adds equipment, and the book lists it by name" with scenarios, test_tabs {
   play(() => {

@@ -4,7 +4,8 @@ import server/scenarios { kill, move_clock, start }
 import ./equipment
 import ./helpers/acts { add_equipment, set_limit, worded }
 import ./helpers/cast { invited }
-import ./limits { dome_with_wind_limit }
+import ./helpers/scenes { dome_with_wind_limit }
+import ./limits
 import ./main { play }
 import ./people
 import ./plain_book { Piece, PlainChange }

@@ -1,19 +1,11 @@
 import tasks
-import test_tabs { BrowserTab, css }
-import server/scenarios { TestClient, anonymous, wait }
-import ./board { Observatory, banner, observatory_at_ten }
-import ./helpers/acts { add_equipment, current_limit, log_reading, set_limit, worded }
+import test_tabs { css }
+import server/scenarios { anonymous, wait }
+import ./helpers/acts { current_limit, log_reading, set_limit, worded }
 import ./helpers/cast { engineer, invited }
+import ./helpers/scenes { Observatory, dome_with_wind_limit, observatory_at_ten }
+import ./helpers/screens { banner, totals, type_limit }
 import ./main { play }
-import ./trial { totals }
-
-// Returns Ines and her dome, which closes at 15 m/s, and reopens after 20 minutes below 12.
-pub fn dome_with_wind_limit() -> (TestClient, Text) {
-  ines = engineer("Ines")
-  dome = add_equipment(ines, "Dome")
-  set_limit(ines, dome, :wind, worded(15, 12, 20))
-  (ines, dome)
-}
 
 test "only its own engineer can change an equipment's limits" with scenarios {
   play(() => {
@@ -83,12 +75,6 @@ test "the server refuses a backwards limit that comes without the page" with sce
 }
 
 // ## Through the page
-
-pub fn type_limit(tab: BrowserTab, close_at: Str, reopen_below: Str, wait_minutes: Str) {
-  tab.type("Close at", close_at)
-  tab.type("Reopen below", reopen_below)
-  tab.type("After a wait of", wait_minutes)
-}
 
 test "an engineer sets, revises and withdraws a limit" with scenarios, test_tabs {
   play(() => {

@@ -1,61 +1,16 @@
-import calls { Edit }
 import test_tabs { BrowserTab, css }
 import server/scenarios { becomes_true, move_clock, wait }
 import ../share/weather { Limit }
-import ./board { Observatory, observatory }
-import ./equipment { Details }
 import ./helpers/acts {
   add_equipment, correct_reading, log_reading, set_limit, tick, withdraw_limit, worded,
 }
 import ./helpers/cast { invited }
+import ./helpers/scenes {
+  Observatory, loosen_mirror, observatory, retire_mirror, squall_rows, squally_night,
+}
+import ./helpers/screens { loss_rows }
 import ./main { play }
 import ./state { Equipment }
-
-// It's 23:40 on 1 March, after a squall at 22:00. The dome and the mirror were ticked all day.
-pub fn squally_night(unticks_mirror_at_22_20: Bool = false) -> Observatory {
-  site = observatory()
-  tick(site.marta, site.mirror)
-  wait(16h + 20m)
-  if unticks_mirror_at_22_20 { tick(site.marta, site.mirror, false) }
-  wait(80m)
-  log_reading(site.marta, 6, 60, at: "21:00")
-  log_reading(site.marta, 6, 60, at: "21:30")
-  log_reading(site.marta, 16, 88, at: "22:00")
-  log_reading(site.marta, 11, 82, at: "22:10")
-  log_reading(site.marta, 8, 78, at: "22:30")
-  log_reading(site.marta, 7, 70, at: "23:00")
-  log_reading(site.marta, 7, 70, at: "23:30")
-  site
-}
-
-pub fn loosen_mirror(site: Observatory) {
-  set_limit(site.tomas, site.mirror, :humidity, worded(90, 80, 45))
-  withdraw_limit(site.tomas, site.mirror, :wind)
-}
-
-pub fn rename_mirror(site: Observatory, name: state.EquipmentName) {
-  change = Edit.of(Details { name: "Mirror", description: "" }, Details { name, description: "" })
-  _ = site.tomas.send(Server.equipment.describe(site.mirror, change))
-}
-
-pub fn retire_mirror(site: Observatory) {
-  tick(site.marta, site.mirror, false)
-  rename_mirror(site, "Old mirror")
-  site.tomas.send(Server.equipment.set_retired(site.mirror, true))
-}
-
-pub fn loss_rows(tab: BrowserTab) -> List<Text> {
-  tab.texts(css(".losses tbody td")).chunks(4).map(it => it.join("|"))
-}
-
-pub const squall_rows: List<Text> = [
-  "Mirror|Humidity|2 h|1 h",
-  "Dome|Wind|50 min|0 min",
-  "Mirror|Wind|50 min|0 min",
-  "Several limits at once|||1 h",
-  "Missing readings|||0 min",
-  "Total closed|||2 h",
-]
 
 test "an observer sees which limits held a night closed" with scenarios, test_tabs {
   play(() => {

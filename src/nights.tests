@@ -2,33 +2,15 @@ import random
 import test_tabs { BrowserTab, css, role }
 import server/scenarios { wait }
 import ../share/verdict { Verdict }
-import ../share/weather { Limit, Measure }
-import ./board { Observatory, observatory, observatory_at_ten }
+import ../share/weather { Measure }
+import ./board
 import ./helpers/acts { log_reading, set_limit, tick, worded }
+import ./helpers/scenes { Observatory, observatory, observatory_at_ten, two_nights, whole }
+import ./helpers/years { busy_year }
 import ./main { play }
 import ./plain_book { moment, Piece }
-import ./state { Equipment, Reading, Revision, Signature, Tick }
+import ./state { Reading, Signature }
 import ./story { drafts, levels, Story }
-
-// Logs the end of Sunday's night, with one gust, and a calm hour of Monday's.
-pub fn two_nights() -> Observatory {
-  site = observatory()
-  wait(2h)
-  for (at, wind) in [
-    ("06:00", 5), ("06:30", 16), ("06:45", 13), ("07:00", 11), ("07:30", 8), ("07:55", 7),
-  ] {
-    log_reading(site.marta, whole(wind), whole(60 - wind), at: at)
-  }
-
-  wait(14h)
-  for (at, wind) in [("21:00", 4), ("21:30", 10), ("22:00", 6)] {
-    log_reading(site.marta, whole(wind), at: at)
-  }
-
-  site
-}
-
-fn whole(number: Int) -> weather.Level { weather.Tenths.units(number * 10) }
 
 const sunday_strip = "Waiting 06:00–06:20, Clear 06:20–06:30, Too high 06:30–07:00, "
   + "Waiting 07:00–07:20, Clear 07:20–07:55"
@@ -185,42 +167,6 @@ test "the list has the last 25 nights, and leads to the earlier ones" with scena
     expect tab.is_visible("Latest nights") and not tab.is_visible("Earlier nights")
   })
 }
-
-// 366 twelve-hour nights from 1 March 2026, each with a reading every ten minutes and one gust.
-// Twenty pieces are ticked afresh each night, and piece n's two limits have waits of n minutes.
-pub fn busy_year() -> State {
-  var db = State {}
-  first_dusk = time.parse("2026-03-01T23:00:00Z") else panic("that's a time")
-  for n in 1..=20 {
-    db.equipment.insert("{n}", Equipment { name: "Piece {n}", description: "", engineer_id: "" })
-    for (measure, limit) in [
-      (Measure.wind, Limit { close_at: 15, reopen_below: 12, wait_minutes: n }),
-      (Measure.humidity, Limit { close_at: 85, reopen_below: 80, wait_minutes: n }),
-    ] {
-      revision = Revision { measure, limit, reason: "Frail.", signed: signed_at(first_dusk - 2h) }
-      db.revisions.insert(("{n}", "{revision.signed.at} {measure.name}"), revision)
-    }
-  }
-
-  for night in 0..366 {
-    dusk = first_dusk + 24h * night
-    for n in 1..=20 {
-      for (at, is_in_use) in [(dusk - 1h, true), (dusk + 13h, false)] {
-        db.ticks.insert(("{n}", "{at}"), Tick { is_in_use, signed: signed_at(at) })
-      }
-    }
-
-    for step in 0..=72 {
-      at = dusk + 10m * step
-      conditions = Conditions { wind: if step == 17 { 16 } else { 5 }, humidity: 40 }
-      db.readings.insert((at, "{at}"), Reading { conditions, note: "", signed: signed_at(at) })
-    }
-  }
-
-  db
-}
-
-fn signed_at(at: Moment) -> Signature { Signature { user_id: "", at } }
 
 test "a busy year can be replayed at once" {
   set_time_limit(2m)

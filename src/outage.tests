@@ -2,9 +2,9 @@
 import test_server { every_time }
 import test_tabs { BrowserTab, css }
 import server/scenarios { becomes_true, consistently, kill, main_host, start, wait }
-import ./account { sign_in_by_form }
-import ./board { Observatory, observatory, type_reading }
 import ./helpers/acts { log_reading }
+import ./helpers/scenes { Observatory, observatory }
+import ./helpers/screens { sign_in_by_form, type_reading }
 import ./main { play }
 
 type Outage = offline | unanswered | frozen | crashed

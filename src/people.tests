@@ -3,8 +3,8 @@ import test_tabs { css }
 import server/scenarios { TestClient, anonymous, checkpoint, start, wait }
 import ./helpers/acts { log_reading, tonights_log }
 import ./helpers/cast { id_of, invited, mailed_code, operator, signed_in }
+import ./helpers/disguises { Disguise }
 import ./main { play }
-import ./names { Disguise }
 import ./people
 import ./reset
 

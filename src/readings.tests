@@ -3,9 +3,11 @@ import test_tabs { css }
 import server/saved_state
 import server/scenarios { TestClient, main_host, move_clock, wait }
 import ../share/roles { Role }
-import ./board { banner, observatory, observatory_at_ten, type_reading }
+import ./board
 import ./helpers/acts { correct_reading, correction, log_reading, strike_out, tonights_log }
 import ./helpers/cast { invited, operator }
+import ./helpers/scenes { observatory, observatory_at_ten }
+import ./helpers/screens { banner, type_reading }
 import ./main { play }
 
 fn utc(text: Str) -> Moment { time.parse("{text}:00Z") else panic("that's a time") }

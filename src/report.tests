@@ -1,12 +1,12 @@
 import csv
 import test_tabs { BrowserTab, css }
 import server/scenarios { anonymous, wait }
-import ./board { Observatory, observatory }
 import ./helpers/acts { log_reading, tick }
 import ./helpers/cast { invited }
-import ./losses { loss_rows, rename_mirror, squall_rows, squally_night }
+import ./helpers/scenes { Observatory, observatory, rename_mirror, squall_rows, squally_night }
+import ./helpers/screens { loss_rows }
+import ./helpers/years { busy_year }
 import ./main { play }
-import ./nights { busy_year }
 import ./plain_book
 import ./story { Story }
 

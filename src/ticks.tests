@@ -1,9 +1,8 @@
 import test_tabs { css }
 import server/scenarios { TestClient, move_clock, wait }
-import ./board { Observatory, observatory }
 import ./helpers/acts { log_reading, tick }
 import ./helpers/cast { invited, operator }
-import ./limits { dome_with_wind_limit }
+import ./helpers/scenes { Observatory, dome_with_wind_limit, observatory }
 import ./main { play }
 
 test "only an operator can tick equipment, and only if it exists" with scenarios {

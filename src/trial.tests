@@ -1,17 +1,16 @@
 import test_tabs { BrowserTab, css }
 import server/scenarios { wait }
 import ../share/weather { Conditions, Level }
-import ./board { Observatory, observatory }
 import ./helpers/acts { add_equipment, correct_reading }
-import ./limits { type_limit }
-import ./losses { loosen_mirror, retire_mirror, squally_night }
+import ./helpers/scenes {
+  Observatory, loosen_mirror, observatory, retire_mirror, squally_night, two_nights,
+}
+import ./helpers/screens { night_totals, totals, type_limit }
+import ./helpers/years { busy_year }
 import ./main { play }
-import ./nights { busy_year, two_nights }
 import ./plain_book { moment, Piece }
 import ./state { Equipment, Reading, Signature }
 import ./story { drafts, Story }
-
-pub fn totals(tab: BrowserTab) -> Text { tab.texts(css(".stats dd")).join(", ") }
 
 test "an engineer sees what a stricter limit would have cost" with scenarios, test_tabs {
   play(() => {
@@ -90,12 +89,6 @@ fn trying_20(site: Observatory) -> BrowserTab {
   tab = site.ines.open_tab("/book/{site.dome}/wind")
   tab.type("Close at", "20")
   tab
-}
-
-// The totals for one night. Each pair is as tried, and then as published.
-pub fn night_totals(closed: (Str, Str), closures: (Int, Int), gain: Str) -> Text {
-  "{closed.0}, {closed.1} as published, {closures.0}, {closures.1} as published, {gain}"
-    + ", over 1 night"
 }
 
 fn tried_strip(tab: BrowserTab) -> Text? {

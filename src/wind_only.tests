@@ -2,22 +2,13 @@
 import test_tabs { BrowserTab, css }
 import server/scenarios { TestClient, kill, move_clock, start, wait }
 import ../share/weather { Conditions, Measure }
-import ./board { Applied, Observatory, banner, observatory, type_reading }
-import ./helpers/acts { correct_reading, log_reading, log_wind, said_to, tick, tonights_log }
+import ./board { Applied }
+import ./helpers/acts { correct_reading, log_reading, log_wind, said_to, tonights_log }
 import ./helpers/cast { invited }
-import ./losses { loss_rows }
+import ./helpers/scenes { Observatory, calm_evening, observatory }
+import ./helpers/screens { banner, correct_by_form, loss_rows, night_totals, totals, type_reading }
 import ./main { play }
 import ./story { levels, Story }
-import ./trial { night_totals, totals }
-
-// It's 22:00 on 1 March. The dome and the mirror are ticked, and have been clear since 21:45.
-fn calm_evening() -> Observatory {
-  site = observatory()
-  tick(site.marta, site.mirror)
-  wait(16h)
-  for at in ["21:00", "21:30", "22:00"] { log_reading(site.marta, 6, 60, at: at) }
-  site
-}
 
 fn unmet(reader: TestClient) -> List<Text> {
   holding = reader.send(Server.board.current()).applied.filter(it => it.status is not :clear)
@@ -211,14 +202,6 @@ test "a night of wind-only readings has no humidity, and no blank" with scenario
 }
 
 // ## Corrections
-
-fn correct_by_form(tab: BrowserTab, at: Str, wind: Str, humidity: Str) {
-  tab.click("Correct the {at} reading")
-  tab.type("Correct wind", wind)
-  tab.type("Correct humidity", humidity)
-  tab.type("What was wrong", "A slip.")
-  tab.click("Save correction")
-}
 
 test "a corrected reading stays wind only, unless it's given a humidity" with scenarios, test_tabs {
   play(() => {

@@ -1,3 +1,5 @@
+import unicode
+
 // Ways to write "Telón fijo" that a reader would take for the same name.
 pub type Disguise =
   | capitals
