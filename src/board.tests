@@ -1,18 +1,16 @@
 import tasks
 import test_tabs { css, open_blank_tab }
-import server/scenarios { anonymous, becomes_true, kill, move_clock, start, wait }
+import server/scenarios { anonymous, becomes_true, kill, start, wait }
 import ../share/weather { Conditions }
 import ./helpers/acts {
-  add_equipment, log_reading, said_to, set_limit, strike_out, tick, tonights_log, withdraw_limit,
-  worded,
+  add_equipment, log_reading, said_to, set_limit, tick, withdraw_limit, worded,
 }
 import ./helpers/cast { engineer, operator }
 import ./helpers/scenes { Observatory, observatory, observatory_at_ten }
 import ./helpers/screens { banner, sign_in_by_form, type_reading }
 import ./main { play }
 import ./plain_book { moment, plain_verdict }
-import ./story { levels, Story }
-import ./trial
+import ./story { Story }
 
 test "only the limits of equipment in use apply, to earlier readings too" with scenarios {
   play(() => {
@@ -86,87 +84,6 @@ test "a wait carries on through a restart, and a stranger can't see it" with sce
   })
 }
 
-test "setting the server's clock back doesn't hide a gust or a blank" with scenarios {
-  play(() => {
-    marta = observatory().marta
-    log_reading(marta, 5, at: "05:30")
-    log_reading(marta, each(some(20), none))
-    move_clock(each(-10s, -5m))
-    expect said_to(marta) == "missing"
-
-    // Once the clock has caught up, the log is in order again.
-    expect becomes_true(6m, () => marta.send(Server.board.current()).misdated is none)
-    log_reading(marta, 5)
-    expect said_to(marta) == "wait until 06:20"
-  })
-}
-
-test "a calm reading from before the clock went back doesn't end a later gust's closure"
-    with scenarios {
-  play(() => {
-    marta = observatory().marta
-    log_reading(marta, 5)
-    move_clock(-5m)
-    log_reading(marta, 20)
-    wait(25m)
-    expect said_to(marta) == "missing"
-  })
-}
-
-test "a gust that's logged while the clock is hours behind holds the dome until a gap"
-    with scenarios, test_tabs {
-  play(() => {
-    (earlier, step): (List<Str>, Duration) =
-      each((["20:00"], 3h), ([], 3h), (["05:00", "05:30", "06:00"], 24h))
-    marta = observatory().marta
-    if step == 3h { wait(16h) }
-    for at in earlier { log_reading(marta, 6, 60, at: at) }
-    if step == 24h { wait(16h) }
-    for at in ["21:00", "21:30", "22:00"] { log_reading(marta, 6, 60, at: at) }
-    wait(5m)
-    move_clock(-step)
-    log_reading(marta, 30, 60)
-    wait(1m)
-    move_clock(step)
-    tab = marta.open_tab("/")
-    expect banner(tab)[..2] == [
-      "Closed: the server's clock was set back",
-      "It went back past the reading of 1 Mar 2027, 22:00, so the log is out of order.",
-    ]
-
-    tab.visit("/account")
-    wait(34m)
-    log_reading(marta, 6, 60)
-    tab.visit("/")
-    expect banner(tab)[0] == "Closed until 23:00"
-    wait(19m)
-    expect banner(tab)[0] == "Closed until 23:00"
-    wait(1m + 2s)
-    expect banner(tab)[0] == "Clear to open"
-  })
-}
-
-test "a reading that's typed in late, for before such a gust, doesn't make the gap" with scenarios {
-  play(() => {
-    marta = observatory_at_ten().marta
-    log_reading(marta, 6, at: "21:00")
-    wait(5m)
-    move_clock(-3h)
-    log_reading(marta, 30)
-    wait(1m)
-    move_clock(3h)
-    log_reading(marta, 6, at: "21:40")
-    log_reading(marta, 6)
-    named = tonights_log(marta)
-        .first_where(it => marta.send(Server.board.current()).misdated == it.at)
-      else panic("the banner names one")
-    expect site_time.clock(named.at) == "21:40" and said_to(marta) == "missing"
-
-    strike_out(marta, "21:40")
-    expect said_to(marta) == "wait until 22:26"
-  })
-}
-
 test "when two operators act at once, nothing that either does is lost" with scenarios {
   play(() => {
     Observatory { marta, mirror, .. } = observatory()
@@ -214,65 +131,6 @@ test "after every act, the board agrees with a plain model" (seed: Int) {
         .sorted_by(it => it.minute)
         .last()
         .map(it => (moment(it.minute), it.conditions.humidity))
-  }
-}
-
-test "however the clock is set back, nothing is met while the last reading taken is unsafe" (
-  seed: Int,
-) {
-  var told = Story(seed)
-  told.minute += 400  // so that it never goes back to before the story
-  for _ in 0..12 {
-    taken = Conditions { wind: told.pick(levels), humidity: told.pick(levels) }
-    told.log_by_hand(taken)
-    told.minute += told.pick([-31, -5, -1, 0, 1, 5, 10, 10, 20, 20, 30, 30])
-    for row in current(told.db, told.now()).applied {
-      (measure, limit) = (row.in_force.measure, row.in_force.wording.limit)
-      if taken.level(measure) is some(level) and level < limit.close_at { continue }
-      expect row.status is :too_high | :missing
-      expect trial.right_now(told.db, told.now(), measure, limit).status == row.status
-    }
-  }
-}
-
-// The story's minute is the server's clock, which is `behind` the true time. A clock that passes no
-// reading leaves no trace, so nothing is logged under it unless it's before one.
-test "however far the clock goes back, no limit is met within its wait of a dangerous reading" (
-  seed: Int,
-) {
-  var told = Story(seed), behind = 0, taken = List<(Int, Conditions)>()
-  for _ in 0..30 {
-    told.minute += told.pick([0, 1, 1, 5, 10, 20, 30, 31, 60, 900])
-    latest = told.model.readings.map(it => it.minute).max()
-    if told.rng.chance(0.2) {
-      step = told.pick([5, 31, 180, 24 * 60, 365 * 24 * 60])
-      (told.minute, behind) = (told.minute - step, behind + step)
-    } else if told.rng.chance(0.7) {
-      (told.minute, behind) = (told.minute + behind, 0)
-    }
-
-    is_before_a_reading = latest is some(dated) and told.minute < dated
-    if not is_before_a_reading { (told.minute, behind) = (told.minute + behind, 0) }
-    conditions = Conditions { wind: told.pick(levels), humidity: told.pick(levels) }
-    late = if behind == 0 { told.pick([0, 0, 0, 5, 25]) } else { 0 }
-    if told.rng.chance(0.8) and told.model.accepts_reading(told.minute - late, told.minute) {
-      told.log_by_hand(conditions, minutes_ago: late)
-      taken.push((told.minute + behind - late, conditions))
-
-      // The closure does end, with a reading that's logged on time after a gap.
-      if late == 0 and latest is some(dated) and told.minute - dated > 30 {
-        expect current(told.db, told.now()).misdated is none
-      }
-    }
-
-    for row in current(told.db, told.now()).applied {
-      (measure, limit) = (row.in_force.measure, row.in_force.wording.limit)
-      expect trial.right_now(told.db, told.now(), measure, limit).status == row.status
-      for (minute, read) in taken {
-        if read.level(measure) is some(level) and level < limit.close_at { continue }
-        expect row.status is not :clear or told.minute + behind - minute >= limit.wait_minutes
-      }
-    }
   }
 }
 
@@ -536,62 +394,6 @@ test "a gust whose reply is lost in an outage doesn't leave the dome clear to op
     wait(1m)
     expect said_to(marta) == "too high"
     expect banner(tab)[0] == "No verdict: the server is out of reach"
-  })
-}
-
-test "until the clock catches up, Tonight names the reading and shows nothing else of the weather"
-    with scenarios, test_tabs {
-  play(() => {
-    Observatory { marta, tomas, .. } = observatory()
-    tick(marta, add_equipment(tomas, "Guider"))
-    for pause in [15h, 30m] {
-      wait(pause)
-      log_reading(marta, 6, 60)
-    }
-
-    tab = marta.open_tab("/")
-    clear: List<Text> = [
-      "Clear to open",
-      "This verdict doesn't cover Guider, which has no limits.",
-      "Close it if wind reaches 15 m/s.",
-    ]
-    expect banner(tab) == clear
-
-    move_clock(-10m)
-    wait(15s)  // A screen distrusts an earlier time, until it has seen that one move on.
-    expect banner(tab) == [
-      "Closed: the server's clock was set back",
-      "It went back past the reading of 1 Mar 2027, 21:30, so the log is out of order.",
-      "If the clock is right now, log that reading again with its true time. "
-        + "Then correct the old one to a blank.",
-    ]
-    expect tab.count(css(".applied")) == 0 and tab.is_visible("No current reading")
-
-    wait(10m)
-    expect banner(tab) == clear
-  })
-}
-
-test "a reading from a fast clock holds the dome only until an operator strikes it out"
-    with scenarios, test_tabs {
-  play(() => {
-    marta = observatory().marta
-    move_clock(48h)
-    log_reading(marta, each(some(5), none), none, note: "The mast is failing.")
-    move_clock(-48h)
-    log_reading(marta, 5, at: "05:35")
-    tab = marta.open_tab("/")
-    expect banner(tab)[..2] == [
-      "Closed: the server's clock was set back",
-      "It went back past the reading of 3 Mar 2027, 06:00, so the log is out of order.",
-    ]
-    tab.click("correct the old one to a blank")
-    tab.click("Correct the 06:00 reading")
-    tab.type("Correct wind", "")
-    tab.type("What was wrong", "The clock was fast.")
-    tab.click("Save correction")
-    tab.click("Tonight")
-    expect tab.is_visible("Clear to open")
   })
 }
 

@@ -1,9 +1,7 @@
-import test_tabs { BrowserTab, css }
-import server/scenarios { becomes_true, move_clock, wait }
+import test_tabs { css }
+import server/scenarios { becomes_true, wait }
 import ../share/weather { Limit }
-import ./helpers/acts {
-  add_equipment, correct_reading, log_reading, set_limit, tick, withdraw_limit, worded,
-}
+import ./helpers/acts { add_equipment, correct_reading, log_reading, set_limit, tick, worded }
 import ./helpers/cast { invited }
 import ./helpers/scenes {
   Observatory, loosen_mirror, observatory, retire_mirror, squall_rows, squally_night,
@@ -115,95 +113,4 @@ test "limits that tie go by name whatever its case, and wind comes before humidi
   expect by_limit(db, stints, counted).holds.map(it => "{it.equipment} {it.measure.name}") == [
     "Dome wind", "Dome humidity", "laser wind", "laser humidity", "Mirror wind", "Mirror humidity",
   ]
-}
-
-// ## Under a wrong clock
-
-fn changes_listed(tab: BrowserTab) -> Text { tab.texts(css("#changes div > *")).join("|") }
-
-test "an untick or a withdrawal under a slow clock leaves last night as it was"
-    with scenarios, test_tabs {
-  play(() => {
-    Observatory { marta, tomas, mirror, .. } = observatory()
-    wait(14h)
-    tick(marta, mirror)
-    for pause in [1h, 30m, 30m] {
-      wait(pause)
-      log_reading(marta, 6, 60)
-    }
-
-    wait(22h + 25m)
-    is_withdrawn = each(false, true)
-    move_clock(-24h)
-    if is_withdrawn { withdraw_limit(tomas, mirror, :humidity) } else { tick(marta, mirror, false) }
-    move_clock(24h)
-    tick(marta, mirror)
-
-    tab = marta.open_tab("/nights/2027-03-01")
-    expect tab.texts(css(".stats dd")) == ["15 min", "45 min", "0", "3"]
-    expect loss_rows(tab) == [
-      "Mirror|Humidity|45 min|25 min",
-      "Dome|Wind|20 min|0 min",
-      "Mirror|Wind|10 min|0 min",
-      "Several limits at once|||20 min",
-      "Missing readings|||0 min",
-      "Total closed|||45 min",
-    ]
-    unticked = if is_withdrawn { "" } else { "|Mirror taken out of use|Marta, 22:01" }
-    expect changes_listed(tab) == "Mirror put in use|Marta, 20:00{unticked}"
-  })
-}
-
-test "a tick under a fast clock counts from the next reading" with scenarios, test_tabs {
-  play(() => {
-    Observatory { marta, mirror, .. } = observatory()
-    wait(15h)
-    move_clock(3h)
-    tick(marta, mirror)
-    move_clock(-3h)
-    for _ in 0..4 {
-      log_reading(marta, 6, 95)
-      wait(20m)
-    }
-
-    tab = marta.open_tab("/nights/2027-03-01")
-    expect tab.texts(css(".stats dd")) == ["0 min", "1 h", "0", "4"]
-    expect loss_rows(tab) == [
-      "Mirror|Humidity|1 h|40 min",
-      "Dome|Wind|20 min|0 min",
-      "Mirror|Wind|10 min|0 min",
-      "Several limits at once|||20 min",
-      "Missing readings|||0 min",
-      "Total closed|||1 h",
-    ]
-    expect changes_listed(tab) == "Mirror put in use|Marta, 21:00"
-  })
-}
-
-test "a tick under a slow clock counts from the reading before it" with scenarios, test_tabs {
-  play(() => {
-    Observatory { marta, mirror, .. } = observatory()
-    for pause in [15h, 30m] {
-      wait(pause)
-      log_reading(marta, 6, 60)
-    }
-
-    wait(10m)
-    move_clock(-3h)
-    tick(marta, mirror)
-    move_clock(3h)
-    wait(20m)
-    log_reading(marta, 6, 60)
-
-    tab = marta.open_tab("/nights/2027-03-01")
-    expect changes_listed(tab) == "Mirror put in use|Marta, 21:30"
-    expect tab.texts(css(".stats dd")) == ["25 min", "35 min", "1", "3"]
-    expect loss_rows(tab) == [
-      "Dome|Wind|20 min|20 min",
-      "Mirror|Humidity|15 min|15 min",
-      "Several limits at once|||0 min",
-      "Missing readings|||0 min",
-      "Total closed|||35 min",
-    ]
-  })
 }

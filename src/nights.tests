@@ -2,15 +2,14 @@ import random
 import test_tabs { BrowserTab, css, role }
 import server/scenarios { wait }
 import ../share/verdict { Verdict }
-import ../share/weather { Measure }
 import ./board
 import ./helpers/acts { log_reading, set_limit, tick, worded }
 import ./helpers/scenes { Observatory, observatory, observatory_at_ten, two_nights, whole }
 import ./helpers/years { busy_year }
 import ./main { play }
-import ./plain_book { moment, Piece }
+import ./plain_book { moment }
 import ./state { Reading, Signature }
-import ./story { drafts, levels, Story }
+import ./story { Story }
 
 const sunday_strip = "Waiting 06:00–06:20, Clear 06:20–06:30, Too high 06:30–07:00, "
   + "Waiting 07:00–07:20, Clear 07:20–07:55"
@@ -78,30 +77,6 @@ test "each night's record agrees with a plain model" (
     expect shown.lost == told.model.lost([taken], told.minute, told.equipment_ids)
     expect shown.log.map(it => (it.at, it.current.conditions))
       == taken.map(it => (moment(it.minute), it.conditions))
-  }
-}
-
-test "whatever the clock says, no later tick or revision changes a night that's over" (seed: Int) {
-  var told = Story(seed)
-  for _ in 0..30 { told.go_on() }
-  told.log(Conditions { wind: told.pick(levels), humidity: told.pick(levels) })
-  record = list(told.db, none).nights.map(it => (it.night, it.outcome, one(told.db, it.night).lost))
-
-  // No wrong clock then shows that last reading's very minute, which would look like a right one.
-  told.minute += 24 * 60 + 30
-  for _ in 0..6 {
-    (piece, measure) = (told.pick(Piece.all), told.pick(Measure.all))
-    match told.rng.below(4) {
-      0 => told.tick(piece, told.rng.chance(0.5))
-      1 => told.publish(piece, measure, told.pick(drafts))
-      2 => told.withdraw(piece, measure)
-      else => told.log(Conditions { wind: 5, humidity: 40 })
-    }
-  }
-
-  told.misdate_changes(since: told.minute)
-  for (night, outcome, lost) in record {
-    expect one(told.db, night).outcome == outcome and one(told.db, night).lost == lost
   }
 }
 

@@ -1,10 +1,11 @@
 import tasks
 import test_tabs { css }
 import server/saved_state
-import server/scenarios { TestClient, main_host, move_clock, wait }
+import server/scenarios { main_host, move_clock, wait }
 import ../share/roles { Role }
-import ./board
-import ./helpers/acts { correct_reading, correction, log_reading, strike_out, tonights_log }
+import ./helpers/acts {
+  correct_reading, correction, log_reading, strike_out, time_at_server, tonights_log, winds,
+}
 import ./helpers/cast { invited, operator }
 import ./helpers/scenes { observatory, observatory_at_ten }
 import ./helpers/screens { banner, type_reading }
@@ -258,12 +259,6 @@ test "of two late readings for one minute at once, only one is logged" with scen
 
 // ## A reading that's held up on the network
 
-fn winds(reader: TestClient) -> List<Text> {
-  tonights_log(reader).map(
-    it => "{site_time.clock(it.at)} {words.amount_or_blank(:wind, it.current.conditions.wind)}"
-  )
-}
-
 test "a calm reading that's held up isn't filed after a later gust" with scenarios, test_tabs {
   play(() => {
     marta = observatory().marta
@@ -291,10 +286,6 @@ test "a calm reading that's held up isn't filed after a later gust" with scenari
     wait(20m)
     expect banner(marta.open_tab("/"))[0] == "Closed by the weather"
   })
-}
-
-fn time_at_server(reader: TestClient) -> Text {
-  site_time.clock(reader.send(Server.board.current()).now)
 }
 
 test "whatever the device's clock says, a reading is saved just if it arrives within a minute"
@@ -337,29 +328,6 @@ test "a page that has been open for hours logs promptly, and never late" with sc
     tab.close()
     wait(2m)
     expect winds(marta) == ["09:00 7 m/s"]
-  })
-}
-
-test "a step in the server's clock doesn't lose a prompt reading, or let in a late one"
-    with scenarios, test_tabs {
-  set_time_limit(5m)
-  play(() => {
-    marta = observatory_at_ten().marta
-    tab = marta.open_tab("/")
-    step = each(-3h, -10m, 10m, 3h)
-    tab.type("Wind", "7")
-    if each(false, true) {
-      tab.set_network(:late_request(5m))
-      tab.click("Log reading")
-      tab.close()
-      move_clock(step)
-      wait(6m)
-      expect winds(marta).is_empty()
-    } else {
-      move_clock(step)
-      tab.click("Log reading")
-      expect winds(marta) == ["{time_at_server(marta)} 7 m/s"] and tab.value("Wind") == ""
-    }
   })
 }
 

@@ -6,6 +6,7 @@ import time { TimeOfDay }
 import server/saved_state { Tx }
 import ../share/roles { Role }
 import ../share/weather { Conditions, Level, Levels, Limit, Measure }
+import ./board { Applied }
 import ./equipment { Details }
 import ./evidence
 import ./handover
@@ -61,6 +62,11 @@ pub fn Story.pick<T: Copy>(edit self, items: [T]) -> T { items[@rng.below(items.
 
 // Each change comes a little later in its minute, so that its id sorts after the last one's.
 pub fn Story.now(self) -> Moment { moment(@minute) + 100ms * @changes }
+
+// The board's rows for one measure's limits.
+pub fn Story.rows_for(self, measure: Measure) -> List<Applied> {
+  board.current(@db, @now()).applied.filter(it => it.in_force.measure == measure)
+}
 
 fn Story.next_tx(edit self, role: Role, user_id: Text? = none) -> Tx {
   @changes += 1

@@ -1,6 +1,6 @@
 import test_tabs { css }
-import server/scenarios { TestClient, move_clock, wait }
-import ./helpers/acts { log_reading, tick }
+import server/scenarios { wait }
+import ./helpers/acts { tick }
 import ./helpers/cast { invited, operator }
 import ./helpers/scenes { Observatory, dome_with_wind_limit, observatory }
 import ./main { play }
@@ -28,25 +28,4 @@ test "a night lists who ticked what, without repeats or other nights' ticks"
     expect marta.open_tab("/nights/2027-03-01").texts(css("#changes div > *"))
       == ["Mirror put in use", "Marta, 21:00", "Dome taken out of use", "Pablo, 02:00"]
   })
-}
-
-test "a reading from a wrong clock doesn't move a tick that was made under the right one"
-    with scenarios, test_tabs {
-  play(() => {
-    Observatory { marta, mirror, .. } = observatory()
-    (earlier_error, later_error) = each((48h, 0h), (0h, -48h))
-    log_by_a_clock_that_is(earlier_error, marta)
-    wait(10m)
-    tick(marta, mirror)
-    wait(10m)
-    log_by_a_clock_that_is(later_error, marta)
-    expect marta.open_tab("/nights/2027-02-28").texts(css("#changes small"))
-      == ["Marta, 06:00", "Marta, 06:10"]
-  })
-}
-
-fn log_by_a_clock_that_is(fast_by: Duration, on_duty: TestClient) {
-  move_clock(fast_by)
-  log_reading(on_duty, 5)
-  move_clock(-fast_by)
 }

@@ -1,14 +1,14 @@
 // Readings of the wind by itself.
 import test_tabs { BrowserTab, css }
-import server/scenarios { TestClient, kill, move_clock, start, wait }
-import ../share/weather { Conditions, Measure }
-import ./board { Applied }
+import server/scenarios { TestClient, kill, start, wait }
+import ../share/weather { Conditions }
 import ./helpers/acts { correct_reading, log_reading, log_wind, said_to, tonights_log }
 import ./helpers/cast { invited }
 import ./helpers/scenes { Observatory, calm_evening, observatory }
 import ./helpers/screens { banner, correct_by_form, loss_rows, night_totals, totals, type_reading }
 import ./main { play }
 import ./story { levels, Story }
+import ./board
 
 fn unmet(reader: TestClient) -> List<Text> {
   holding = reader.send(Server.board.current()).applied.filter(it => it.status is not :clear)
@@ -241,19 +241,6 @@ test "no correction makes an ordinary reading wind only, even one that began so"
   })
 }
 
-test "a wind-only reading from a fast clock can be struck out" with scenarios, test_tabs {
-  play(() => {
-    marta = calm_evening().marta
-    move_clock(48h)
-    log_wind(marta, 8)
-    move_clock(-48h)
-    tab = marta.open_tab("/")
-    tab.click("correct the old one to a blank")
-    correct_by_form(tab, "22:00", "", "")
-    expect said_to(marta) == "open"
-  })
-}
-
 // ## Tonight
 
 fn figures(tab: BrowserTab) -> List<Text> { tab.texts(css("#reading dt, #reading dd")) }
@@ -300,27 +287,6 @@ test "a gap after a wind-only reading doesn't hide when the humidity ran out"
 
 // ## Beside a book that has no wind-only readings
 
-fn rows_for(told: Story, measure: Measure) -> List<Applied> {
-  board.current(told.db, told.now()).applied.filter(it => it.in_force.measure == measure)
-}
-
-test "a wind limit can't tell a wind-only reading from an ordinary one, even if the clock goes back" (
-  seed: Int,
-) {
-  var told = Story(seed)
-  told.minute += 700  // so that it never goes back to before the story
-  var twin = copy told
-  for _ in 0..20 {
-    taken = told.pick_wind_only()
-    ordinary = Conditions { wind: taken.wind, humidity: told.pick(levels) }
-    told.log_by_hand(told.pick([taken, ordinary]))
-    twin.log_by_hand(ordinary)
-    told.minute += told.pick([-31, -5, 0, 1, 5, 10, 10, 20, 30, 31, 40])
-    twin.minute = told.minute
-    expect rows_for(told, :wind) == rows_for(twin, :wind)
-  }
-}
-
 test "a humidity limit can't tell that a wind-only reading was logged" (seed: Int) {
   var told = Story(seed), twin = copy told
   for _ in 0..30 {
@@ -334,6 +300,6 @@ test "a humidity limit can't tell that a wind-only reading was logged" (seed: In
 
     told.minute += told.pick([0, 1, 4, 5, 5, 10, 20, 31])
     twin.minute = told.minute
-    expect rows_for(told, :humidity) == rows_for(twin, :humidity)
+    expect told.rows_for(:humidity) == twin.rows_for(:humidity)
   }
 }

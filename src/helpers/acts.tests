@@ -8,6 +8,7 @@ import server/scenarios { TestClient }
 import ../../share/logged { Logged }
 import ../../share/site_time
 import ../../share/weather { Conditions, Level, Levels, Limit, Measure, WaitMinutes }
+import ../../share/words
 import ../board
 import ../equipment { Details }
 import ../limits { InForce, Wording }
@@ -91,3 +92,13 @@ pub fn said_to(reader: TestClient) -> Text {
 }
 
 pub fn tonights_log(reader: TestClient) -> List<Logged> { reader.send(Server.nights.tonight()).log }
+
+pub fn winds(reader: TestClient) -> List<Text> {
+  tonights_log(reader).map(
+    it => "{site_time.clock(it.at)} {words.amount_or_blank(:wind, it.current.conditions.wind)}"
+  )
+}
+
+pub fn time_at_server(reader: TestClient) -> Text {
+  site_time.clock(reader.send(Server.board.current()).now)
+}
