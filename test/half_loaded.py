@@ -1,31 +1,8 @@
 #!/usr/bin/env python3
 # Opens the built server's screens in Chromium over a link that fails while they're loading.
 # A scene can't show this, since only the built server draws a screen into its document.
-import contextlib, fcntl, http.cookiejar, json, os, shutil, signal, subprocess, sys, tempfile, time
-import urllib.request, uuid
-
-url = os.environ["URL"]
-cookies = http.cookiejar.CookieJar(http.cookiejar.DefaultCookiePolicy(secure_protocols=["http"]))
-client = urllib.request.build_opener(
-    urllib.request.ProxyHandler({}), urllib.request.HTTPCookieProcessor(cookies))
-
-
-def call(name, **arguments):
-    headers = {"Content-Type": "application/json", "Origin": url, "Idempotency-Key": str(uuid.uuid4())}
-    request = urllib.request.Request(f"{url}/_calls/{name}", json.dumps(arguments).encode(), headers)
-    return json.loads(client.open(request, timeout=30).read() or "null")
-
-
-def wait_until(condition, what):
-    deadline = time.monotonic() + 60
-    while not condition():
-        assert time.monotonic() < deadline, f"gave up waiting until {what}"
-        time.sleep(0.1)
-
-
-def is_serving():
-    with contextlib.suppress(OSError):
-        return client.open(f"{url}/healthz", timeout=1)
+import contextlib, fcntl, json, os, shutil, signal, subprocess, sys, tempfile, time
+from built_server import call, cookies, serving, url, wait_until
 
 
 # Speaks the DevTools protocol, which Chromium reads from descriptor 3 and answers on 4.
@@ -159,7 +136,6 @@ def log_wind(wind):
 
 # With no wait, one calm reading makes the dome clear.
 def clear_dome():
-    call("account/sign_in", email="admin@example.com", password="a-long-password")
     dome = call("equipment/add", details={"name": "Dome", "description": ""})
     wording = {"limit": {"close_at": 15, "reopen_below": 12, "wait_minutes": 0}, "reason": "It shakes."}
     call("limits/publish", equipment_id=dome, measure="wind", change={"now": wording})
@@ -213,12 +189,5 @@ if not program:
 
 # Chromium's processes can still be writing to its profile as they stop.
 with tempfile.TemporaryDirectory(ignore_cleanup_errors=True) as folder:
-    settings = dict(os.environ, DATA=f"{folder}/data", ADMIN_EMAIL="admin@example.com", ADMIN_PASSWORD="a-long-password")
-    server = subprocess.Popen([os.environ["PROGRAM"]], env=settings)
-    try:
-        wait_until(is_serving, "the server started")
-        with contextlib.closing(Chromium(program, f"{folder}/profile")) as chromium:
-            check(chromium)
-    finally:
-        server.terminate()
-        server.wait()
+    with serving(f"{folder}/data"), contextlib.closing(Chromium(program, f"{folder}/profile")) as chromium:
+        check(chromium)
