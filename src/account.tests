@@ -1,39 +1,12 @@
-import test_tabs { BrowserTab, css, open_tab }
-import server/scenarios { Reply, TestClient, anonymous, as_user, checkpoint }
-import ./helpers/cast { invited, mailed_code }
+import test_tabs { css, open_tab }
+import server/scenarios { anonymous }
+import ./helpers/cast { invited }
 import ./helpers/screens { sign_in_by_form }
 import ./main { play }
 
-pub fn joined(name: Str) -> TestClient {
-  if not anyone_may_join { return invited(name).0 }
-  since = checkpoint()
-  _ = post_join(name, none)
-  as_user(name).with_login(post_join(name, mailed_code(name, since)))
-}
-
-fn post_join(name: Str, code: Text?) -> Reply {
-  anonymous().post_call(Server.account.join(name, "{name}@example.com", "a-password", code))
-}
-
-pub fn join_by_form(tab: BrowserTab, name: Str) {
-  if not anyone_may_join {
-    _ = invited(name)
-    return sign_in_by_form(tab, name, "a-password")
-  }
-
-  tab.click("Create an account")
-  tab.type("Email", "{name}@example.com")
-  tab.type("Name", name)
-  tab.type("Password", "a-password")
-  since = checkpoint()
-  tab.click("Join")
-  tab.type("Code", mailed_code(name, since))
-  tab.click("Join")
-}
-
 test "signing in takes the right password, which its owner can change" with scenarios, test_tabs {
   play(() => {
-    (_, tab) = (joined("ann"), open_tab("/"))
+    (_, tab) = (invited("ann"), open_tab("/"))
     sign_in_by_form(tab, "ann", "a-wrong-one")
     expect tab.is_visible("Those details don't match an account.")
     sign_in_by_form(tab, "ann", "a-password")
@@ -45,24 +18,24 @@ test "signing in takes the right password, which its owner can change" with scen
   })
 }
 
-test "nobody joins without the code that was mailed to their address" with scenarios {
-  play(() => {
-    since = checkpoint()
-    _ = post_join("ann", none)
-    code = if anyone_may_join { mailed_code("ann", since) } else { "" }
-    refusal = if anyone_may_join { "That code is wrong" } else { "You need an invitation" }
-    expect post_join("bo", code).contains(refusal)
-    expect anonymous().send(Server.account.sign_in("bo@example.com", "a-password")) fails _
-  })
-}
-
 test "a stranger is told to ask for an invitation, and offered no account"
     with scenarios, test_tabs {
   play(() => {
     tab = open_tab("/")
     expect tab.is_visible("New on the mountain? Ask an admin to invite you.")
     expect tab.texts(css("button, a")) == ["Sign in", "Forgot your password?"]
-    reply = post_join("bo", none)
-    expect reply.status() == 403 and reply.contains("You need an invitation to join.")
+  })
+}
+
+// This sends the JSON itself, so that it notices if a field is renamed.
+test "a call to join is refused, and makes no account" with scenarios {
+  play(() => {
+    details = `"name": "bo", "email": "bo@example.com", "password": "a-password"`
+    for code in ["", `, "code": ""`, `, "code": "123456"`] {
+      reply = anonymous().post("/_calls/account/join", "\{{details}{code}}")
+      expect reply.status() == 403 and reply.contains("You need an invitation to join.")
+    }
+
+    expect anonymous().send(Server.account.sign_in("bo@example.com", "a-password")) fails _
   })
 }

@@ -2,13 +2,13 @@
 import test_tabs { BrowserTab, css }
 import server/scenarios { TestClient, kill, start, wait }
 import ../share/weather { Conditions }
+import ./board
 import ./helpers/acts { correct_reading, log_reading, log_wind, said_to, tonights_log }
 import ./helpers/cast { invited }
 import ./helpers/scenes { Observatory, calm_evening, observatory }
 import ./helpers/screens { banner, correct_by_form, loss_rows, night_totals, totals, type_reading }
 import ./main { play }
 import ./story { levels, Story }
-import ./board
 
 fn unmet(reader: TestClient) -> List<Text> {
   holding = reader.send(Server.board.current()).applied.filter(it => it.status is not :clear)
