@@ -8,7 +8,7 @@ import ./evidence
 import ./losses { Losses }
 import ./replay { Outcome, Played, Shift, Stint }
 import ./state { State }
-import ./stints
+import ./stints { Period }
 
 pub data Summary { key night: Date, outcome: Outcome, peaks: Conditions }
 pub data NightPage { nights: List<Summary>, has_earlier: Bool }
@@ -46,7 +46,8 @@ fn summarize(db: State, shifts: [Shift]) -> List<Summary> {
   if shifts.is_empty() { return [] }
   (start, end) = (shifts[0].first, shifts[shifts.size - 1].last)
   log = evidence.bearing_on(db, start, end)
-  outcomes = replay.play_back(stints.between(db, start, end + 1m), log, shifts).outcomes
+  outcomes =
+    replay.play_back(stints.during(db, Period { start, end: end + 1m }), log, shifts).outcomes
   List.filled_by(shifts.size, i => Summary {
     night: shifts[i].night,
     outcome: outcomes[i],
@@ -75,7 +76,7 @@ export query one(db: State, date: Date) -> Night {
 
   shift = shift_of(db, date) else return Night {}
   log = evidence.bearing_on(db, shift.first, shift.last)
-  applied = stints.between(db, shift.first, shift.last + 1m)
+  applied = stints.during(db, Period { start: shift.first, end: shift.last + 1m })
   Played { outcomes, counted } = replay.play_back(applied, log, [shift])
   Night {
     log: log.filter(it => it.at >= shift.first),

@@ -8,7 +8,7 @@ import ./losses { Losses }
 import ./nights
 import ./replay { Played }
 import ./state { State }
-import ./stints
+import ./stints { Period }
 
 const max_nights = 366
 
@@ -30,7 +30,7 @@ export query over(db: State, first: Date, last: Date) -> Report {
   shifts = first.through(last).filter_map(night => nights.shift_of(db, night))
   if shifts.is_empty() { return Report {} }
   (start, end) = (shifts[0].first, shifts[shifts.size - 1].last)
-  applied = stints.between(db, start, end + 1m)
+  applied = stints.during(db, Period { start, end: end + 1m })
   Played { outcomes, counted } =
     replay.play_back(applied, evidence.bearing_on(db, start, end), shifts)
   Report {

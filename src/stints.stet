@@ -1,9 +1,13 @@
 // Which limits applied when. A past night is judged by the ticks and revisions of its own time, so
 // revising a limit doesn't rewrite the record.
+import server/store
 import ../share/site_time { minute_of, night_of }
 import ../share/weather { Measure }
 import ./replay { Stint }
-import ./state { Revision, Signature, State }
+import ./state { Signature, State }
+
+// From one minute, up to but not including another.
+pub data Period { start: Moment, end: Moment }
 
 // The minute that a tick or a revision counts from. The clock may have been wrong when it was
 // signed, but its id says which two readings it came between.
@@ -37,18 +41,15 @@ fn place(own: Moment, before: Moment?, after: Moment?) -> Moment {
   min(counted, after else counted)
 }
 
-// The stints from `start` up to but not including `end`.
-pub fn between(db: State, start: Moment, end: Moment) -> List<Stint> {
+// Each limit's stints, for as long as its equipment was in use.
+pub fn during(db: State, period: Period) -> List<Stint> {
   var found = List<Stint>()
   for id in db.equipment.all().keys() {
-    revisions = db.revisions.all()
-      .under(id)
-      .to_list()
-      .map(((key, revision)) => { (counts_from(db, key.1, revision.signed), revision) })
-
-    for (ticked, unticked) in times_in_use(db, id, start, end) {
-      for measure in Measure.all {
-        found.append(limits_between(revisions, id, measure, ticked, unticked))
+    published = Measure.all.flat_map(measure => times_published(db, id, measure, period))
+    for in_use in times_in_use(db, id, period) {
+      for stint in published {
+        (start, end) = (max(stint.start, in_use.start), min(stint.end, in_use.end))
+        if start < end { found.push(Stint { ..stint, start, end }) }
       }
     }
   }
@@ -56,37 +57,40 @@ pub fn between(db: State, start: Moment, end: Moment) -> List<Stint> {
   found
 }
 
-pub fn times_in_use(db: State, id: Str, start: Moment, end: Moment) -> List<(Moment, Moment)> {
-  var found = List<(Moment, Moment)>(), until = end
-  for row in db.ticks.all().under(id).reversed() {
-    if until <= start { break }
-    tick = row.value()
-    since = max(counts_from(db, row.key().1, tick.signed), start)
-    if tick.is_in_use and since < until { found.push((since, until)) }
-    until = min(until, since)
-  }
-
-  found
+pub fn times_in_use(db: State, id: Str, period: Period) -> List<Period> {
+  divide(db, period, db.ticks, id, tick => some(tick.signed))
+    .filter(((_, tick)) => tick.is_in_use)
+    .map(((lasted, _)) => lasted)
 }
 
-// Each of the equipment's revisions comes with the minute that it counts from.
-fn limits_between(
-  revisions: [(Moment, Revision)],
-  id: Str,
-  measure: Measure,
-  start: Moment,
-  end: Moment,
-) -> List<Stint> {
-  var found = List<Stint>(), until = end
-  for (counted, revision) in reverse revisions {
-    if until <= start { break }
-    if revision.measure != measure { continue }
-    since = max(counted, start)
-    if revision.limit is some(limit) and since < until {
-      found.push(Stint { equipment_id: id, measure, limit, start: since, end: until })
-    }
+// The stints that a limit would have had, if its equipment had always been in use.
+fn times_published(db: State, equipment_id: Str, measure: Measure, period: Period) -> List<Stint> {
+  revisions = divide(db, period, db.revisions, equipment_id, revision => {
+    if revision.measure == measure { some(revision.signed) } else { none }
+  })
 
-    until = min(until, since)
+  revisions.filter_map(((Period { start, end }, revision)) => {
+    revision.limit.map(limit => Stint { equipment_id, measure, limit, start, end })
+  })
+}
+
+// Divides a period among one equipment's ticks or revisions, newest first. Each lasts until a newer
+// one counts. `signature` gives none for a change that's to be passed over.
+fn divide<T: Copy + Owned>(
+  db: State,
+  period: Period,
+  changes: store.Table<(Text, Text), T>,
+  equipment_id: Str,
+  signature: fn(T) -> Signature?,
+) -> List<(Period, T)> {
+  var found = List<(Period, T)>(), end = period.end
+  for row in changes.all().under(equipment_id).reversed() {
+    if end <= period.start { break }
+    change = row.value()
+    signed = signature(change) else continue
+    start = max(counts_from(db, row.key().1, signed), period.start)
+    if start < end { found.push((Period { start, end }, change)) }
+    end = min(end, start)
   }
 
   found

@@ -13,7 +13,7 @@ import ./misdating
 import ./nights
 import ./replay { Outcome, Stint }
 import ./state { State }
-import ./stints
+import ./stints { Period }
 
 pub type NightCount = Int where 1 <= it <= 365
 
@@ -38,15 +38,16 @@ export query run(
   if shifts.is_empty() { return Trial { tried, scope } }
   (start, last) = (shifts[0].first, shifts[shifts.size - 1].last)
   log = evidence.bearing_on(db, start, last)
-  in_use: List<(Moment, Moment)> = match scope {
-    :as_ticked => stints.times_in_use(db, equipment_id, start, last + 1m)
-    :always_in_use | :alone => [(start, last + 1m)]
+  period = Period { start, end: last + 1m }
+  in_use: List<Period> = match scope {
+    :as_ticked => stints.times_in_use(db, equipment_id, period)
+    :always_in_use | :alone => [period]
   }
 
   own = as_published(db, equipment_id, in_use)
   others: List<Stint> = match scope {
     :as_ticked | :always_in_use =>
-      own.filter(it => it.measure != measure) + other_equipment(db, equipment_id, start, last + 1m)
+      own.filter(it => it.measure != measure) + other_equipment(db, equipment_id, period)
     :alone => []
   }
 
@@ -62,31 +63,26 @@ export query run(
         tried: after.outcomes[i],
       })
       .reversed(),
-    is_idle: not in_use.any(((since, until)) => shifts.any(it => it.overlaps(since, until))),
+    is_idle: not in_use.any(used => shifts.any(it => it.overlaps(used.start, used.end))),
   }
 }
 
-fn other_equipment(db: State, tried_id: Str, start: Moment, end: Moment) -> List<Stint> {
+fn other_equipment(db: State, tried_id: Str, period: Period) -> List<Stint> {
   var found = List<Stint>()
   for (id, saved) in db.equipment.all().to_list() {
     if id == tried_id or saved.is_retired { continue }
-    found.append(as_published(db, id, stints.times_in_use(db, id, start, end)))
+    found.append(as_published(db, id, stints.times_in_use(db, id, period)))
   }
 
   found
 }
 
-fn as_published(db: State, id: Str, times: [(Moment, Moment)]) -> List<Stint> {
+fn as_published(db: State, id: Str, times: [Period]) -> List<Stint> {
   limits.all_in_force(db, id).flat_map(it => throughout(times, id, it.measure, it.wording.limit))
 }
 
-fn throughout(
-  times: [(Moment, Moment)],
-  equipment_id: Str,
-  measure: Measure,
-  limit: Limit,
-) -> List<Stint> {
-  times.map(((start, end)) => Stint { equipment_id, measure, limit, start, end })
+fn throughout(times: [Period], equipment_id: Str, measure: Measure, limit: Limit) -> List<Stint> {
+  times.map(it => Stint { equipment_id, measure, limit, start: it.start, end: it.end })
 }
 
 pub data Outlook { status: Status, as_of: Moment }
