@@ -4,11 +4,10 @@ import server/backend { Now }
 import ../share/logged { Logged }
 import ../share/site_time
 import ../share/weather { Conditions }
-import ./evidence
 import ./losses { Losses }
-import ./replay { Outcome, Played, Shift, Stint }
+import ./past
+import ./replay { Outcome, Shift, Stint }
 import ./state { State }
-import ./stints { Period }
 
 pub data Summary { key night: Date, outcome: Outcome, peaks: Conditions }
 pub data NightPage { nights: List<Summary>, has_earlier: Bool }
@@ -43,15 +42,12 @@ pub fn last_shifts(db: State, count: Int, before: Date? = none) -> List<Shift> {
 }
 
 fn summarize(db: State, shifts: [Shift]) -> List<Summary> {
-  if shifts.is_empty() { return [] }
-  (start, end) = (shifts[0].first, shifts[shifts.size - 1].last)
-  log = evidence.bearing_on(db, start, end)
-  outcomes =
-    replay.play_back(stints.during(db, Period { start, end: end + 1m }), log, shifts).outcomes
+  loaded = past.load(db, shifts) else return []
+  outcomes = loaded.record(db).outcomes
   List.filled_by(shifts.size, i => Summary {
     night: shifts[i].night,
     outcome: outcomes[i],
-    peaks: peaks(log, shifts[i]),
+    peaks: peaks(loaded.log, shifts[i]),
   })
 }
 
@@ -75,14 +71,13 @@ export query one(db: State, date: Date) -> Night {
   claim succeeds and result.lost.total() == result.outcome.closed / 1m
 
   shift = shift_of(db, date) else return Night {}
-  log = evidence.bearing_on(db, shift.first, shift.last)
-  applied = stints.during(db, Period { start: shift.first, end: shift.last + 1m })
-  Played { outcomes, counted } = replay.play_back(applied, log, [shift])
+  loaded = past.load(db, [shift]) else never
+  record = loaded.record(db)
   Night {
-    log: log.filter(it => it.at >= shift.first),
-    stints: applied,
-    outcome: outcomes[0],
-    lost: losses.by_limit(db, applied, counted),
+    log: loaded.log.filter(it => it.at >= loaded.period.start),
+    outcome: record.outcomes[0],
+    lost: record.lost(db),
+    stints: record.stints,
   }
 }
 

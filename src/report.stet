@@ -3,12 +3,10 @@ import calls
 import time { Date }
 import server/backend { Now }
 import ../share/site_time
-import ./evidence
 import ./losses { Losses }
 import ./nights
-import ./replay { Played }
+import ./past
 import ./state { State }
-import ./stints { Period }
 
 const max_nights = 366
 
@@ -28,17 +26,14 @@ export query over(db: State, first: Date, last: Date) -> Report {
 
   check_range(first, last)
   shifts = first.through(last).filter_map(night => nights.shift_of(db, night))
-  if shifts.is_empty() { return Report {} }
-  (start, end) = (shifts[0].first, shifts[shifts.size - 1].last)
-  applied = stints.during(db, Period { start, end: end + 1m })
-  Played { outcomes, counted } =
-    replay.play_back(applied, evidence.bearing_on(db, start, end), shifts)
+  loaded = past.load(db, shifts) else return Report {}
+  record = loaded.record(db)
   Report {
-    nights: shifts.size,
-    open: outcomes.sum(it => it.open / 1m),
-    closed: outcomes.sum(it => it.closed / 1m),
-    closures: outcomes.sum(it => it.closures),
-    lost: losses.by_limit(db, applied, counted),
+    nights: loaded.shifts.size,
+    open: record.outcomes.sum(it => it.open / 1m),
+    closed: record.outcomes.sum(it => it.closed / 1m),
+    closures: record.outcomes.sum(it => it.closures),
+    lost: record.lost(db),
   }
 }
 

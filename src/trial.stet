@@ -11,6 +11,7 @@ import ./evidence { Evidence }
 import ./limits
 import ./misdating
 import ./nights
+import ./past { Past }
 import ./replay { Outcome, Stint }
 import ./state { State }
 import ./stints { Period }
@@ -34,11 +35,8 @@ export query run(
   scope: Scope,
 ) -> Trial {
   _ = access.equipment(db, equipment_id)
-  shifts = nights.last_shifts(db, count)
-  if shifts.is_empty() { return Trial { tried, scope } }
-  (start, last) = (shifts[0].first, shifts[shifts.size - 1].last)
-  log = evidence.bearing_on(db, start, last)
-  period = Period { start, end: last + 1m }
+  loaded = past.load(db, nights.last_shifts(db, count)) else return Trial { tried, scope }
+  Past { shifts, period, .. } = loaded
   in_use: List<Period> = match scope {
     :as_ticked => stints.times_in_use(db, equipment_id, period)
     :always_in_use | :alone => [period]
@@ -51,16 +49,16 @@ export query run(
     :alone => []
   }
 
-  before = replay.play_back(others + own.filter(it => it.measure == measure), log, shifts)
-  after = replay.play_back(others + throughout(in_use, equipment_id, measure, tried), log, shifts)
+  before = loaded.under(others + own.filter(it => it.measure == measure))
+  after = loaded.under(others + throughout(in_use, equipment_id, measure, tried))
   Trial {
     tried,
     scope,
     nights: List
       .filled_by(shifts.size, i => Comparison {
         night: shifts[i].night,
-        published: before.outcomes[i],
-        tried: after.outcomes[i],
+        published: before[i],
+        tried: after[i],
       })
       .reversed(),
     is_idle: not in_use.any(used => shifts.any(it => it.overlaps(used.start, used.end))),
