@@ -1,23 +1,25 @@
 // A page that has lost the server mustn't go on saying that the dome may be open.
 import notices
 import ../../share/site_time { beat }
+import ./server_clock
 
 const patience = beat * 4
 
-// These outlast a screen, since Back draws it again with the answer that it last had.
-var last_beat = Moment.epoch()
-var heard_at = Clock.monotonic()
+// This outlasts a screen, since Back draws it again with the answer that it last had.
 var good_until = Clock.monotonic()
 
 fn hear(as_of: Moment) {
-  if as_of > @last_beat { @good_until = Clock.monotonic() + patience }
-  if as_of < @last_beat { @good_until = Clock.monotonic() }
-  if as_of != @last_beat { @heard_at = Clock.monotonic() }
-  @last_beat = as_of
-}
+  match server_clock.hear(as_of) {
+    :later => @good_until = Clock.monotonic() + patience
 
-// The time by the server's clock, since the device's may be wrong. It errs on the early side.
-pub fn server_time() -> Moment { @last_beat + (Clock.monotonic() - @heard_at) }
+    // The screen was only drawn again, which says nothing of the server.
+    :same => {}
+
+    // This is an old answer that Back has brought, or else the server's clock was set back. There's
+    // no telling which, so it isn't believed until a later beat follows.
+    :earlier => @good_until = Clock.monotonic()
+  }
+}
 
 // Follows an answer whose `as_of` moves on with each beat. It's lost once that stops, until the
 // next one comes. Notices only bring that forward, since they can be dismissed, and there are none

@@ -5,11 +5,10 @@ import ../../share/logged { Logged }
 import ../../share/site_time { clock, night_of }
 import ../../share/weather { Conditions, Level, Measure, Sample, shelf_life }
 import ../../share/words
-import ../../src/board
 import ../../src/readings
-import ./contact
 import ./layout { Field }
 import ./parts { NumberField }
+import ./sending
 
 const warning_time = 5m
 
@@ -55,36 +54,16 @@ view Figure(measure: Measure, at: Moment, level: Level?) {
   </div>
 }
 
-fn send(conditions: Conditions, note: readings.Remark, taken_at: TimeOfDay?) {
-  (pressed, pressed_by_device) = (Clock.monotonic(), Clock.now())
-  sent_at = if taken_at is none { some(contact.server_time()) } else { none }
-  await Server.readings.log(conditions, note, taken_at, sent_at) catch error {
-    if error.code != "held_up" { fail error }
-
-    // A prompt reading looks late if the server's clock has just been set, or the device has been
-    // asleep. So ask the time afresh, and let the server judge once more.
-    current = await Server.board.current() catch _ { fail error }
-
-    // The first of these clocks can stop while the device sleeps.
-    waited = max(Clock.monotonic() - pressed, Clock.now() - pressed_by_device)
-    await Server.readings.log(conditions, note, taken_at, current.as_of - waited)
-  }
-}
-
 view ReadingForm() {
   var refusal: Text? = none
   var already_logged: List<Logged> = []
 
   // Returns false if the minute already has a reading.
   fn log(conditions: Conditions, note: readings.Remark, taken_at: TimeOfDay?) -> Bool {
-    await send(conditions, note, taken_at) catch error {
-      (some("minute_taken"), some(typed)) = (error.code, taken_at) else fail error
-      @refusal = error.message
-      @already_logged = await Server.readings.timed(typed)
-      return false
-    }
-
-    true
+    :minute_taken(at, message) = await sending.send(conditions, note, taken_at) else return true
+    @refusal = message
+    @already_logged = await Server.readings.timed(at)
+    false
   }
 
   // Numbers that came back after a reload would be old weather, so the device doesn't keep them.
