@@ -11,8 +11,11 @@ pub fn amount_or_blank(measure: Measure, level: Level?) -> Text {
   if level is some(known) { amount(measure, known) } else { "Blank" }
 }
 
+// What stands for a humidity that was never due.
+pub const wind_only = "Wind only"
+
 pub fn reading(measure: Measure, conditions: Conditions) -> Text {
-  if not conditions.speak_of(measure) { return "Wind only" }
+  if not conditions.speak_of(measure) { return wind_only }
   amount_or_blank(measure, conditions.level(measure))
 }
 

@@ -3,13 +3,20 @@ import time { Date }
 import server/backend { Now }
 import ../share/logged { Logged }
 import ../share/site_time
-import ../share/weather { Conditions }
+import ../share/weather { Level }
 import ./losses { Losses }
 import ./past
 import ./replay { Outcome, Shift, Stint }
 import ./state { State }
 
-pub data Summary { key night: Date, outcome: Outcome, peaks: Conditions }
+// A night's highest levels, which may be from different readings. One is none if no reading had it.
+pub data Peaks {
+  wind: Level?,
+  humidity: Level?,
+  is_wind_only: Bool = false,  // All the night's readings were, so its humidity isn't a blank.
+}
+
+pub data Summary { key night: Date, outcome: Outcome, peaks: Peaks }
 pub data NightPage { nights: List<Summary>, has_earlier: Bool }
 
 pub data Night {
@@ -51,9 +58,9 @@ fn summarize(db: State, shifts: [Shift]) -> List<Summary> {
   })
 }
 
-fn peaks(log: [Logged], shift: Shift) -> Conditions {
+fn peaks(log: [Logged], shift: Shift) -> Peaks {
   during = log.filter(it => shift.first <= it.at <= shift.last)
-  Conditions {
+  Peaks {
     wind: during.filter_map(it => it.current.conditions.wind).max(),
     humidity: during.filter_map(it => it.current.conditions.humidity).max(),
     is_wind_only: during.all(it => it.current.conditions.is_wind_only),

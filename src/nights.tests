@@ -106,7 +106,7 @@ test "nights change at noon in Chile, and come in pages with none left out" {
   var db = State {}
   noon = time.parse("2027-03-20T15:00:00Z") else panic("that's a time")
   reading = Reading {
-    conditions: Conditions { wind: 5, humidity: 40 },
+    conditions: weather.Conditions { wind: 5, humidity: 40 },
     note: "",
     signed: Signature { user_id: "", at: noon },
   }

@@ -1,7 +1,7 @@
 // Readings of the wind by itself.
 import test_tabs { BrowserTab, css }
 import server/scenarios { TestClient, kill, start, wait }
-import ../share/weather { Conditions }
+import ../share/weather { Conditions, Level }
 import ./board
 import ./helpers/acts { correct_reading, log_reading, log_wind, said_to, tonights_log }
 import ./helpers/cast { invited }
@@ -198,6 +198,17 @@ test "a night of wind-only readings has no humidity, and no blank" with scenario
     expect banner(tab)[0] == "Clear to open" and tab.count(css(".blank")) == 0
     tab.click("Nights")
     expect tab.texts(css("tbody td:last-child")) == ["Wind only"]
+  })
+}
+
+test "one ordinary reading gives a night a top humidity, even if that's a blank"
+    with scenarios, test_tabs {
+  play(() => {
+    marta = observatory().marta
+    (humidity, shown): (Level?, Str) = each((some(60), "60%"), (none, "Blank"))
+    log_reading(marta, 5, humidity, at: "05:30")
+    log_wind(marta, 7)
+    expect marta.open_tab("/nights").texts(css("tbody td:nth-child(n+6)")) == ["7 m/s", shown]
   })
 }
 

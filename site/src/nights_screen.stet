@@ -4,9 +4,9 @@ import icons { Icon }
 import time { Date }
 import extra/data_table
 import ../../share/site_time
-import ../../share/weather { Conditions, Level }
+import ../../share/weather { Level }
 import ../../share/words
-import ../../src/nights { Summary }
+import ../../src/nights { Peaks, Summary }
 import ./layout { Shell }
 import ./timeline { Axis, Legend, Strip }
 
@@ -87,9 +87,17 @@ view NightTable(summaries: List<Summary>) {
         "open" => "{words.length(row.open)}"
         "closed" => "{words.length(row.closed)}"
         "closures" => "{row.closures}"
-        "wind" => "{words.reading(:wind, peaks)}"
-        else => "{words.reading(:humidity, peaks)}"
+        "wind" => "{words.amount_or_blank(:wind, peaks.wind)}"
+        else => "{top_humidity(peaks)}"
       }
     }
   </data_table.Table>
+}
+
+fn top_humidity(peaks: Peaks) -> Text {
+  if peaks.is_wind_only {
+    words.wind_only
+  } else {
+    words.amount_or_blank(:humidity, peaks.humidity)
+  }
 }
