@@ -6,15 +6,7 @@ An observatory's weather limits, combined into one answer: may the dome open, an
 - **The book** has each equipment's limits, their revisions and its handovers. An engineer sees what a revised limit would have done on past nights as they type it, to the whole dome or by itself, and then publishes it.
 - **Nights** is the record: charts, closing and reopening times, the time that each limit held the dome closed, readings and their corrections. **Time lost** sums that over a range of nights, and downloads it as CSV.
 
-It only advises. It isn't connected to the dome or the weather mast, and it sounds no alarm. NOTES.md has its rules.
-
-A "Wind only" reading goes between the usual ones, and doesn't replace them. The humidity limits never see it, so they still need an ordinary reading every 30 minutes.
-
-Readings are timed to the minute, so the book can't tell which of two in one minute was taken first. It refuses a reading for a past minute that already has one, and the operator can correct that one instead. Several in the present minute are accepted, and count in the order typed, so type them in the order taken: a calm one after a gust begins a wait in the gust's minute. Pairs that an earlier release saved count in that order too, even if one was typed in late.
-
-A reading with no typed time isn't saved if it takes more than a minute to reach the server. Within that minute, readings can still swap: a calm one that's held up for 50 seconds is filed after a gust that was logged meanwhile. The delay goes by the server's clock, so a longer one is missed if that clock is set back by about as much during it.
-
-The book can't know the true time, so keep the server's clock right. It notices a clock that goes back past a reading, and closes the dome. One that passes no reading leaves no trace, and a gust that's logged under it is taken to be older than it is. Ticks and revisions are placed between the readings that were entered around them, so one whose wrong time falls between those two is believed. Where readings were themselves logged under the wrong clock, the record may still be wrong.
+It only advises. It isn't connected to the dome or the weather mast, and it sounds no alarm. NOTES.md has its rules, and "Known limits" below says where it can mislead.
 
 ## Starting it
 
@@ -68,7 +60,7 @@ Every change that the server can make (src/state.stet):
 - Equipment is never both retired and ticked.
 
 What these proofs leave out:
-- **A wrong clock.** They trust the time that the server gave each reading, so "latest" means latest by that time. And once the clock has gone back past a reading, they allow any limit to count as having no reading, so reopening after that is only tested.
+- **A wrong clock.** They trust the time that the server gave each reading, so "latest" means latest by that time. And once the clock has been set back past a reading, they allow any limit to count as having no reading, so reopening after that is only tested.
 - **The screens.** They start from what's saved, and stop at the server's answer. Reading the forms and drawing the answer are only tested.
 - **Crashes.** They don't say that the server always gives an answer.
 - **Stet's store.** They take it to work as its authors say, which includes keeping entries in the order that they were made.
@@ -99,7 +91,39 @@ What these proofs leave out:
 
 The first two of those, and the list of revisions and handovers, are compared with a plain model of the whole book (src/plain_book.tests), on generated stories (src/story.tests). Those have several limits, late, blank, wind-only and corrected readings, and ticks, revisions, handovers and retirements during the night. Where no reading is late or corrected, each replayed minute is also compared with what the live verdict said in it.
 
-An admin is trusted. One could invite a second account of their own, under a new name, and hand equipment to it, though the equipment's page would list that handover. Admins can demote or disable each other.
+## Known limits
+
+These are known, and are how the book behaves today.
+
+Where "Clear to open" can mislead:
+- The verdict covers only the measures that have a limit. If the ticked equipment has a humidity limit and no wind limit, the banner can say "Clear to open" at 40 m/s, with no warning.
+- Readings are timed to the minute, and those in one minute count in the order typed. So type them in the order taken, since a calm one after a gust begins a wait in the gust's minute. That also goes for pairs that an earlier release saved, even if one was typed in late.
+- Readings can swap on their way to the server. A calm one that's held up for 50 seconds is filed after a gust that was logged meanwhile.
+- Pressing "Log reading" again after a stall logs the old numbers as now, unless a time is typed.
+- In the hour that repeats when Chile's clocks go back, a typed time means the later one that has passed. So a late reading from the earlier one is filed an hour too new, and nothing asks.
+
+The book can't know the true time, so keep the server's clock right:
+- It notices a clock that's set back past a reading, but it can't tell by how much. If nothing is logged while the clock catches up, the last reading is taken to be newer than it is.
+- A step that passes no reading leaves no trace. It can make an overdue reading good again and open the dome, and a gust that's logged under it is taken to be older than it is.
+- After a gust under a slow clock, the banner names a correctly dated reading, and advises striking that out.
+- A reading that's held up for over a minute is still saved, if the clock is set back by about as much meanwhile.
+- A tick or a revision with a wrong time is believed if that falls between the readings that were entered around it. Where readings were themselves logged under the wrong clock, the record may still be wrong.
+
+Some slips can't be put right:
+- A forgotten tick can't be backdated, so the record counts the equipment only from when it was ticked.
+- A struck-out reading still counts, as a blank. So it closes the dome at its time, even if that's yet to come, and it can stretch a night that had ended.
+- If an operator forgets to tick "Wind only", the blank humidity closes the dome for its whole wait. No correction can make that reading wind only.
+
+A night's figures run from its first reading to its last, which can skew them:
+- Each evening's first wait counts as time lost.
+- A night that's given up to a storm loses no time after its last reading, so "Time lost" understates the worst nights.
+- A daytime reading begins the night, so the afternoon counts as a closure and as "Missing readings".
+- A wind-only reading that begins a night adds to the humidity's closed time, until the first ordinary one.
+- With a wait of 0, a gust and a calm reading in the same minute leave no closure in the record.
+
+The book trusts the people in it:
+- An admin could invite a second account of their own, hand it anyone's equipment and change the limits from there. The engineer isn't asked, though the equipment's page lists the handover. Admins can also demote or disable each other.
+- Some names that look alike are accepted, such as "FORS 2" beside "FORS2". So is "rorriM" after the character U+202E, which reverses it and draws it as "Mirror".
 
 ## The code
 
