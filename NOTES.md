@@ -6,7 +6,7 @@ Closing and reopening:
 - After a closure, the wait begins at the first reading below the reopening limit, and starts over after any reading that isn't.
 - A missing reading is never treated as safe, whether it was left blank, is overdue or was never taken.
 - A wind-only reading counts for every wind limit exactly as an ordinary one with that wind would. Humidity limits never see it, so it doesn't close them, begin or restart their wait, or keep the last humidity good.
-- Neither a stalled link nor a clock that was set back hides a logged gust from the verdict, apart from the 20 seconds and the minute below, and what README.md says that the book can't detect. So the dome never opens while any reading, even a wind-only one, is dated after the server's clock and hasn't been struck out.
+- Neither a stalled link nor a clock that was set back hides a logged gust from the verdict, apart from the 20 seconds and the minute below, and the known limits in README.md. So the dome never opens while any reading, even a wind-only one, is dated after the server's clock and hasn't been struck out.
 - The dome may open only when every limit of every piece of equipment in use allows it.
 - If readings of each measure that the banner names keep coming below its level, the dome may open at the time that it names, and no sooner.
 - The banner never says "Clear to open" without naming each ticked piece of equipment that has no limits.
@@ -46,7 +46,7 @@ The verdict:
 
 Logging and correcting:
 - A reading with no typed time is filed under the minute in which it reaches the server. If that's more than a minute after the operator sent it, it isn't saved, even if their tab has closed. A page that's still open says so, and keeps what was typed. That minute can be a few seconds short, and what the device's clock shows plays no part. If the server's clock is set by more than a minute on the way, or the device has just woken, the reading is saved only if its page is still open to send it again.
-- A reading can be typed in up to 12 hours late, however long it takes to arrive, and counts from when it was taken. In the hour that repeats when the clocks go back, a typed time means the later one that has passed.
+- A reading can be typed in up to 12 hours late, however long it takes to arrive, and counts from when it was taken.
 - A reading for a past minute that has one is refused, even if that one is blank or struck out. What was typed stays in the form. The message gives each of the minute's readings as last corrected, and links to its correction.
 - A reading with both levels blank needs a note.
 - Any operator can correct any reading, however old, by saying what was wrong. The verdict and the record then go by the correction. A reading's time can't be corrected, so one with the wrong time is logged again and *struck out*, which is correcting it to a blank. A blank one can be struck out too.
@@ -59,10 +59,10 @@ Wind-only readings:
 A wrong clock:
 - When the server's clock has been set back past a reading, however far, the dome closes and the banner names that reading. That lasts until it's struck out, or until the clock catches up with nothing logged meanwhile, or else until a gap in the readings. The nights' record doesn't show such a closure.
 - A reading that's typed in late doesn't end that gap if it may be older than one that was logged under the slow clock, which could have been taken at any time until the next was entered. The banner names the late reading instead, until it's struck out or there's another gap.
-- A tick or a revision counts from its own minute, but from no earlier than the minute in which the reading before it was entered, and no later than the minute in which the next one was. If that reading before it was the last entered in its night, and a slow clock dates it earlier, it counts from the minute after, so that the night keeps its closures. If the two readings were entered at times that are out of order, it counts from its own minute. That goes for the record, its list of equipment changes, the time lost and the trials.
+- A tick or a revision counts from its own minute, but from no earlier than the minute in which the reading before it was entered, and no later than the minute in which the next one was. One that a slow clock dates before the last reading entered in a night counts from the minute after that, so the night keeps its closures. If the two readings were entered at times that are out of order, it counts from its own minute. That goes for the record, its list of equipment changes, the time lost and the trials.
 
 The record and the time lost:
-- A night's record runs from its first reading to its last, and goes by the ticks and limits of each minute. The evening's first wait counts as closed time, but not as a closure.
+- A night's record goes by the ticks and limits of each minute. The evening's first wait isn't counted as a closure.
 - A night's own page writes out its strip's stretches, oldest first, each with its start, end and state. If the state changes in the minute of the last reading, the last stretch starts and ends in that minute.
 - In a table of lost time, a limit is one equipment's wind or humidity limit, through all its revisions. It *holds* a minute of the record if it applied then and wasn't met, unless the minute's state is "no reading". So a limit whose level is blank holds a minute in which another is too high.
 - A closed minute goes under "Missing readings" if its state is "no reading", otherwise under the limit that held it alone, and otherwise under "Several limits at once".
@@ -82,5 +82,5 @@ Equipment and people:
 - Someone who stops being an engineer can't change their equipment. Its limits still apply, and an admin can hand it over.
 - An equipment's page lists its handovers among its revisions, newest first, each with from whom, to whom, by whom and when. Those from before the book recorded them aren't there. A handover that's refused records nothing, and nor does one to the engineer who already has the equipment.
 - Equipment can't be given another piece's name, nor a person another person's. Names are compared without their case, ligatures, invisible characters or spaces at their ends, and a run of spaces counts as one. So "FORS  2", with two spaces, is refused beside "FORS 2", but "FORS 2" is accepted beside "FORS2". Similar letters, such as a Latin and a Cyrillic o, count as different.
-- Disabled people keep their names, and so does an invitation until it's withdrawn, even if its link has run out. People who already share a name keep it, and anyone's invitation can be sent again under their own. An admin who's added by the server's settings is called Admin, and is never refused.
+- A disabled person's name stays taken, and so does an invitation's until it's withdrawn, even if its link has run out. People who already share a name keep it, and anyone's invitation can be sent again under their own. An admin who's added by the server's settings is called Admin, and is never refused.
 - Disabling someone signs them out. If they're enabled again they stay signed out, and their old password works.
