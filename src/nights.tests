@@ -2,6 +2,7 @@ import random
 import test_tabs { BrowserTab, css, role }
 import server/scenarios { wait }
 import ../share/verdict { Verdict }
+import ../share/weather { Conditions }
 import ./board
 import ./helpers/acts { log_reading, set_limit, tick, worded }
 import ./helpers/scenes { Observatory, observatory, observatory_at_ten, two_nights, whole }
@@ -106,7 +107,7 @@ test "nights change at noon in Chile, and come in pages with none left out" {
   var db = State {}
   noon = time.parse("2027-03-20T15:00:00Z") else panic("that's a time")
   reading = Reading {
-    conditions: weather.Conditions { wind: 5, humidity: 40 },
+    conditions: Conditions { wind: 5, humidity: 40 },
     note: "",
     signed: Signature { user_id: "", at: noon },
   }
